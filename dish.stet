@@ -1,0 +1,1 @@
+// Simulates a ground antenna as it follows satellite passes.
