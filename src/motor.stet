@@ -1,0 +1,92 @@
+// One axis's motor. It works in whole nanodegrees and ticks, so that its limits hold exactly.
+
+import ./mount { Angle, Rate, Span }
+
+pub const ticks_per_second = 100
+pub const nanos_per_milli = 1_000_000
+
+pub type Nanodegrees = Int where -720_000_000_000 <= it <= 720_000_000_000
+
+// Nanodegrees a tick.
+pub type Speed = Int where -3_600_000_000 <= it <= 3_600_000_000
+
+// Nanodegrees a tick per tick.
+pub type Acceleration = Int where 1 <= it <= 36_000_000
+
+// Where a motor should be at the end of a tick, in nanodegrees, and how far that place moves in
+// each tick. It may be out of the motor's reach.
+pub data Aim { position: Int where it.abs() <= 10_000_000_000_000, speed: Speed = 0 }
+
+pub type Motor {
+  pub readonly low: Nanodegrees,
+  pub readonly high: Nanodegrees,
+  pub readonly top_speed: Speed where it > 0,
+  pub readonly acceleration: Acceleration,
+  pub readonly position: Nanodegrees,
+  pub readonly speed: Speed = 0,
+}
+  claim @low <= @position <= @high
+  claim -@top_speed <= @speed <= @top_speed
+  claim can_stop(@speed, @acceleration, @high - @position)
+  claim can_stop(-@speed, @acceleration, @position - @low)
+
+// Whether a motor that's heading for a limit at `speed` can stop within `room`.
+fn can_stop(speed: Speed, acceleration: Acceleration, room: Int) -> Bool {
+  room >= 0 and (speed <= acceleration or i128(speed) * speed <= 2 * i128(acceleration) * room)
+}
+
+// Makes a motor that's at rest, as near to `start` as its reach allows.
+pub fn Motor.new(reach: Span, max_speed: Rate, max_acceleration: Rate, start: Angle) -> Motor {
+  require reach.min <= reach.max
+  claim result.low == reach.min * nanos_per_milli and result.high == reach.max * nanos_per_milli
+  claim result.top_speed * ticks_per_second == max_speed * nanos_per_milli
+  claim result.acceleration * ticks_per_second * ticks_per_second
+    == max_acceleration * nanos_per_milli
+
+  Motor {
+    low: reach.min * nanos_per_milli,
+    high: reach.max * nanos_per_milli,
+    top_speed: max_speed * (nanos_per_milli / ticks_per_second),
+    acceleration: max_acceleration * (nanos_per_milli / ticks_per_second / ticks_per_second),
+    position: start.clamp(reach.min, reach.max) * nanos_per_milli,
+  }
+}
+
+// Runs for one tick. The motor brakes instead of chasing its aim if it couldn't otherwise stop
+// before a limit.
+pub fn Motor.step(edit self, aim: Aim) {
+  claim @position == old @position + @speed
+  claim (@speed - old @speed).abs() <= @acceleration
+  claim identical(self, Motor { ..old self, position: @position, speed: @speed })
+
+  slowest = max(@speed - @acceleration, -@top_speed)
+  fastest = min(@speed + @acceleration, @top_speed)
+  chasing = @wanted_speed(aim).clamp(slowest, fastest)
+  braking = @speed - @speed.clamp(-@acceleration, @acceleration)
+  @speed = if @is_safe(chasing) { chasing } else { braking }
+  @position += @speed
+}
+
+// Whether the motor could still stop inside both limits after a tick at this speed.
+fn Motor.is_safe(self, speed: Speed) -> Bool {
+  next = @position + speed
+  can_stop(speed, @acceleration, @high - next) and can_stop(-speed, @acceleration, next - @low)
+}
+
+// The speed that keeps pace with the aim and closes the gap to it. If the aim is out of reach, the
+// motor waits for it at the limit.
+fn Motor.wanted_speed(self, aim: Aim) -> Int {
+  goal = aim.position.clamp(@low, @high)
+  pace = if goal == aim.position { aim.speed } else { 0 }
+  gap = goal - (@position + pace)
+  pace + gap.sign() * closing_speed(gap.abs(), @acceleration)
+}
+
+// The highest speed that leaves room to stop within `gap`, after a tick at that speed.
+fn closing_speed(gap: Size, acceleration: Acceleration) -> Size {
+  if gap <= acceleration { return gap }
+
+  // This solves speed + speed² / 2a = gap.
+  a = F64(acceleration)
+  ((2.0 * a * F64(gap) + a * a).sqrt() - a).to_int_clamped(acceleration, gap)
+}
