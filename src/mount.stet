@@ -14,3 +14,44 @@ pub fn Span.has(self, angle: Int) -> Bool {
 
   @min <= angle <= @max
 }
+
+// How far something gives way.
+pub type Play = Int where 0 <= it <= 360_000
+
+// How the frame that carries the dish bends about one axis. It acts as a damped spring.
+pub data Frame {
+  // Its natural frequency, in millihertz.
+  frequency: Int where it >= 1,
+  // In thousandths of critical damping.
+  damping: Int where it >= 0,
+  // How far a steady wind of 10 m/s bends it, from the worst direction.
+  wind_bend: Play,
+  // It bends no further than this either way. Zero makes it rigid.
+  max_bend: Play,
+}
+
+// One of the mount's two axes.
+pub data Axis {
+  // The travel limits.
+  travel: Span,
+  // In millidegrees a second.
+  max_speed: Rate,
+  // In millidegrees a second per second.
+  max_acceleration: Rate,
+  // How far the motor turns, when it reverses, before the gears bite.
+  slack: Play,
+  frame: Frame,
+}
+
+// How far the dish can be from where its motor is.
+pub fn Axis.margin(self) -> Int { @slack.ceil_div(2) + @frame.max_bend }
+
+// Whether the travel leaves the motor anywhere to be.
+pub fn Axis.has_room(self) -> Bool { @travel.min + @margin() <= @travel.max - @margin() }
+
+// Where the motor may go, without the dish swinging past a travel limit.
+pub fn Axis.reach(self) -> Span {
+  require @has_room()
+
+  Span { min: @travel.min + @margin(), max: @travel.max - @margin() }
+}

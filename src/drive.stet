@@ -1,0 +1,80 @@
+// One axis in motion. The motor pushes the gear across its slack, and the gear carries the dish on
+// a frame that bends. Angles are in nanodegrees, and time is in ticks.
+
+import math { tau }
+import ./motor { Aim, Motor, Nanodegrees, nanos_per_milli, ticks_per_second }
+import ./mount { Angle, Axis, Frame }
+
+pub type Drive {
+  pub readonly axis: Axis,
+  pub readonly motor: Motor,
+  pub readonly gear: Nanodegrees,
+  gear_speed: Int where it.abs() <= 1_440_000_000_000 = 0,
+  pub readonly bend: Nanodegrees = 0,
+  bend_speed: F64 = 0.0,
+}
+  claim @motor.low == (@axis.travel.min + @axis.margin()) * nanos_per_milli
+  claim @motor.high == (@axis.travel.max - @axis.margin()) * nanos_per_milli
+  claim 2 * (@gear - @motor.position).abs() <= @axis.slack * nanos_per_milli
+  claim @bend.abs() <= @axis.frame.max_bend * nanos_per_milli
+
+  // The motor's limits are the ones that the caller gave.
+  claim @motor.top_speed * ticks_per_second == @axis.max_speed * nanos_per_milli
+  claim @motor.acceleration * ticks_per_second * ticks_per_second
+    == @axis.max_acceleration * nanos_per_milli
+
+  // **Travel.** The dish is inside its limits after every tick.
+  claim @axis.travel.min * nanos_per_milli <= @gear + @bend <= @axis.travel.max * nanos_per_milli
+
+// Makes a drive that's at rest, with its gear in the middle of the slack.
+pub fn Drive.new(axis: Axis, start: Angle) -> Drive {
+  require axis.has_room()
+  claim result.axis == axis
+
+  motor = Motor.new(axis.reach(), axis.max_speed, axis.max_acceleration, start)
+  Drive { axis, motor, gear: motor.position }
+}
+
+// Where the dish points, to the nearest millidegree.
+pub fn Drive.angle(self) -> Angle {
+  claim @axis.travel.min <= result <= @axis.travel.max
+  claim 2 * (result * nanos_per_milli - (@gear + @bend)).abs() <= nanos_per_milli
+
+  (@gear + @bend + nanos_per_milli / 2).floor_div(nanos_per_milli)
+}
+
+// Runs for one tick. A `wind_load` of 1 is the push that bends the frame by its `wind_bend`.
+pub fn Drive.step(edit self, aim: Aim, wind_load: F64) {
+  claim @axis == old @axis
+  claim @motor.position == old @motor.position + @motor.speed
+  claim (@motor.speed - old @motor.speed).abs() <= @motor.acceleration
+
+  @motor.step(aim)
+
+  // Friction holds the gear still until the motor has taken up the slack.
+  play = @axis.slack * nanos_per_milli / 2
+  gear = @gear.clamp(@motor.position - play, @motor.position + play)
+  jolt = gear - @gear - @gear_speed
+  (@gear, @gear_speed) = (gear, gear - @gear)
+  (@bend, @bend_speed) = flex(@axis.frame, @bend, @bend_speed, F64(jolt), wind_load)
+}
+
+// Returns a frame's bend and its speed one tick later, when its gear has sped up by `jolt`.
+fn flex(frame: Frame, bend: Nanodegrees, speed: F64, jolt: F64, wind_load: F64) -> (Int, F64) {
+  claim result.0.abs() <= frame.max_bend * nanos_per_milli
+
+  radians_per_tick = tau * F64(frame.frequency) / 1000.0 / F64(ticks_per_second)
+  stiffness = radians_per_tick * radians_per_tick
+  friction = 2.0 * radians_per_tick * F64(frame.damping) / 1000.0
+  rest = wind_load * F64(frame.wind_bend * nanos_per_milli)
+
+  // This is the trapezoid rule, which is stable however stiff the frame is.
+  drag = friction / 2.0 + stiffness / 4.0
+  next_speed = (speed * (1.0 - drag) + stiffness * (rest - F64(bend)) - jolt) / (1.0 + drag)
+  free = F64(bend) + (speed + next_speed) / 2.0
+
+  // A frame that bends as far as it can stops dead there.
+  limit = frame.max_bend * nanos_per_milli
+  next = free.round().to_int_clamped(-limit, limit)
+  (next, if next.abs() == limit { 0.0 } else { next_speed })
+}

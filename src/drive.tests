@@ -1,0 +1,60 @@
+import ./mount { Span }
+
+const milli = 1_000_000
+const springy = Frame { frequency: 2_000, damping: 50, wind_bend: 40, max_bend: 500 }
+const rigid = Frame { ..springy, max_bend: 0 }
+
+fn drive_with(slack: Int, frame: Frame) -> Drive {
+  travel = Span { min: -10_000, max: 10_000 }
+  Drive.new(Axis { travel, max_speed: 5_000, max_acceleration: 2_000, slack, frame }, 0)
+}
+
+// Aims at an angle in millidegrees for some seconds.
+fn Drive.hold(edit self, angle: Int, seconds: Int, wind_load: F64 = 0.0) {
+  for _ in 0..seconds * 100 { @step(Aim { position: angle * milli }, wind_load) }
+}
+
+test "after a reversal, the dish stays still until the slack is taken up" {
+  var drive = drive_with(100, rigid)
+  for (aim, angle) in [(50, 0), (1_000, 950), (900, 950), (880, 930)] {
+    drive.hold(aim, 5)
+    expect drive.angle() == angle
+  }
+}
+
+test "a steady wind bends any frame in proportion to its load, up to the most it can bend" {
+  (load, angle) = each((1.0, 40), (-2.5, -100), (100.0, 500))
+  var drive = drive_with(0, Frame { ..springy, frequency: each(2_000, 60_000) })
+  drive.hold(0, 30, load)
+  expect drive.angle() == angle
+}
+
+test "a gust rings the frame at its natural frequency, and overshoots as its damping says" {
+  var drive = drive_with(0, springy), peak = 0, peak_tick = 0
+  for tick in 1..=100 {
+    drive.step(Aim { position: 0 }, 1.0)
+    if drive.bend > peak { (peak, peak_tick) = (drive.bend, tick) }
+  }
+
+  // The first peak is after half a period, at 1 + exp(-pi z / sqrt(1 - z²)) for a damping of z.
+  expect peak_tick == 25
+  expect (F64(peak) / F64(40 * milli)).is_near(1.8545, 0.002)
+}
+
+test "the dish lags a motor that's speeding up, by the acceleration over omega squared" {
+  var drive = drive_with(0, Frame { ..springy, damping: 1_000 })
+  drive.hold(9_000, 2)
+  expect (F64(drive.bend) / F64(milli)).is_near(-2_000.0 / (2.0 * tau).powi(2), 0.01)
+}
+
+test "a gale that blows the dish toward a limit takes it no further than the limit" {
+  way = each(1, -1)
+  var drive = drive_with(101, springy)
+  for _ in 0..1_000 {
+    drive.step(Aim { position: way * 20_000 * milli }, F64(way) * 100.0)
+    expect (drive.gear + drive.bend).abs() <= 10_000 * milli
+  }
+
+  // The motor stops 551 short, and the gear trails it by half of the slack.
+  expect drive.gear + drive.bend == way * (9_898 * milli + milli / 2)
+}
