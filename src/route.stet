@@ -1,0 +1,197 @@
+// Chooses which turn of the cables the dish is on in each second of a pass. A route is a list of
+// azimuths that aren't wrapped, one for each second. It unwinds wherever it jumps by more than half
+// a turn.
+
+part route_proofs
+
+import arrays
+import ./mount { Angle, Axis, Span }
+import ./sky { Direction, full_turn, half_turn }
+
+// How the dish will follow a pass.
+pub data Plan {
+  // The whole turns that are added to the pass's first azimuth. It's 0 for an empty pass.
+  starting_turn: Int,
+  // Whether the whole pass stays inside the azimuth's travel limits without unwinding.
+  fits: Bool,
+  // The azimuth to aim at in each second, which isn't wrapped. If one is past a limit, the dish
+  // waits at that limit. A jump of more than half a turn is an unwind.
+  azimuths: List<Int>,
+}
+
+// Whether a route points the same way as the pass in every second.
+pub spec fn points_along(route: [Int], pass: [Direction]) -> Bool {
+  route.size == pass.size
+    and every at in 0..pass.size { (route[at] - pass[at].azimuth) % 360_000 == 0 }
+}
+
+// Whether a route stays inside the limits and never unwinds.
+pub spec fn stays_inside(route: [Int], limits: Span) -> Bool {
+  (every at in 0..route.size { limits.min <= route[at] <= limits.max })
+    and every at in 1..route.size { -180_000 <= route[at] - route[at - 1] <= 180_000 }
+}
+
+// Plans a pass for a dish whose azimuth is now `from`.
+pub fn plan(pass: [Direction], azimuth: Axis, elevation: Axis, from: Angle) -> Plan {
+  require azimuth.has_room(), elevation.has_room()
+  claim points_along(result.azimuths, pass)
+  claim result.fits == stays_inside(result.azimuths, azimuth.travel)
+  claim if pass.size > 0 {
+    result.azimuths[0] == pass[0].azimuth + result.starting_turn * 360_000
+  }
+
+  // **Fit.** If there's any way to follow the whole pass without unwinding, the plan does.
+  claim every other: List<Int> {
+    if points_along(other, pass) and stays_inside(other, azimuth.travel) { result.fits }
+  }
+
+  // The route that loses the least time may unwind to keep off a limit, or stray past one while the
+  // satellite is too low to see. So a route that fits overrules it.
+  practical = Costs { axis: azimuth, allowed: azimuth.reach(), visible: elevation.reach() }
+  var route = cheapest_route(pass, practical, from)
+  if not is_fit(route, azimuth.travel) {
+    strict = Costs { axis: azimuth, allowed: azimuth.travel, visible: whole_sky }
+    other = cheapest_route(pass, strict, from)
+    if is_fit(other, azimuth.travel) { route = other }
+  }
+
+  starting_turn = if pass.is_empty() { 0 } else { (route[0] - pass[0].azimuth) / full_turn }
+  Plan { starting_turn, fits: is_fit(route, azimuth.travel), azimuths: route }
+}
+
+pub fn is_unwind(from: Int, to: Int) -> Bool { (to - from).abs() > half_turn }
+
+fn is_fit(route: [Int], limits: Span) -> Bool {
+  claim result == stays_inside(route, limits)
+
+  for at, azimuth in route {
+    if not limits.has(azimuth) or (at > 0 and is_unwind(route[at - 1], azimuth)) { return false }
+  }
+
+  true
+}
+
+const whole_sky = Span { min: -90_000, max: 90_000 }
+
+// A route costs the seconds that it can be expected to lose. Those are the seconds that it spends
+// unwinding, and those in which the satellite's elevation is `visible` but the route isn't
+// `allowed`.
+type Costs { axis: Axis, allowed: Span, visible: Span }
+
+fn Costs.of_second(self, direction: Direction, azimuth: Int) -> Size {
+  if @visible.has(direction.elevation) and not @allowed.has(azimuth) { 1 } else { 0 }
+}
+
+fn Costs.of_move(self, from: Int, to: Int) -> Size {
+  claim (result == 0) == (-half_turn <= to - from <= half_turn)
+
+  if not is_unwind(from, to) { return 0 }
+  (to - from).abs().ceil_div(@axis.max_speed) + @axis.max_speed.ceil_div(@axis.max_acceleration)
+}
+
+// The turns that can put a bearing on any Angle are numbered from 0, as lanes.
+const lowest_turn = -3
+const lane_count = 6
+type Lane = Int where 0 <= it < lane_count
+const lanes: [Lane; lane_count] = [0, 1, 2, 3, 4, 5]
+
+fn azimuth_in(lane: Lane, direction: Direction) -> Int {
+  direction.azimuth + (lowest_turn + lane) * full_turn
+}
+
+// For one second, the least that the pass can cost from there on in each lane.
+type Outlook = [Size; lane_count]
+
+// Returns the route that costs least. Of those that tie, it starts nearest to `from`.
+fn cheapest_route(pass: [Direction], costs: Costs, from: Angle) -> List<Int> {
+  claim points_along(result, pass)
+  claim every other: List<Int> {
+    if costs.visible == whole_sky
+        and points_along(other, pass)
+        and stays_inside(other, costs.allowed) {
+      stays_inside(result, costs.allowed)
+    }
+  }
+
+  outlooks = find_outlooks(pass, costs)
+  spec is_free = pass.size > 0 and outlooks[0].has(0)
+  prove every other: List<Int> {
+    if pass.size > 0 and points_along(other, pass) and stays_inside(other, costs.allowed) {
+      is_free
+    }
+  } by {
+    fit_costs_nothing(other, pass, costs, outlooks, 0)
+  }
+
+  var route = List<Int>(), lane: Lane = 0
+  for at, direction in pass {
+    invariant route.size == at and points_along(route, pass[..at])
+    invariant if at > 0 { route[at - 1] == azimuth_in(lane, pass[at - 1]) }
+    invariant if at > 0 and is_free { outlooks[at - 1][lane] == 0 }
+    invariant if is_free and costs.visible == whole_sky { stays_inside(route, costs.allowed) }
+
+    lane = if at == 0 {
+      first_lane(from, direction, outlooks[at])
+    } else {
+      prove knows_free_lanes(outlooks[at - 1], pass, at - 1, outlooks[at], costs)
+      next_lane(route[at - 1], direction, outlooks[at], costs)
+    }
+
+    route.push(azimuth_in(lane, direction))
+  }
+
+  route
+}
+
+// Works back from the end of the pass, to find each second's outlook from the next one's.
+fn find_outlooks(pass: [Direction], costs: Costs) -> List<Outlook> {
+  claim knows_free_routes(result, pass, costs)
+
+  // There's one more for after the pass, when nothing is left to lose.
+  var outlooks = List<Outlook>.filled(pass.size + 1, [0; lane_count])
+  for at in reverse 0..pass.size {
+    invariant outlooks.size == pass.size + 1
+    invariant every done in at..pass.size {
+      knows_free_lanes(outlooks[done], pass, done, outlooks[done + 1], costs)
+    }
+
+    outlooks[at] = find_outlook(pass, at, outlooks[at + 1], costs)
+  }
+
+  outlooks
+}
+
+fn find_outlook(pass: [Direction], at: Size, later: Outlook, costs: Costs) -> Outlook {
+  require at < pass.size
+  claim knows_free_lanes(result, pass, at, later, costs)
+
+  arrays.map(lanes, lane => {
+    azimuth = azimuth_in(lane, pass[at])
+    now = costs.of_second(pass[at], azimuth)
+    next = pass.get(at + 1) else return now
+    onward = next_lane(azimuth, next, later, costs)
+    now + costs.of_move(azimuth, azimuth_in(onward, next)) + later[onward]
+  })
+}
+
+fn first_lane(from: Angle, direction: Direction, outlook: Outlook) -> Lane {
+  claim if outlook.has(0) { outlook[result] == 0 }
+
+  best_lane(lane => (outlook[lane], (azimuth_in(lane, direction) - from).abs()))
+}
+
+// Where it costs the same to unwind now or later, this unwinds now. Otherwise the dish would wait
+// at a limit while the satellite crossed a gap in its travel, and only then set off.
+fn next_lane(from: Int, direction: Direction, outlook: Outlook, costs: Costs) -> Lane {
+  claim can_go_on_free(from, direction, outlook)
+    == (not is_unwind(from, azimuth_in(result, direction)) and outlook[result] == 0)
+
+  best_lane(lane => {
+    move = costs.of_move(from, azimuth_in(lane, direction))
+    (move + outlook[lane], -move)
+  })
+}
+
+fn best_lane(rank: fn(Lane) -> (Int, Int)) -> Lane {
+  lanes.min_by(rank) else panic("there's always a lane")
+}

@@ -1,0 +1,116 @@
+import ./mount { Frame }
+
+// These tests use whole degrees. The motor stops 1 degree short of each limit, and takes 62 seconds
+// to unwind by one turn.
+fn axis(min: Int, max: Int) -> Axis {
+  Axis {
+    travel: Span { min: min * 1000, max: max * 1000 },
+    max_speed: 6_000,
+    max_acceleration: 3_000,
+    slack: 0,
+    frame: Frame { frequency: 2_000, damping: 50, wind_bend: 0, max_bend: 1_000 },
+  }
+}
+
+fn toward(azimuth: Int, elevation: Int = 30) -> Direction {
+  Direction { azimuth: azimuth.floor_mod(360) * 1000, elevation: elevation * 1000 }
+}
+
+// A pass that moves by 1 degree a second.
+fn sweep(first: Int, last: Int, elevation: Int = 30) -> List<Direction> {
+  List.filled_by(
+    (last - first).abs() + 1,
+    at => toward(first + at * (last - first).sign(), elevation),
+  )
+}
+
+fn plan_for(pass: [Direction], min: Int, max: Int, from: Int = 0) -> Plan {
+  plan(pass, axis(min, max), axis(5, 90), from * 1000)
+}
+
+// The seconds in which the dish starts to unwind.
+fn Plan.unwinds(self) -> List<Int> {
+  var seconds = List<Int>()
+  for at in 1..@azimuths.size {
+    if (@azimuths[at] - @azimuths[at - 1]).abs() > 180_000 { seconds.push(at) }
+  }
+
+  seconds
+}
+
+test "the dish goes the long way round to start on the only turn that fits" {
+  clockwise = plan_for(sweep(200, 380), -270, 270, from: 200)
+  expect clockwise.fits and clockwise.starting_turn == -1 and clockwise.azimuths.last() == 20_000
+  anticlockwise = plan_for(sweep(30, -100), 0, 450, from: 30)
+  expect anticlockwise.fits and anticlockwise.starting_turn == 1
+}
+
+test "of two turns that fit, the nearer is chosen" {
+  expect plan_for(sweep(100, 200), -270, 270, from: -79).starting_turn == 0
+  expect plan_for(sweep(100, 200), -270, 270, from: -81).starting_turn == -1
+}
+
+test "a turn that the motor can follow is chosen over a nearer one that touches a limit" {
+  expect plan_for(sweep(0, 40), 0, 450).starting_turn == 1
+}
+
+test "a pass that only just fits is never unwound, even if that would lose less time" {
+  pass = List.filled(500, toward(0)) + sweep(0, 400) + List.filled(500, toward(400))
+  chosen = plan_for(pass, 0, 400)
+  expect chosen.fits and chosen.unwinds() == []
+}
+
+test "a pass through the zenith may swing either way" {
+  pass = each([toward(90), toward(270)], [toward(270), toward(90)])
+  (min, max) = each((0, 360), (-180, 180))
+  expect plan_for(pass, min, max).fits
+}
+
+test "a pass that can't fit is unwound once" {
+  chosen = plan_for(sweep(260, 460), 0, 360)
+  expect not chosen.fits and chosen.starting_turn == 0 and chosen.unwinds() == [100]
+}
+
+test "the dish waits at a limit if that loses less time than unwinding" {
+  late = plan_for(sweep(340, 500), 0, 360, from: 340)
+  expect late.starting_turn == -1 and late.unwinds() == []
+  early = plan_for(sweep(200, 380), 0, 360)
+  expect early.starting_turn == 0 and early.unwinds() == []
+}
+
+test "the dish doesn't unwind for a satellite that's too low to see" {
+  chosen = plan_for(sweep(260, 350) + sweep(351, 460, elevation: 2), 0, 360)
+  expect chosen.starting_turn == 0 and chosen.unwinds() == []
+}
+
+test "the dish sets off as soon as the satellite enters a gap in its travel" {
+  expect plan_for(sweep(0, 540), 0, 180).unwinds() == [180]
+}
+
+test "an empty pass fits" {
+  expect plan_for([], 10, 20) == Plan { starting_turn: 0, fits: true, azimuths: [] }
+}
+
+// Tries each way to follow the rest of a pass from an azimuth in degrees.
+fn can_follow(from: Int, rest: [Int], min: Int, max: Int) -> Bool {
+  if not min <= from <= max { return false }
+  next = rest.first() else return true
+  clockwise = (next - from).floor_mod(360)
+  [clockwise, clockwise - 360].any(step => {
+    step.abs() <= 180 and can_follow(from + step, rest[1..], min, max)
+  })
+}
+
+test "every short pass fits exactly if a search finds a way to follow it" {
+  (min, max) = each((0, 360), (-180, 180), (-270, 270), (90, 180), (-720, -450), (400, 720))
+  for number in 0..256 {
+    pass = List.filled_by(4, at => ((number >> (2 * at)) & 3) * 90)
+    is_possible =
+      [-2, -1, 0, 1, 2].any(turn => can_follow(pass[0] + turn * 360, pass[1..], min, max))
+    chosen = plan_for(pass.map(azimuth => toward(azimuth)), min, max)
+    expect chosen.fits == is_possible
+    if is_possible {
+      expect chosen.unwinds() == [] and chosen.azimuths.all(it => min * 1000 <= it <= max * 1000)
+    }
+  }
+}

@@ -1,0 +1,58 @@
+// Why the cheapest route fits if any does: an outlook is zero exactly where the rest of the pass
+// can be followed without leaving what's allowed, and without unwinding.
+
+part of route
+
+// Whether the dish can move on from an azimuth, without unwinding, to a lane that costs nothing.
+spec fn can_go_on_free(from: Int, next: Direction, later: Outlook) -> Bool {
+  any lane: Lane {
+    -half_turn <= azimuth_in(lane, next) - from <= half_turn and later[lane] == 0
+  }
+}
+
+spec fn knows_free_lanes(
+  outlook: Outlook,
+  pass: [Direction],
+  at: Int,
+  later: Outlook,
+  costs: Costs,
+) -> Bool {
+  0 <= at < pass.size and every lane: Lane {
+    (outlook[lane] == 0)
+      == (costs.of_second(pass[at], azimuth_in(lane, pass[at])) == 0
+        and (at + 1 == pass.size
+          or can_go_on_free(azimuth_in(lane, pass[at]), pass[at + 1], later)))
+  }
+}
+
+spec fn knows_free_routes(outlooks: [Outlook], pass: [Direction], costs: Costs) -> Bool {
+  outlooks.size == pass.size + 1 and every at in 0..pass.size {
+    knows_free_lanes(outlooks[at], pass, at, outlooks[at + 1], costs)
+  }
+}
+
+spec fn lane_of(azimuth: Int, direction: Direction) -> Int {
+  (azimuth - direction.azimuth) / full_turn - lowest_turn
+}
+
+proof fn fit_costs_nothing(
+  route: [Int],
+  pass: [Direction],
+  costs: Costs,
+  outlooks: [Outlook],
+  at: Int,
+) {
+  require knows_free_routes(outlooks, pass, costs), 0 <= at < pass.size
+  require points_along(route, pass), stays_inside(route, costs.allowed)
+  claim 0 <= lane_of(route[at], pass[at]) < lane_count
+  claim azimuth_in(lane_of(route[at], pass[at]), pass[at]) == route[at]
+  claim outlooks[at][lane_of(route[at], pass[at])] == 0
+  decreases pass.size - at
+
+  prove knows_free_lanes(outlooks[at], pass, at, outlooks[at + 1], costs)
+
+  if at + 1 < pass.size {
+    fit_costs_nothing(route, pass, costs, outlooks, at + 1)
+    prove can_go_on_free(route[at], pass[at + 1], outlooks[at + 1])
+  }
+}
