@@ -43,6 +43,12 @@ pub fn Drive.angle(self) -> Angle {
   (@gear + @bend + nanos_per_milli / 2).floor_div(nanos_per_milli)
 }
 
+// How far the gear is from the middle of its travel, in millidegrees.
+pub fn Drive.twist(self) -> Int {
+  middle = (@axis.travel.min + @axis.travel.max) * nanos_per_milli / 2
+  (@gear - middle) / nanos_per_milli
+}
+
 // Runs for one tick. A `wind_load` of 1 is the push that bends the frame by its `wind_bend`.
 pub fn Drive.step(edit self, aim: Aim, wind_load: F64) {
   claim @axis == old @axis

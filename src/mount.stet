@@ -55,3 +55,19 @@ pub fn Axis.reach(self) -> Span {
 
   Span { min: @travel.min + @margin(), max: @travel.max - @margin() }
 }
+
+// Where the two axes stand.
+pub data Position { azimuth: Angle, elevation: Angle }
+
+pub data Mount {
+  // Its cables hang straight in the middle of this axis's travel.
+  azimuth: Axis,
+  elevation: Axis,
+  // The most that the dish can be off the satellite and still have a signal.
+  half_beamwidth: Int where 0 <= it <= 180_000,
+}
+
+// Whether a position is inside the travel limits.
+pub fn Mount.allows(self, position: Position) -> Bool {
+  @azimuth.travel.has(position.azimuth) and @elevation.travel.has(position.elevation)
+}

@@ -31,19 +31,21 @@ pub spec fn stays_inside(route: [Int], limits: Span) -> Bool {
     and every at in 1..route.size { -180_000 <= route[at] - route[at - 1] <= 180_000 }
 }
 
+// Whether a plan is for this pass and says truly whether it fits, and does fit if there's any way
+// at all to follow the whole pass without unwinding.
+pub spec fn fits_if_any_can(chosen: Plan, pass: [Direction], limits: Span) -> Bool {
+  points_along(chosen.azimuths, pass)
+    and (pass.size == 0 or chosen.azimuths[0] == pass[0].azimuth + chosen.starting_turn * 360_000)
+    and chosen.fits == stays_inside(chosen.azimuths, limits)
+    and every other: List<Int> {
+      if points_along(other, pass) and stays_inside(other, limits) { chosen.fits }
+    }
+}
+
 // Plans a pass for a dish whose azimuth is now `from`.
 pub fn plan(pass: [Direction], azimuth: Axis, elevation: Axis, from: Angle) -> Plan {
   require azimuth.has_room(), elevation.has_room()
-  claim points_along(result.azimuths, pass)
-  claim result.fits == stays_inside(result.azimuths, azimuth.travel)
-  claim if pass.size > 0 {
-    result.azimuths[0] == pass[0].azimuth + result.starting_turn * 360_000
-  }
-
-  // **Fit.** If there's any way to follow the whole pass without unwinding, the plan does.
-  claim every other: List<Int> {
-    if points_along(other, pass) and stays_inside(other, azimuth.travel) { result.fits }
-  }
+  claim fits_if_any_can(result, pass, azimuth.travel)
 
   // The route that loses the least time may unwind to keep off a limit, or stray past one while the
   // satellite is too low to see. So a route that fits overrules it.
