@@ -2,9 +2,12 @@
 // keeps the real hardware. Every angle is in millidegrees.
 
 import ./src/drive { Drive }
+import ./src/leg { Leg }
 import ./src/mount { Mount, Position }
+import ./src/pedestal { Pedestal }
+import ./src/report { Report, Second }
 import ./src/route { Plan }
-import ./src/sky { Direction }
+import ./src/sky { Direction, Wind }
 
 // Why a dish can't be made.
 pub type BadMount =
@@ -14,8 +17,9 @@ pub type BadMount =
   | start_outside_travel
 
 // An antenna, which keeps its place from one pass to the next.
-pub type Dish { mount: Mount, azimuth: Drive, elevation: Drive }
-  claim @azimuth.axis == @mount.azimuth and @elevation.axis == @mount.elevation
+pub type Dish { mount: Mount, pedestal: Pedestal }
+  claim @pedestal.is_built_to(@mount)
+  claim every method { @mount == old @mount }
 
 // Makes a dish that's at rest at `start`, or as near to it as the motors go.
 export fn Dish.new(mount: Mount, start: Position) -> Dish fails BadMount {
@@ -25,11 +29,12 @@ export fn Dish.new(mount: Mount, start: Position) -> Dish fails BadMount {
   if not mount.elevation.has_room() { fail :no_elevation_travel }
   if not mount.allows(start) { fail :start_outside_travel }
 
-  Dish {
-    mount,
+  pedestal = Pedestal {
     azimuth: Drive.new(mount.azimuth, start.azimuth),
     elevation: Drive.new(mount.elevation, start.elevation),
   }
+
+  Dish { mount, pedestal }
 }
 
 // Where the dish points, including the slack and the bend.
@@ -37,7 +42,7 @@ export fn Dish.position(self) -> Position {
   // **Travel.**
   claim is_within_limits(result, @mount)
 
-  Position { azimuth: @azimuth.angle(), elevation: @elevation.angle() }
+  @pedestal.position()
 }
 
 spec fn is_within_limits(position: Position, mount: Mount) -> Bool {
@@ -46,12 +51,47 @@ spec fn is_within_limits(position: Position, mount: Mount) -> Bool {
 }
 
 // How far the cables are wound clockwise from hanging straight.
-export fn Dish.cable_twist(self) -> Int { @azimuth.twist() }
+export fn Dish.cable_twist(self) -> Int { @pedestal.azimuth.twist() }
 
 // Chooses the turns for a pass that has one direction for each second, without moving the dish.
 export fn Dish.plan(self, pass: [Direction]) -> Plan {
   // **Fit.**
   claim route.fits_if_any_can(result, pass, @mount.azimuth.travel)
 
-  route.plan(pass, @mount.azimuth, @mount.elevation, @azimuth.angle())
+  route.plan(pass, @mount.azimuth, @mount.elevation, @position().azimuth)
+}
+
+// Plans a pass, turns toward its start during the lead-in, and then follows it. Each list has one
+// item for each second: `lead_in` has the wind from now until the pass begins, and `winds` has the
+// wind during the pass. If the pass is empty, the dish stays where it is.
+export fn Dish.follow(edit self, lead_in: [Wind], pass: [Direction], winds: [Wind]) -> Report {
+  require winds.size == pass.size, "the pass needs one wind for each direction"
+  claim result.seconds.size == pass.size
+
+  // **Travel.**
+  claim every second in result.seconds { is_within_limits(second.position, @mount) }
+
+  // **Fit.**
+  claim route.fits_if_any_can(result.plan, pass, @mount.azimuth.travel)
+
+  plan = @plan(pass)
+  ready = @waiting_place(pass, plan)
+  for wind in lead_in { @pedestal.head_for(ready, wind) }
+
+  var seconds = List<Second>()
+  for at, wind in winds {
+    pointing_error = @pedestal.track(Leg.of(pass, plan.azimuths, at), wind)
+    seconds.push(Second { position: @position(), cable_twist: @cable_twist(), pointing_error })
+  }
+
+  Report { plan, seconds }
+}
+
+// Where the dish waits for a pass to begin.
+fn Dish.waiting_place(self, pass: [Direction], plan: Plan) -> Position {
+  require plan.azimuths.size == pass.size
+
+  first = pass.first() else return @pedestal.motor_position()
+  travel = @mount.azimuth.travel
+  Position { azimuth: plan.azimuths[0].clamp(travel.min, travel.max), elevation: first.elevation }
 }

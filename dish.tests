@@ -56,3 +56,46 @@ test "a plan starts from where the dish is" {
   expect Dish.new(station, place(0, 30)).plan(sweep(300, 100, 60)).starting_turn == -1
   expect Dish.new(station, place(200, 30)).plan(sweep(300, 100, 60)).starting_turn == 0
 }
+
+// A steady wind, in meters a second, from a bearing in degrees.
+fn blowing(speed: Int, seconds: Int, from: Int = 0) -> List<Wind> {
+  List.filled(seconds, Wind { speed: speed * 1000, from: from * 1000 })
+}
+
+fn Dish.follow_in_calm(edit self, pass: [Direction], lead_in: Int = 120) -> Report {
+  @follow(blowing(0, lead_in), pass, blowing(0, pass.size))
+}
+
+test "a slow pass is followed to within the slack, on the turn that was planned" {
+  var dish = Dish.new(station, place(300, 80))
+  report = dish.follow_in_calm(sweep(330, 500, 120, elevation: 60))
+  expect report.plan.starting_turn == -1
+
+  // The gears trail by 10 in each axis, and at this elevation the azimuth's share is halved.
+  expect report.seconds[5..].all(second => second.pointing_error.is_near(125.0.sqrt(), 0.6))
+  expect report.seconds[119].position == Position { azimuth: 29_990, elevation: 60_010 }
+  expect report.seconds[119].cable_twist == -105_010
+  expect dish.position() == report.seconds[119].position
+}
+
+test "a dish falls behind a pass that's faster than its motor" {
+  var dish = Dish.new(station, place(0, 30))
+  seconds = dish.follow_in_calm(sweep(0, 10_000, 20)).seconds
+  expect seconds[19].position.azimuth - seconds[9].position.azimuth == 60_000
+  expect seconds[19].pointing_error > 60_000.0
+}
+
+test "the wind bends the dish by the square of its speed, and away from where it comes from" {
+  // At 60 degrees of elevation, the dish feels half of the wind's push.
+  (speed, from, azimuth, elevation) =
+    each((10, 90, -20, 0), (10, 270, 20, 0), (10, 0, 0, 20), (15, 180, 0, -45))
+
+  var dish = Dish.new(station, place(0, 60))
+  for _ in 0..3 { _ = dish.follow(blowing(speed, 10, from), [], []) }
+  expect dish.position() == Position { azimuth, elevation: 60_000 + elevation }
+}
+
+test "a pass may last one second" {
+  var dish = Dish.new(station, place(10, 30))
+  expect dish.follow_in_calm(sweep(10, 0, 1)).seconds[0].pointing_error < 0.001
+}

@@ -9,3 +9,43 @@ pub type Elevation = Int where -90_000 <= it <= 90_000
 
 // Where the satellite is at the start of one second of a pass.
 pub data Direction { azimuth: Bearing, elevation: Elevation }
+
+// The wind during one second.
+pub data Wind {
+  // In millimeters a second.
+  speed: Int where 0 <= it <= 1_000_000,
+  // Where it blows from.
+  from: Bearing,
+}
+
+// A direction as east, north and up. It needn't have a length of 1.
+pub data Ray { east: F64, north: F64, up: F64 }
+
+pub fn radians(millidegrees: F64) -> F64 { (millidegrees / 1000.0).to_radians() }
+
+pub fn Ray.toward(azimuth: F64, elevation: F64) -> Ray {
+  level = radians(elevation).cos()
+  Ray {
+    east: level * radians(azimuth).sin(),
+    north: level * radians(azimuth).cos(),
+    up: radians(elevation).sin(),
+  }
+}
+
+// The ray that's a fraction of the way along the straight line to another.
+pub fn Ray.part_way_to(self, other: Ray, fraction: F64) -> Ray {
+  Ray {
+    east: @east + (other.east - @east) * fraction,
+    north: @north + (other.north - @north) * fraction,
+    up: @up + (other.up - @up) * fraction,
+  }
+}
+
+// The angle across the sky to another ray.
+pub fn Ray.angle_to(self, other: Ray) -> F64 {
+  x = @north * other.up - @up * other.north
+  y = @up * other.east - @east * other.up
+  z = @east * other.north - @north * other.east
+  along = @east * other.east + @north * other.north + @up * other.up
+  (x * x + y * y + z * z).sqrt().atan2(along).to_degrees() * 1000.0
+}

@@ -1,0 +1,82 @@
+// The two axes together, stepped a second at a time.
+
+import ./drive { Drive }
+import ./leg { Leg, Tick }
+import ./motor { nanos_per_milli, ticks_per_second }
+import ./mount { Mount, Position }
+import ./sky { Ray, Wind, radians }
+
+pub data Pedestal { azimuth: Drive, elevation: Drive }
+
+pub spec fn Pedestal.is_built_to(self, mount: Mount) -> Bool {
+  @azimuth.axis == mount.azimuth and @elevation.axis == mount.elevation
+}
+
+pub fn Pedestal.position(self) -> Position {
+  Position { azimuth: @azimuth.angle(), elevation: @elevation.angle() }
+}
+
+// Where the motors are. Aiming here holds the dish still, whatever its slack and bend.
+pub fn Pedestal.motor_position(self) -> Position {
+  Position {
+    azimuth: @azimuth.motor.position / nanos_per_milli,
+    elevation: @elevation.motor.position / nanos_per_milli,
+  }
+}
+
+// Heads for a position for one second.
+pub fn Pedestal.head_for(edit self, position: Position, wind: Wind) {
+  claim @azimuth.axis == old @azimuth.axis and @elevation.axis == old @elevation.axis
+
+  leg = Leg.staying_at(position)
+  load = @wind_load(wind)
+  for tick in 1..=ticks_per_second { @step(leg, tick, load) }
+}
+
+// Follows a leg for its second. Returns the largest pointing error at any tick, in millidegrees.
+pub fn Pedestal.track(edit self, leg: Leg, wind: Wind) -> F64 {
+  claim @azimuth.axis == old @azimuth.axis and @elevation.axis == old @elevation.axis
+
+  // The satellite flies straight between predictions. Near the zenith, that's far from the arc that
+  // the motors sweep.
+  (start, end) = leg.ends()
+  load = @wind_load(wind)
+  var worst = 0.0
+  for tick in 1..=ticks_per_second {
+    @step(leg, tick, load)
+    satellite = start.part_way_to(end, F64(tick) / F64(ticks_per_second))
+    worst = max(worst, @beam().angle_to(satellite))
+  }
+
+  worst
+}
+
+fn Pedestal.step(edit self, leg: Leg, tick: Tick, load: WindLoad) {
+  claim @azimuth.axis == old @azimuth.axis and @elevation.axis == old @elevation.axis
+
+  @azimuth.step(leg.azimuth.aim(tick), load.azimuth)
+  @elevation.step(leg.elevation.aim(tick), load.elevation)
+}
+
+fn Pedestal.beam(self) -> Ray {
+  ray_at(@azimuth.gear + @azimuth.bend, @elevation.gear + @elevation.bend)
+}
+
+// Its angles are in nanodegrees.
+fn ray_at(azimuth: Int, elevation: Int) -> Ray {
+  Ray.toward(F64(azimuth) / F64(nanos_per_milli), F64(elevation) / F64(nanos_per_milli))
+}
+
+// How hard the wind pushes on each axis, where 1 is the most that a wind of `reference_wind` does.
+type WindLoad { azimuth: F64, elevation: F64 }
+
+const reference_wind = 10_000.0
+
+// A wind from the side turns the dish downwind, and one from ahead tips it up. Either pushes less
+// as the dish rises and turns its edge to the wind.
+fn Pedestal.wind_load(self, wind: Wind) -> WindLoad {
+  facing = @position()
+  push = (F64(wind.speed) / reference_wind).powi(2) * radians(F64(facing.elevation)).cos()
+  off_wind = radians(F64(facing.azimuth - wind.from))
+  WindLoad { azimuth: push * off_wind.sin(), elevation: push * off_wind.cos() }
+}
