@@ -4,8 +4,8 @@
 import ./src/drive { Drive }
 import ./src/leg { Leg }
 import ./src/mount { Mount, Position }
-import ./src/pedestal { Pedestal }
-import ./src/report { Report, Second }
+import ./src/pedestal { Cause, Pedestal }
+import ./src/report { Reason, Report, Second }
 import ./src/route { Plan }
 import ./src/sky { Direction, Wind }
 
@@ -74,17 +74,47 @@ export fn Dish.follow(edit self, lead_in: [Wind], pass: [Direction], winds: [Win
   // **Fit.**
   claim route.fits_if_any_can(result.plan, pass, @mount.azimuth.travel)
 
+  // **Count.**
+  claim result.counts_each_second_once()
+
+  // **Signal.** A second is tracked exactly if the satellite stayed in the beam.
+  claim every second in result.seconds {
+    (second.lost is none) == (second.pointing_error <= F64(@mount.half_beamwidth))
+  }
+
   plan = @plan(pass)
   ready = @waiting_place(pass, plan)
   for wind in lead_in { @pedestal.head_for(ready, wind) }
 
-  var seconds = List<Second>()
+  var seconds = List<Second>(), chase = Chase.setting_out
   for at, wind in winds {
-    pointing_error = @pedestal.track(Leg.of(pass, plan.azimuths, at), wind)
-    seconds.push(Second { position: @position(), cable_twist: @cable_twist(), pointing_error })
+    leg = Leg.of(pass, plan.azimuths, at)
+    if at > 0 and route.is_unwind(plan.azimuths[at - 1], plan.azimuths[at]) { chase = :unwinding }
+    if @pedestal.has_caught(leg, @mount.half_beamwidth) { chase = :caught }
+
+    miss = @pedestal.track(leg, wind)
+    is_in_beam = miss.error <= F64(@mount.half_beamwidth)
+    seconds.push(Second {
+      position: @position(),
+      cable_twist: @cable_twist(),
+      pointing_error: miss.error,
+      lost: if is_in_beam { none } else { blame(miss.cause, chase) },
+    })
   }
 
-  Report { plan, seconds }
+  Report.of(plan, seconds)
+}
+
+// Whether the motors have reached the satellite since they last had to leave it.
+type Chase = setting_out | unwinding | caught
+
+table blame(cause: Cause, chase: Chase) -> Reason {
+  :limit  | _            => :travel_limit
+  :motors | :setting_out => :slewing
+  :motors | :unwinding   => :unwinding
+  :motors | :caught      => :outrun
+  :slack  | _            => :gear_slack
+  :bend   | _            => :flexing
 }
 
 // Where the dish waits for a pass to begin.

@@ -1,4 +1,5 @@
 import ./src/mount { Axis, Frame, Span }
+import ./src/report { Loss }
 
 // Each motor stops 0.31 degrees short of its limits.
 const azimuth_axis = Axis {
@@ -98,4 +99,84 @@ test "the wind bends the dish by the square of its speed, and away from where it
 test "a pass may last one second" {
   var dish = Dish.new(station, place(10, 30))
   expect dish.follow_in_calm(sweep(10, 0, 1)).seconds[0].pointing_error < 0.001
+}
+
+// A satellite that flies east in a straight line, 500 km up, at 7.5 km/s. After 150 seconds it's at
+// its nearest, some kilometers south of the dish.
+fn flyover(kilometers_south: F64) -> List<Direction> {
+  List.filled_by(300, at => {
+    east = 7.5 * F64(at - 150)
+    Direction {
+      azimuth: millidegrees(east.atan2(-kilometers_south)).floor_mod(360_000),
+      elevation: millidegrees((500.0).atan2(east.hypot(kilometers_south))),
+    }
+  })
+}
+
+fn millidegrees(radians: F64) -> Int {
+  (radians.to_degrees() * 1000.0).round().to_int() else panic("an angle is finite")
+}
+
+test "a pass that's well to one side is tracked throughout" {
+  var dish = Dish.new(station, place(0, 30))
+  report = dish.follow_in_calm(flyover(200.0))
+  expect report.tracked_seconds == 300 and report.losses == []
+}
+
+test "an overhead pass outruns the azimuth's motor, which needs 30 seconds to turn round" {
+  var dish = Dish.new(station, place(0, 30))
+  [loss] = dish.follow_in_calm(flyover(10.0)).losses else panic("not one loss")
+  expect loss.reason == :outrun and 143 <= loss.start <= 148 and 170 <= loss.end <= 176
+}
+
+test "a dish with too short a lead-in is still slewing when the pass begins" {
+  // It takes 120 / 6 seconds, and 2 more to start and stop.
+  var dish = Dish.new(station, place(0, 30))
+  report = dish.follow_in_calm(sweep(120, 0, 60), lead_in: 10)
+  expect report.losses == [Loss { start: 0, end: 12, reason: :slewing }]
+}
+
+test "a pass that's longer than the travel loses the time that it takes to unwind" {
+  var dish = Dish.new(station, place(0, 30))
+  report = dish.follow_in_calm(sweep(0, 500, 1_200))
+
+  // It turns back at 270 degrees, and closes on the satellite at 6.5 degrees a second.
+  expect not report.plan.fits
+  expect report.losses == [Loss { start: 541, end: 599, reason: :unwinding }]
+}
+
+test "a satellite that's below the elevation's limit is lost to that limit" {
+  var dish = Dish.new(station, place(0, 30))
+  setting = List.filled_by(100, at => Direction { azimuth: 0, elevation: 10_000 - 100 * at })
+  expect dish.follow_in_calm(setting).losses
+    == [Loss { start: 47, end: 100, reason: :travel_limit }]
+}
+
+test "braking for a limit is blamed on the limit" {
+  // The satellite is within reach until second 20, but the motor needs 4 degrees to stop.
+  narrow = Mount {
+    ..station,
+    azimuth: Axis { ..azimuth_axis, travel: Span { min: -10_000, max: 101_000 } },
+  }
+
+  var dish = Dish.new(narrow, place(0, 30))
+  report = dish.follow_in_calm(sweep(0, 5_000, 25))
+  expect report.losses.last() == Loss { start: 19, end: 25, reason: :travel_limit }
+}
+
+test "a wind that bends the beam off the satellite is blamed on flexing" {
+  var dish = Dish.new(station, place(0, 30))
+  report = dish.follow([], sweep(0, 0, 30), blowing(0, 10) + blowing(20, 10) + blowing(0, 10))
+
+  // The frame swings back through the beam's edge early in the second after the wind drops.
+  expect report.losses == [Loss { start: 10, end: 21, reason: :flexing }]
+}
+
+test "worn gears are blamed for their slack" {
+  worn = Mount { ..station, azimuth: Axis { ..azimuth_axis, slack: 600 } }
+  var dish = Dish.new(worn, place(0, 30))
+
+  // The motor leaves the dish behind at 20 a second, and 116 of azimuth is 100 across the sky.
+  report = dish.follow_in_calm(sweep(0, 20, 60))
+  expect report.losses == [Loss { start: 5, end: 60, reason: :gear_slack }]
 }

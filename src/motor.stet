@@ -63,14 +63,19 @@ pub fn Motor.step(edit self, aim: Aim) {
   fastest = min(@speed + @acceleration, @top_speed)
   chasing = @wanted_speed(aim).clamp(slowest, fastest)
   braking = @speed - @speed.clamp(-@acceleration, @acceleration)
-  @speed = if @is_safe(chasing) { chasing } else { braking }
+  @speed = if @can_stop_from(@position + chasing, chasing) { chasing } else { braking }
   @position += @speed
 }
 
-// Whether the motor could still stop inside both limits after a tick at this speed.
-fn Motor.is_safe(self, speed: Speed) -> Bool {
-  next = @position + speed
-  can_stop(speed, @acceleration, @high - next) and can_stop(-speed, @acceleration, next - @low)
+// Whether an aim is past a limit, or so near that a motor that followed it would have to brake.
+pub fn Motor.is_barred_from(self, aim: Aim) -> Bool {
+  not @can_stop_from(aim.position, aim.speed.clamp(-@top_speed, @top_speed))
+}
+
+// Whether the motor could stop inside both limits, if it had this position and speed.
+fn Motor.can_stop_from(self, position: Int, speed: Speed) -> Bool {
+  can_stop(speed, @acceleration, @high - position)
+    and can_stop(-speed, @acceleration, position - @low)
 }
 
 // The speed that keeps pace with the aim and closes the gap to it. If the aim is out of reach, the

@@ -33,22 +33,52 @@ pub fn Pedestal.head_for(edit self, position: Position, wind: Wind) {
   for tick in 1..=ticks_per_second { @step(leg, tick, load) }
 }
 
-// Follows a leg for its second. Returns the largest pointing error at any tick, in millidegrees.
-pub fn Pedestal.track(edit self, leg: Leg, wind: Wind) -> F64 {
+// Whether both motors are within `tolerance` of where a leg starts, and on its turn.
+pub fn Pedestal.has_caught(self, leg: Leg, tolerance: Int) -> Bool {
+  motors = @motor_position()
+  (motors.azimuth - leg.azimuth.from).abs() <= tolerance
+    and (motors.elevation - leg.elevation.from).abs() <= tolerance
+}
+
+// What did most to put the beam off the satellite.
+pub type Cause = limit | motors | slack | bend
+
+// The largest pointing error at any tick of a second, in millidegrees.
+pub data Miss { error: F64, cause: Cause }
+
+// Follows a leg for its second.
+pub fn Pedestal.track(edit self, leg: Leg, wind: Wind) -> Miss {
   claim @azimuth.axis == old @azimuth.axis and @elevation.axis == old @elevation.axis
 
   // The satellite flies straight between predictions. Near the zenith, that's far from the arc that
   // the motors sweep.
   (start, end) = leg.ends()
   load = @wind_load(wind)
-  var worst = 0.0
+  var worst = Miss { error: 0.0, cause: :motors }
   for tick in 1..=ticks_per_second {
     @step(leg, tick, load)
     satellite = start.part_way_to(end, F64(tick) / F64(ticks_per_second))
-    worst = max(worst, @beam().angle_to(satellite))
+    error = @beam().angle_to(satellite)
+    if error > worst.error {
+      worst = Miss { error, cause: @find_cause(leg, tick, satellite) }
+    }
   }
 
   worst
+}
+
+// Splits the error into the links from the satellite to the beam, and names the longest.
+fn Pedestal.find_cause(self, leg: Leg, tick: Tick, satellite: Ray) -> Cause {
+  motors = ray_at(@azimuth.motor.position, @elevation.motor.position)
+  gears = ray_at(@azimuth.gear, @elevation.gear)
+  (lag, slack, bend) = (satellite.angle_to(motors), motors.angle_to(gears), gears.angle_to(@beam()))
+  if lag < max(slack, bend) {
+    return if slack > bend { :slack } else { :bend }
+  }
+
+  is_barred = @azimuth.motor.is_barred_from(leg.azimuth.aim(tick))
+    or @elevation.motor.is_barred_from(leg.elevation.aim(tick))
+  if is_barred { :limit } else { :motors }
 }
 
 fn Pedestal.step(edit self, leg: Leg, tick: Tick, load: WindLoad) {
