@@ -4,10 +4,11 @@
 import ./src/drive { Drive }
 import ./src/leg { Leg }
 import ./src/mount { Mount, Position }
-import ./src/pedestal { Cause, Pedestal }
+import ./src/pedestal { Cause, Miss, Pedestal }
 import ./src/report { Reason, Report, Second }
 import ./src/route { Plan }
 import ./src/sky { Direction, Wind }
+import ./src/storm { Retreat, Watch }
 
 // Why a dish can't be made.
 pub type BadMount =
@@ -15,9 +16,12 @@ pub type BadMount =
   | no_azimuth_travel
   | no_elevation_travel
   | start_outside_travel
+  | storm_position_outside_travel
+  // The wind that ends a retreat has to be weaker than the one that starts it.
+  | calm_not_below_retreat
 
 // An antenna, which keeps its place from one pass to the next.
-pub type Dish { mount: Mount, pedestal: Pedestal }
+pub type Dish { mount: Mount, pedestal: Pedestal, watch: Watch }
   claim @pedestal.is_built_to(@mount)
   claim every method { @mount == old @mount }
 
@@ -28,13 +32,15 @@ export fn Dish.new(mount: Mount, start: Position) -> Dish fails BadMount {
   if not mount.azimuth.has_room() { fail :no_azimuth_travel }
   if not mount.elevation.has_room() { fail :no_elevation_travel }
   if not mount.allows(start) { fail :start_outside_travel }
+  if not mount.allows(mount.storm.position) { fail :storm_position_outside_travel }
+  if mount.storm.calm_wind >= mount.storm.retreat_wind { fail :calm_not_below_retreat }
 
   pedestal = Pedestal {
     azimuth: Drive.new(mount.azimuth, start.azimuth),
     elevation: Drive.new(mount.elevation, start.elevation),
   }
 
-  Dish { mount, pedestal }
+  Dish { mount, pedestal, watch: Watch.new() }
 }
 
 // Where the dish points, including the slack and the bend.
@@ -53,6 +59,9 @@ spec fn is_within_limits(position: Position, mount: Mount) -> Bool {
 // How far the cables are wound clockwise from hanging straight.
 export fn Dish.cable_twist(self) -> Int { @pedestal.azimuth.twist() }
 
+// Whether the dish is in its storm position, or on the way there.
+export fn Dish.is_sheltering(self) -> Bool { @watch.is_sheltering() }
+
 // Chooses the turns for a pass that has one direction for each second, without moving the dish.
 export fn Dish.plan(self, pass: [Direction]) -> Plan {
   // **Fit.**
@@ -63,7 +72,7 @@ export fn Dish.plan(self, pass: [Direction]) -> Plan {
 
 // Plans a pass, turns toward its start during the lead-in, and then follows it. Each list has one
 // item for each second: `lead_in` has the wind from now until the pass begins, and `winds` has the
-// wind during the pass. If the pass is empty, the dish stays where it is.
+// wind during the pass. If the pass is empty, the dish only moves for a storm.
 export fn Dish.follow(edit self, lead_in: [Wind], pass: [Direction], winds: [Wind]) -> Report {
   require winds.size == pass.size, "the pass needs one wind for each direction"
   claim result.seconds.size == pass.size
@@ -77,32 +86,76 @@ export fn Dish.follow(edit self, lead_in: [Wind], pass: [Direction], winds: [Win
   // **Count.**
   claim result.counts_each_second_once()
 
-  // **Signal.** A second is tracked exactly if the satellite stayed in the beam.
-  claim every second in result.seconds {
-    (second.lost is none) == (second.pointing_error <= F64(@mount.half_beamwidth))
+  // **Signal.** Outside a storm, a second is tracked exactly if the satellite stayed in the beam.
+  claim every second in result.seconds { is_judged_fairly(second, @mount) }
+
+  // **Storm.** No second is tracked in a storm wind, and none is blamed on a storm that never blew.
+  claim every at, wind in winds {
+    if wind.speed >= @mount.storm.retreat_wind { result.seconds[at].lost is some(:storm) }
+  }
+
+  claim if not (old self).is_sheltering()
+      and has_no_storm(lead_in, @mount)
+      and has_no_storm(winds, @mount) {
+    every second in result.seconds { second.lost is not some(:storm) }
   }
 
   plan = @plan(pass)
-  ready = @waiting_place(pass, plan)
-  for wind in lead_in { @pedestal.head_for(ready, wind) }
+  var retreats = List<Retreat>(), ready = @waiting_place(pass, plan)
+  for at, wind in lead_in {
+    @watch.observe(wind.speed, @mount.storm)
+    @pedestal.head_for(if @is_sheltering() { @mount.storm.position } else { ready }, wind)
+    @note_retreat(edit retreats, at - lead_in.size)
+
+    // With no pass to get ready for, there's no reason to come back from a storm.
+    if @is_sheltering() and pass.is_empty() { ready = @mount.storm.position }
+  }
 
   var seconds = List<Second>(), chase = Chase.setting_out
   for at, wind in winds {
-    leg = Leg.of(pass, plan.azimuths, at)
     if at > 0 and route.is_unwind(plan.azimuths[at - 1], plan.azimuths[at]) { chase = :unwinding }
-    if @pedestal.has_caught(leg, @mount.half_beamwidth) { chase = :caught }
-
-    miss = @pedestal.track(leg, wind)
-    is_in_beam = miss.error <= F64(@mount.half_beamwidth)
-    seconds.push(Second {
-      position: @position(),
-      cable_twist: @cable_twist(),
-      pointing_error: miss.error,
-      lost: if is_in_beam { none } else { blame(miss.cause, chase) },
-    })
+    seconds.push(@follow_leg(Leg.of(pass, plan.azimuths, at), wind, edit chase))
+    @note_retreat(edit retreats, at)
   }
 
-  Report.of(plan, seconds)
+  Report.of(plan, seconds, retreats)
+}
+
+spec fn is_judged_fairly(second: Second, mount: Mount) -> Bool {
+  second.lost is some(:storm)
+    or (second.lost is none) == (second.pointing_error <= F64(mount.half_beamwidth))
+}
+
+spec fn has_no_storm(winds: [Wind], mount: Mount) -> Bool {
+  every wind in winds { wind.speed < mount.storm.retreat_wind }
+}
+
+// Runs one second of a pass.
+fn Dish.follow_leg(edit self, leg: Leg, wind: Wind, edit chase: Chase) -> Second {
+  @watch.observe(wind.speed, @mount.storm)
+  if @pedestal.has_caught(leg, @mount.half_beamwidth) { chase = :caught }
+  if @is_sheltering() { chase = :setting_out }
+
+  orders = if @is_sheltering() { Leg.staying_at(@mount.storm.position) } else { leg }
+  miss = @pedestal.track(leg, orders, wind)
+  Second {
+    position: @position(),
+    cable_twist: @cable_twist(),
+    pointing_error: miss.error,
+    lost: @judge(miss, chase),
+  }
+}
+
+// Why a second was lost, or none if it was tracked.
+fn Dish.judge(self, miss: Miss, chase: Chase) -> Reason? {
+  if @is_sheltering() { return :storm }
+  if miss.error <= F64(@mount.half_beamwidth) { none } else { blame(miss.cause, chase) }
+}
+
+// Records the second that has just ended, if the dish spent it sheltering.
+fn Dish.note_retreat(self, edit retreats: List<Retreat>, second: Int) {
+  if not @is_sheltering() { return }
+  storm.record(edit retreats, second, @pedestal.is_resting_at(@mount.storm.position))
 }
 
 // Whether the motors have reached the satellite since they last had to leave it.

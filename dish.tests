@@ -1,4 +1,4 @@
-import ./src/mount { Axis, Frame, Span }
+import ./src/mount { Axis, Frame, Span, Storm }
 import ./src/report { Loss }
 
 // Each motor stops 0.31 degrees short of its limits.
@@ -14,6 +14,12 @@ const station = Mount {
   azimuth: azimuth_axis,
   elevation: Axis { ..azimuth_axis, travel: Span { min: 5_000, max: 90_000 }, max_speed: 3_000 },
   half_beamwidth: 100,
+  storm: Storm {
+    position: place(0, 90),
+    retreat_wind: 25_000,
+    calm_wind: 15_000,
+    calm_seconds: 30,
+  },
 }
 
 // Makes a position from whole degrees.
@@ -179,4 +185,50 @@ test "worn gears are blamed for their slack" {
   // The motor leaves the dish behind at 20 a second, and 116 of azimuth is 100 across the sky.
   report = dish.follow_in_calm(sweep(0, 20, 60))
   expect report.losses == [Loss { start: 5, end: 60, reason: :gear_slack }]
+}
+
+test "a storm rule that can't work is refused" {
+  unreachable = Mount { ..station, storm: Storm { ..station.storm, position: place(0, 91) } }
+  expect Dish.new(unreachable, place(0, 30)) fails :storm_position_outside_travel
+  restless = Mount { ..station, storm: Storm { ..station.storm, calm_wind: 25_000 } }
+  expect Dish.new(restless, place(0, 30)) fails :calm_not_below_retreat
+}
+
+test "a gust sends the dish to its storm position until the calm has lasted, and then it returns" {
+  var dish = Dish.new(station, place(60, 30))
+  winds = blowing(0, 10) + blowing(25, 1) + blowing(16, 9) + blowing(0, 80)
+  report = dish.follow([], sweep(60, 0, 100), winds)
+
+  // The elevation takes 59.69 / 3 seconds each way, and 1 more to start and stop.
+  expect report.retreats == [Retreat { start: 10, end: 50, stowed_at: 30 }]
+  expect report.seconds[49].position == Position { azimuth: 10, elevation: 89_680 }
+  expect report.losses
+    == [Loss { start: 10, end: 50, reason: :storm }, Loss { start: 50, end: 71, reason: :slewing }]
+}
+
+test "a retreat in the lead-in has negative times, and may end before the dish is stowed" {
+  var dish = Dish.new(station, place(300, 30))
+  report = dish.follow(blowing(30, 1) + blowing(0, 99), sweep(300, 0, 10), blowing(0, 10))
+  expect report.retreats == [Retreat { start: -100, end: -69, stowed_at: none }]
+  expect report.tracked_seconds == 10
+}
+
+test "a storm carries over from one pass to the next" {
+  var dish = Dish.new(station, place(0, 30))
+  first = dish.follow([], sweep(0, 0, 20), blowing(30, 1) + blowing(0, 19))
+  expect first.retreats == [Retreat { start: 0, end: 20, stowed_at: none }] and dish.is_sheltering()
+  second = dish.follow_in_calm(sweep(0, 0, 20), lead_in: 5)
+  expect second.retreats == [Retreat { start: -5, end: 6, stowed_at: -5 }]
+  expect not dish.is_sheltering()
+}
+
+test "with no pass to follow, the dish stays in its storm position after each storm" {
+  var dish = Dish.new(station, place(60, 30))
+  squall = blowing(30, 5) + blowing(0, 95)
+  expect dish.follow(squall + squall, [], []).retreats == [
+    Retreat { start: -200, end: -165, stowed_at: -180 },
+    Retreat { start: -100, end: -65, stowed_at: -100 },
+  ]
+
+  expect dish.position() == Position { azimuth: 10, elevation: 89_680 }
 }

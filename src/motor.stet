@@ -67,6 +67,11 @@ pub fn Motor.step(edit self, aim: Aim) {
   @position += @speed
 }
 
+// Whether the motor has stopped as near to an angle as it can go.
+pub fn Motor.is_resting_at(self, angle: Angle) -> Bool {
+  @speed == 0 and @position == (angle * nanos_per_milli).clamp(@low, @high)
+}
+
 // Whether an aim is past a limit, or so near that a motor that followed it would have to brake.
 pub fn Motor.is_barred_from(self, aim: Aim) -> Bool {
   not @can_stop_from(aim.position, aim.speed.clamp(-@top_speed, @top_speed))

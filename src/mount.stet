@@ -1,5 +1,7 @@
 // What the caller says about its antenna. Angles are in millidegrees.
 
+import ./sky { WindSpeed }
+
 // An axis's angle. An azimuth isn't wrapped, so 370 degrees is one turn further round than 10.
 pub type Angle = Int where -720_000 <= it <= 720_000
 
@@ -59,12 +61,24 @@ pub fn Axis.reach(self) -> Span {
 // Where the two axes stand.
 pub data Position { azimuth: Angle, elevation: Angle }
 
+// When the dish gives up tracking to shelter from the wind. Its speeds are in millimeters a second.
+pub data Storm {
+  // Where it shelters. The azimuth isn't wrapped.
+  position: Position,
+  // It retreats as soon as the wind is this strong.
+  retreat_wind: WindSpeed,
+  // It comes back once the wind has stayed at or below `calm_wind` for `calm_seconds`.
+  calm_wind: WindSpeed,
+  calm_seconds: Size,
+}
+
 pub data Mount {
   // Its cables hang straight in the middle of this axis's travel.
   azimuth: Axis,
   elevation: Axis,
   // The most that the dish can be off the satellite and still have a signal.
   half_beamwidth: Int where 0 <= it <= 180_000,
+  storm: Storm,
 }
 
 // Whether a position is inside the travel limits.

@@ -24,6 +24,11 @@ pub fn Pedestal.motor_position(self) -> Position {
   }
 }
 
+pub fn Pedestal.is_resting_at(self, position: Position) -> Bool {
+  @azimuth.motor.is_resting_at(position.azimuth)
+    and @elevation.motor.is_resting_at(position.elevation)
+}
+
 // Heads for a position for one second.
 pub fn Pedestal.head_for(edit self, position: Position, wind: Wind) {
   claim @azimuth.axis == old @azimuth.axis and @elevation.axis == old @elevation.axis
@@ -46,8 +51,9 @@ pub type Cause = limit | motors | slack | bend
 // The largest pointing error at any tick of a second, in millidegrees.
 pub data Miss { error: F64, cause: Cause }
 
-// Follows a leg for its second.
-pub fn Pedestal.track(edit self, leg: Leg, wind: Wind) -> Miss {
+// Drives the motors along `orders` for one second, and measures the beam against a satellite that
+// flies along `leg`. The two differ only in a storm.
+pub fn Pedestal.track(edit self, leg: Leg, orders: Leg, wind: Wind) -> Miss {
   claim @azimuth.axis == old @azimuth.axis and @elevation.axis == old @elevation.axis
 
   // The satellite flies straight between predictions. Near the zenith, that's far from the arc that
@@ -56,7 +62,7 @@ pub fn Pedestal.track(edit self, leg: Leg, wind: Wind) -> Miss {
   load = @wind_load(wind)
   var worst = Miss { error: 0.0, cause: :motors }
   for tick in 1..=ticks_per_second {
-    @step(leg, tick, load)
+    @step(orders, tick, load)
     satellite = start.part_way_to(end, F64(tick) / F64(ticks_per_second))
     error = @beam().angle_to(satellite)
     if error > worst.error {

@@ -2,9 +2,12 @@
 
 import ./mount { Position }
 import ./route { Plan }
+import ./storm { Retreat }
 
 // Why the signal was lost.
 pub type Reason =
+  // The dish was in its storm position, or on the way there.
+  | storm
   // The satellite was past a limit on this turn, or a motor had to brake for one.
   | travel_limit
   // The dish was going the long way round, to free its cables.
@@ -41,6 +44,8 @@ pub data Report {
   tracked_seconds: Int,
   // All of the other seconds, in order.
   losses: List<Loss>,
+  // Those of the lead-in and the pass, in order.
+  retreats: List<Retreat>,
 }
 
 // Whether each second is counted once, as tracked or in a loss that has its reason.
@@ -62,12 +67,17 @@ pub spec fn lists_each_loss_once(losses: [Loss], seconds: [Second]) -> Bool {
     }
 }
 
-pub fn Report.of(take plan: Plan, take seconds: List<Second>) -> Report {
+pub fn Report.of(
+  take plan: Plan,
+  take seconds: List<Second>,
+  take retreats: List<Retreat>,
+) -> Report {
   claim result.plan == plan and identical(result.seconds, seconds)
   claim result.counts_each_second_once()
 
   losses = find_losses(seconds)
-  Report { plan, tracked_seconds: seconds.count(second => second.lost is none), seconds, losses }
+  tracked_seconds = seconds.count(second => second.lost is none)
+  Report { plan, seconds, tracked_seconds, losses, retreats }
 }
 
 fn find_losses(seconds: [Second]) -> List<Loss> {

@@ -10,10 +10,13 @@ pub type Elevation = Int where -90_000 <= it <= 90_000
 // Where the satellite is at the start of one second of a pass.
 pub data Direction { azimuth: Bearing, elevation: Elevation }
 
+// Millimeters a second.
+pub type WindSpeed = Size
+
 // The wind during one second.
 pub data Wind {
   // In millimeters a second.
-  speed: Int where 0 <= it <= 1_000_000,
+  speed: WindSpeed,
   // Where it blows from.
   from: Bearing,
 }

@@ -21,6 +21,12 @@ static dish_Mount station(void) {
   };
   dish_Mount mount = {.azimuth = axis, .elevation = axis, .half_beamwidth = 100};
   mount.elevation.travel = (dish_Span){.min = 5000, .max = 90000};
+  mount.storm = (dish_Storm){
+    .position = {.azimuth = 0, .elevation = 90000},
+    .retreat_wind = 25000,
+    .calm_wind = 15000,
+    .calm_seconds = 30,
+  };
   return mount;
 }
 
