@@ -1,6 +1,9 @@
 // Simulates a ground antenna as it follows satellite passes. The caller works out the orbits and
 // keeps the real hardware. Every angle is in millidegrees.
 
+// A panic would end the C program, unless it makes its calls inside dish_TRY.
+must only panic explicitly
+
 import ./src/drive { Drive }
 import ./src/leg { Leg }
 import ./src/mount { Mount, Position }

@@ -232,3 +232,56 @@ test "with no pass to follow, the dish stays in its storm position after each st
 
   expect dish.position() == Position { azimuth: 10, elevation: 89_680 }
 }
+
+// A lead-in and a pass, in which anything may change from one second to the next.
+type Job {
+  lead_in: List<Wind> where it.size <= 20,
+  pass: List<(Direction, Wind)> where it.size <= 20,
+}
+
+type Jobs = List<Job> where it.size <= 3
+
+// Gives a generated axis enough travel to be accepted, by taking away some of its play.
+fn usable(axis: Axis) -> Axis {
+  (a, b) = (axis.travel.min, axis.travel.max)
+  ordered = Axis { ..axis, travel: Span { min: min(a, b), max: max(a, b) } }
+  if ordered.has_room() { return ordered }
+  Axis { ..ordered, slack: 0, frame: Frame { ..axis.frame, max_bend: (b - a).abs() / 3 / 2 } }
+}
+
+test "any mount keeps its limits and its count in any weather" (drawn: Mount, jobs: Jobs) {
+  (azimuth, elevation) = (usable(drawn.azimuth), usable(drawn.elevation))
+  storm = Storm {
+    ..drawn.storm,
+    position: Position { azimuth: azimuth.travel.max, elevation: elevation.travel.max },
+    retreat_wind: max(drawn.storm.retreat_wind, 1),
+    calm_wind: drawn.storm.retreat_wind / 2,
+  }
+
+  start = Position { azimuth: azimuth.travel.min, elevation: elevation.travel.min }
+  var dish = Dish.new(Mount { ..drawn, azimuth, elevation, storm }, start)
+  for job in jobs {
+    report = dish.follow(job.lead_in, job.pass.map(item => item.0), job.pass.map(item => item.1))
+    for at, second in report.seconds {
+      expect azimuth.travel.min <= second.position.azimuth <= azimuth.travel.max
+      expect elevation.travel.min <= second.position.elevation <= elevation.travel.max
+      expect 0.0 <= second.pointing_error <= 180_000.0
+
+      losses = report.losses.filter(loss => loss.start <= at < loss.end)
+      expect losses.size <= 1 and losses.first()?.reason == second.lost
+      retreats = report.retreats.count(retreat => retreat.start <= at < retreat.end)
+      expect retreats == if second.lost is some(:storm) { 1 } else { 0 }
+    }
+  }
+}
+
+test "the stiffest frame in the strongest wind still gives a pointing error" {
+  most = Int.max_value()
+  frame = Frame { frequency: most, damping: each(0, most), wind_bend: 360_000, max_bend: 300 }
+  storm = Storm { ..station.storm, retreat_wind: 1 << 56 }
+  var dish =
+    Dish.new(Mount { ..station, azimuth: Axis { ..azimuth_axis, frame }, storm }, place(0, 30))
+  gale = List.filled(5, Wind { speed: (1 << 56) - 1, from: 90_000 })
+  report = dish.follow([], sweep(0, 0, 10), gale + blowing(0, 5))
+  expect report.seconds.all(second => second.pointing_error < 500.0)
+}

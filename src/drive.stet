@@ -9,7 +9,7 @@ pub type Drive {
   pub readonly axis: Axis,
   pub readonly motor: Motor,
   pub readonly gear: Nanodegrees,
-  gear_speed: Int where it.abs() <= 1_440_000_000_000 = 0,
+  gear_speed: Int where -1_440_000_000_000 <= it <= 1_440_000_000_000 = 0,
   pub readonly bend: Nanodegrees = 0,
   bend_speed: F64 = 0.0,
 }

@@ -2,14 +2,11 @@
 
 import ./motor { Aim, nanos_per_milli, ticks_per_second }
 import ./mount { Position }
-import ./route
+import ./route { Heading }
 import ./sky { Direction, Ray, full_turn, half_turn }
 
 // One axis's part, in millidegrees. It starts at `from`, and moves steadily by `by`.
-pub data Sweep {
-  from: Int where it.abs() <= 3 * full_turn,
-  by: Int where it.abs() <= half_turn = 0,
-}
+pub data Sweep { from: Heading, by: Int where -half_turn <= it <= half_turn = 0 }
 
 pub data Leg { azimuth: Sweep, elevation: Sweep }
 
@@ -27,7 +24,7 @@ pub fn Leg.staying_at(position: Position) -> Leg {
 
 // One second of a pass, along the planned azimuths. The last second has no direction to end at, so
 // it carries on as the one before it did.
-pub fn Leg.of(pass: [Direction], azimuths: [Int], at: Size) -> Leg {
+pub fn Leg.of(pass: [Direction], azimuths: [Heading], at: Size) -> Leg {
   require at < pass.size, azimuths.size == pass.size
 
   next = min(at + 1, pass.size - 1)
@@ -42,7 +39,7 @@ pub fn Leg.of(pass: [Direction], azimuths: [Int], at: Size) -> Leg {
 }
 
 // How far the satellite moves between two planned azimuths, leaving out any unwinding.
-fn short_way(from: Int, to: Int) -> Int {
+fn short_way(from: Heading, to: Heading) -> Int {
   if not route.is_unwind(from, to) { return to - from }
   (to - from + half_turn).floor_mod(full_turn) - half_turn
 }

@@ -7,6 +7,9 @@ pub const nanos_per_milli = 1_000_000
 
 pub type Nanodegrees = Int where -720_000_000_000 <= it <= 720_000_000_000
 
+// In nanodegrees too, but it may be beyond any motor's reach.
+pub type Place = Int where -10_000_000_000_000 <= it <= 10_000_000_000_000
+
 // Nanodegrees a tick.
 pub type Speed = Int where -3_600_000_000 <= it <= 3_600_000_000
 
@@ -15,7 +18,7 @@ pub type Acceleration = Int where 1 <= it <= 36_000_000
 
 // Where a motor should be at the end of a tick, in nanodegrees, and how far that place moves in
 // each tick. It may be out of the motor's reach.
-pub data Aim { position: Int where it.abs() <= 10_000_000_000_000, speed: Speed = 0 }
+pub data Aim { position: Place, speed: Speed = 0 }
 
 pub type Motor {
   pub readonly low: Nanodegrees,
@@ -63,6 +66,10 @@ pub fn Motor.step(edit self, aim: Aim) {
   fastest = min(@speed + @acceleration, @top_speed)
   chasing = @wanted_speed(aim).clamp(slowest, fastest)
   braking = @speed - @speed.clamp(-@acceleration, @acceleration)
+
+  // There's always room to brake.
+  prove @can_stop_from(@position + braking, braking)
+
   @speed = if @can_stop_from(@position + chasing, chasing) { chasing } else { braking }
   @position += @speed
 }
@@ -78,7 +85,7 @@ pub fn Motor.is_barred_from(self, aim: Aim) -> Bool {
 }
 
 // Whether the motor could stop inside both limits, if it had this position and speed.
-fn Motor.can_stop_from(self, position: Int, speed: Speed) -> Bool {
+fn Motor.can_stop_from(self, position: Place, speed: Speed) -> Bool {
   can_stop(speed, @acceleration, @high - position)
     and can_stop(-speed, @acceleration, position - @low)
 }

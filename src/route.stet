@@ -8,6 +8,9 @@ import arrays
 import ./mount { Angle, Axis, Span }
 import ./sky { Direction, full_turn, half_turn }
 
+// An azimuth that isn't wrapped, on any turn from a whole one past each end of an Angle's range.
+pub type Heading = Int where -1_080_000 <= it <= 1_080_000
+
 // How the dish will follow a pass.
 pub data Plan {
   // The whole turns that are added to the pass's first azimuth. It's 0 for an empty pass.
@@ -16,17 +19,17 @@ pub data Plan {
   fits: Bool,
   // The azimuth to aim at in each second, which isn't wrapped. If one is past a limit, the dish
   // waits at that limit. A jump of more than half a turn is an unwind.
-  azimuths: List<Int>,
+  azimuths: List<Heading>,
 }
 
 // Whether a route points the same way as the pass in every second.
-pub spec fn points_along(route: [Int], pass: [Direction]) -> Bool {
+pub spec fn points_along(route: [Heading], pass: [Direction]) -> Bool {
   route.size == pass.size
     and every at in 0..pass.size { (route[at] - pass[at].azimuth) % 360_000 == 0 }
 }
 
 // Whether a route stays inside the limits and never unwinds.
-pub spec fn stays_inside(route: [Int], limits: Span) -> Bool {
+pub spec fn stays_inside(route: [Heading], limits: Span) -> Bool {
   (every at in 0..route.size { limits.min <= route[at] <= limits.max })
     and every at in 1..route.size { -180_000 <= route[at] - route[at - 1] <= 180_000 }
 }
@@ -37,7 +40,7 @@ pub spec fn fits_if_any_can(chosen: Plan, pass: [Direction], limits: Span) -> Bo
   points_along(chosen.azimuths, pass)
     and (pass.size == 0 or chosen.azimuths[0] == pass[0].azimuth + chosen.starting_turn * 360_000)
     and chosen.fits == stays_inside(chosen.azimuths, limits)
-    and every other: List<Int> {
+    and every other: List<Heading> {
       if points_along(other, pass) and stays_inside(other, limits) { chosen.fits }
     }
 }
@@ -61,9 +64,9 @@ pub fn plan(pass: [Direction], azimuth: Axis, elevation: Axis, from: Angle) -> P
   Plan { starting_turn, fits: is_fit(route, azimuth.travel), azimuths: route }
 }
 
-pub fn is_unwind(from: Int, to: Int) -> Bool { (to - from).abs() > half_turn }
+pub fn is_unwind(from: Heading, to: Heading) -> Bool { (to - from).abs() > half_turn }
 
-fn is_fit(route: [Int], limits: Span) -> Bool {
+fn is_fit(route: [Heading], limits: Span) -> Bool {
   claim result == stays_inside(route, limits)
 
   for at, azimuth in route {
@@ -84,7 +87,7 @@ fn Costs.of_second(self, direction: Direction, azimuth: Int) -> Size {
   if @visible.has(direction.elevation) and not @allowed.has(azimuth) { 1 } else { 0 }
 }
 
-fn Costs.of_move(self, from: Int, to: Int) -> Size {
+fn Costs.of_move(self, from: Heading, to: Heading) -> Size {
   claim (result == 0) == (-half_turn <= to - from <= half_turn)
 
   if not is_unwind(from, to) { return 0 }
@@ -97,7 +100,7 @@ const lane_count = 6
 type Lane = Int where 0 <= it < lane_count
 const lanes: [Lane; lane_count] = [0, 1, 2, 3, 4, 5]
 
-fn azimuth_in(lane: Lane, direction: Direction) -> Int {
+fn azimuth_in(lane: Lane, direction: Direction) -> Heading {
   direction.azimuth + (lowest_turn + lane) * full_turn
 }
 
@@ -105,9 +108,9 @@ fn azimuth_in(lane: Lane, direction: Direction) -> Int {
 type Outlook = [Size; lane_count]
 
 // Returns the route that costs least. Of those that tie, it starts nearest to `from`.
-fn cheapest_route(pass: [Direction], costs: Costs, from: Angle) -> List<Int> {
+fn cheapest_route(pass: [Direction], costs: Costs, from: Angle) -> List<Heading> {
   claim points_along(result, pass)
-  claim every other: List<Int> {
+  claim every other: List<Heading> {
     if costs.visible == whole_sky
         and points_along(other, pass)
         and stays_inside(other, costs.allowed) {
@@ -117,7 +120,7 @@ fn cheapest_route(pass: [Direction], costs: Costs, from: Angle) -> List<Int> {
 
   outlooks = find_outlooks(pass, costs)
   spec is_free = pass.size > 0 and outlooks[0].has(0)
-  prove every other: List<Int> {
+  prove every other: List<Heading> {
     if pass.size > 0 and points_along(other, pass) and stays_inside(other, costs.allowed) {
       is_free
     }
@@ -125,7 +128,7 @@ fn cheapest_route(pass: [Direction], costs: Costs, from: Angle) -> List<Int> {
     fit_costs_nothing(other, pass, costs, outlooks, 0)
   }
 
-  var route = List<Int>(), lane: Lane = 0
+  var route = List<Heading>(), lane: Lane = 0
   for at, direction in pass {
     invariant route.size == at and points_along(route, pass[..at])
     invariant if at > 0 { route[at - 1] == azimuth_in(lane, pass[at - 1]) }
@@ -172,7 +175,8 @@ fn find_outlook(pass: [Direction], at: Size, later: Outlook, costs: Costs) -> Ou
     now = costs.of_second(pass[at], azimuth)
     next = pass.get(at + 1) else return now
     onward = next_lane(azimuth, next, later, costs)
-    now + costs.of_move(azimuth, azimuth_in(onward, next)) + later[onward]
+    total = now + costs.of_move(azimuth, azimuth_in(onward, next)) + later[onward]
+    Size.of(total) else panic("no pass that fits in memory costs this much")
   })
 }
 
@@ -184,7 +188,7 @@ fn first_lane(from: Angle, direction: Direction, outlook: Outlook) -> Lane {
 
 // Where it costs the same to unwind now or later, this unwinds now. Otherwise the dish would wait
 // at a limit while the satellite crossed a gap in its travel, and only then set off.
-fn next_lane(from: Int, direction: Direction, outlook: Outlook, costs: Costs) -> Lane {
+fn next_lane(from: Heading, direction: Direction, outlook: Outlook, costs: Costs) -> Lane {
   claim can_go_on_free(from, direction, outlook)
     == (not is_unwind(from, azimuth_in(result, direction)) and outlook[result] == 0)
 

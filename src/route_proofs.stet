@@ -36,7 +36,7 @@ spec fn lane_of(azimuth: Int, direction: Direction) -> Int {
 }
 
 proof fn fit_costs_nothing(
-  route: [Int],
+  route: [Heading],
   pass: [Direction],
   costs: Costs,
   outlooks: [Outlook],
