@@ -1,7 +1,7 @@
 // Simulates a ground antenna as it follows satellite passes. The caller works out the orbits and
 // keeps the real hardware. Every angle is in millidegrees.
 
-// A panic would end the C program, unless it makes its calls inside dish_TRY.
+// A panic would end the C program, unless it calls the dish_try_ form of each function.
 must only panic explicitly
 
 import ./src/drive { Drive }
@@ -77,7 +77,7 @@ export fn Dish.plan(self, pass: [Direction]) -> Plan {
 // item for each second: `lead_in` has the wind from now until the pass begins, and `winds` has the
 // wind during the pass. If the pass is empty, the dish only moves for a storm.
 export fn Dish.follow(edit self, lead_in: [Wind], pass: [Direction], winds: [Wind]) -> Report {
-  require winds.size == pass.size, "the pass needs one wind for each direction"
+  require winds.size == pass.size
   claim result.seconds.size == pass.size
 
   // **Travel.**

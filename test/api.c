@@ -1,6 +1,7 @@
 // Checks what crosses between C and the library.
 #include <stdio.h>
 #include <stdlib.h>
+#include <string.h>
 #include "dish.h"
 
 #define EXPECT(is_true) \
@@ -48,7 +49,7 @@ static void test_bad_mounts(void) {
   // A number that's out of its range stops the call.
   mount = station();
   mount.azimuth.max_speed = 0;
-  EXPECT(dish_TRY(NULL, made = dish_Dish_new(&mount, &start)) != dish_RETURNED);
+  EXPECT(dish_try_Dish_new(NULL, &mount, &start, &made) != dish_RETURNED);
 }
 
 static void test_plan(void) {
@@ -62,7 +63,58 @@ static void test_plan(void) {
   dish_drop_Plan(&plan);
 }
 
+// A call with a bad prediction, or the wrong number of winds, is stopped before the dish has moved.
+static void test_bad_passes(void) {
+  dish_Dish dish = new_dish();
+  dish_Direction pass[] = {{0, 30000}, {360001, 30000}};
+  dish_Wind winds[] = {{30000, 0}, {30000, 0}};
+  dish_WindSlice two_winds = {winds, 2};
+  dish_DirectionSlice bad = {pass, 2}, too_short = {pass, 1};
+  dish_Report report;
+  EXPECT(dish_try_Dish_follow(NULL, &dish, two_winds, bad, two_winds, &report) != dish_RETURNED);
+  EXPECT(dish_try_Dish_follow(NULL, &dish, two_winds, too_short, two_winds, &report) != dish_RETURNED);
+  EXPECT(strstr(dish_stopped(), "winds.size == pass.size"));
+  EXPECT(dish_Dish_position(&dish).azimuth == start.azimuth && !dish_Dish_is_sheltering(&dish));
+}
+
+// The satellite circles the dish once an hour for a whole day, and there's one gust at noon.
+static void test_a_whole_day(void) {
+  enum { DAY = 86400 };
+  static dish_Direction pass[DAY];
+  static dish_Wind winds[DAY];
+  for (int at = 0; at < DAY; at++) {
+    pass[at] = (dish_Direction){(start.azimuth + at * 100) % 360000, start.elevation};
+    winds[at] = (dish_Wind){at == DAY / 2 ? 30000 : 5000, 0};
+  }
+
+  dish_Dish dish = new_dish();
+  dish_Report report = dish_Dish_follow(&dish, (dish_WindSlice){winds, 120}, (dish_DirectionSlice){pass, DAY},
+                                        (dish_WindSlice){winds, DAY});
+  EXPECT(!report.plan.fits && report.seconds.size == DAY);
+  EXPECT(report.retreats.size == 1 && report.retreats.data[0].start == DAY / 2);
+
+  int64_t lost = 0, unwinds = 0;
+  for (size_t i = 0; i < report.losses.size; i++) {
+    dish_Loss loss = report.losses.data[i];
+    lost += loss.end - loss.start;
+    unwinds += loss.reason == dish_Reason_unwinding;
+  }
+  EXPECT(report.tracked_seconds + lost == DAY);
+
+  // It starts at -60 degrees and has to end by 360, which takes 23 unwinds of about a minute each.
+  EXPECT(unwinds == 23 && lost < 25 * 62);
+
+  for (int at = 0; at < DAY; at++) {
+    dish_Position position = report.seconds.data[at].position;
+    EXPECT(-90000 <= position.azimuth && position.azimuth <= 360000);
+    EXPECT(5000 <= position.elevation && position.elevation <= 90000);
+  }
+  dish_drop_Report(&report);
+}
+
 int main(void) {
   test_bad_mounts();
   test_plan();
+  test_bad_passes();
+  test_a_whole_day();
 }
