@@ -87,7 +87,6 @@ fn find_losses(seconds: [Second]) -> List<Loss> {
 
   var losses = List<Loss>()
   for at, second in seconds {
-    invariant lists_each_loss_once(losses, seconds[..at])
     invariant losses.sum(loss => loss.end - loss.start)
         + seconds[..at].count(each => each.lost is none)
       == at

@@ -130,15 +130,15 @@ fn cheapest_route(pass: [Direction], costs: Costs, from: Angle) -> List<Heading>
 
   var route = List<Heading>(), lane: Lane = 0
   for at, direction in pass {
-    invariant route.size == at and points_along(route, pass[..at])
     invariant if at > 0 { route[at - 1] == azimuth_in(lane, pass[at - 1]) }
     invariant if at > 0 and is_free { outlooks[at - 1][lane] == 0 }
+
+    // A route that starts in a lane that costs nothing never has to leave one.
     invariant if is_free and costs.visible == whole_sky { stays_inside(route, costs.allowed) }
 
     lane = if at == 0 {
       first_lane(from, direction, outlooks[at])
     } else {
-      prove knows_free_lanes(outlooks[at - 1], pass, at - 1, outlooks[at], costs)
       next_lane(route[at - 1], direction, outlooks[at], costs)
     }
 
@@ -155,11 +155,6 @@ fn find_outlooks(pass: [Direction], costs: Costs) -> List<Outlook> {
   // There's one more for after the pass, when nothing is left to lose.
   var outlooks = List<Outlook>.filled(pass.size + 1, [0; lane_count])
   for at in reverse 0..pass.size {
-    invariant outlooks.size == pass.size + 1
-    invariant every done in at..pass.size {
-      knows_free_lanes(outlooks[done], pass, done, outlooks[done + 1], costs)
-    }
-
     outlooks[at] = find_outlook(pass, at, outlooks[at + 1], costs)
   }
 

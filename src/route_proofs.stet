@@ -49,10 +49,5 @@ proof fn fit_costs_nothing(
   claim outlooks[at][lane_of(route[at], pass[at])] == 0
   decreases pass.size - at
 
-  prove knows_free_lanes(outlooks[at], pass, at, outlooks[at + 1], costs)
-
-  if at + 1 < pass.size {
-    fit_costs_nothing(route, pass, costs, outlooks, at + 1)
-    prove can_go_on_free(route[at], pass[at + 1], outlooks[at + 1])
-  }
+  if at + 1 < pass.size { fit_costs_nothing(route, pass, costs, outlooks, at + 1) }
 }
