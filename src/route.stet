@@ -4,7 +4,6 @@
 
 part route_proofs
 
-import arrays
 import ./mount { Angle, Axis, Span }
 import ./sky { Direction, full_turn, half_turn }
 
@@ -165,14 +164,19 @@ fn find_outlook(pass: [Direction], at: Size, later: Outlook, costs: Costs) -> Ou
   require at < pass.size
   claim knows_free_lanes(result, pass, at, later, costs)
 
-  arrays.map(lanes, lane => {
+  var outlook: Outlook = [0; lane_count]
+  for lane in 0..lane_count {
     azimuth = azimuth_in(lane, pass[at])
-    now = costs.of_second(pass[at], azimuth)
-    next = pass.get(at + 1) else return now
-    onward = next_lane(azimuth, next, later, costs)
-    total = now + costs.of_move(azimuth, azimuth_in(onward, next)) + later[onward]
-    Size.of(total) else panic("no pass that fits in memory costs this much")
-  })
+    var total: Int = costs.of_second(pass[at], azimuth)
+    if pass.get(at + 1) is some(next) {
+      onward = next_lane(azimuth, next, later, costs)
+      total += costs.of_move(azimuth, azimuth_in(onward, next)) + later[onward]
+    }
+
+    outlook[lane] = Size.of(total) else panic("no pass that fits in memory costs this much")
+  }
+
+  outlook
 }
 
 fn first_lane(from: Angle, direction: Direction, outlook: Outlook) -> Lane {
