@@ -1,12 +1,28 @@
 # Notes
 
 ## Open questions
-None yet.
+- **Do the travel limits bind the motor, or the dish itself?** Here they bind the dish. So each motor stops short of its limits by half of its slack plus `max_bend`, and a pass that fits can still lose seconds that close to a limit.
+- **Should a pass that only just fits be unwound, if that would lose less time?** Here it never is, since SPEC.md says that a turn that fits is chosen.
+- **May a mount tip over the zenith to follow an overhead pass?** Here it doesn't, even if its elevation goes past 90 degrees. It swings round in azimuth, and may be outrun.
 
 ## Rules that must always hold
 1. The dish never passes its travel limits, even with the slack in its gears and the bend in its frame.
 2. No motor goes faster, or changes speed faster, than the mount allows, even to stop at a limit.
 3. If a starting turn lets the whole pass fit without unwinding, one such turn is chosen.
 4. Each second of a pass is counted once, as tracked or as lost for a named reason.
-5. A second is called tracked only if the satellite stayed in the beam for all of it.
+5. A second is called tracked only if the satellite was in the beam at each of its 100 steps.
 6. The dish never tracks in a storm wind. It heads for its storm position.
+
+## Other rules
+- A pass fits if each of its azimuths is inside the limits, and the dish can take the short way from each to the next. A step of exactly 180 degrees may go either way. Elevation plays no part in this.
+- Among turns that fit, the plan prefers one that keeps within the motor's reach, and then the one that starts nearest to the dish. It doesn't consider the wind, or how long the lead-in is.
+- If no turn fits, the plan unwinds or waits at a limit, whichever it expects to lose fewer seconds. It doesn't count those in which the satellite is outside the elevation's reach. On a tie, it unwinds as early as it can.
+- A direction is for the start of its second. The satellite flies straight to the next one, and in the last second it carries on at the rate of the one before.
+- A lost second is blamed on the largest of three errors at its worst step: the motors' lag, the slack and the bend.
+- The motors don't correct for slack or bend. A gear stays still until its motor has taken up the slack, even in wind.
+- Wind bends the frame by the square of its speed, and by the cosine of the elevation. The azimuth feels the part that's across the dish, and the elevation the part that's along it.
+- Cable twist is measured from the middle of the azimuth's travel. It puts no load on the motor.
+- A retreat starts in the first second whose wind is at least `retreat_wind`. It ends at the first calm second that follows `calm_seconds` calm ones in a row, even if the dish isn't stowed yet.
+- A retreat that's under way when a call ends is in that call's report and in the next one's.
+- A start or a storm position that's on a travel limit is accepted, and the dish stands as near to it as its motors go.
+- With an empty pass, the dish holds its place, and stays in the storm position after a storm.
