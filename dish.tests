@@ -149,6 +149,9 @@ test "a pass that's longer than the travel loses the time that it takes to unwin
   // It turns back at 270 degrees, and closes on the satellite at 6.5 degrees a second.
   expect not report.plan.fits
   expect report.losses == [Loss { start: 541, end: 599, reason: :unwinding }]
+
+  // The dish keeps pace right up to the unwind, trailing by half of its slack.
+  expect report.seconds[540].position.azimuth == 270_490
 }
 
 test "a satellite that's below the elevation's limit is lost to that limit" {

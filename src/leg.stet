@@ -14,11 +14,18 @@ pub type Tick = Int where 0 <= it <= ticks_per_second
 
 // Where the motor should be once this many ticks of the second have gone by.
 pub fn Sweep.aim(self, tick: Tick) -> Aim {
+  // It's that many hundredths of the way along, in nanodegrees.
+  claim result.position * 100 == (@from * (100 - tick) + (@from + @by) * tick) * 1_000_000
+  claim result.speed * 100 == @by * 1_000_000
+
   speed = @by * (nanos_per_milli / ticks_per_second)
   Aim { position: @from * nanos_per_milli + speed * tick, speed }
 }
 
 pub fn Leg.staying_at(position: Position) -> Leg {
+  claim result.azimuth.from == position.azimuth and result.azimuth.by == 0
+  claim result.elevation.from == position.elevation and result.elevation.by == 0
+
   Leg { azimuth: Sweep { from: position.azimuth }, elevation: Sweep { from: position.elevation } }
 }
 
@@ -26,6 +33,13 @@ pub fn Leg.staying_at(position: Position) -> Leg {
 // it carries on as the one before it did.
 pub fn Leg.of(pass: [Direction], azimuths: [Heading], at: Size) -> Leg {
   require at < pass.size, azimuths.size == pass.size
+  claim if route.points_along(azimuths, pass) { result.goes_with(pass, at) }
+
+  // It's on the planned turn, and stays there unless the plan unwinds.
+  claim result.azimuth.from == azimuths[at]
+  claim if at + 1 < pass.size and (azimuths[at + 1] - azimuths[at]).abs() <= 180_000 {
+    result.azimuth.from + result.azimuth.by == azimuths[at + 1]
+  }
 
   next = min(at + 1, pass.size - 1)
   previous = max(next - 1, 0)
@@ -36,6 +50,18 @@ pub fn Leg.of(pass: [Direction], azimuths: [Heading], at: Size) -> Leg {
       by: pass[next].elevation - pass[previous].elevation,
     },
   }
+}
+
+// Whether a leg starts at one second's direction and ends at the next one's. The last second moves
+// as far as the one before it did, and an only second stands still.
+pub spec fn Leg.goes_with(self, pass: [Direction], at: Int) -> Bool {
+  require 0 <= at < pass.size
+
+  (before, after) = if at + 1 < pass.size { (at, at + 1) } else { (max(at - 1, 0), at) }
+  (@azimuth.from - pass[at].azimuth) % 360_000 == 0
+    and (@azimuth.by - (pass[after].azimuth - pass[before].azimuth)) % 360_000 == 0
+    and @elevation.from == pass[at].elevation
+    and @elevation.by == pass[after].elevation - pass[before].elevation
 }
 
 // How far the satellite moves between two planned azimuths, leaving out any unwinding.
