@@ -6,7 +6,7 @@ must only panic explicitly
 
 import ./src/drive { Drive }
 import ./src/leg { Leg }
-import ./src/mount { Mount, Position }
+import ./src/mount { Axis, Mount, Position }
 import ./src/pedestal { Cause, Miss, Pedestal }
 import ./src/report { Reason, Report, Second }
 import ./src/route { Plan }
@@ -83,6 +83,12 @@ export fn Dish.follow(edit self, lead_in: [Wind], pass: [Direction], winds: [Win
   // **Travel.**
   claim every second in result.seconds { is_within_limits(second.position, @mount) }
 
+  // **Speed.** Neither the whole call nor any second of the pass takes the dish too far.
+  claim @pedestal.kept_to_rates(old @pedestal, 100 * (lead_in.size + pass.size))
+  claim every at in 1..pass.size {
+    is_a_second_apart(result.seconds[at - 1].position, result.seconds[at].position, @mount)
+  }
+
   // **Fit.**
   claim route.fits_if_any_can(result.plan, pass, @mount.azimuth.travel)
 
@@ -97,15 +103,20 @@ export fn Dish.follow(edit self, lead_in: [Wind], pass: [Direction], winds: [Win
     if wind.speed >= @mount.storm.retreat_wind { result.seconds[at].lost is some(:storm) }
   }
 
-  claim if not (old self).is_sheltering()
-      and has_no_storm(lead_in, @mount)
-      and has_no_storm(winds, @mount) {
+  spec is_quiet = not (old self).is_sheltering()
+    and has_no_storm(lead_in, old @mount)
+    and has_no_storm(winds, old @mount)
+
+  claim if is_quiet {
     every second in result.seconds { second.lost is not some(:storm) }
   }
 
   plan = @plan(pass)
   var retreats = List<Retreat>(), ready = @waiting_place(pass, plan)
   for at, wind in lead_in {
+    invariant @pedestal.kept_to_rates(old @pedestal, 100 * at)
+    invariant if is_quiet { not @is_sheltering() }
+
     @watch.observe(wind.speed, @mount.storm)
     @pedestal.head_for(if @is_sheltering() { @mount.storm.position } else { ready }, wind)
     @note_retreat(edit retreats, at - lead_in.size)
@@ -116,6 +127,13 @@ export fn Dish.follow(edit self, lead_in: [Wind], pass: [Direction], winds: [Win
 
   var seconds = List<Second>(), chase = Chase.setting_out
   for at, wind in winds {
+    invariant @pedestal.kept_to_rates(old @pedestal, 100 * (lead_in.size + at))
+    invariant if at > 0 { seconds[at - 1].position == @position() }
+    invariant if is_quiet { not @is_sheltering() }
+    invariant if is_quiet {
+      every second in seconds { second.lost is not some(:storm) }
+    }
+
     if at > 0 and route.is_unwind(plan.azimuths[at - 1], plan.azimuths[at]) { chase = :unwinding }
     seconds.push(@follow_leg(Leg.of(pass, plan.azimuths, at), wind, edit chase))
     @note_retreat(edit retreats, at)
@@ -124,7 +142,21 @@ export fn Dish.follow(edit self, lead_in: [Wind], pass: [Direction], winds: [Win
   Report.of(plan, seconds, retreats)
 }
 
+spec fn is_a_second_apart(from: Position, to: Position, mount: Mount) -> Bool {
+  opaque
+
+  (to.azimuth - from.azimuth).abs() <= most_in_a_second(mount.azimuth)
+    and (to.elevation - from.elevation).abs() <= most_in_a_second(mount.elevation)
+}
+
+// The dish can go further than its motor, by crossing the slack and bending the other way.
+spec fn most_in_a_second(axis: Axis) -> Int {
+  axis.max_speed + axis.slack + 2 * axis.frame.max_bend
+}
+
 spec fn is_judged_fairly(second: Second, mount: Mount) -> Bool {
+  opaque
+
   second.lost is some(:storm)
     or (second.lost is none) == (second.pointing_error <= F64(mount.half_beamwidth))
 }
@@ -135,6 +167,17 @@ spec fn has_no_storm(winds: [Wind], mount: Mount) -> Bool {
 
 // Runs one second of a pass.
 fn Dish.follow_leg(edit self, leg: Leg, wind: Wind, edit chase: Chase) -> Second {
+  claim @pedestal.kept_to_rates(old @pedestal, 100)
+  claim is_a_second_apart((old self).position(), result.position, @mount)
+  claim result.position == @position() and is_within_limits(result.position, @mount)
+  claim is_judged_fairly(result, @mount)
+  claim (result.lost is some(:storm)) == @is_sheltering()
+  claim if wind.speed >= @mount.storm.retreat_wind {
+    @is_sheltering()
+  } else {
+    (old self).is_sheltering() or not @is_sheltering()
+  }
+
   @watch.observe(wind.speed, @mount.storm)
   if @pedestal.has_caught(leg, @mount.half_beamwidth) { chase = :caught }
   if @is_sheltering() { chase = :setting_out }

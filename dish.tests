@@ -1,4 +1,4 @@
-import ./src/mount { Axis, Frame, Span, Storm }
+import ./src/mount { Frame, Span, Storm }
 import ./src/report { Loss }
 
 // Each motor stops 0.31 degrees short of its limits.
@@ -90,6 +90,15 @@ test "a dish falls behind a pass that's faster than its motor" {
   seconds = dish.follow_in_calm(sweep(0, 10_000, 20)).seconds
   expect seconds[19].position.azimuth - seconds[9].position.azimuth == 60_000
   expect seconds[19].pointing_error > 60_000.0
+}
+
+test "in the lead-in, each motor covers just its top speed in each second" {
+  var dish = Dish.new(station, place(0, 10))
+  _ = dish.follow_in_calm(sweep(200, 0, 1, elevation: 80), lead_in: 9)
+  before = dish.position()
+  _ = dish.follow_in_calm(sweep(200, 0, 1, elevation: 80), lead_in: 9)
+  expect dish.position().azimuth - before.azimuth == 10 * 6_000
+  expect dish.position().elevation - before.elevation == 10 * 3_000
 }
 
 test "the wind bends the dish by the square of its speed, and away from where it comes from" {

@@ -65,6 +65,21 @@ pub fn Drive.step(edit self, aim: Aim, wind_load: F64) {
   (@bend, @bend_speed) = flex(@axis.frame, @bend, @bend_speed, F64(jolt), wind_load)
 }
 
+// The drive one step later. This is for claims, which can't call `step` itself.
+pub fn Drive.stepped(self, aim: Aim, wind_load: F64) -> Drive {
+  var next = self
+  next.step(aim, wind_load)
+  next
+}
+
+// Whether the motor could have got here from `before` in this many hundredths of a second, at the
+// speed and the acceleration that the mount allows.
+pub spec fn Drive.kept_to_rates(self, before: Drive, ticks: Int) -> Bool {
+  @axis == before.axis
+    and (@motor.position - before.motor.position).abs() <= @axis.max_speed * 10_000 * ticks
+    and (@motor.speed - before.motor.speed).abs() <= @axis.max_acceleration * 100 * ticks
+}
+
 // Returns a frame's bend and its speed one tick later, when its gear has sped up by `jolt`.
 fn flex(frame: Frame, bend: Nanodegrees, speed: F64, jolt: F64, wind_load: F64) -> (Int, F64) {
   claim result.0.abs() <= frame.max_bend * nanos_per_milli

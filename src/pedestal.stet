@@ -29,13 +29,36 @@ pub fn Pedestal.is_resting_at(self, position: Position) -> Bool {
     and @elevation.motor.is_resting_at(position.elevation)
 }
 
+pub spec fn Pedestal.kept_to_rates(self, before: Pedestal, ticks: Int) -> Bool {
+  @azimuth.kept_to_rates(before.azimuth, ticks)
+    and @elevation.kept_to_rates(before.elevation, ticks)
+}
+
+// The pedestal after the first `ticks` steps of a second, with its motors driven along `orders`.
+pub spec fn Pedestal.after(self, orders: Leg, wind: Wind, ticks: Tick) -> Pedestal {
+  claim result.kept_to_rates(self, ticks)
+
+  if ticks == 0 { return self }
+  before = @after(orders, wind, ticks - 1)
+  load = @wind_load(wind)
+  Pedestal {
+    azimuth: before.azimuth.stepped(orders.azimuth.aim(ticks), load.azimuth),
+    elevation: before.elevation.stepped(orders.elevation.aim(ticks), load.elevation),
+  }
+}
+
 // Heads for a position for one second.
 pub fn Pedestal.head_for(edit self, position: Position, wind: Wind) {
   claim @azimuth.axis == old @azimuth.axis and @elevation.axis == old @elevation.axis
+  claim identical(self, (old self).after(Leg.staying_at(position), wind, 100))
 
   leg = Leg.staying_at(position)
   load = @wind_load(wind)
-  for tick in 1..=ticks_per_second { @step(leg, tick, load) }
+  for tick in 1..=ticks_per_second {
+    invariant identical(self, (old self).after(leg, wind, tick - 1))
+
+    @step(leg, tick, load)
+  }
 }
 
 // Whether both motors are within `tolerance` of where a leg starts, and on its turn.
@@ -55,6 +78,7 @@ pub data Miss { error: F64, cause: Cause }
 // flies along `leg`. The two differ only in a storm.
 pub fn Pedestal.track(edit self, leg: Leg, orders: Leg, wind: Wind) -> Miss {
   claim @azimuth.axis == old @azimuth.axis and @elevation.axis == old @elevation.axis
+  claim identical(self, (old self).after(orders, wind, 100))
 
   // The satellite flies straight between predictions. Near the zenith, that's far from the arc that
   // the motors sweep.
@@ -62,6 +86,8 @@ pub fn Pedestal.track(edit self, leg: Leg, orders: Leg, wind: Wind) -> Miss {
   load = @wind_load(wind)
   var worst = Miss { error: 0.0, cause: :motors }
   for tick in 1..=ticks_per_second {
+    invariant identical(self, (old self).after(orders, wind, tick - 1))
+
     @step(orders, tick, load)
     satellite = start.part_way_to(end, F64(tick) / F64(ticks_per_second))
     error = @beam().angle_to(satellite)
