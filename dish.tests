@@ -190,6 +190,16 @@ test "a wind that bends the beam off the satellite is blamed on flexing" {
   expect report.losses == [Loss { start: 10, end: 21, reason: :flexing }]
 }
 
+test "a second that starts and ends on the satellite is lost if the beam leaves it in between" {
+  // With no damping, a gust swings the frame out to twice its bend and back in just one second.
+  frame = Frame { frequency: 1_000, damping: 0, wind_bend: 80, max_bend: 300 }
+  var dish =
+    Dish.new(Mount { ..station, elevation: Axis { ..station.elevation, frame } }, place(0, 30))
+  [second] = dish.follow([], sweep(0, 0, 1), blowing(10, 1)).seconds else panic("not one second")
+  expect second.position == place(0, 30)
+  expect second.lost == :flexing and second.pointing_error.is_near(80.0 * (3.0).sqrt(), 0.1)
+}
+
 test "worn gears are blamed for their slack" {
   worn = Mount { ..station, azimuth: Axis { ..azimuth_axis, slack: 600 } }
   var dish = Dish.new(worn, place(0, 30))

@@ -74,11 +74,32 @@ pub type Cause = limit | motors | slack | bend
 // The largest pointing error at any tick of a second, in millidegrees.
 pub data Miss { error: F64, cause: Cause }
 
+// How far the beam is off a satellite that flies along `leg`, after one of a second's steps.
+pub spec fn Pedestal.error_after(self, leg: Leg, orders: Leg, wind: Wind, tick: Tick) -> F64 {
+  (start, end) = leg.ends()
+  @after(orders, wind, tick).beam().angle_to(start.part_way_to(end, F64(tick) / 100.0))
+}
+
+// Whether `error` is the largest in the first `ticks` steps of a second. This doesn't say `<=`,
+// because the prover can't follow the trigonometry far enough to rule out a NaN. Tests do that.
+pub spec fn Pedestal.is_worst(
+  self,
+  error: F64,
+  leg: Leg,
+  orders: Leg,
+  wind: Wind,
+  ticks: Tick,
+) -> Bool {
+  (every tick in 1..=ticks { not (@error_after(leg, orders, wind, tick) > error) })
+    and (error == 0.0 or any tick in 1..=ticks { @error_after(leg, orders, wind, tick) == error })
+}
+
 // Drives the motors along `orders` for one second, and measures the beam against a satellite that
 // flies along `leg`. The two differ only in a storm.
 pub fn Pedestal.track(edit self, leg: Leg, orders: Leg, wind: Wind) -> Miss {
   claim @azimuth.axis == old @azimuth.axis and @elevation.axis == old @elevation.axis
   claim identical(self, (old self).after(orders, wind, 100))
+  claim (old self).is_worst(result.error, leg, orders, wind, 100)
 
   // The satellite flies straight between predictions. Near the zenith, that's far from the arc that
   // the motors sweep.
@@ -87,10 +108,12 @@ pub fn Pedestal.track(edit self, leg: Leg, orders: Leg, wind: Wind) -> Miss {
   var worst = Miss { error: 0.0, cause: :motors }
   for tick in 1..=ticks_per_second {
     invariant identical(self, (old self).after(orders, wind, tick - 1))
+    invariant (old self).is_worst(worst.error, leg, orders, wind, tick - 1)
 
     @step(orders, tick, load)
     satellite = start.part_way_to(end, F64(tick) / F64(ticks_per_second))
     error = @beam().angle_to(satellite)
+    prove identical(error, (old self).error_after(leg, orders, wind, tick))
     if error > worst.error {
       worst = Miss { error, cause: @find_cause(leg, tick, satellite) }
     }
