@@ -220,7 +220,10 @@ table blame(cause: Cause, chase: Chase) -> Reason {
 fn Dish.waiting_place(self, pass: [Direction], plan: Plan) -> Position {
   require plan.azimuths.size == pass.size
 
-  first = pass.first() else return @pedestal.motor_position()
+  if pass.is_empty() {
+    return if @is_sheltering() { @mount.storm.position } else { @pedestal.motor_position() }
+  }
+
   travel = @mount.azimuth.travel
-  Position { azimuth: plan.azimuths[0].clamp(travel.min, travel.max), elevation: first.elevation }
+  Position { azimuth: plan.azimuths[0].clamp(travel.min, travel.max), elevation: pass[0].elevation }
 }

@@ -255,6 +255,17 @@ test "with no pass to follow, the dish stays in its storm position after each st
   expect dish.position() == Position { azimuth: 10, elevation: 89_680 }
 }
 
+test "with no pass to follow, a dish that's on its way to shelter gets there, wherever a call ends" {
+  // The retreat lasts 31 seconds, and the azimuth needs 52.
+  weather = blowing(30, 1) + blowing(0, 99)
+  split = each(1, 30, 31)
+  var dish = Dish.new(station, place(300, 30))
+  _ = dish.follow(weather[..split], [], [])
+  expect dish.is_sheltering()
+  _ = dish.follow(weather[split..], [], [])
+  expect dish.position() == Position { azimuth: 10, elevation: 89_680 }
+}
+
 // A lead-in and a pass, in which anything may change from one second to the next.
 type Job {
   lead_in: List<Wind> where it.size <= 20,
