@@ -8,8 +8,9 @@ import ./src/drive { Drive }
 import ./src/leg { Leg }
 import ./src/mount { Axis, Mount, Position }
 import ./src/pedestal { Cause, Miss, Pedestal }
+import ./src/replay { Replay, tracked_is_in_beam }
 import ./src/report { Reason, Report, Second }
-import ./src/route { Plan }
+import ./src/route { Heading, Plan }
 import ./src/sky { Direction, Wind }
 import ./src/storm { Retreat, Watch }
 
@@ -80,6 +81,13 @@ export fn Dish.follow(edit self, lead_in: [Wind], pass: [Direction], winds: [Win
   require winds.size == pass.size
   claim result.seconds.size == pass.size
 
+  // **Steps.** Each second is 100 steps, which drive the motors to the storm position if the dish
+  // is sheltering, and otherwise along the plan. The report says what came of them.
+  spec replay = (old self).replay(lead_in, pass, winds, result.plan.azimuths)
+
+  claim @has_reached(replay, pass.size)
+  claim every at, second in result.seconds { replay.agrees_with(at, second) }
+
   // **Travel.**
   claim every second in result.seconds { is_within_limits(second.position, @mount) }
 
@@ -97,6 +105,9 @@ export fn Dish.follow(edit self, lead_in: [Wind], pass: [Direction], winds: [Win
 
   // **Signal.** Outside a storm, a second is tracked exactly if the satellite stayed in the beam.
   claim every second in result.seconds { is_judged_fairly(second, @mount) }
+  claim every at, second in result.seconds {
+    if second.lost is none { replay.keeps_signal_in(at) }
+  }
 
   // **Storm.** No second is tracked in a storm wind, and none is blamed on a storm that never blew.
   claim every at, wind in winds {
@@ -112,9 +123,12 @@ export fn Dish.follow(edit self, lead_in: [Wind], pass: [Direction], winds: [Win
   }
 
   plan = @plan(pass)
+  spec run = @replay(lead_in, pass, winds, plan.azimuths)
   var retreats = List<Retreat>(), ready = @waiting_place(pass, plan)
   for at, wind in lead_in {
     invariant @pedestal.kept_to_rates(old @pedestal, 100 * at)
+    invariant @has_reached(run, at - lead_in.size)
+    invariant ready == run.waiting_place(at - lead_in.size)
     invariant if is_quiet { not @is_sheltering() }
 
     @watch.observe(wind.speed, @mount.storm)
@@ -128,6 +142,8 @@ export fn Dish.follow(edit self, lead_in: [Wind], pass: [Direction], winds: [Win
   var seconds = List<Second>(), chase = Chase.setting_out
   for at, wind in winds {
     invariant @pedestal.kept_to_rates(old @pedestal, 100 * (lead_in.size + at))
+    invariant @has_reached(run, at)
+    invariant every done, second in seconds { run.agrees_with(done, second) }
     invariant if at > 0 { seconds[at - 1].position == @position() }
     invariant if is_quiet { not @is_sheltering() }
     invariant if is_quiet {
@@ -139,7 +155,31 @@ export fn Dish.follow(edit self, lead_in: [Wind], pass: [Direction], winds: [Win
     @note_retreat(edit retreats, at)
   }
 
+  prove every at, second in seconds {
+    if second.lost is none { run.keeps_signal_in(at) }
+  } by {
+    tracked_is_in_beam(run, at, second)
+  }
+
   Report.of(plan, seconds, retreats)
+}
+
+fn Dish.replay(
+  self,
+  lead_in: [Wind],
+  pass: [Direction],
+  winds: [Wind],
+  azimuths: [Heading],
+) -> Replay {
+  require winds.size == pass.size, azimuths.size == pass.size
+
+  Replay { mount: @mount, pedestal: @pedestal, watch: @watch, lead_in, pass, winds, azimuths }
+}
+
+spec fn Dish.has_reached(self, replay: Replay, second: Int) -> Bool {
+  require replay.first() <= second <= replay.pass.size
+
+  identical(@pedestal, replay.pedestal_before(second)) and @watch == replay.watch_before(second)
 }
 
 spec fn is_a_second_apart(from: Position, to: Position, mount: Mount) -> Bool {
@@ -167,6 +207,20 @@ spec fn has_no_storm(winds: [Wind], mount: Mount) -> Bool {
 
 // Runs one second of a pass.
 fn Dish.follow_leg(edit self, leg: Leg, wind: Wind, edit chase: Chase) -> Second {
+  spec storm_orders = Leg.staying_at(old @mount.storm.position)
+
+  claim @watch == (old @watch).having_seen(wind.speed, @mount.storm)
+  claim identical(
+    @pedestal,
+    (old @pedestal).after(if @is_sheltering() { storm_orders } else { leg }, wind, 100),
+  )
+  claim (old @pedestal).is_worst(
+    result.pointing_error,
+    leg,
+    if @is_sheltering() { storm_orders } else { leg },
+    wind,
+    100,
+  )
   claim @pedestal.kept_to_rates(old @pedestal, 100)
   claim is_a_second_apart((old self).position(), result.position, @mount)
   claim result.position == @position() and is_within_limits(result.position, @mount)

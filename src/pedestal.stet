@@ -36,6 +36,8 @@ pub spec fn Pedestal.kept_to_rates(self, before: Pedestal, ticks: Int) -> Bool {
 
 // The pedestal after the first `ticks` steps of a second, with its motors driven along `orders`.
 pub spec fn Pedestal.after(self, orders: Leg, wind: Wind, ticks: Tick) -> Pedestal {
+  opaque
+
   claim result.kept_to_rates(self, ticks)
 
   if ticks == 0 { return self }
@@ -76,6 +78,8 @@ pub data Miss { error: F64, cause: Cause }
 
 // How far the beam is off a satellite that flies along `leg`, after one of a second's steps.
 pub spec fn Pedestal.error_after(self, leg: Leg, orders: Leg, wind: Wind, tick: Tick) -> F64 {
+  opaque
+
   (start, end) = leg.ends()
   @after(orders, wind, tick).beam().angle_to(start.part_way_to(end, F64(tick) / 100.0))
 }

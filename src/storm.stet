@@ -23,6 +23,13 @@ pub fn Watch.observe(edit self, wind: WindSpeed, storm: Storm) {
   }
 }
 
+// The watch one second later. This is for claims, which can't call `observe` itself.
+pub fn Watch.having_seen(self, wind: WindSpeed, storm: Storm) -> Watch {
+  var next = self
+  next.observe(wind, storm)
+  next
+}
+
 // Seconds in a row that the dish spent in its storm position, or on the way there. They count from
 // 0 at the start of the pass, so those of the lead-in are negative. `end` is the first that's left
 // out.

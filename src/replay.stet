@@ -1,0 +1,106 @@
+// Says where the dish should be in each second of a call of `Dish.follow`, so that claims can speak
+// of the seconds and the steps that its report leaves out. None of this ever runs.
+
+import ./leg { Leg }
+import ./mount { Mount, Position }
+import ./pedestal { Pedestal }
+import ./report { Second }
+import ./route { Heading }
+import ./sky { Direction, Wind }
+import ./storm { Watch }
+
+// How the dish stood when it was called, what it was given, and the azimuths that it planned. As in
+// a report, seconds count from 0 at the start of the pass, so those of the lead-in are negative.
+pub data Replay {
+  mount: Mount,
+  pedestal: Pedestal,
+  watch: Watch,
+  lead_in: [Wind],
+  pass: [Direction],
+  winds: [Wind],
+  azimuths: [Heading],
+} where winds.size == pass.size and azimuths.size == pass.size
+
+pub spec fn Replay.first(self) -> Int { -@lead_in.size }
+
+pub spec fn Replay.wind(self, second: Int) -> Wind {
+  require @first() <= second < @pass.size
+
+  if second < 0 { @lead_in[second - @first()] } else { @winds[second] }
+}
+
+pub spec fn Replay.watch_before(self, second: Int) -> Watch {
+  require @first() <= second <= @pass.size
+  decreases second - @first()
+
+  if second == @first() { return @watch }
+  @watch_before(second - 1).having_seen(@wind(second - 1).speed, @mount.storm)
+}
+
+pub spec fn Replay.shelters_in(self, second: Int) -> Bool {
+  require @first() <= second < @pass.size
+
+  @watch_before(second + 1).is_sheltering()
+}
+
+// Where the dish waits during a second of the lead-in, if it isn't sheltering.
+pub spec fn Replay.waiting_place(self, second: Int) -> Position {
+  require @first() <= second <= 0
+
+  if @pass.size > 0 {
+    travel = @mount.azimuth.travel
+    azimuth = max(travel.min, min(@azimuths[0], travel.max))
+    return Position { azimuth, elevation: @pass[0].elevation }
+  }
+
+  has_sheltered = any earlier in @first()..=second { @watch_before(earlier).is_sheltering() }
+  if has_sheltered { @mount.storm.position } else { @pedestal.motor_position() }
+}
+
+// What the motors are driven along during a second.
+pub spec fn Replay.orders(self, second: Int) -> Leg {
+  require @first() <= second < @pass.size
+
+  if @shelters_in(second) { return Leg.staying_at(@mount.storm.position) }
+  if second < 0 { Leg.staying_at(@waiting_place(second)) } else { Leg.of(@pass, @azimuths, second) }
+}
+
+pub spec fn Replay.pedestal_before(self, second: Int) -> Pedestal {
+  require @first() <= second <= @pass.size
+  decreases second - @first()
+
+  if second == @first() { return @pedestal }
+  @pedestal_before(second - 1).after(@orders(second - 1), @wind(second - 1), 100)
+}
+
+// Whether the report of one second has where the dish ended it, the error at its worst step, and
+// whether it was spent sheltering.
+pub spec fn Replay.agrees_with(self, at: Int, second: Second) -> Bool {
+  opaque
+
+  require 0 <= at < @pass.size
+
+  leg = Leg.of(@pass, @azimuths, at)
+  second.position == @pedestal_before(at + 1).position()
+    and @pedestal_before(at).is_worst(second.pointing_error, leg, @orders(at), @wind(at), 100)
+    and (second.lost is some(:storm)) == @shelters_in(at)
+}
+
+// Whether none of a second's steps leaves the satellite outside the beam.
+pub spec fn Replay.keeps_signal_in(self, at: Int) -> Bool {
+  opaque
+
+  require 0 <= at < @pass.size
+
+  (start, leg) = (@pedestal_before(at), Leg.of(@pass, @azimuths, at))
+  every tick in 1..=100 {
+    not (start.error_after(leg, leg, @winds[at], tick) > F64(@mount.half_beamwidth))
+  }
+}
+
+pub proof fn tracked_is_in_beam(replay: Replay, at: Int, second: Second) {
+  require 0 <= at < replay.pass.size, replay.agrees_with(at, second)
+  claim if second.lost is none and second.pointing_error <= F64(replay.mount.half_beamwidth) {
+    replay.keeps_signal_in(at)
+  }
+}
