@@ -122,18 +122,22 @@ export fn Dish.follow(edit self, lead_in: [Wind], pass: [Direction], winds: [Win
     every second in result.seconds { second.lost is not some(:storm) }
   }
 
+  // **Retreats.** They're just the seconds that were spent sheltering, in the lead-in too.
+  claim replay.has_retreats(result.retreats, pass.size)
+
   plan = @plan(pass)
   spec run = @replay(lead_in, pass, winds, plan.azimuths)
   var retreats = List<Retreat>(), ready = @waiting_place(pass, plan)
   for at, wind in lead_in {
     invariant @pedestal.kept_to_rates(old @pedestal, 100 * at)
     invariant @has_reached(run, at - lead_in.size)
+    invariant run.has_retreats(retreats, at - lead_in.size)
     invariant ready == run.waiting_place(at - lead_in.size)
     invariant if is_quiet { not @is_sheltering() }
 
     @watch.observe(wind.speed, @mount.storm)
     @pedestal.head_for(if @is_sheltering() { @mount.storm.position } else { ready }, wind)
-    @note_retreat(edit retreats, at - lead_in.size)
+    @note_retreat(edit retreats, at - lead_in.size, proof_only(run))
 
     // With no pass to get ready for, there's no reason to come back from a storm.
     if @is_sheltering() and pass.is_empty() { ready = @mount.storm.position }
@@ -143,6 +147,7 @@ export fn Dish.follow(edit self, lead_in: [Wind], pass: [Direction], winds: [Win
   for at, wind in winds {
     invariant @pedestal.kept_to_rates(old @pedestal, 100 * (lead_in.size + at))
     invariant @has_reached(run, at)
+    invariant run.has_retreats(retreats, at)
     invariant every done, second in seconds { run.agrees_with(done, second) }
     invariant if at > 0 { seconds[at - 1].position == @position() }
     invariant if is_quiet { not @is_sheltering() }
@@ -152,7 +157,7 @@ export fn Dish.follow(edit self, lead_in: [Wind], pass: [Direction], winds: [Win
 
     if at > 0 and route.is_unwind(plan.azimuths[at - 1], plan.azimuths[at]) { chase = :unwinding }
     seconds.push(@follow_leg(Leg.of(pass, plan.azimuths, at), wind, edit chase))
-    @note_retreat(edit retreats, at)
+    @note_retreat(edit retreats, at, proof_only(run))
   }
 
   prove every at, second in seconds {
@@ -253,7 +258,11 @@ fn Dish.judge(self, miss: Miss, chase: Chase) -> Reason? {
 }
 
 // Records the second that has just ended, if the dish spent it sheltering.
-fn Dish.note_retreat(self, edit retreats: List<Retreat>, second: Int) {
+fn Dish.note_retreat(self, edit retreats: List<Retreat>, second: Int, run: ProofOnly<Replay>) {
+  proved require run.first() <= second < run.pass.size and run.mount == @mount
+  proved require @has_reached(run, second + 1) and run.has_retreats(retreats, second)
+  claim run.has_retreats(retreats, second + 1)
+
   if not @is_sheltering() { return }
   storm.record(edit retreats, second, @pedestal.is_resting_at(@mount.storm.position))
 }

@@ -7,7 +7,7 @@ import ./pedestal { Pedestal }
 import ./report { Second }
 import ./route { Heading }
 import ./sky { Direction, Wind }
-import ./storm { Watch }
+import ./storm { Retreat, Watch }
 
 // How the dish stood when it was called, what it was given, and the azimuths that it planned. As in
 // a report, seconds count from 0 at the start of the pass, so those of the lead-in are negative.
@@ -39,6 +39,12 @@ pub spec fn Replay.watch_before(self, second: Int) -> Watch {
 
 pub spec fn Replay.shelters_in(self, second: Int) -> Bool {
   require @first() <= second < @pass.size
+
+  // A storm wind always starts a retreat, and nothing else does.
+  spec is_stormy = @wind(second).speed >= @mount.storm.retreat_wind
+
+  claim if is_stormy { result }
+  claim if result { is_stormy or @watch_before(second).is_sheltering() }
 
   @watch_before(second + 1).is_sheltering()
 }
@@ -103,4 +109,36 @@ pub proof fn tracked_is_in_beam(replay: Replay, at: Int, second: Second) {
   claim if second.lost is none and second.pointing_error <= F64(replay.mount.half_beamwidth) {
     replay.keeps_signal_in(at)
   }
+}
+
+pub spec fn Replay.is_stowed_after(self, second: Int) -> Bool {
+  opaque
+
+  require @first() <= second < @pass.size
+
+  @pedestal_before(second + 1).is_resting_at(@mount.storm.position)
+}
+
+// Whether the retreats are in order, don't touch, and hold just the seconds before `end` that the
+// dish spends sheltering.
+pub spec fn Replay.has_retreats(self, retreats: [Retreat], end: Int) -> Bool {
+  opaque
+
+  require @first() <= end <= @pass.size
+
+  (every i in 1..retreats.size { retreats[i - 1].end < retreats[i].start })
+    and (every retreat in retreats { retreat.end <= end and @has_retreat(retreat) })
+    and every second in @first()..end {
+      not @shelters_in(second) or any retreat in retreats { retreat.start <= second < retreat.end }
+    }
+}
+
+// Whether the dish shelters throughout a retreat, and is first stowed when that says.
+pub spec fn Replay.has_retreat(self, retreat: Retreat) -> Bool {
+  stowed_at = retreat.stowed_at else retreat.end
+  @first() <= retreat.start < retreat.end <= @pass.size
+    and (every second in retreat.start..retreat.end { @shelters_in(second) })
+    and (retreat.stowed_at is none
+      or (retreat.start <= stowed_at < retreat.end and @is_stowed_after(stowed_at)))
+    and every second in retreat.start..stowed_at { not @is_stowed_after(second) }
 }
