@@ -1,3 +1,5 @@
+import random
+import ./src/helpers { cosine, draw_mount, draw_pass, draw_position, draw_winds, separation }
 import ./src/mount { Frame, Span, Storm }
 import ./src/report { Loss }
 
@@ -317,4 +319,89 @@ test "the stiffest frame in the strongest wind still gives a pointing error" {
   gale = List.filled(5, Wind { speed: (1 << 56) - 1, from: 90_000 })
   report = dish.follow([], sweep(0, 0, 10), gale + blowing(0, 5))
   expect report.seconds.all(second => second.pointing_error < 500.0)
+}
+
+// A reported position is rounded by up to half a millidegree in each axis.
+const rounding = 0.72
+
+test "no second's pointing error is less than its position shows" (seed: Int) {
+  var rng = random.new(seed)
+  mount = draw_mount(edit rng)
+  var dish = Dish.new(mount, draw_position(edit rng, mount))
+  pass = draw_pass(edit rng, draw_position(edit rng, mount), 60)
+  lead_in = draw_winds(edit rng, 0, 10_000, rng.below(40))
+  report = dish.follow(lead_in, pass, draw_winds(edit rng, 0, each(10_000, 26_000), 60))
+
+  last = (2 * pass[59].azimuth - pass[58].azimuth, 2 * pass[59].elevation - pass[58].elevation)
+  for at, second in report.seconds {
+    satellite = if at < 59 { (pass[at + 1].azimuth, pass[at + 1].elevation) } else { last }
+    miss = separation((second.position.azimuth, second.position.elevation), satellite)
+    expect miss <= second.pointing_error + rounding
+    if second.lost is none { expect miss <= F64(mount.half_beamwidth) + rounding }
+  }
+}
+
+test "a dish that's standing still is as far off as the satellite gets" (seed: Int) {
+  var rng = random.new(seed)
+  drawn = draw_mount(edit rng)
+  mount = Mount {
+    ..drawn,
+    azimuth: stiffened(drawn.azimuth),
+    elevation: stiffened(drawn.elevation),
+  }
+
+  var dish = Dish.new(mount, mount.storm.position)
+  beam = (mount.storm.position.azimuth, mount.storm.position.elevation)
+  pass = draw_pass(edit rng, draw_position(edit rng, mount), 20)
+  report = dish.follow([], pass, blowing(30, 20))
+  for at in 0..19 {
+    from = (pass[at].azimuth, pass[at].elevation)
+    to = (pass[at + 1].azimuth, pass[at + 1].elevation)
+    expected = furthest(separation(beam, from), separation(beam, to), separation(from, to))
+    expect report.seconds[at].pointing_error.is_near(expected, 0.01)
+  }
+}
+
+fn stiffened(axis: Axis) -> Axis {
+  Axis { ..axis, slack: 0, frame: Frame { ..axis.frame, max_bend: 0 } }
+}
+
+// The furthest that a satellite is from a still beam at any of 100 steps along a straight line.
+// It's worked out from how far off the line starts and ends, and the angle between its ends.
+fn furthest(start: F64, end: F64, length: F64) -> F64 {
+  var least = 1.0
+  for step in 1..=100 {
+    (gone, left) = (F64(step) / 100.0, F64(100 - step) / 100.0)
+    range = (left * left + gone * gone + 2.0 * left * gone * cosine(length)).sqrt()
+    least = min(least, (left * cosine(start) + gone * cosine(end)) / range)
+  }
+
+  max(least, -1.0).acos().to_degrees() * 1000.0
+}
+
+test "a gentle pass inside the limits is followed along its plan, and tracked throughout" (
+  seed: Int,
+) {
+  var rng = random.new(seed)
+  drawn = draw_mount(edit rng)
+
+  // The slack and the bend, and what a motor loses while it gets up to the satellite's speed.
+  (azimuth_play, elevation_play) = (drawn.azimuth.margin(), drawn.elevation.margin())
+  mount = Mount { ..drawn, half_beamwidth: azimuth_play + elevation_play + 200 }
+  travel = mount.azimuth.travel
+  start = rng.between(travel.min + 20_000, travel.max - 20_000)
+  (rate, climb) = (rng.between(-500, 500), rng.between(-300, 300))
+  pass = List.filled_by(30, at => Direction {
+    azimuth: (start + rate * at).floor_mod(360_000),
+    elevation: 45_000 + climb * at,
+  })
+
+  var dish = Dish.new(mount, draw_position(edit rng, mount))
+  report = dish.follow(blowing(0, 150), pass, draw_winds(edit rng, 0, 24_999, 30))
+  expect report.plan.fits and report.tracked_seconds == 30
+  for at in 2..30 {
+    position = report.seconds[at].position
+    expect (position.azimuth - (report.plan.azimuths[at] + rate)).abs() <= azimuth_play
+    expect (position.elevation - (pass[at].elevation + climb)).abs() <= elevation_play
+  }
 }
