@@ -1,5 +1,8 @@
 import random
-import ./src/helpers { cosine, draw_mount, draw_pass, draw_position, draw_winds, separation }
+import ./src/helpers {
+  calls_for_shelter, cosine, draw_mount, draw_pass, draw_position, draw_winds, separation,
+}
+import ./src/motor { Motor }
 import ./src/mount { Frame, Span, Storm }
 import ./src/report { Loss }
 
@@ -404,4 +407,92 @@ test "a gentle pass inside the limits is followed along its plan, and tracked th
     expect (position.azimuth - (report.plan.azimuths[at] + rate)).abs() <= azimuth_play
     expect (position.elevation - (pass[at].elevation + climb)).abs() <= elevation_play
   }
+}
+
+// The seconds that an axis needs to go some millidegrees, from rest to rest.
+fn slew_time(axis: Axis, distance: F64) -> F64 {
+  (speed, push) = (F64(axis.max_speed), F64(axis.max_acceleration))
+  if distance < speed * speed / push {
+    2.0 * (distance / push).sqrt()
+  } else {
+    distance / speed + speed / push
+  }
+}
+
+// The seconds that a motor needs to stop, and then to go as near to an angle as it can.
+fn time_to_reach(axis: Axis, motor: Motor, angle: Int) -> F64 {
+  goal = F64(angle.clamp(axis.reach().min, axis.reach().max))
+  (position, speed) = (F64(motor.position) / 1e6, F64(motor.speed) / 1e4)
+  braking = speed.abs() / F64(axis.max_acceleration)
+  braking + slew_time(axis, (goal - (position + speed * braking / 2.0)).abs())
+}
+
+test "in a storm, the dish takes the time that its motors need to stow, and then stays there" (
+  seed: Int,
+) {
+  var rng = random.new(seed)
+  mount = draw_mount(edit rng)
+  var dish = Dish.new(mount, draw_position(edit rng, mount))
+  is_moving = each(false, true)
+  if is_moving {
+    _ = dish.follow_in_calm(draw_pass(edit rng, dish.position(), 8), lead_in: 0)
+  }
+
+  shelter = mount.storm.position
+  needed = max(
+    time_to_reach(mount.azimuth, dish.pedestal.azimuth.motor, shelter.azimuth),
+    time_to_reach(mount.elevation, dish.pedestal.elevation.motor, shelter.elevation),
+  )
+
+  // The pass begins at any time in the storm, and the wind is never calm.
+  seconds = needed.to_int_clamped(0, 1_000) + 5
+  weather = blowing(25, 1) + draw_winds(edit rng, 15_001, 40_000, seconds - 1)
+  lead_in = rng.below(seconds)
+  pass = draw_pass(edit rng, draw_position(edit rng, mount), seconds - lead_in)
+  report = dish.follow(weather[..lead_in], pass, weather[lead_in..])
+
+  [retreat] = report.retreats else panic("not one retreat")
+  expect retreat.start == -lead_in and retreat.end == pass.size
+  stowed_at = retreat.stowed_at else panic("never stowed")
+
+  // The formula is for smooth motion, which steps can beat or miss by a few hundredths of a second.
+  // A motor that's already going the right way beats it by more, since it needn't stop first.
+  expect F64(stowed_at - retreat.start) <= needed + 0.05
+  if not is_moving { expect F64(stowed_at - retreat.start + 1) >= needed - 0.05 }
+
+  for second in report.seconds[max(stowed_at, 0)..] {
+    expect is_stowed(mount.azimuth, second.position.azimuth, shelter.azimuth)
+    expect is_stowed(mount.elevation, second.position.elevation, shelter.elevation)
+  }
+}
+
+// Whether only the slack and the bend keep the dish from where its motor should stop.
+fn is_stowed(axis: Axis, angle: Int, shelter: Int) -> Bool {
+  (angle - shelter.clamp(axis.reach().min, axis.reach().max)).abs() <= axis.margin()
+}
+
+test "the retreats are those that the weather calls for, however it's split into calls" (
+  seed: Int,
+) {
+  var rng = random.new(seed)
+  mount = draw_mount(edit rng)
+  var dish = Dish.new(mount, draw_position(edit rng, mount)), speeds = List<Int>()
+  for _ in 0..3 {
+    (lead_in, size) = (rng.below(20), rng.below(2) * rng.below(20))
+    weather = List.filled_by(lead_in + size, _ => Wind { speed: draw_gust(edit rng), from: 0 })
+    pass = draw_pass(edit rng, draw_position(edit rng, mount), size)
+    retreats = dish.follow(weather[..lead_in], pass, weather[lead_in..]).retreats
+    for at, wind in weather {
+      speeds.push(wind.speed)
+      count = retreats.count(retreat => retreat.start <= at - lead_in < retreat.end)
+      expect count == if calls_for_shelter(speeds, mount.storm) { 1 } else { 0 }
+    }
+
+    expect dish.is_sheltering() == calls_for_shelter(speeds, mount.storm)
+  }
+}
+
+// A speed that's mostly calm, and always on the edge of one of a drawn mount's rules.
+fn draw_gust(edit rng: random.Rng) -> Int {
+  if rng.chance(0.75) { 15_000 } else { [15_001, 24_999, 25_000][rng.below(3)] }
 }

@@ -82,3 +82,15 @@ pub fn draw_pass(edit rng: Rng, start: Position, seconds: Int) -> List<Direction
 pub fn draw_winds(edit rng: Rng, least: Int, most: Int, seconds: Int) -> List<Wind> {
   List.filled_by(seconds, _ => Wind { speed: rng.between(least, most), from: rng.below(360_000) })
 }
+
+// Whether some storm wind is among these, and hasn't been followed by enough calm seconds in a row
+// and then one more to leave in.
+pub fn calls_for_shelter(winds: [Int], storm: Storm) -> Bool {
+  gust = winds.find_last_where(wind => wind >= storm.retreat_wind) else return false
+  for start in gust + 1..winds.size - storm.calm_seconds {
+    lull = winds[start..start + storm.calm_seconds + 1]
+    if lull.all(wind => wind <= storm.calm_wind) { return false }
+  }
+
+  true
+}

@@ -1,3 +1,4 @@
+import ./helpers { calls_for_shelter }
 import ./mount { Position }
 
 const rule = Storm {
@@ -7,17 +8,6 @@ const rule = Storm {
   calm_seconds: 3,
 }
 
-// Whether some storm wind is among these, and hasn't been followed by enough calm seconds in a row
-// and then one more to leave in.
-fn should_shelter(winds: [Int], calm_seconds: Int) -> Bool {
-  gust = winds.find_last_where(wind => wind >= 4) else return false
-  for start in gust + 1..winds.size - calm_seconds {
-    if winds[start..start + calm_seconds + 1].all(wind => wind <= 2) { return false }
-  }
-
-  true
-}
-
 test "the watch agrees with a search of the past, for every seven seconds of weather" {
   storm = Storm { ..rule, calm_seconds: each(0, 1, 3) }
   for number in 0..3.pow(7) {
@@ -25,7 +15,7 @@ test "the watch agrees with a search of the past, for every seven seconds of wea
     var watch = Watch.new()
     for at, wind in winds {
       watch.observe(wind, storm)
-      expect watch.is_sheltering() == should_shelter(winds[..at + 1], storm.calm_seconds)
+      expect watch.is_sheltering() == calls_for_shelter(winds[..at + 1], storm)
     }
   }
 }
