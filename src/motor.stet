@@ -1,5 +1,7 @@
 // One axis's motor. It works in whole nanodegrees and ticks, so that its limits hold exactly.
 
+part motor_proofs
+
 import ./mount { Angle, Rate, Span }
 
 pub const ticks_per_second = 100
@@ -14,7 +16,7 @@ pub type Place = Int where -10_000_000_000_000 <= it <= 10_000_000_000_000
 pub type Speed = Int where -3_600_000_000 <= it <= 3_600_000_000
 
 // Nanodegrees a tick per tick.
-pub type Acceleration = Int where 1 <= it <= 36_000_000
+pub type Acceleration = Int where 100 <= it <= 36_000_000
 
 // Where a motor should be at the end of a tick, in nanodegrees, and how far that place moves in
 // each tick. It may be out of the motor's reach.
@@ -74,6 +76,13 @@ pub fn Motor.step(edit self, aim: Aim) {
   @position += @speed
 }
 
+// The motor one step later. This is for claims, which can't call `step` itself.
+pub fn Motor.stepped(self, aim: Aim) -> Motor {
+  var next = self
+  next.step(aim)
+  next
+}
+
 // Whether the motor has stopped as near to an angle as it can go.
 pub fn Motor.is_resting_at(self, angle: Angle) -> Bool {
   @speed == 0 and @position == (angle * nanos_per_milli).clamp(@low, @high)
@@ -101,9 +110,20 @@ fn Motor.wanted_speed(self, aim: Aim) -> Int {
 
 // The highest speed that leaves room to stop within `gap`, after a tick at that speed.
 fn closing_speed(gap: Size, acceleration: Acceleration) -> Size {
+  claim leaves_room(result, acceleration, gap) and not leaves_room(result + 1, acceleration, gap)
+
   if gap <= acceleration { return gap }
 
-  // This solves speed + speed² / 2a = gap.
+  // This solves speed + speed² / 2a = gap. Rounding can leave it out by one, so it's then made
+  // exact.
   a = F64(acceleration)
-  ((2.0 * a * F64(gap) + a * a).sqrt() - a).to_int_clamped(acceleration, gap)
+  var speed = ((2.0 * a * F64(gap) + a * a).sqrt() - a).to_int_clamped(acceleration, gap)
+  while leaves_room(speed + 1, acceleration, gap) { speed += 1 }
+  while not leaves_room(speed, acceleration, gap) { speed -= 1 }
+  speed
+}
+
+fn leaves_room(speed: Int, acceleration: Acceleration, gap: Size) -> Bool {
+  speed <= gap
+    and (speed <= acceleration or i128(speed) * speed <= 2 * i128(acceleration) * (gap - speed))
 }

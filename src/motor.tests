@@ -49,3 +49,10 @@ test "a motor keeps its limits whatever it's aimed at" (speed: Rate, push: Rate,
     }
   }
 }
+
+test "the closing speed is exact where a float's square root rounds up" {
+  // For this gap, the number under the root is just 1 less than (speed + acceleration)².
+  (speed, acceleration) = (3_990_000_001, 10_000_000)
+  gap = 799_995_000_400
+  expect closing_speed(gap, acceleration) == speed - 1
+}
