@@ -8,7 +8,7 @@ import ./src/drive { Drive }
 import ./src/leg { Leg }
 import ./src/mount { Axis, Mount, Position }
 import ./src/pedestal { Cause, Miss, Pedestal }
-import ./src/replay { Replay, tracked_is_in_beam }
+import ./src/replay { Replay, retreats_stow, tracked_is_in_beam }
 import ./src/report { Reason, Report, Second }
 import ./src/route { Heading, Plan }
 import ./src/sky { Direction, Wind }
@@ -125,6 +125,9 @@ export fn Dish.follow(edit self, lead_in: [Wind], pass: [Direction], winds: [Win
   // **Retreats.** They're just the seconds that were spent sheltering, in the lead-in too.
   claim replay.has_retreats(result.retreats, pass.size)
 
+  // **Shelter.** The dish gets to its storm position in good time, and stays there.
+  claim every retreat in result.retreats { replay.stows_during(retreat) }
+
   plan = @plan(pass)
   spec run = @replay(lead_in, pass, winds, plan.azimuths)
   var retreats = List<Retreat>(), ready = @waiting_place(pass, plan)
@@ -165,6 +168,8 @@ export fn Dish.follow(edit self, lead_in: [Wind], pass: [Direction], winds: [Win
   } by {
     tracked_is_in_beam(run, at, second)
   }
+
+  prove every retreat in retreats { run.stows_during(retreat) } by { retreats_stow(run, retreat) }
 
   Report.of(plan, seconds, retreats)
 }

@@ -52,6 +52,7 @@ pub fn Drive.twist(self) -> Int {
 // Runs for one tick. A `wind_load` of 1 is the push that bends the frame by its `wind_bend`.
 pub fn Drive.step(edit self, aim: Aim, wind_load: F64) {
   claim @axis == old @axis
+  claim @motor == (old @motor).stepped(aim)
   claim @motor.position == old @motor.position + @motor.speed
   claim (@motor.speed - old @motor.speed).abs() <= @motor.acceleration
 
@@ -78,6 +79,25 @@ pub spec fn Drive.kept_to_rates(self, before: Drive, ticks: Int) -> Bool {
   @axis == before.axis
     and (@motor.position - before.motor.position).abs() <= @axis.max_speed * 10_000 * ticks
     and (@motor.speed - before.motor.speed).abs() <= @axis.max_acceleration * 100 * ticks
+}
+
+// Enough seconds for the motor to come to rest as near to an angle as it can, however it's moving.
+// They're the time to cover the distance at top speed, 3.5 times the time to reach that speed, and
+// one more.
+pub spec fn Drive.seconds_to(self, angle: Angle) -> Int {
+  distance = (angle * 1_000_000 - @motor.position).abs()
+  distance.ceil_div(@axis.max_speed * 1_000_000)
+    + (7 * @axis.max_speed).ceil_div(2 * @axis.max_acceleration)
+    + 1
+}
+
+pub proof fn seconds_are_enough(drive: Drive, angle: Angle) {
+  claim drive.motor.ticks_to(angle) <= 100 * drive.seconds_to(angle)
+
+  cruising =
+    (angle * 1_000_000 - drive.motor.position).abs().ceil_div(drive.axis.max_speed * 1_000_000)
+  ramping = (7 * drive.axis.max_speed).ceil_div(2 * drive.axis.max_acceleration)
+  motor.needs_few_ticks(drive.motor, angle, 100 * cruising, 100 * ramping)
 }
 
 // Returns a frame's bend and its speed one tick later, when its gear has sped up by `jolt`.

@@ -49,6 +49,30 @@ pub spec fn Pedestal.after(self, orders: Leg, wind: Wind, ticks: Tick) -> Pedest
   }
 }
 
+// The most ticks that the motors can need to come to rest at a position.
+pub spec fn Pedestal.ticks_to(self, position: Position) -> Int {
+  claim result >= 0 and (result == 0) == @is_resting_at(position) by {
+    motor.gets_nearer(@azimuth.motor, position.azimuth)
+    motor.gets_nearer(@elevation.motor, position.elevation)
+  }
+
+  max(@azimuth.motor.ticks_to(position.azimuth), @elevation.motor.ticks_to(position.elevation))
+}
+
+pub proof fn each_step_counts(start: Pedestal, position: Position, wind: Wind, ticks: Tick) {
+  spec orders = Leg.staying_at(position)
+
+  claim start.after(orders, wind, ticks).ticks_to(position)
+    <= max(start.ticks_to(position) - ticks, 0)
+
+  if ticks > 0 {
+    each_step_counts(start, position, wind, ticks - 1)
+    before = start.after(orders, wind, ticks - 1)
+    motor.gets_nearer(before.azimuth.motor, position.azimuth)
+    motor.gets_nearer(before.elevation.motor, position.elevation)
+  }
+}
+
 // Heads for a position for one second.
 pub fn Pedestal.head_for(edit self, position: Position, wind: Wind) {
   claim @azimuth.axis == old @azimuth.axis and @elevation.axis == old @elevation.axis

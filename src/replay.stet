@@ -1,6 +1,9 @@
 // Says where the dish should be in each second of a call of `Dish.follow`, so that claims can speak
 // of the seconds and the steps that its report leaves out. None of this ever runs.
 
+part replay_proofs
+
+import ./drive
 import ./leg { Leg }
 import ./mount { Mount, Position }
 import ./pedestal { Pedestal }
@@ -104,13 +107,6 @@ pub spec fn Replay.keeps_signal_in(self, at: Int) -> Bool {
   }
 }
 
-pub proof fn tracked_is_in_beam(replay: Replay, at: Int, second: Second) {
-  require 0 <= at < replay.pass.size, replay.agrees_with(at, second)
-  claim if second.lost is none and second.pointing_error <= F64(replay.mount.half_beamwidth) {
-    replay.keeps_signal_in(at)
-  }
-}
-
 pub spec fn Replay.is_stowed_after(self, second: Int) -> Bool {
   opaque
 
@@ -141,4 +137,18 @@ pub spec fn Replay.has_retreat(self, retreat: Retreat) -> Bool {
     and (retreat.stowed_at is none
       or (retreat.start <= stowed_at < retreat.end and @is_stowed_after(stowed_at)))
     and every second in retreat.start..stowed_at { not @is_stowed_after(second) }
+}
+
+// Whether the motors are at rest in the storm position by the time that they can need to get there,
+// and from then until the retreat ends.
+pub spec fn Replay.stows_during(self, retreat: Retreat) -> Bool {
+  opaque
+
+  if not @first() <= retreat.start < retreat.end <= @pass.size { return false }
+  (start, shelter) = (@pedestal_before(retreat.start), @mount.storm.position)
+  needed =
+    max(start.azimuth.seconds_to(shelter.azimuth), start.elevation.seconds_to(shelter.elevation))
+  stowed_at = retreat.stowed_at else return retreat.end - retreat.start < needed
+  retreat.start <= stowed_at < retreat.start + needed
+    and every second in stowed_at..retreat.end { @is_stowed_after(second) }
 }
