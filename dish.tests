@@ -168,6 +168,19 @@ test "a pass that's longer than the travel loses the time that it takes to unwin
   expect report.seconds[540].position.azimuth == 270_490
 }
 
+test "a pass that can't fit loses no more than the better of waiting and unwinding" {
+  // The satellite takes a second to cross north, and going round to it takes 358 / 6 + 2 more.
+  one_turn = Mount {
+    ..station,
+    azimuth: Axis { ..azimuth_axis, travel: Span { min: 0, max: 360_000 } },
+  }
+
+  seconds = each(30, 61, 62, 63, 90)
+  var dish = Dish.new(one_turn, place(359, 30))
+  report = dish.follow_in_calm(sweep(359, 0, 100) + sweep(1, 0, seconds))
+  expect report.seconds.size - report.tracked_seconds == 1 + min(seconds, 62)
+}
+
 test "a satellite that's below the elevation's limit is lost to that limit" {
   var dish = Dish.new(station, place(0, 30))
   setting = List.filled_by(100, at => Direction { azimuth: 0, elevation: 10_000 - 100 * at })

@@ -44,10 +44,65 @@ pub spec fn fits_if_any_can(chosen: Plan, pass: [Direction], limits: Span) -> Bo
     }
 }
 
+// Whether a plan that can't fit expects to lose no more seconds than any other route that keeps
+// within three turns of north. No mount's travel goes past two.
+pub spec fn loses_least(chosen: Plan, pass: [Direction], azimuth: Axis, elevation: Axis) -> Bool {
+  opaque
+
+  require azimuth.has_room(), elevation.has_room()
+
+  costs = Costs { axis: azimuth, allowed: azimuth.reach(), visible: elevation.reach() }
+  chosen.fits or is_cheapest(chosen.azimuths, pass, costs)
+}
+
+spec fn is_cheapest(route: [Heading], pass: [Direction], costs: Costs) -> Bool {
+  opaque
+
+  route.size == pass.size and every other: List<Heading> {
+    if points_along(other, pass) and is_in_lanes(other) {
+      expected_loss(route, pass, costs) <= expected_loss(other, pass, costs)
+    }
+  }
+}
+
+spec fn is_in_lanes(route: [Heading]) -> Bool {
+  every azimuth in route { azimuth.abs() < 3 * 360_000 }
+}
+
+// The seconds that a route for the start of a pass can be expected to lose.
+spec fn expected_loss(route: [Heading], pass: [Direction], costs: Costs) -> Int {
+  require route.size <= pass.size
+
+  if route.size == 0 { return 0 }
+  at = route.size - 1
+  expected_loss(route[..at], pass, costs)
+    + waiting_loss(pass[at], route[at], costs)
+    + if at == 0 { 0 } else { unwinding_loss(route[at] - route[at - 1], costs.axis) }
+}
+
+// A second is lost if the dish could see the satellite, but can't turn far enough.
+spec fn waiting_loss(direction: Direction, azimuth: Int, costs: Costs) -> Int {
+  if costs.is_confined and not costs.axis.travel.min <= azimuth <= costs.axis.travel.max {
+    return 1
+  }
+
+  if direction.elevation < costs.visible.min or direction.elevation > costs.visible.max { return 0 }
+  if azimuth < costs.allowed.min or azimuth > costs.allowed.max { 1 } else { 0 }
+}
+
+// An unwind loses the time to cover its jump at top speed, and the time to start and stop.
+spec fn unwinding_loss(jump: Int, axis: Axis) -> Int {
+  opaque
+
+  if -180_000 <= jump <= 180_000 { return 0 }
+  jump.abs().ceil_div(axis.max_speed) + axis.max_speed.ceil_div(axis.max_acceleration)
+}
+
 // Plans a pass for a dish whose azimuth is now `from`.
 pub fn plan(pass: [Direction], azimuth: Axis, elevation: Axis, from: Angle) -> Plan {
   require azimuth.has_room(), elevation.has_room()
   claim fits_if_any_can(result, pass, azimuth.travel)
+  claim loses_least(result, pass, azimuth, elevation)
 
   // The route that loses the least time may unwind to keep off a limit, or stray past one while the
   // satellite is too low to see. So a route that fits overrules it.
@@ -56,7 +111,11 @@ pub fn plan(pass: [Direction], azimuth: Axis, elevation: Axis, from: Angle) -> P
   if not is_fit(route, azimuth.travel) {
     strict = Costs { axis: azimuth, allowed: azimuth.travel, visible: whole_sky }
     other = cheapest_route(pass, strict, from)
-    if is_fit(other, azimuth.travel) { route = other }
+    if is_fit(other, azimuth.travel) {
+      // Another route may fit too, without going so near to a limit.
+      careful = cheapest_route(pass, Costs { ..practical, is_confined: true }, from)
+      route = if is_fit(careful, azimuth.travel) { careful } else { other }
+    }
   }
 
   starting_turn = if pass.is_empty() { 0 } else { (route[0] - pass[0].azimuth) / full_turn }
@@ -79,15 +138,20 @@ const whole_sky = Span { min: -90_000, max: 90_000 }
 
 // A route costs the seconds that it can be expected to lose. Those are the seconds that it spends
 // unwinding, and those in which the satellite's elevation is `visible` but the route isn't
-// `allowed`.
-type Costs { axis: Axis, allowed: Span, visible: Span }
+// `allowed`. If it `is_confined`, so is any other second that it spends past a travel limit.
+type Costs { axis: Axis, allowed: Span, visible: Span, is_confined: Bool = false }
+  where axis.travel.min <= allowed.min and allowed.max <= axis.travel.max
 
 fn Costs.of_second(self, direction: Direction, azimuth: Int) -> Size {
+  claim result == waiting_loss(direction, azimuth, self)
+
+  if @is_confined and not @axis.travel.has(azimuth) { return 1 }
   if @visible.has(direction.elevation) and not @allowed.has(azimuth) { 1 } else { 0 }
 }
 
 fn Costs.of_move(self, from: Heading, to: Heading) -> Size {
   claim (result == 0) == (-half_turn <= to - from <= half_turn)
+  claim result == unwinding_loss(to - from, @axis)
 
   if not is_unwind(from, to) { return 0 }
   (to - from).abs().ceil_div(@axis.max_speed) + @axis.max_speed.ceil_div(@axis.max_acceleration)
@@ -109,6 +173,7 @@ type Outlook = [Size; lane_count]
 // Returns the route that costs least. Of those that tie, it starts nearest to `from`.
 fn cheapest_route(pass: [Direction], costs: Costs, from: Angle) -> List<Heading> {
   claim points_along(result, pass)
+  claim is_cheapest(result, pass, costs)
   claim every other: List<Heading> {
     if costs.visible == whole_sky
         and points_along(other, pass)
@@ -132,6 +197,17 @@ fn cheapest_route(pass: [Direction], costs: Costs, from: Angle) -> List<Heading>
     invariant if at > 0 { route[at - 1] == azimuth_in(lane, pass[at - 1]) }
     invariant if at > 0 and is_free { outlooks[at - 1][lane] == 0 }
 
+    // What it has lost so far and what it still has to lose add up to the least of the first
+    // outlook.
+    invariant if at > 0 {
+      is_least(
+        expected_loss(route, pass, costs)
+          - waiting_loss(pass[at - 1], route[at - 1], costs)
+          + outlooks[at - 1][lane],
+        outlooks[0],
+      )
+    }
+
     // A route that starts in a lane that costs nothing never has to leave one.
     invariant if is_free and costs.visible == whole_sky { stays_inside(route, costs.allowed) }
 
@@ -141,7 +217,18 @@ fn cheapest_route(pass: [Direction], costs: Costs, from: Angle) -> List<Heading>
       next_lane(route[at - 1], direction, outlooks[at], costs)
     }
 
+    spec before = route
     route.push(azimuth_in(lane, direction))
+    prove route[..at] == before
+  }
+
+  prove every other: List<Heading> {
+    if pass.size > 0 and points_along(other, pass) and is_in_lanes(other) {
+      expected_loss(route, pass, costs) <= expected_loss(other, pass, costs)
+    }
+  } by {
+    none_costs_less(other, pass, costs, outlooks, expected_loss(route, pass, costs), pass.size - 1)
+    prove other[..pass.size] == other
   }
 
   route
@@ -150,6 +237,7 @@ fn cheapest_route(pass: [Direction], costs: Costs, from: Angle) -> List<Heading>
 // Works back from the end of the pass, to find each second's outlook from the next one's.
 fn find_outlooks(pass: [Direction], costs: Costs) -> List<Outlook> {
   claim knows_free_routes(result, pass, costs)
+  claim knows_least_routes(result, pass, costs)
 
   // There's one more for after the pass, when nothing is left to lose.
   var outlooks = List<Outlook>.filled(pass.size + 1, [0; lane_count])
@@ -163,6 +251,7 @@ fn find_outlooks(pass: [Direction], costs: Costs) -> List<Outlook> {
 fn find_outlook(pass: [Direction], at: Size, later: Outlook, costs: Costs) -> Outlook {
   require at < pass.size
   claim knows_free_lanes(result, pass, at, later, costs)
+  claim knows_least_lanes(result, pass, at, later, costs)
 
   var outlook: Outlook = [0; lane_count]
   for lane in 0..lane_count {
@@ -181,6 +270,7 @@ fn find_outlook(pass: [Direction], at: Size, later: Outlook, costs: Costs) -> Ou
 
 fn first_lane(from: Angle, direction: Direction, outlook: Outlook) -> Lane {
   claim if outlook.has(0) { outlook[result] == 0 }
+  claim is_least(outlook[result], outlook)
 
   best_lane(lane => (outlook[lane], (azimuth_in(lane, direction) - from).abs()))
 }
@@ -190,6 +280,9 @@ fn first_lane(from: Angle, direction: Direction, outlook: Outlook) -> Lane {
 fn next_lane(from: Heading, direction: Direction, outlook: Outlook, costs: Costs) -> Lane {
   claim can_go_on_free(from, direction, outlook)
     == (not is_unwind(from, azimuth_in(result, direction)) and outlook[result] == 0)
+
+  claim onward_loss(from, result, direction, outlook, costs)
+    == least_onward_loss(from, direction, outlook, costs)
 
   best_lane(lane => {
     move = costs.of_move(from, azimuth_in(lane, direction))

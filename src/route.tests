@@ -1,3 +1,4 @@
+import random
 import ./mount { Frame }
 
 // These tests use whole degrees. The motor stops 1 degree short of each limit, and takes 62 seconds
@@ -66,6 +67,13 @@ test "a pass through the zenith may swing either way" {
   expect plan_for(pass, min, max).fits
 }
 
+test "a swing through the zenith keeps off a limit, even if a nearer turn strays past one unseen" {
+  // Starting at 200 degrees loses nothing, but goes on to 370 while the satellite is too low to
+  // see.
+  pass = [toward(200), toward(10, elevation: 2), toward(190)]
+  expect plan_for(pass, -170, 250, from: 200).azimuths == [-160_000, 10_000, 190_000]
+}
+
 test "a pass that can't fit is unwound once" {
   chosen = plan_for(sweep(260, 460), 0, 360)
   expect not chosen.fits and chosen.starting_turn == 0 and chosen.unwinds() == [100]
@@ -111,6 +119,84 @@ test "every short pass fits exactly if a search finds a way to follow it" {
     expect chosen.fits == is_possible
     if is_possible {
       expect chosen.unwinds() == [] and chosen.azimuths.all(it => min * 1000 <= it <= max * 1000)
+    }
+  }
+}
+
+test "the dish unwinds only if waiting would lose as long as it takes to start, turn and stop" {
+  // Going 358 degrees takes 60 seconds, and 2 more to start and stop.
+  (seconds, unwinds) = each((61, List<Int>()), (62, [100]), (63, [100]))
+  pass = List.filled(100, toward(359)) + List.filled(seconds, toward(1))
+  expect plan_for(pass, 0, 360, from: 359).unwinds() == unwinds
+}
+
+// How good a route is. Each field matters only if those before it tie, and less is better.
+data Score { misfit: Int, lost: Int, distance: Int }
+
+Score is Ordered
+
+// Scores a route by the rules in NOTES.md, for a mount that sees from 6 degrees up.
+fn score(route: [Int], pass: [Direction], mount: Axis, from: Int) -> Score {
+  var misfit = 0, lost = 0
+  for at, azimuth in route {
+    clearance = min(azimuth - mount.travel.min, mount.travel.max - azimuth)
+    if clearance < 0 or jump(route, at) > 180_000 { misfit = 1 }
+    if clearance < 1_000 and pass[at].elevation >= 6_000 { lost += 1 }
+    if jump(route, at) > 180_000 {
+      turning = (jump(route, at) - 1) / mount.max_speed + 1
+      lost += turning + (mount.max_speed - 1) / mount.max_acceleration + 1
+    }
+  }
+
+  Score { misfit, lost, distance: (route[0] - from).abs() }
+}
+
+fn jump(route: [Int], at: Int) -> Int { (route[at] - route[max(at - 1, 0)]).abs() }
+
+// Every way to put each second of a pass on one of four turns.
+fn all_routes(pass: [Direction]) -> List<List<Int>> {
+  List.filled_by(1 << (2 * pass.size), number => {
+    List.filled_by(pass.size, at => pass[at].azimuth + (((number >> (2 * at)) & 3) - 2) * 360_000)
+  })
+}
+
+test "a search of every route finds none that's better than the plan" (seed: Int) {
+  var rng = random.new(seed)
+
+  // The motor is fast enough for an unwind to pay in a short pass.
+  low = -30 * rng.below(7)
+  mount = Axis {
+    ..axis(low, low + 30 * rng.between(3, 15)),
+    max_speed: 60_000 * rng.between(3, 6),
+    max_acceleration: 120_000 * rng.between(2, 3),
+  }
+
+  var pass = List<Direction>(), azimuth = 30 * rng.below(12)
+  for _ in 0..6 {
+    pass.push(toward(azimuth, if rng.chance(0.15) { 5 } else { 30 }))
+    azimuth += 30 * rng.between(-2, 6)
+  }
+
+  from = rng.between(mount.travel.min, mount.travel.max)
+  route = plan(pass, mount, axis(5, 90), from).azimuths
+  chosen = score(route, pass, mount, from)
+  others = all_routes(pass)
+  best = others.map(other => score(other, pass, mount, from)).min() else panic("no routes")
+
+  // If all of the turns that fit go too near to a limit, any of them will do.
+  if best.misfit == 0 and best.lost > 0 {
+    expect chosen.misfit == 0
+    return
+  }
+
+  expect chosen <= best
+
+  // A route that ties never parts from the plan by unwinding when the plan doesn't.
+  for other in others.filter(other => score(other, pass, mount, from) == chosen) {
+    for at in 1..pass.size {
+      if other[..at] == route[..at] and jump(other, at) > 180_000 {
+        expect jump(route, at) > 180_000
+      }
     }
   }
 }
