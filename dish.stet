@@ -31,7 +31,13 @@ pub type Dish { mount: Mount, pedestal: Pedestal, watch: Watch }
 
 // Makes a dish that's at rest at `start`, or as near to it as the motors go.
 export fn Dish.new(mount: Mount, start: Position) -> Dish fails BadMount {
-  claim if succeeds { result.mount == mount }
+  claim succeeds
+    == (is_roomy(mount.azimuth)
+      and is_roomy(mount.elevation)
+      and is_within_limits(start, mount)
+      and is_within_limits(mount.storm.position, mount)
+      and mount.storm.calm_wind < mount.storm.retreat_wind)
+  claim if succeeds { result.mount == mount and not result.is_sheltering() }
 
   if not mount.azimuth.has_room() { fail :no_azimuth_travel }
   if not mount.elevation.has_room() { fail :no_elevation_travel }
@@ -45,6 +51,11 @@ export fn Dish.new(mount: Mount, start: Position) -> Dish fails BadMount {
   }
 
   Dish { mount, pedestal, watch: Watch.new() }
+}
+
+// Whether the travel holds the slack, rounded up to an even number, and the bend both ways.
+spec fn is_roomy(axis: Axis) -> Bool {
+  axis.travel.max - axis.travel.min >= axis.slack + axis.slack % 2 + 2 * axis.frame.max_bend
 }
 
 // Where the dish points, including the slack and the bend.
@@ -70,6 +81,7 @@ export fn Dish.is_sheltering(self) -> Bool { @watch.is_sheltering() }
 export fn Dish.plan(self, pass: [Direction]) -> Plan {
   // **Fit.**
   claim route.fits_if_any_can(result, pass, @mount.azimuth.travel)
+  claim route.loses_least(result, pass, @mount.azimuth, @mount.elevation)
 
   route.plan(pass, @mount.azimuth, @mount.elevation, @position().azimuth)
 }
@@ -99,6 +111,7 @@ export fn Dish.follow(edit self, lead_in: [Wind], pass: [Direction], winds: [Win
 
   // **Fit.**
   claim route.fits_if_any_can(result.plan, pass, @mount.azimuth.travel)
+  claim route.loses_least(result.plan, pass, @mount.azimuth, @mount.elevation)
 
   // **Count.**
   claim result.counts_each_second_once()
