@@ -82,26 +82,13 @@ proof fn brakes_on(a: Approach, closing: Int) {
   claim a.next(closing).speed == closing
   claim a.next(closing).braking() <= a.braking() - a.tick()
 
-  if closing > a.push {
-    prove closing * closing + 2 * a.push * closing < (a.speed + 1) * (a.speed + 1) + 2 * a.push
-    slows_by_two_thirds(a.speed, closing, a.push)
-    prove a.top * (3 * (a.speed - closing)) >= a.top * (2 * a.push)
-  } else if a.speed <= a.push {
-    prove a.gap <= a.push
-  }
+  if closing > a.push { slows_by_two_thirds(a.speed, closing, a.push) }
 }
 
 proof fn slows_by_two_thirds(speed: Int, next: Int, push: Int) {
   require push >= 100, next > push, speed >= 0
   require next * next + 2 * push * next < (speed + 1) * (speed + 1) + 2 * push
   claim 3 * (speed - next) >= 2 * push
-
-  most = 3 * next + 2 * push + 2
-  if 3 * (speed + 1) <= most {
-    prove 9 * (speed + 1) * (speed + 1) <= most * most
-    prove (next - push - 1) * (6 * push - 12) >= 0
-    prove (push - 100) * push >= 0
-  }
 }
 
 proof fn in_time(a: Approach, closing: Int) {
@@ -124,9 +111,10 @@ proof fn progress(a: Approach, closing: Int) {
   b = a.next(closing)
   braking_is_less(b)
   braking_is_less(b.mirrored())
+
+  // Each step is either at the closing speed, or a full push toward the goal.
   if a.is_braking() {
     brakes_on(a, closing)
-    prove b.is_braking()
   } else if a.will_overshoot() {
     too_late(a, closing)
     if b.speed == closing { prove b.is_braking() } else { full_push(a.mirrored(), b.mirrored()) }
@@ -168,9 +156,6 @@ proof fn work_is_bounded(a: Approach) {
   require a.is_valid()
   claim a.work_left() >= 0 and (a.work_left() == 0) == (a.gap == 0 and a.speed == 0)
   claim a.work_left() <= 2 * a.push * a.gap.abs() + 7 * a.top * a.top + 4 * a.tick()
-
-  braking_is_less(a)
-  braking_is_less(a.mirrored())
 }
 
 // The most ticks that the motor can need to come to rest as near to an angle as it can go.
@@ -194,11 +179,12 @@ pub proof fn gets_nearer(motor: Motor, angle: Angle) {
   step_is_next(motor, aim)
   work_is_bounded(a)
   work_is_bounded(b)
+
+  // A goal that's behind the motor is the mirror image of one that's ahead.
   if a.gap > 0 or (a.gap == 0 and a.speed > 0) {
     progress(a, closing)
   } else if a.gap < 0 or a.speed < 0 {
     progress(a.mirrored(), closing)
-    prove b.mirrored().work_left() == b.work_left()
   }
 
   prove b.work_left() <= max(a.work_left() - a.tick(), 0)
@@ -214,6 +200,5 @@ pub proof fn needs_few_ticks(motor: Motor, angle: Angle, cruising: Int, ramping:
   a = motor.approach(angle * nanos_per_milli)
   work_is_bounded(a)
   prove a.push * a.gap.abs() <= a.push * (cruising * a.top)
-  prove a.top * (7 * a.top) <= a.top * (2 * a.push * ramping)
   prove a.work_left() <= (cruising + ramping + 4) * a.tick()
 }

@@ -136,6 +136,8 @@ pub fn Pedestal.track(edit self, leg: Leg, orders: Leg, wind: Wind) -> Miss {
   var worst = Miss { error: 0.0, cause: :motors }
   for tick in 1..=ticks_per_second {
     invariant identical(self, (old self).after(orders, wind, tick - 1))
+
+    // No step so far has been left out of the error.
     invariant (old self).is_worst(worst.error, leg, orders, wind, tick - 1)
 
     @step(orders, tick, load)

@@ -16,6 +16,8 @@ pub proof fn retreats_stow(replay: Replay, retreat: Retreat) {
   (start, shelter) = (replay.pedestal_before(retreat.start), replay.mount.storm.position)
   needed =
     max(start.azimuth.seconds_to(shelter.azimuth), start.elevation.seconds_to(shelter.elevation))
+
+  // Each motor runs out of ticks to go within that time.
   drive.seconds_are_enough(start.azimuth, shelter.azimuth)
   drive.seconds_are_enough(start.elevation, shelter.elevation)
   if retreat.start + needed <= retreat.end {

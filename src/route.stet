@@ -217,9 +217,7 @@ fn cheapest_route(pass: [Direction], costs: Costs, from: Angle) -> List<Heading>
       next_lane(route[at - 1], direction, outlooks[at], costs)
     }
 
-    spec before = route
     route.push(azimuth_in(lane, direction))
-    prove route[..at] == before
   }
 
   prove every other: List<Heading> {
@@ -228,7 +226,6 @@ fn cheapest_route(pass: [Direction], costs: Costs, from: Angle) -> List<Heading>
     }
   } by {
     none_costs_less(other, pass, costs, outlooks, expected_loss(route, pass, costs), pass.size - 1)
-    prove other[..pass.size] == other
   }
 
   route

@@ -120,7 +120,6 @@ proof fn none_costs_less(
 
   if at > 0 {
     none_costs_less(route, pass, costs, outlooks, least, at - 1)
-    prove route[..at + 1][..at] == route[..at]
     prove least_onward_loss(route[at - 1], pass[at], outlooks[at], costs)
       <= onward_loss(route[at - 1], lane_of(route[at], pass[at]), pass[at], outlooks[at], costs)
   }
