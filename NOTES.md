@@ -4,6 +4,7 @@
 - **Do the travel limits bind the motor, or the dish itself?** Here they bind the dish. So each motor stops short of its limits by half of its slack plus `max_bend`, and a pass that fits can still lose seconds that close to a limit.
 - **Should a pass that only just fits be unwound, if that would lose less time?** Here it never is, since SPEC.md says that a turn that fits is chosen.
 - **May a mount tip over the zenith to follow an overhead pass?** Here it doesn't, even if its elevation goes past 90 degrees. It swings round in azimuth, and may be outrun.
+- **Should an unwind be free while the satellite is too low to see?** Here the plan charges its full time anyway, so it may wait at a limit when unwinding earlier would have lost less.
 
 ## Rules that must always hold
 1. The dish never passes its travel limits, even with the slack in its gears and the bend in its frame.
@@ -23,6 +24,6 @@
 - Wind bends the frame by the square of its speed, and by the cosine of the elevation. The azimuth feels the part that's across the dish, and the elevation the part that's along it.
 - Cable twist is measured from the middle of the azimuth's travel. It puts no load on the motor.
 - A retreat starts in the first second whose wind is at least `retreat_wind`. It ends at the first calm second that follows `calm_seconds` calm ones in a row, even if the dish isn't stowed yet.
-- A retreat that's under way when a call ends is in that call's report and in the next one's.
+- A retreat that's under way when a call ends is in that call's report, and in the next one's too if it lasts into that call's first second.
 - A start or a storm position that's on a travel limit is accepted, and the dish stands as near to it as its motors go.
-- With an empty pass, the dish holds its place, and stays in the storm position after a storm.
+- With an empty pass, the dish holds its place, unless it shelters during the call or is sheltering when the call begins. Then it goes on to the storm position and stays there until the call ends, even if the retreat ends first.

@@ -43,12 +43,24 @@ Each second is tracked, or lost for one of these reasons:
 
 ## What's proved
 - **The dish never passes its travel limits,** at any step, counting its slack and its bend. The model takes the mount's `max_bend` on trust, and bends the frame no further.
-- **No step of a motor** exceeds the mount's speed or acceleration, even to stop at a limit.
+- **No step of a motor** exceeds the mount's speed or acceleration, even to stop at a limit. Each second is exactly 100 steps, in the lead-in too. So two positions that are reported a second apart differ by no more than the top speed, the slack and the bend allow.
 - **If a starting turn lets the whole pass fit** inside the azimuth's limits without unwinding, the plan is one that does, and its `fits` is true just then.
+- **If none does, the plan expects to lose no more seconds than any other route** that stays within three turns of north. That's by the estimate in NOTES.md, and not by the seconds that the simulation goes on to lose.
 - **Each second is counted once,** as tracked or in one lost interval that has its reason.
-- **A second with a storm wind is always lost to the storm.** None is if the dish wasn't already sheltering and no storm wind blows. Any second that isn't lost to a storm is tracked exactly if its reported pointing error is within the half beamwidth.
+- **A second is tracked only if none of its 100 steps leaves the satellite outside the beam.** Its pointing error is that of its worst step, and outside a storm it's tracked exactly if that's within the half beamwidth. Each second's path runs from its predicted direction to the next, even across an unwind. The trigonometry that measures a step's error is only tested, and so is the fact that it never gives a NaN.
+- **A second with a storm wind is always lost to the storm.** None is if the dish wasn't already sheltering and no storm wind blows.
+- **At every step of a retreat, the motors are aimed at the storm position.** At every other step of a pass, they're aimed along the plan.
+- **If a retreat lasts long enough, the motors come to rest in the storm position, and stay there until it ends.** That's as near to it as they can go, and the dish can still be off by its slack and bend. However an axis was moving, it needs at most the time to cover the distance at top speed, 3.5 times the time to reach that speed, and one more second, with each rounded up.
+- **The retreats in a report are just the seconds that were spent sheltering,** in the lead-in and the pass. `stowed_at` is the first of a retreat's seconds to end with the motors at rest there.
+- **Every mount is accepted** if it has room for its slack and bend, its start and storm position are inside its limits, and its calm wind is below its retreat wind. No other is.
+
+The proofs about each step go by [src/replay.stet](src/replay.stet), which says what drives the motors in each second. It uses the library's own gears, frame and wind, so they don't show that those are right.
 
 ## What's only tested
-That the motors follow the plan and go to the storm position; the sizes of the slack, bend, twist and pointing error; which reason is named, apart from the storm; when a retreat ends, and the list of retreats; the choice among turns that fit, and what's done when none does; and the calls from C. The ranges of your numbers are checked on every call.
+- **On drawn mounts, passes and weather:** that the pointing error agrees with the reported position, by other formulas; that the motors keep up with a gentle pass; that a dish at rest stows in the second that the ideal slew ends in, give or take 0.05 s; and when a retreat ends.
+- **Against a search of every route for a short pass:** the choice among turns that fit, and how ties are broken.
+- **By examples:** the sizes of the slack, bend and twist; which reason is named, apart from the storm; that the plan's estimate of an unwind matches what the dish loses; and the calls from C.
+
+The ranges of your numbers are checked on every call.
 
 The physics is tested against formulas, and not against a real antenna. [NOTES.md](NOTES.md) has the model's rules and its open questions.
