@@ -50,7 +50,7 @@ Each second is tracked, or lost for one of these reasons:
 - **A second is tracked only if none of its 100 steps leaves the satellite outside the beam.** Its pointing error is that of its worst step, and outside a storm it's tracked exactly if that's within the half beamwidth. Each second's path runs from its predicted direction to the next, even across an unwind. The trigonometry that measures a step's error is only tested, and so is the fact that it never gives a NaN.
 - **A second with a storm wind is always lost to the storm.** None is if the dish wasn't already sheltering and no storm wind blows.
 - **At every step of a retreat, the motors are aimed at the storm position.** At every other step of a pass, they're aimed along the plan.
-- **If a retreat lasts long enough, the motors come to rest in the storm position, and stay there until it ends.** That's as near to it as they can go, and the dish can still be off by its slack and bend. However an axis was moving, it needs at most the time to cover the distance at top speed, 3.5 times the time to reach that speed, and one more second, with each rounded up.
+- **If a retreat lasts long enough, the motors come to rest in the storm position, and stay there until it ends.** If it's next to a limit, they stop as near to it as they can go. The dish can still be off by its slack and bend. However an axis was moving, it needs at most the time to cover the distance at top speed, 3.5 times the time to reach that speed, and one more second, with each rounded up.
 - **The retreats in a report are just the seconds that were spent sheltering,** in the lead-in and the pass. `stowed_at` is the first of a retreat's seconds to end with the motors at rest there.
 - **Every mount is accepted** if it has room for its slack and bend, its start and storm position are inside its limits, and its calm wind is below its retreat wind. No other is.
 
