@@ -156,6 +156,20 @@ test "a dish with too short a lead-in is still slewing when the pass begins" {
   expect report.losses == [Loss { start: 0, end: 12, reason: :slewing }]
 }
 
+test "a dish that's on the last of its way to a still satellite is slewing, and isn't outrun" {
+  // After 2 seconds the motors are just inside the beam, and the wind keeps the dish outside it.
+  var dish = Dish.new(station, Position { azimuth: 26_189, elevation: 28_636 })
+  report = dish.follow([], sweep(30, 0, 20), blowing(10, 20, from: 90))
+  expect report.losses == [Loss { start: 0, end: 3, reason: :slewing }]
+}
+
+test "a dish that picks up a satellite just before it's overhead is then outrun, and isn't slewing" {
+  // So near the zenith, the satellite is in the beam while the azimuth is still degrees behind.
+  var dish = Dish.new(Mount { ..station, half_beamwidth: 1_000 }, place(190, 85))
+  report = dish.follow_in_calm(flyover(10.0)[135..], lead_in: 0)
+  expect report.losses.map(loss => loss.reason) == [:slewing, :outrun]
+}
+
 test "a pass that's longer than the travel loses the time that it takes to unwind" {
   var dish = Dish.new(station, place(0, 30))
   report = dish.follow_in_calm(sweep(0, 500, 1_200))
