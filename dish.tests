@@ -436,6 +436,57 @@ test "a gentle pass inside the limits is followed along its plan, and tracked th
   }
 }
 
+test "a dish that sets out from rest is never outrun by a still satellite" (seed: Int) {
+  var rng = random.new(seed)
+  mount = draw_mount(edit rng)
+  travel = mount.azimuth.travel
+  satellite = Direction {
+    azimuth: rng.between(travel.min + 5_000, travel.max - 5_000).floor_mod(360_000),
+    elevation: rng.between(15_000, 75_000),
+  }
+
+  // It starts a few beamwidths off, so that a second often begins just as it arrives.
+  planned = Dish.new(mount, mount.storm.position).plan([satellite]).azimuths[0]
+  off = 3 * mount.half_beamwidth
+  start = Position {
+    azimuth: (planned + rng.between(-off, off)).clamp(travel.min, travel.max),
+    elevation: satellite.elevation + rng.between(-off, off),
+  }
+
+  var dish = Dish.new(mount, start)
+  report = dish.follow([], List.filled(5, satellite), draw_winds(edit rng, 0, 24_999, 5))
+  expect report.losses.all(loss => loss.reason is :slewing | :gear_slack | :flexing)
+}
+
+test "a dish that falls behind a satellite that it was tracking is outrun" (seed: Int) {
+  var rng = random.new(seed)
+  drawn = draw_mount(edit rng)
+  mount = Mount {
+    ..drawn,
+    azimuth: Axis { ..stiffened(drawn.azimuth), travel: Span { min: -720_000, max: 720_000 } },
+    elevation: Axis { ..stiffened(drawn.elevation), travel: Span { min: 0, max: 180_000 } },
+  }
+
+  // The dish starts near the satellite, in the last seconds before it's overhead.
+  pass = flyover(F64(rng.between(1, 20)))[rng.between(140, 149)..160]
+  azimuth = pass[0].azimuth + rng.between(-9_000, 9_000)
+  var dish = Dish.new(mount, Position { azimuth, elevation: pass[0].elevation })
+  report = dish.follow_in_calm(pass, lead_in: 0)
+  lags = List.filled_by(pass.size - 1, at => {
+    position = report.seconds[at].position
+    max(
+      (position.azimuth - report.plan.azimuths[at + 1]).abs(),
+      (position.elevation - pass[at + 1].elevation).abs(),
+    )
+  })
+
+  for at in 1..lags.size {
+    if report.seconds[at - 1].lost is none and lags[at] > lags[at - 1] {
+      expect report.seconds[at].lost is none | some(:outrun)
+    }
+  }
+}
+
 // The seconds that an axis needs to go some millidegrees, from rest to rest.
 fn slew_time(axis: Axis, distance: F64) -> F64 {
   (speed, push) = (F64(axis.max_speed), F64(axis.max_acceleration))
