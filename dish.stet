@@ -256,11 +256,12 @@ fn Dish.follow_leg(edit self, leg: Leg, wind: Wind, edit chase: Chase) -> Second
   }
 
   @watch.observe(wind.speed, @mount.storm)
-  if @pedestal.has_caught(leg, @mount.half_beamwidth) { chase = :caught }
-  if @is_sheltering() { chase = :setting_out }
-
   orders = if @is_sheltering() { Leg.staying_at(@mount.storm.position) } else { leg }
+  before = @pedestal
   miss = @pedestal.track(leg, orders, wind)
+
+  if @pedestal.had_caught(before, leg, @mount.half_beamwidth) { chase = :caught }
+  if @is_sheltering() { chase = :setting_out }
   Second {
     position: @position(),
     cable_twist: @cable_twist(),

@@ -4,7 +4,7 @@ import ./drive { Drive }
 import ./leg { Leg, Tick }
 import ./motor { nanos_per_milli, ticks_per_second }
 import ./mount { Mount, Position }
-import ./sky { Ray, Wind, radians }
+import ./sky { Ray, Wind, half_turn, radians }
 
 pub data Pedestal { azimuth: Drive, elevation: Drive }
 
@@ -87,11 +87,21 @@ pub fn Pedestal.head_for(edit self, position: Position, wind: Wind) {
   }
 }
 
-// Whether both motors are within `tolerance` of where a leg starts, and on its turn.
-pub fn Pedestal.has_caught(self, leg: Leg, tolerance: Int) -> Bool {
-  motors = @motor_position()
-  (motors.azimuth - leg.azimuth.from).abs() <= tolerance
-    and (motors.elevation - leg.elevation.from).abs() <= tolerance
+// Whether the motors were done slewing when a leg began, given how they stood `before` it. They
+// were if they were on its turn, pointed within `tolerance` of it, and have gained nothing since.
+pub fn Pedestal.had_caught(self, before: Pedestal, leg: Leg, tolerance: Int) -> Bool {
+  lag = before.lag(leg, 0)
+  lag <= half_turn * nanos_per_milli
+    and before.motor_ray().angle_to(leg.ends().0) <= F64(tolerance)
+    and @lag(leg, ticks_per_second) >= lag
+}
+
+// How far the further motor is from its aim, in nanodegrees.
+fn Pedestal.lag(self, leg: Leg, tick: Tick) -> Int {
+  max(
+    (@azimuth.motor.position - leg.azimuth.aim(tick).position).abs(),
+    (@elevation.motor.position - leg.elevation.aim(tick).position).abs(),
+  )
 }
 
 // What did most to put the beam off the satellite.
@@ -154,7 +164,7 @@ pub fn Pedestal.track(edit self, leg: Leg, orders: Leg, wind: Wind) -> Miss {
 
 // Splits the error into the links from the satellite to the beam, and names the longest.
 fn Pedestal.find_cause(self, leg: Leg, tick: Tick, satellite: Ray) -> Cause {
-  motors = ray_at(@azimuth.motor.position, @elevation.motor.position)
+  motors = @motor_ray()
   gears = ray_at(@azimuth.gear, @elevation.gear)
   (lag, slack, bend) = (satellite.angle_to(motors), motors.angle_to(gears), gears.angle_to(@beam()))
   if lag < max(slack, bend) {
@@ -172,6 +182,8 @@ fn Pedestal.step(edit self, leg: Leg, tick: Tick, load: WindLoad) {
   @azimuth.step(leg.azimuth.aim(tick), load.azimuth)
   @elevation.step(leg.elevation.aim(tick), load.elevation)
 }
+
+fn Pedestal.motor_ray(self) -> Ray { ray_at(@azimuth.motor.position, @elevation.motor.position) }
 
 fn Pedestal.beam(self) -> Ray {
   ray_at(@azimuth.gear + @azimuth.bend, @elevation.gear + @elevation.bend)
