@@ -214,6 +214,18 @@ test "braking for a limit is blamed on the limit" {
   expect report.losses.last() == Loss { start: 19, end: 25, reason: :travel_limit }
 }
 
+test "a limit isn't blamed while the satellite is inside it and the motor is nowhere near it" {
+  // The satellite races to 95 degrees, and the motor, which needs 6 to stop, is then only at 24.
+  narrow = Mount {
+    ..station,
+    azimuth: Axis { ..azimuth_axis, travel: Span { min: -10_000, max: 100_000 } },
+  }
+
+  var dish = Dish.new(narrow, place(0, 30))
+  report = dish.follow_in_calm(sweep(0, 19_000, 6) + sweep(95, 0, 4))
+  expect report.losses == [Loss { start: 0, end: 10, reason: :outrun }]
+}
+
 test "a wind that bends the beam off the satellite is blamed on flexing" {
   var dish = Dish.new(station, place(0, 30))
   report = dish.follow([], sweep(0, 0, 30), blowing(0, 10) + blowing(20, 10) + blowing(0, 10))
