@@ -2,6 +2,7 @@ import random
 import ./src/helpers {
   calls_for_shelter, cosine, draw_mount, draw_pass, draw_position, draw_winds, separation,
 }
+import ./src/leg { Sweep }
 import ./src/motor { Motor }
 import ./src/mount { Frame, Span, Storm }
 import ./src/report { Loss }
@@ -385,13 +386,7 @@ test "no second's pointing error is less than its position shows" (seed: Int) {
 
 test "a dish that's standing still is as far off as the satellite gets" (seed: Int) {
   var rng = random.new(seed)
-  drawn = draw_mount(edit rng)
-  mount = Mount {
-    ..drawn,
-    azimuth: stiffened(drawn.azimuth),
-    elevation: stiffened(drawn.elevation),
-  }
-
+  mount = stiffened_mount(draw_mount(edit rng))
   var dish = Dish.new(mount, mount.storm.position)
   beam = (mount.storm.position.azimuth, mount.storm.position.elevation)
   pass = draw_pass(edit rng, draw_position(edit rng, mount), 20)
@@ -402,6 +397,10 @@ test "a dish that's standing still is as far off as the satellite gets" (seed: I
     expected = furthest(separation(beam, from), separation(beam, to), separation(from, to))
     expect report.seconds[at].pointing_error.is_near(expected, 0.01)
   }
+}
+
+fn stiffened_mount(mount: Mount) -> Mount {
+  Mount { ..mount, azimuth: stiffened(mount.azimuth), elevation: stiffened(mount.elevation) }
 }
 
 fn stiffened(axis: Axis) -> Axis {
@@ -497,6 +496,77 @@ test "a dish that falls behind a satellite that it was tracking is outrun" (seed
       expect report.seconds[at].lost is none | some(:outrun)
     }
   }
+}
+
+test "a limit is blamed if the satellite is past it, and never if no motor has to brake for it" (
+  seed: Int,
+) {
+  var rng = random.new(seed)
+  mount = stiffened_mount(draw_mount(edit rng))
+  var dish = Dish.new(mount, draw_position(edit rng, mount))
+  pass = draw_pass(edit rng, draw_position(edit rng, mount), 40)
+  report = dish.follow_in_calm(pass, lead_in: 0)
+  for at, second in report.seconds {
+    leg = Leg.of(pass, report.plan.azimuths, at)
+    axes = [
+      (mount.azimuth, leg.azimuth, second.position.azimuth),
+      (mount.elevation, leg.elevation, second.position.elevation),
+    ]
+
+    if second.lost is some(reason) and axes.any(((axis, path, _)) => stays_past(axis, path)) {
+      expect reason == :travel_limit
+    }
+
+    if axes.all(((axis, path, angle)) => is_clear(axis, path, angle)) {
+      expect second.lost is not some(:travel_limit)
+    }
+  }
+}
+
+fn stays_past(axis: Axis, path: Sweep) -> Bool {
+  ends = [path.from, path.from + path.by]
+  ends.all(end => end < axis.travel.min) or ends.all(end => end > axis.travel.max)
+}
+
+// Whether the satellite stays inside the limits, and has room to stop or else the dish has. The
+// dish ends the second at `angle`, so it needs room for the whole second at its top speed.
+fn is_clear(axis: Axis, path: Sweep, angle: Int) -> Bool {
+  ends = [path.from, path.from + path.by]
+  ends.all(end => has_room(axis, end, braking_distance(axis, path.by)))
+    or (ends.all(end => axis.travel.has(end))
+      and has_room(axis, angle, braking_distance(axis, axis.max_speed) + 2 * axis.max_speed))
+}
+
+fn braking_distance(axis: Axis, speed: Int) -> Int { speed * speed / (2 * axis.max_acceleration) }
+
+fn has_room(axis: Axis, angle: Int, room: Int) -> Bool {
+  axis.travel.min + room < angle < axis.travel.max - room
+}
+
+test "a dish that follows a steady satellite into a limit loses seconds only to that limit" (
+  seed: Int,
+) {
+  var rng = random.new(seed)
+  azimuth = Axis {
+    ..azimuth_axis,
+    travel: Span { min: -170_000, max: 170_000 },
+    max_acceleration: rng.between(1_000, 10_000),
+  }
+
+  mount = stiffened_mount(Mount { ..station, azimuth, half_beamwidth: rng.between(20, 500) })
+
+  // It has 15 seconds to catch up, and the pass ends too soon after the limit to unwind.
+  rate = each(1, -1) * rng.between(1_000, 3_500)
+  start = rate.sign() * rng.between(169_000, 170_000) - 20 * rate
+  pass = List.filled_by(25, at => Direction {
+    azimuth: (start + rate * at).floor_mod(360_000),
+    elevation: 30_000,
+  })
+
+  var dish = Dish.new(mount, Position { azimuth: start, elevation: 30_000 })
+  seconds = dish.follow_in_calm(pass, lead_in: 0).seconds
+  expect seconds[15].lost is none and seconds[24].lost is not none
+  expect seconds[15..].all(second => second.lost is none | some(:travel_limit))
 }
 
 // The seconds that an axis needs to go some millidegrees, from rest to rest.
