@@ -88,9 +88,15 @@ pub fn Motor.is_resting_at(self, angle: Angle) -> Bool {
   @speed == 0 and @position == (angle * nanos_per_milli).clamp(@low, @high)
 }
 
-// Whether an aim is past a limit, or so near that a motor that followed it would have to brake.
+// Whether an aim is past a limit, or is running at one so fast that the motor is braking for it.
 pub fn Motor.is_barred_from(self, aim: Aim) -> Bool {
+  if not @low <= aim.position <= @high { return true }
+
+  // A motor that's braking for a limit now and then has room to speed up for one tick, but never
+  // for two.
+  faster = (@speed + 2 * @acceleration * aim.speed.sign()).clamp(-@top_speed, @top_speed)
   not @can_stop_from(aim.position, aim.speed.clamp(-@top_speed, @top_speed))
+    and not @can_stop_from(@position + 2 * faster, faster)
 }
 
 // Whether the motor could stop inside both limits, if it had this position and speed.
