@@ -364,6 +364,16 @@ test "the stiffest frame in the strongest wind still gives a pointing error" {
   expect report.seconds.all(second => second.pointing_error < 500.0)
 }
 
+test "a very stiff frame takes up its bend in a steady wind, and doesn't shake the signal away" {
+  // The wind bends it by 80 cos 30, which is well inside the beam.
+  frame = Frame { frequency: 1_000_000_000, damping: 1_000, wind_bend: 80, max_bend: 300 }
+  var dish =
+    Dish.new(Mount { ..station, elevation: Axis { ..station.elevation, frame } }, place(0, 30))
+  report = dish.follow([], sweep(0, 0, 60), blowing(10, 60))
+  expect report.losses == []
+  expect report.seconds.all(second => second.pointing_error.is_near(69.3, 0.1))
+}
+
 // A reported position is rounded by up to half a millidegree in each axis.
 const rounding = 0.72
 
