@@ -1,3 +1,4 @@
+import random
 import ./mount { Span }
 
 const milli = 1_000_000
@@ -39,6 +40,35 @@ test "a gust rings the frame at its natural frequency, and overshoots as its dam
   // The first peak is after half a period, at 1 + exp(-pi z / sqrt(1 - z²)) for a damping of z.
   expect peak_tick == 25
   expect (F64(peak) / F64(40 * milli)).is_near(1.8545, 0.002)
+}
+
+// Draws 10 to a power from `least` to `most`.
+fn draw_magnitude(edit rng: random.Rng, least: F64, most: F64) -> Int {
+  (10.0).pow(least + (most - least) * rng.float()).to_int() else panic("it fits an Int")
+}
+
+// How fast a damped spring's slowest motion dies away, in e-foldings a second.
+fn settling_rate(frame: Frame) -> F64 {
+  (omega, zeta) = (tau * F64(frame.frequency) / 1000.0, F64(frame.damping) / 1000.0)
+  if zeta < 1.0 { omega * zeta } else { omega / (zeta + (zeta * zeta - 1.0).sqrt()) }
+}
+
+test "any frame settles about as soon as a real one, and overshoots only if it's underdamped" (
+  seed: Int,
+) {
+  var rng = random.new(seed)
+  frequency = draw_magnitude(edit rng, 3.0, each(6.0, 18.0))
+  frame = Frame { ..springy, frequency, damping: draw_magnitude(edit rng, 1.5, 4.0) }
+  var drive = drive_with(0, frame), peak = 0
+
+  // A real frame is within 1% after 7 e-foldings. This allows twice that, and a tenth of a second.
+  for _ in 0..(1_400.0 / settling_rate(frame)).to_int_clamped(0) + 10 {
+    drive.step(Aim { position: 0 }, 1.0)
+    peak = max(peak, drive.bend)
+  }
+
+  expect (F64(drive.bend) / F64(40 * milli)).is_near(1.0, 0.01)
+  expect F64(peak) / F64(40 * milli) <= if frame.damping < 1_000 { 2.0 } else { 1.000_001 }
 }
 
 test "the dish lags a motor that's speeding up, by the acceleration over omega squared" {
