@@ -23,6 +23,7 @@
 - The motors' lag is called `slewing`, or `unwinding` after an unwind, until they've reached the satellite, and `outrun` from then on. They've reached it once they start a second on the planned turn, pointing within the half beamwidth of it, and gain nothing on it in that second.
 - The motors don't correct for slack or bend. A gear stays still until its motor has taken up the slack, even in wind.
 - Wind bends the frame by the square of its speed, and by the cosine of the elevation. The azimuth feels the part that's across the dish, and the elevation the part that's along it.
+- A frame above 32 Hz rings too fast for the steps to show. It's shown ringing more slowly, and settling about as soon as it really would.
 - Cable twist is measured from the middle of the azimuth's travel. It puts no load on the motor.
 - A retreat starts in the first second whose wind is at least `retreat_wind`. It ends at the first calm second that follows `calm_seconds` calm ones in a row, even if the dish isn't stowed yet.
 - A retreat that's under way when a call ends is in that call's report, and in the next one's too if it lasts into that call's first second.

@@ -109,10 +109,14 @@ fn flex(frame: Frame, bend: Nanodegrees, speed: F64, jolt: F64, wind_load: F64) 
   friction = 2.0 * radians_per_tick * F64(frame.damping) / 1000.0
   rest = wind_load * F64(frame.wind_bend * nanos_per_milli)
 
-  // This is the trapezoid rule, which is stable however stiff the frame is.
-  drag = friction / 2.0 + stiffness / 4.0
-  next_speed = (speed * (1.0 - drag) + stiffness * (rest - F64(bend)) - jolt) / (1.0 + drag)
-  free = F64(bend) + (speed + next_speed) / 2.0
+  // This is the trapezoid rule, which weighs a tick's start and end alike. But that hardly damps a
+  // frame that rings faster than the ticks, so its end gets as much more as its friction calls for.
+  late = 0.5 + max(0.5 - 1.0 / radians_per_tick, 0.0) * min(friction / 4.0, 1.0)
+  early = 1.0 - late
+  drag = friction + stiffness * late
+  pull = stiffness * (rest - F64(bend)) - jolt
+  next_speed = (speed * (1.0 - drag * early) + pull) / (1.0 + drag * late)
+  free = F64(bend) + speed * early + next_speed * late
 
   // A frame that bends as far as it can stops dead there.
   limit = frame.max_bend * nanos_per_milli

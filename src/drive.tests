@@ -69,6 +69,10 @@ test "any frame settles about as soon as a real one, and overshoots only if it's
 
   expect (F64(drive.bend) / F64(40 * milli)).is_near(1.0, 0.01)
   expect F64(peak) / F64(40 * milli) <= if frame.damping < 1_000 { 2.0 } else { 1.000_001 }
+
+  // Ringing that lasts for many ticks isn't lost, however fast it is. The steps may miss each
+  // crest by a sixth of a swing, which halves the overshoot that they see.
+  if frame.damping <= 100 and settling_rate(frame) <= 20.0 { expect peak >= 56 * milli }
 }
 
 test "the dish lags a motor that's speeding up, by the acceleration over omega squared" {
