@@ -75,6 +75,12 @@ test "any frame settles about as soon as a real one, and overshoots only if it's
   if frame.damping <= 100 and settling_rate(frame) <= 20.0 { expect peak >= 56 * milli }
 }
 
+test "a frame that has settled in a calm stops dead" {
+  var drive = drive_with(0, springy)
+  drive.hold(1_000, 1_500)
+  expect drive.bend_speed == 0.0
+}
+
 test "the dish lags a motor that's speeding up, by the acceleration over omega squared" {
   var drive = drive_with(0, Frame { ..springy, damping: 1_000 })
   drive.hold(9_000, 2)
