@@ -5,6 +5,9 @@ import math { tau }
 import ./motor { Aim, Motor, Nanodegrees, nanos_per_milli, ticks_per_second }
 import ./mount { Angle, Axis, Frame }
 
+// In nanodegrees a tick. A bend of one nanodegree pulls harder than this on the softest frame.
+const least_bend_speed = 1e-12
+
 pub type Drive {
   pub readonly axis: Axis,
   pub readonly motor: Motor,
@@ -17,6 +20,9 @@ pub type Drive {
   claim @motor.high == (@axis.travel.max - @axis.margin()) * nanos_per_milli
   claim 2 * (@gear - @motor.position).abs() <= @axis.slack * nanos_per_milli
   claim @bend.abs() <= @axis.frame.max_bend * nanos_per_milli
+
+  // A speed that's dying away never gets down to the subnormal floats, which are very slow.
+  claim not 0.0 < @bend_speed.abs() < least_bend_speed
 
   // The motor's limits are the ones that the caller gave.
   claim @motor.top_speed * ticks_per_second == @axis.max_speed * nanos_per_milli
