@@ -124,8 +124,8 @@ fn flex(frame: Frame, bend: Nanodegrees, speed: F64, jolt: F64, wind_load: F64) 
   next_speed = (speed * (1.0 - drag * early) + pull) / (1.0 + drag * late)
   free = F64(bend) + speed * early + next_speed * late
 
-  // A frame that bends as far as it can stops dead there.
+  // A frame stops dead when it has bent as far as it can, or has all but settled.
   limit = frame.max_bend * nanos_per_milli
   next = free.round().to_int_clamped(-limit, limit)
-  (next, if next.abs() == limit { 0.0 } else { next_speed })
+  (next, if next.abs() == limit or next_speed.abs() < least_bend_speed { 0.0 } else { next_speed })
 }
