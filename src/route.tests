@@ -61,6 +61,13 @@ test "a pass that only just fits is never unwound, even if that would lose less 
   expect chosen.fits and chosen.unwinds() == []
 }
 
+test "of two turns that fit but go too near to a limit, the one that loses less is chosen" {
+  // On turn 0 it's at a limit for 100 seconds, and on turn 1 for 1,000. Unwinding would lose 62.
+  pass = List.filled(100, toward(0)) + sweep(1, 9) + List.filled(1_000, toward(10))
+  chosen = plan_for(pass, 0, 370, from: each(0, 360))
+  expect chosen.fits and chosen.starting_turn == 0
+}
+
 test "a pass through the zenith may swing either way" {
   pass = each([toward(90), toward(270)], [toward(270), toward(90)])
   (min, max) = each((0, 360), (-180, 180))
