@@ -44,15 +44,20 @@ pub spec fn fits_if_any_can(chosen: Plan, pass: [Direction], limits: Span) -> Bo
     }
 }
 
-// Whether a plan that can't fit expects to lose no more seconds than any other route that keeps
-// within three turns of north. No mount's travel goes past two.
+// Whether a plan expects to lose no more seconds than any other route that fits. If it can't fit,
+// that goes for any route that keeps within three turns of north. No mount's travel goes past two.
 pub spec fn loses_least(chosen: Plan, pass: [Direction], azimuth: Axis, elevation: Axis) -> Bool {
   opaque
 
   require azimuth.has_room(), elevation.has_room()
 
   costs = Costs { axis: azimuth, allowed: azimuth.reach(), visible: elevation.reach() }
-  chosen.fits or is_cheapest(chosen.azimuths, pass, costs)
+  if not chosen.fits { return is_cheapest(chosen.azimuths, pass, costs) }
+  chosen.azimuths.size == pass.size and every other: List<Heading> {
+    if points_along(other, pass) and stays_inside(other, azimuth.travel) {
+      expected_loss(chosen.azimuths, pass, costs) <= expected_loss(other, pass, costs)
+    }
+  }
 }
 
 spec fn is_cheapest(route: [Heading], pass: [Direction], costs: Costs) -> Bool {

@@ -189,13 +189,6 @@ test "a search of every route finds none that's better than the plan" (seed: Int
   chosen = score(route, pass, mount, from)
   others = all_routes(pass)
   best = others.map(other => score(other, pass, mount, from)).min() else panic("no routes")
-
-  // If all of the turns that fit go too near to a limit, any of them will do.
-  if best.misfit == 0 and best.lost > 0 {
-    expect chosen.misfit == 0
-    return
-  }
-
   expect chosen <= best
 
   // A route that ties never parts from the plan by unwinding when the plan doesn't.
