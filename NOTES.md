@@ -16,7 +16,7 @@
 
 ## Other rules
 - A pass fits if each of its azimuths is inside the limits, and the dish can take the short way from each to the next. A step of exactly 180 degrees may go either way. Elevation plays no part in this.
-- Among turns that fit, the plan prefers those that keep within the motor's reach whenever the satellite is within the elevation's, and takes the one of those that starts nearest to the dish. It doesn't consider the wind, or how long the lead-in is.
+- Among turns that fit, the plan takes the one with the fewest seconds in which the satellite is within the elevation's reach and past the azimuth's. Of those that tie, it takes the one that starts nearest to the dish. It doesn't consider the wind, or how long the lead-in is.
 - If no turn fits, the plan unwinds or waits at a limit, whichever it expects to lose fewer seconds. Waiting loses each second in which the satellite is within the elevation's reach and past the azimuth's. An unwind loses the time to turn at top speed and the time to start and stop, each rounded up, wherever the satellite is. If it costs the same to unwind now or not, the plan unwinds now.
 - A direction is for the start of its second. The satellite flies straight to the next one, and in the last second it carries on at the rate of the one before.
 - A lost second is blamed on the largest of three errors at its worst step: the motors' lag, the slack and the bend.

@@ -82,25 +82,23 @@ spec fn expected_loss(route: [Heading], pass: [Direction], costs: Costs) -> Int 
   at = route.size - 1
   expected_loss(route[..at], pass, costs)
     + waiting_loss(pass[at], route[at], costs)
-    + if at == 0 { 0 } else { unwinding_loss(route[at] - route[at - 1], costs.axis) }
+    + if at == 0 { 0 } else { unwinding_loss(route[at] - route[at - 1], costs) }
 }
 
 // A second is lost if the dish could see the satellite, but can't turn far enough.
 spec fn waiting_loss(direction: Direction, azimuth: Int, costs: Costs) -> Int {
-  if costs.is_confined and not costs.axis.travel.min <= azimuth <= costs.axis.travel.max {
-    return 1
-  }
-
-  if direction.elevation < costs.visible.min or direction.elevation > costs.visible.max { return 0 }
-  if azimuth < costs.allowed.min or azimuth > costs.allowed.max { 1 } else { 0 }
+  fine = if costs.axis.travel.min <= azimuth <= costs.axis.travel.max { 0 } else { costs.fine }
+  is_visible = costs.visible.min <= direction.elevation <= costs.visible.max
+  fine + if is_visible and not costs.allowed.min <= azimuth <= costs.allowed.max { 1 } else { 0 }
 }
 
 // An unwind loses the time to cover its jump at top speed, and the time to start and stop.
-spec fn unwinding_loss(jump: Int, axis: Axis) -> Int {
+spec fn unwinding_loss(jump: Int, costs: Costs) -> Int {
   opaque
 
   if -180_000 <= jump <= 180_000 { return 0 }
-  jump.abs().ceil_div(axis.max_speed) + axis.max_speed.ceil_div(axis.max_acceleration)
+  axis = costs.axis
+  costs.fine + jump.abs().ceil_div(axis.max_speed) + axis.max_speed.ceil_div(axis.max_acceleration)
 }
 
 // Plans a pass for a dish whose azimuth is now `from`.
@@ -110,21 +108,24 @@ pub fn plan(pass: [Direction], azimuth: Axis, elevation: Axis, from: Angle) -> P
   claim loses_least(result, pass, azimuth, elevation)
 
   // The route that loses the least time may unwind to keep off a limit, or stray past one while the
-  // satellite is too low to see. So a route that fits overrules it.
-  practical = Costs { axis: azimuth, allowed: azimuth.reach(), visible: elevation.reach() }
-  var route = cheapest_route(pass, practical, from)
-  if not is_fit(route, azimuth.travel) {
-    strict = Costs { axis: azimuth, allowed: azimuth.travel, visible: whole_sky }
-    other = cheapest_route(pass, strict, from)
-    if is_fit(other, azimuth.travel) {
-      // Another route may fit too, without going so near to a limit.
-      careful = cheapest_route(pass, Costs { ..practical, is_confined: true }, from)
-      route = if is_fit(careful, azimuth.travel) { careful } else { other }
+  // satellite is too low to see. A fine of more than the whole pass puts any route that fits first.
+  costs = Costs { axis: azimuth, allowed: azimuth.reach(), visible: elevation.reach() }
+  strict = Costs { ..costs, fine: pass.size + 1 }
+  fitting = cheapest_route(pass, strict, from)
+  fits = is_fit(fitting, azimuth.travel)
+  prove every other: List<Heading> {
+    if points_along(other, pass) and stays_inside(other, azimuth.travel) {
+      fits and expected_loss(fitting, pass, costs) <= expected_loss(other, pass, costs)
     }
+  } by {
+    only_misfits_are_fined(fitting, pass, costs, strict)
+    only_misfits_are_fined(other, pass, costs, strict)
+    prove is_in_lanes(other)
   }
 
+  route = if fits { fitting } else { cheapest_route(pass, costs, from) }
   starting_turn = if pass.is_empty() { 0 } else { (route[0] - pass[0].azimuth) / full_turn }
-  Plan { starting_turn, fits: is_fit(route, azimuth.travel), azimuths: route }
+  Plan { starting_turn, fits, azimuths: route }
 }
 
 pub fn is_unwind(from: Heading, to: Heading) -> Bool { (to - from).abs() > half_turn }
@@ -139,27 +140,24 @@ fn is_fit(route: [Heading], limits: Span) -> Bool {
   true
 }
 
-const whole_sky = Span { min: -90_000, max: 90_000 }
-
 // A route costs the seconds that it can be expected to lose. Those are the seconds that it spends
 // unwinding, and those in which the satellite's elevation is `visible` but the route isn't
-// `allowed`. If it `is_confined`, so is any other second that it spends past a travel limit.
-type Costs { axis: Axis, allowed: Span, visible: Span, is_confined: Bool = false }
-  where axis.travel.min <= allowed.min and allowed.max <= axis.travel.max
+// `allowed`. It also pays the `fine` for each unwind, and for each second past a travel limit.
+type Costs { axis: Axis, allowed: Span, visible: Span, fine: Size = 0 }
 
-fn Costs.of_second(self, direction: Direction, azimuth: Int) -> Size {
+fn Costs.of_second(self, direction: Direction, azimuth: Int) -> Int {
   claim result == waiting_loss(direction, azimuth, self)
 
-  if @is_confined and not @axis.travel.has(azimuth) { return 1 }
-  if @visible.has(direction.elevation) and not @allowed.has(azimuth) { 1 } else { 0 }
+  fine = if @axis.travel.has(azimuth) { 0 } else { @fine }
+  fine + if @visible.has(direction.elevation) and not @allowed.has(azimuth) { 1 } else { 0 }
 }
 
-fn Costs.of_move(self, from: Heading, to: Heading) -> Size {
-  claim (result == 0) == (-half_turn <= to - from <= half_turn)
-  claim result == unwinding_loss(to - from, @axis)
+fn Costs.of_move(self, from: Heading, to: Heading) -> Int {
+  claim result == unwinding_loss(to - from, self)
 
   if not is_unwind(from, to) { return 0 }
-  (to - from).abs().ceil_div(@axis.max_speed) + @axis.max_speed.ceil_div(@axis.max_acceleration)
+  turning = (to - from).abs().ceil_div(@axis.max_speed)
+  @fine + turning + @axis.max_speed.ceil_div(@axis.max_acceleration)
 }
 
 // The turns that can put a bearing on any Angle are numbered from 0, as lanes.
@@ -172,35 +170,21 @@ fn azimuth_in(lane: Lane, direction: Direction) -> Heading {
   direction.azimuth + (lowest_turn + lane) * full_turn
 }
 
+// Fines can add up to the square of a pass's length, which may be too much for an Int.
+type Cost = i128 where 0 <= it <= 1 << 120
+
 // For one second, the least that the pass can cost from there on in each lane.
-type Outlook = [Size; lane_count]
+type Outlook = [Cost; lane_count]
 
 // Returns the route that costs least. Of those that tie, it starts nearest to `from`.
 fn cheapest_route(pass: [Direction], costs: Costs, from: Angle) -> List<Heading> {
   claim points_along(result, pass)
   claim is_cheapest(result, pass, costs)
-  claim every other: List<Heading> {
-    if costs.visible == whole_sky
-        and points_along(other, pass)
-        and stays_inside(other, costs.allowed) {
-      stays_inside(result, costs.allowed)
-    }
-  }
 
   outlooks = find_outlooks(pass, costs)
-  spec is_free = pass.size > 0 and outlooks[0].has(0)
-  prove every other: List<Heading> {
-    if pass.size > 0 and points_along(other, pass) and stays_inside(other, costs.allowed) {
-      is_free
-    }
-  } by {
-    fit_costs_nothing(other, pass, costs, outlooks, 0)
-  }
-
   var route = List<Heading>(), lane: Lane = 0
   for at, direction in pass {
     invariant if at > 0 { route[at - 1] == azimuth_in(lane, pass[at - 1]) }
-    invariant if at > 0 and is_free { outlooks[at - 1][lane] == 0 }
 
     // What it has lost so far and what it still has to lose add up to the least of the first
     // outlook.
@@ -212,9 +196,6 @@ fn cheapest_route(pass: [Direction], costs: Costs, from: Angle) -> List<Heading>
         outlooks[0],
       )
     }
-
-    // A route that starts in a lane that costs nothing never has to leave one.
-    invariant if is_free and costs.visible == whole_sky { stays_inside(route, costs.allowed) }
 
     lane = if at == 0 {
       first_lane(from, direction, outlooks[at])
@@ -238,7 +219,6 @@ fn cheapest_route(pass: [Direction], costs: Costs, from: Angle) -> List<Heading>
 
 // Works back from the end of the pass, to find each second's outlook from the next one's.
 fn find_outlooks(pass: [Direction], costs: Costs) -> List<Outlook> {
-  claim knows_free_routes(result, pass, costs)
   claim knows_least_routes(result, pass, costs)
 
   // There's one more for after the pass, when nothing is left to lose.
@@ -252,26 +232,24 @@ fn find_outlooks(pass: [Direction], costs: Costs) -> List<Outlook> {
 
 fn find_outlook(pass: [Direction], at: Size, later: Outlook, costs: Costs) -> Outlook {
   require at < pass.size
-  claim knows_free_lanes(result, pass, at, later, costs)
   claim knows_least_lanes(result, pass, at, later, costs)
 
   var outlook: Outlook = [0; lane_count]
   for lane in 0..lane_count {
     azimuth = azimuth_in(lane, pass[at])
-    var total: Int = costs.of_second(pass[at], azimuth)
+    var total: i128 = costs.of_second(pass[at], azimuth)
     if pass.get(at + 1) is some(next) {
       onward = next_lane(azimuth, next, later, costs)
       total += costs.of_move(azimuth, azimuth_in(onward, next)) + later[onward]
     }
 
-    outlook[lane] = Size.of(total) else panic("no pass that fits in memory costs this much")
+    outlook[lane] = Cost.of(total) else panic("no pass that fits in memory costs this much")
   }
 
   outlook
 }
 
 fn first_lane(from: Angle, direction: Direction, outlook: Outlook) -> Lane {
-  claim if outlook.has(0) { outlook[result] == 0 }
   claim is_least(outlook[result], outlook)
 
   best_lane(lane => (outlook[lane], (azimuth_in(lane, direction) - from).abs()))
@@ -280,9 +258,6 @@ fn first_lane(from: Angle, direction: Direction, outlook: Outlook) -> Lane {
 // Where it costs the same to unwind now or later, this unwinds now. Otherwise the dish would wait
 // at a limit while the satellite crossed a gap in its travel, and only then set off.
 fn next_lane(from: Heading, direction: Direction, outlook: Outlook, costs: Costs) -> Lane {
-  claim can_go_on_free(from, direction, outlook)
-    == (not is_unwind(from, azimuth_in(result, direction)) and outlook[result] == 0)
-
   claim onward_loss(from, result, direction, outlook, costs)
     == least_onward_loss(from, direction, outlook, costs)
 
@@ -292,6 +267,6 @@ fn next_lane(from: Heading, direction: Direction, outlook: Outlook, costs: Costs
   })
 }
 
-fn best_lane(rank: fn(Lane) -> (Int, Int)) -> Lane {
+fn best_lane(rank: fn(Lane) -> (i128, Int)) -> Lane {
   lanes.min_by(rank) else panic("there's always a lane")
 }

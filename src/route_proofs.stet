@@ -1,55 +1,29 @@
-// Why the cheapest route fits if any does: an outlook is zero exactly where the rest of the pass
-// can be followed without leaving what's allowed, and without unwinding.
+// Why the plan fits if any route does, and why no route costs less.
 
 part of route
 
-// Whether the dish can move on from an azimuth, without unwinding, to a lane that costs nothing.
-spec fn can_go_on_free(from: Int, next: Direction, later: Outlook) -> Bool {
-  any lane: Lane {
-    -half_turn <= azimuth_in(lane, next) - from <= half_turn and later[lane] == 0
-  }
-}
+// A route that fits pays no fine and loses at most every second. Any other pays at least one fine.
+proof fn only_misfits_are_fined(route: [Heading], pass: [Direction], plain: Costs, strict: Costs) {
+  require route.size <= pass.size, plain == Costs { ..strict, fine: 0 }
 
-spec fn knows_free_lanes(
-  outlook: Outlook,
-  pass: [Direction],
-  at: Int,
-  later: Outlook,
-  costs: Costs,
-) -> Bool {
-  0 <= at < pass.size and every lane: Lane {
-    (outlook[lane] == 0)
-      == (costs.of_second(pass[at], azimuth_in(lane, pass[at])) == 0
-        and (at + 1 == pass.size
-          or can_go_on_free(azimuth_in(lane, pass[at]), pass[at + 1], later)))
-  }
-}
+  spec fits = stays_inside(route, strict.axis.travel)
+  spec loss = expected_loss(route, pass, strict)
 
-spec fn knows_free_routes(outlooks: [Outlook], pass: [Direction], costs: Costs) -> Bool {
-  outlooks.size == pass.size + 1 and every at in 0..pass.size {
-    knows_free_lanes(outlooks[at], pass, at, outlooks[at + 1], costs)
+  claim if fits {
+    loss == expected_loss(route, pass, plain) and 0 <= loss <= route.size
+  }
+
+  claim if not fits { loss >= strict.fine }
+
+  decreases route.size
+
+  if route.size > 0 {
+    only_misfits_are_fined(route[..route.size - 1], pass, plain, strict)
   }
 }
 
 spec fn lane_of(azimuth: Int, direction: Direction) -> Int {
   (azimuth - direction.azimuth) / full_turn - lowest_turn
-}
-
-proof fn fit_costs_nothing(
-  route: [Heading],
-  pass: [Direction],
-  costs: Costs,
-  outlooks: [Outlook],
-  at: Int,
-) {
-  require knows_free_routes(outlooks, pass, costs), 0 <= at < pass.size
-  require points_along(route, pass), stays_inside(route, costs.allowed)
-  claim 0 <= lane_of(route[at], pass[at]) < lane_count
-  claim azimuth_in(lane_of(route[at], pass[at]), pass[at]) == route[at]
-  claim outlooks[at][lane_of(route[at], pass[at])] == 0
-  decreases pass.size - at
-
-  if at + 1 < pass.size { fit_costs_nothing(route, pass, costs, outlooks, at + 1) }
 }
 
 // Why no route costs less than the cheapest: an outlook is the least that the rest of the pass can
@@ -60,7 +34,7 @@ spec fn is_least(loss: Int, outlook: Outlook) -> Bool {
 }
 
 spec fn onward_loss(from: Int, lane: Lane, next: Direction, later: Outlook, costs: Costs) -> Int {
-  unwinding_loss(azimuth_in(lane, next) - from, costs.axis) + later[lane]
+  unwinding_loss(azimuth_in(lane, next) - from, costs) + later[lane]
 }
 
 spec fn least_onward_loss(from: Int, next: Direction, later: Outlook, costs: Costs) -> Int {
