@@ -120,7 +120,6 @@ pub fn plan(pass: [Direction], azimuth: Axis, elevation: Axis, from: Angle) -> P
   } by {
     only_misfits_are_fined(fitting, pass, costs, strict)
     only_misfits_are_fined(other, pass, costs, strict)
-    prove is_in_lanes(other)
   }
 
   route = if fits { fitting } else { cheapest_route(pass, costs, from) }

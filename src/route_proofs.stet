@@ -92,9 +92,5 @@ proof fn none_costs_less(
       + outlooks[at][lane_of(route[at], pass[at])]
   decreases at
 
-  if at > 0 {
-    none_costs_less(route, pass, costs, outlooks, least, at - 1)
-    prove least_onward_loss(route[at - 1], pass[at], outlooks[at], costs)
-      <= onward_loss(route[at - 1], lane_of(route[at], pass[at]), pass[at], outlooks[at], costs)
-  }
+  if at > 0 { none_costs_less(route, pass, costs, outlooks, least, at - 1) }
 }
