@@ -4,7 +4,8 @@
 - **Do the travel limits bind the motor, or the dish itself?** Here they bind the dish. So each motor stops short of its limits by half of its slack plus `max_bend`, and a pass that fits can still lose seconds that close to a limit.
 - **Should a pass that only just fits be unwound, if that would lose less time?** Here it never is, since SPEC.md says that a turn that fits is chosen.
 - **May a mount tip over the zenith to follow an overhead pass?** Here it doesn't, even if its elevation goes past 90 degrees. It swings round in azimuth, and may be outrun.
-- **Should an unwind be free while the satellite is too low to see?** Here the plan charges its full time anyway, so it may wait at a limit when unwinding earlier would have lost less.
+- **Should an unwind be free while the satellite is out of reach anyway,** too low to see or in a gap in the azimuth's travel? Here the plan charges its full time on top, so it may wait at a limit when unwinding would have lost less. That can cost as long as an unwind takes, which is about a minute at 6 degrees a second.
+- **Should a dish with no pass finish its way to the storm position, if the retreat ended in an earlier call?** Here it does so only within the call, and the next call holds it where it has got to. So where it parks can depend on how the idle time is split into calls.
 
 ## Rules that must always hold
 1. The dish never passes its travel limits, even with the slack in its gears and the bend in its frame.
@@ -16,7 +17,7 @@
 
 ## Other rules
 - A pass fits if each of its azimuths is inside the limits, and the dish can take the short way from each to the next. A step of exactly 180 degrees may go either way. Elevation plays no part in this.
-- Among turns that fit, the plan takes the one with the fewest seconds in which the satellite is within the elevation's reach and past the azimuth's. Of those that tie, it takes the one that starts nearest to the dish. It doesn't consider the wind, or how long the lead-in is.
+- Among turns that fit, the plan takes the one with the fewest seconds in which the satellite is within the elevation's reach and past the azimuth's. Of those that tie, it takes the one that starts nearest to the dish. It doesn't consider the wind, how long the lead-in is, or the room that a motor needs to brake.
 - If no turn fits, the plan unwinds or waits at a limit, whichever it expects to lose fewer seconds. Waiting loses each second in which the satellite is within the elevation's reach and past the azimuth's. An unwind loses the time to turn at top speed and the time to start and stop, each rounded up, wherever the satellite is. If it costs the same to unwind now or not, the plan unwinds now.
 - A direction is for the start of its second. The satellite flies straight to the next one, and in the last second it carries on at the rate of the one before.
 - A lost second is blamed on the largest of three errors at its worst step: the motors' lag, the slack and the bend.

@@ -25,7 +25,7 @@ Start from [examples/station.c](examples/station.c). out/dish.h describes every 
 | `dish_Dish_plan(&dish, pass)` | Only chooses the turns. Free the result with `dish_drop_Plan`. |
 | `dish_Dish_position`, `dish_Dish_cable_twist`, `dish_Dish_is_sheltering` | Say how the dish stands now. |
 
-The dish carries on from where the last call left it, so `lead_in` is the wind for all of the time between two passes. A day-long pass takes under 2 seconds to simulate.
+The dish carries on from where the last call left it, so `lead_in` is the wind for all of the time between two passes. A day-long pass takes about 1.5 seconds to simulate, or twice that if the dish is behind for most of it.
 
 A number that's out of its range, or a `winds` that isn't as long as `pass`, ends the program. To get a status instead, with the dish unmoved, call the `dish_try_` form, as the example does.
 
@@ -57,9 +57,9 @@ Each second is tracked, or lost for one of these reasons:
 The proofs about each step go by [src/replay.stet](src/replay.stet), which says what drives the motors in each second. It uses the library's own gears, frame and wind, so they don't show that those are right.
 
 ## What's only tested
-- **On drawn mounts, passes and weather:** that the pointing error agrees with the reported position, by other formulas; that the motors keep up with a gentle pass; that a dish at rest stows in the second that the ideal slew ends in, give or take 0.05 s; and when a retreat ends.
+- **On drawn mounts, passes and weather:** that the pointing error agrees with the reported position, by other formulas; that the motors keep up with a gentle pass; that a dish at rest stows in the second that the ideal slew ends in, give or take 0.05 s; when a retreat ends; that a frame of any stiffness settles as a damped spring does; and when a loss is put down to a limit, to slewing or to being outrun.
 - **Against a search of every route for a short pass:** how ties between plans are broken.
-- **By examples:** the sizes of the slack, bend and twist; which reason is named, apart from the storm; that the plan's estimate of an unwind matches what the dish loses; and the calls from C.
+- **By examples:** the sizes of the slack, bend and twist; when a loss is put down to unwinding, the slack or the bend; that the plan's estimate of an unwind matches what the dish loses; and the calls from C.
 
 The ranges of your numbers are checked on every call.
 

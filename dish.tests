@@ -300,7 +300,7 @@ test "with no pass to follow, the dish stays in its storm position after each st
   expect dish.position() == Position { azimuth: 10, elevation: 89_680 }
 }
 
-test "with no pass to follow, a dish that's on its way to shelter gets there, wherever a call ends" {
+test "with no pass to follow, a dish that's sheltering when a call ends goes on to its shelter" {
   // The retreat lasts 31 seconds, and the azimuth needs 52.
   weather = blowing(30, 1) + blowing(0, 99)
   split = each(1, 30, 31)
