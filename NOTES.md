@@ -21,7 +21,7 @@
 - If no turn fits, the plan unwinds or waits at a limit, whichever it expects to lose fewer seconds. Waiting loses each second in which the satellite is within the elevation's reach and past the azimuth's. An unwind loses the time to turn at top speed and the time to start and stop, each rounded up, wherever the satellite is. If it costs the same to unwind now or not, the plan unwinds now.
 - A direction is for the start of its second. The satellite flies straight to the next one, and in the last second it carries on at the rate of the one before.
 - A lost second is blamed on the largest of three errors at its worst step: the motors' lag, the slack and the bend.
-- The motors' lag is called `slewing`, or `unwinding` after an unwind, until they've reached the satellite, and `outrun` from then on. They've reached it once they start a second on the planned turn, pointing within the half beamwidth of it, and gain nothing on it in that second.
+- Unless a limit is to blame, the motors' lag is called `slewing` at the start and after a storm, `unwinding` after an unwind, and `outrun` once they've reached the satellite. They've reached it once they start a second on the planned turn, pointing within the half beamwidth of it, and gain nothing on it in that second.
 - The motors don't correct for slack or bend. A gear stays still until its motor has taken up the slack, even in wind.
 - Wind bends the frame by the square of its speed, and by the cosine of the elevation. The azimuth feels the part that's across the dish, and the elevation the part that's along it.
 - A frame above 32 Hz rings too fast for the steps to show. It's shown ringing more slowly, and settling about as soon as it really would.
