@@ -1,6 +1,6 @@
 import random
 import ./src/helpers {
-  calls_for_shelter, cosine, draw_mount, draw_pass, draw_position, draw_winds, separation,
+  calls_for_shelter, cosine, draw_mount, draw_pass, draw_position, draw_winds, separation, unwinds,
 }
 import ./src/leg { Sweep }
 import ./src/motor { Motor }
@@ -194,6 +194,56 @@ test "a pass that can't fit loses no more than the better of waiting and unwindi
   var dish = Dish.new(one_turn, place(359, 30))
   report = dish.follow_in_calm(sweep(359, 0, 100) + sweep(1, 0, seconds))
   expect report.seconds.size - report.tracked_seconds == 1 + min(seconds, 62)
+}
+
+// Its azimuth has a gap of 20 degrees at north, and it takes 62 seconds to unwind.
+const gapped = stiffened_mount(Mount {
+  azimuth: Axis { ..station.azimuth, travel: Span { min: 10_000, max: 350_000 } },
+  elevation: station.elevation,
+  half_beamwidth: 150,
+  storm: Storm {
+    position: place(180, 90),
+    retreat_wind: 22_000,
+    calm_wind: 18_000,
+    calm_seconds: 10,
+  },
+})
+
+fn first_report(mount: Mount, pass: [Direction]) -> Report {
+  var dish = Dish.new(mount, place(20, 10))
+  dish.follow_in_calm(pass, lead_in: 100)
+}
+
+test "the dish goes round to meet a satellite that's crossing the gap in its travel" {
+  (azimuth, leaves) = each((320, 150), (342, 40))
+  report = first_report(gapped, sweep(azimuth, 200, 290))
+  expect report.plan.starting_turn == 0 and not report.plan.fits
+  expect unwinds(report.plan) == [leaves + 1]
+  expect report.losses == [Loss { start: leaves, end: leaves + 100, reason: :travel_limit }]
+  expect report.tracked_seconds == 190
+}
+
+test "the dish doesn't unwind for a pass that ends in the gap, though that would be free" {
+  report = first_report(gapped, sweep(320, 200, 240))
+  expect unwinds(report.plan) == [] and report.tracked_seconds == 150
+}
+
+test "an unwind that outlasts the gap is charged for the rest, and has to gain more than that" {
+  // The satellite is out of reach for 39 seconds, so the charge is 23.
+  (seconds, planned, tracked) = each((163, List<Int>(), 100), (164, [101], 106))
+  report = first_report(gapped, sweep(300, 500, seconds))
+  expect unwinds(report.plan) == planned and report.tracked_seconds == tracked
+}
+
+test "the dish unwinds as soon as the satellite dips too low to see" {
+  azimuth = Axis { ..gapped.azimuth, travel: Span { min: 0, max: 360_000 } }
+  pass = List.filled_by(130, at => Direction {
+    azimuth: (350_100 + 200 * at) % 360_000,
+    elevation: if 30 <= at <= 99 { 4_000 } else { 6_000 },
+  })
+
+  plan = first_report(Mount { ..gapped, azimuth }, pass).plan
+  expect plan.starting_turn == 0 and unwinds(plan) == [30]
 }
 
 test "a satellite that's below the elevation's limit is lost to that limit" {

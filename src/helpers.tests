@@ -2,6 +2,7 @@
 
 import random { Rng }
 import ./mount { Axis, Frame, Mount, Position, Span, Storm }
+import ./route { Plan }
 import ./sky { Direction, Wind }
 
 // The angle across the sky between two (azimuth, elevation) pairs, all in millidegrees. It uses
@@ -93,4 +94,14 @@ pub fn calls_for_shelter(winds: [Int], storm: Storm) -> Bool {
   }
 
   true
+}
+
+// The seconds in which a plan's unwinds begin.
+pub fn unwinds(plan: Plan) -> List<Int> {
+  var seconds = List<Int>()
+  for at in 1..plan.azimuths.size {
+    if (plan.azimuths[at] - plan.azimuths[at - 1]).abs() > 180_000 { seconds.push(at) }
+  }
+
+  seconds
 }

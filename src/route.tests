@@ -1,4 +1,5 @@
 import random
+import ./helpers { unwinds }
 import ./mount { Frame }
 
 // These tests use whole degrees. The motor stops 1 degree short of each limit, and takes 62 seconds
@@ -29,16 +30,6 @@ fn plan_for(pass: [Direction], min: Int, max: Int, from: Int = 0) -> Plan {
   plan(pass, axis(min, max), axis(5, 90), from * 1000)
 }
 
-// The seconds in which the dish starts to unwind.
-fn Plan.unwinds(self) -> List<Int> {
-  var seconds = List<Int>()
-  for at in 1..@azimuths.size {
-    if (@azimuths[at] - @azimuths[at - 1]).abs() > 180_000 { seconds.push(at) }
-  }
-
-  seconds
-}
-
 test "the dish goes the long way round to start on the only turn that fits" {
   clockwise = plan_for(sweep(200, 380), -270, 270, from: 200)
   expect clockwise.fits and clockwise.starting_turn == -1 and clockwise.azimuths.last() == 20_000
@@ -58,7 +49,7 @@ test "a turn that the motor can follow is chosen over a nearer one that touches 
 test "a pass that only just fits is never unwound, even if that would lose less time" {
   pass = List.filled(500, toward(0)) + sweep(0, 400) + List.filled(500, toward(400))
   chosen = plan_for(pass, 0, 400)
-  expect chosen.fits and chosen.unwinds() == []
+  expect chosen.fits and unwinds(chosen) == []
 }
 
 test "of two turns that fit but go too near to a limit, the one that loses less is chosen" {
@@ -83,23 +74,23 @@ test "a swing through the zenith keeps off a limit, even if a nearer turn strays
 
 test "a pass that can't fit is unwound once" {
   chosen = plan_for(sweep(260, 460), 0, 360)
-  expect not chosen.fits and chosen.starting_turn == 0 and chosen.unwinds() == [100]
+  expect not chosen.fits and chosen.starting_turn == 0 and unwinds(chosen) == [100]
 }
 
 test "the dish waits at a limit if that loses less time than unwinding" {
   late = plan_for(sweep(340, 500), 0, 360, from: 340)
-  expect late.starting_turn == -1 and late.unwinds() == []
+  expect late.starting_turn == -1 and unwinds(late) == []
   early = plan_for(sweep(200, 380), 0, 360)
-  expect early.starting_turn == 0 and early.unwinds() == []
+  expect early.starting_turn == 0 and unwinds(early) == []
 }
 
 test "the dish doesn't unwind for a satellite that's too low to see" {
   chosen = plan_for(sweep(260, 350) + sweep(351, 460, elevation: 2), 0, 360)
-  expect chosen.starting_turn == 0 and chosen.unwinds() == []
+  expect chosen.starting_turn == 0 and unwinds(chosen) == []
 }
 
 test "the dish sets off as soon as the satellite enters a gap in its travel" {
-  expect plan_for(sweep(0, 540), 0, 180).unwinds() == [180]
+  expect unwinds(plan_for(sweep(0, 540), 0, 180)) == [180]
 }
 
 test "an empty pass fits" {
@@ -125,16 +116,16 @@ test "every short pass fits exactly if a search finds a way to follow it" {
     chosen = plan_for(pass.map(azimuth => toward(azimuth)), min, max)
     expect chosen.fits == is_possible
     if is_possible {
-      expect chosen.unwinds() == [] and chosen.azimuths.all(it => min * 1000 <= it <= max * 1000)
+      expect unwinds(chosen) == [] and chosen.azimuths.all(it => min * 1000 <= it <= max * 1000)
     }
   }
 }
 
 test "the dish unwinds only if waiting would lose as long as it takes to start, turn and stop" {
   // Going 358 degrees takes 60 seconds, and 2 more to start and stop.
-  (seconds, unwinds) = each((61, List<Int>()), (62, [100]), (63, [100]))
+  (seconds, planned) = each((61, List<Int>()), (62, [100]), (63, [100]))
   pass = List.filled(100, toward(359)) + List.filled(seconds, toward(1))
-  expect plan_for(pass, 0, 360, from: 359).unwinds() == unwinds
+  expect unwinds(plan_for(pass, 0, 360, from: 359)) == planned
 }
 
 // How good a route is. Each field matters only if those before it tie, and less is better.
