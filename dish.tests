@@ -629,6 +629,37 @@ test "a dish that follows a steady satellite into a limit loses seconds only to 
   expect seconds[15..].all(second => second.lost is none | some(:travel_limit))
 }
 
+test "a dish that has time to go round while a satellite is out of reach gives up no signal" (
+  seed: Int,
+) {
+  var rng = random.new(seed)
+  drawn = stiffened_mount(draw_mount(edit rng))
+  rate = each(1, -1) * rng.between(200, 500)
+
+  // The satellite is away for long enough to go round in. It's either in a gap in the azimuth's
+  // travel, or too low to see as it crosses the point where the two limits meet.
+  is_low = each(false, true)
+  away = slew_time(drawn.azimuth, 360_000.0).to_int_clamped(0, 1_000) + rng.between(3, 30)
+  low = drawn.azimuth.travel.min
+  travel = Span { min: low, max: low + 360_000 - if is_low { 0 } else { away * rate.abs() } }
+  storm = Storm { ..drawn.storm, position: Position { ..drawn.storm.position, azimuth: low } }
+  mount = Mount { ..drawn, azimuth: Axis { ..drawn.azimuth, travel }, half_beamwidth: 200, storm }
+
+  (before, after) = (rng.between(2, 90), rng.between(2, 90))
+  limit = if rate > 0 { travel.max } else { travel.min }
+  crossing = before + if is_low { rng.below(away) } else { 0 }
+  pass = List.filled_by(before + away + after, at => Direction {
+    azimuth: (limit + rate * (at - crossing) + rate / 2).floor_mod(360_000),
+    elevation: mount.elevation.travel.min
+      - if is_low and before <= at < before + away { 1 } else { 0 },
+  })
+
+  var dish = Dish.new(mount, draw_position(edit rng, mount))
+  seconds = dish.follow_in_calm(pass).seconds
+  expect seconds[..before - 1].all(second => second.lost is none)
+  expect seconds[before + away..].all(second => second.lost is none)
+}
+
 // The seconds that an axis needs to go some millidegrees, from rest to rest.
 fn slew_time(axis: Axis, distance: F64) -> F64 {
   (speed, push) = (F64(axis.max_speed), F64(axis.max_acceleration))

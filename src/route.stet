@@ -45,7 +45,8 @@ pub spec fn fits_if_any_can(chosen: Plan, pass: [Direction], limits: Span) -> Bo
 }
 
 // Whether a plan expects to lose no more seconds than any other route that fits. If it can't fit,
-// that goes for any route that keeps within three turns of north. No mount's travel goes past two.
+// that goes for any route that keeps within three turns of north, and none that expects to lose the
+// same has fewer unwinds. No mount's travel goes past two turns.
 pub spec fn loses_least(chosen: Plan, pass: [Direction], azimuth: Axis, elevation: Axis) -> Bool {
   opaque
 
@@ -65,7 +66,8 @@ spec fn is_cheapest(route: [Heading], pass: [Direction], costs: Costs) -> Bool {
 
   route.size == pass.size and every other: List<Heading> {
     if points_along(other, pass) and is_in_lanes(other) {
-      expected_loss(route, pass, costs) <= expected_loss(other, pass, costs)
+      (expected_loss(route, pass, costs), unwind_count(route))
+        <= (expected_loss(other, pass, costs), unwind_count(other))
     }
   }
 }
@@ -74,15 +76,22 @@ spec fn is_in_lanes(route: [Heading]) -> Bool {
   every azimuth in route { azimuth.abs() < 3 * 360_000 }
 }
 
+spec fn unwind_count(route: [Heading]) -> Int {
+  if route.size <= 1 { return 0 }
+  at = route.size - 1
+  unwind_count(route[..at]) + if -180_000 <= route[at] - route[at - 1] <= 180_000 { 0 } else { 1 }
+}
+
 // The seconds that a route for the start of a pass can be expected to lose.
 spec fn expected_loss(route: [Heading], pass: [Direction], costs: Costs) -> Int {
   require route.size <= pass.size
 
   if route.size == 0 { return 0 }
   at = route.size - 1
+  spare = seconds_out_of_reach(pass, at, costs)
   expected_loss(route[..at], pass, costs)
     + waiting_loss(pass[at], route[at], costs)
-    + if at == 0 { 0 } else { unwinding_loss(route[at] - route[at - 1], costs) }
+    + if at == 0 { 0 } else { unwinding_loss(route[at] - route[at - 1], spare, costs) }
 }
 
 // A second is lost if the dish could see the satellite, but can't turn far enough.
@@ -92,13 +101,33 @@ spec fn waiting_loss(direction: Direction, azimuth: Int, costs: Costs) -> Int {
   fine + if is_visible and not costs.allowed.min <= azimuth <= costs.allowed.max { 1 } else { 0 }
 }
 
-// An unwind loses the time to cover its jump at top speed, and the time to start and stop.
-spec fn unwinding_loss(jump: Int, costs: Costs) -> Int {
+// An unwind takes the time to cover its jump at top speed, and the time to start and stop. It loses
+// those seconds, apart from the `spare` ones in which the satellite is out of reach anyway.
+spec fn unwinding_loss(jump: Int, spare: Int, costs: Costs) -> Int {
   opaque
 
   if -180_000 <= jump <= 180_000 { return 0 }
   axis = costs.axis
-  costs.fine + jump.abs().ceil_div(axis.max_speed) + axis.max_speed.ceil_div(axis.max_acceleration)
+  time = jump.abs().ceil_div(axis.max_speed) + axis.max_speed.ceil_div(axis.max_acceleration)
+  costs.fine + max(time - spare, 0)
+}
+
+// The seconds of a pass in a row, starting with `at`, in which the satellite is out of reach.
+spec fn seconds_out_of_reach(pass: [Direction], at: Int, costs: Costs) -> Int {
+  require 0 <= at <= pass.size
+  claim 0 <= result <= pass.size - at
+  decreases pass.size - at
+
+  if at == pass.size or is_in_reach(pass[at], costs) { return 0 }
+  1 + seconds_out_of_reach(pass, at + 1, costs)
+}
+
+// Whether the motors may go to a direction's elevation, and to its azimuth on some turn.
+spec fn is_in_reach(direction: Direction, costs: Costs) -> Bool {
+  costs.visible.min <= direction.elevation <= costs.visible.max
+    and any azimuth in costs.allowed.min..=costs.allowed.max {
+      (azimuth - direction.azimuth) % 360_000 == 0
+    }
 }
 
 // Plans a pass for a dish whose azimuth is now `from`.
@@ -152,7 +181,7 @@ fn Costs.of_second(self, direction: Direction, azimuth: Int) -> Int {
 }
 
 fn Costs.of_move(self, from: Heading, to: Heading) -> Int {
-  claim result == unwinding_loss(to - from, self)
+  claim result == unwinding_loss(to - from, 0, self)
 
   if not is_unwind(from, to) { return 0 }
   turning = (to - from).abs().ceil_div(@axis.max_speed)

@@ -59,6 +59,12 @@ test "of two turns that fit but go too near to a limit, the one that loses less 
   expect chosen.fits and chosen.starting_turn == 0
 }
 
+test "a pass that fits isn't unwound, even if that would be free and would save seconds" {
+  pass = sweep(0, 329) + sweep(330, 399, elevation: 2) + List.filled(50, toward(400))
+  chosen = plan_for(pass, -1, 400)
+  expect chosen.fits and unwinds(chosen) == []
+}
+
 test "a pass through the zenith may swing either way" {
   pass = each([toward(90), toward(270)], [toward(270), toward(90)])
   (min, max) = each((0, 360), (-180, 180))
@@ -121,32 +127,41 @@ test "every short pass fits exactly if a search finds a way to follow it" {
   }
 }
 
-test "the dish unwinds only if waiting would lose as long as it takes to start, turn and stop" {
+test "the dish unwinds only if waiting would lose longer than it takes to start, turn and stop" {
   // Going 358 degrees takes 60 seconds, and 2 more to start and stop.
-  (seconds, planned) = each((61, List<Int>()), (62, [100]), (63, [100]))
+  (seconds, planned) = each((61, List<Int>()), (62, []), (63, [100]))
   pass = List.filled(100, toward(359)) + List.filled(seconds, toward(1))
   expect unwinds(plan_for(pass, 0, 360, from: 359)) == planned
 }
 
 // How good a route is. Each field matters only if those before it tie, and less is better.
-data Score { misfit: Int, lost: Int, distance: Int }
+data Score { misfit: Int, lost: Int, unwinds: Int, distance: Int }
 
 Score is Ordered
 
-// Scores a route by the rules in NOTES.md, for a mount that sees from 6 degrees up.
+// Scores a route by the rules in NOTES.md, for a mount that sees from 6 to 89 degrees up.
 fn score(route: [Int], pass: [Direction], mount: Axis, from: Int) -> Score {
-  var misfit = 0, lost = 0
+  var misfit = 0, lost = 0, count = 0
   for at, azimuth in route {
     clearance = min(azimuth - mount.travel.min, mount.travel.max - azimuth)
     if clearance < 0 or jump(route, at) > 180_000 { misfit = 1 }
-    if clearance < 1_000 and pass[at].elevation >= 6_000 { lost += 1 }
+    if clearance < 1_000 and 6_000 <= pass[at].elevation <= 89_000 { lost += 1 }
     if jump(route, at) > 180_000 {
       turning = (jump(route, at) - 1) / mount.max_speed + 1
-      lost += turning + (mount.max_speed - 1) / mount.max_acceleration + 1
+      time = turning + (mount.max_speed - 1) / mount.max_acceleration + 1
+      spare = pass[at..].find_where(direction => can_point(mount, direction)) else pass.size - at
+      lost += max(time - spare, 0)
+      count += 1
     }
   }
 
-  Score { misfit, lost, distance: (route[0] - from).abs() }
+  Score { misfit, lost, unwinds: count, distance: (route[0] - from).abs() }
+}
+
+fn can_point(mount: Axis, direction: Direction) -> Bool {
+  6_000 <= direction.elevation <= 89_000 and [-2, -1, 0, 1].any(turn => {
+    mount.travel.min + 1_000 <= direction.azimuth + turn * 360_000 <= mount.travel.max - 1_000
+  })
 }
 
 fn jump(route: [Int], at: Int) -> Int { (route[at] - route[max(at - 1, 0)]).abs() }
@@ -170,8 +185,9 @@ test "a search of every route finds none that's better than the plan" (seed: Int
   }
 
   var pass = List<Direction>(), azimuth = 30 * rng.below(12)
+  unseen = each(0.15, 0.4)
   for _ in 0..6 {
-    pass.push(toward(azimuth, if rng.chance(0.15) { 5 } else { 30 }))
+    pass.push(toward(azimuth, if rng.chance(unseen) { [5, 90][rng.below(2)] } else { 30 }))
     azimuth += 30 * rng.between(-2, 6)
   }
 

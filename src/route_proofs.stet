@@ -34,7 +34,7 @@ spec fn is_least(loss: Int, outlook: Outlook) -> Bool {
 }
 
 spec fn onward_loss(from: Int, lane: Lane, next: Direction, later: Outlook, costs: Costs) -> Int {
-  unwinding_loss(azimuth_in(lane, next) - from, costs) + later[lane]
+  unwinding_loss(azimuth_in(lane, next) - from, 0, costs) + later[lane]
 }
 
 spec fn least_onward_loss(from: Int, next: Direction, later: Outlook, costs: Costs) -> Int {
