@@ -4,7 +4,7 @@
 - **Do the travel limits bind the motor, or the dish itself?** Here they bind the dish. So each motor stops short of its limits by half of its slack plus `max_bend`, and a pass that fits can still lose seconds that close to a limit.
 - **Should a pass that only just fits be unwound, if that would lose less time?** Here it never is, since SPEC.md says that a turn that fits is chosen.
 - **May a mount tip over the zenith to follow an overhead pass?** Here it doesn't, even if its elevation goes past 90 degrees. It swings round in azimuth, and may be outrun.
-- **Should an unwind be free while the satellite is out of reach anyway,** too low to see or in a gap in the azimuth's travel? Here the plan charges its full time on top, so it may wait at a limit when unwinding would have lost less. That can cost as long as an unwind takes, which is about a minute at 6 degrees a second.
+- **Should two unwinds share one spell out of reach?** Each has the spell's seconds taken off in full, as the owner's rule says. So a plan that has to go back two turns may do it as two unwinds a second apart, and expect to lose less than it will.
 - **Should a dish with no pass finish its way to the storm position, if the retreat ended in an earlier call?** Here it does so only within the call, and the next call holds it where it has got to. So where it parks can depend on how the idle time is split into calls.
 
 ## Rules that must always hold
@@ -14,11 +14,15 @@
 4. Each second of a pass is counted once, as tracked or as lost for a named reason.
 5. A second is called tracked only if the satellite was in the beam at each of its 100 steps.
 6. The dish never tracks in a storm wind. It heads for its storm position.
+7. The plan expects to lose no more seconds than any other route that it may take, by the estimate below.
 
 ## Other rules
 - A pass fits if each of its azimuths is inside the limits, and the dish can take the short way from each to the next. A step of exactly 180 degrees may go either way. Elevation plays no part in this.
 - Among turns that fit, the plan takes the one with the fewest seconds in which the satellite is within the elevation's reach and past the azimuth's. Of those that tie, it takes the one that starts nearest to the dish. It doesn't consider the wind, how long the lead-in is, or the room that a motor needs to brake.
-- If no turn fits, the plan unwinds or waits at a limit, whichever it expects to lose fewer seconds. Waiting loses each second in which the satellite is within the elevation's reach and past the azimuth's. An unwind loses the time to turn at top speed and the time to start and stop, each rounded up, wherever the satellite is. If it costs the same to unwind now or not, the plan unwinds now.
+- If no turn fits, the plan unwinds or waits at a limit, whichever it expects to lose fewer seconds. Waiting loses each second in which the satellite is within the elevation's reach and past the azimuth's.
+- The satellite is out of reach in a second if its elevation is beyond where the motor may go, or its azimuth is beyond that on every turn.
+- An unwind begins in the first second whose planned azimuth is on the new turn. It takes the time to turn at top speed and the time to start and stop, each rounded up. It's charged that time, less the seconds in a row that the satellite is out of reach from the one in which it begins. Only seconds of the pass are taken off, and the charge is never below zero.
+- Of routes that expect to lose the same, the plan takes the one with the fewest unwinds, and of those the one that starts nearest to the dish, or on the lower turn if two are as near. If it's then all the same to unwind now or later, it unwinds now. Of unwinds that it could begin now, it takes the one that's charged most, and then the quickest.
 - A direction is for the start of its second. The satellite flies straight to the next one, and in the last second it carries on at the rate of the one before.
 - A lost second is blamed on the largest of three errors at its worst step: the motors' lag, the slack and the bend.
 - Unless a limit is to blame, the motors' lag is called `slewing` at the start and after a storm, `unwinding` after an unwind, and `outrun` once they've reached the satellite. They've reached it once they start a second on the planned turn, pointing within the half beamwidth of it, and gain nothing on it in that second.

@@ -45,7 +45,7 @@ Each second is tracked, or lost for one of these reasons:
 - **The dish never passes its travel limits,** at any step, counting its slack and its bend. The model takes the mount's `max_bend` on trust, and bends the frame no further.
 - **No step of a motor** exceeds the mount's speed or acceleration, even to stop at a limit. Each second is exactly 100 steps, in the lead-in too. So two positions that are reported a second apart differ by no more than the top speed, the slack and the bend allow.
 - **If a starting turn lets the whole pass fit** inside the azimuth's limits without unwinding, the plan is one that does, and its `fits` is true just then.
-- **The plan expects to lose no more seconds than any other route that fits.** If none fits, that goes for any route that stays within three turns of north. That's by the estimate in NOTES.md, and not by the seconds that the simulation goes on to lose.
+- **The plan expects to lose no more seconds than any other route that fits.** If none fits, that goes for any route that stays within three turns of north, and none that expects to lose the same has fewer unwinds. That's by the estimate in NOTES.md, and not by the seconds that the simulation goes on to lose.
 - **Each second is counted once,** as tracked or in one lost interval that has its reason.
 - **A second is tracked only if none of its 100 steps leaves the satellite outside the beam.** Its pointing error is that of its worst step, and outside a storm it's tracked exactly if that's within the half beamwidth. Each second's path runs from its predicted direction to the next, even across an unwind. The trigonometry that measures a step's error is only tested, and so is the fact that it never gives a NaN.
 - **A second with a storm wind is always lost to the storm.** None is if the dish wasn't already sheltering and no storm wind blows.
@@ -57,8 +57,8 @@ Each second is tracked, or lost for one of these reasons:
 The proofs about each step go by [src/replay.stet](src/replay.stet), which says what drives the motors in each second. It uses the library's own gears, frame and wind, so they don't show that those are right.
 
 ## What's only tested
-- **On drawn mounts, passes and weather:** that the pointing error agrees with the reported position, by other formulas; that the motors keep up with a gentle pass; that a dish at rest stows in the second that the ideal slew ends in, give or take 0.05 s; when a retreat ends; that a frame of any stiffness settles as a damped spring does; and when a loss is put down to a limit, to slewing or to being outrun.
-- **Against a search of every route for a short pass:** how ties between plans are broken.
+- **On drawn mounts, passes and weather:** that the pointing error agrees with the reported position, by other formulas; that the motors keep up with a gentle pass; that a dish with time to unwind while a slow satellite is out of reach gives up no signal; that a dish at rest stows in the second that the ideal slew ends in, give or take 0.05 s; when a retreat ends; that a frame of any stiffness settles as a damped spring does; and when a loss is put down to a limit, to slewing or to being outrun.
+- **Against a search of every route for a short pass:** that a tie between plans goes to the nearest start, and then to unwinding now.
 - **By examples:** the sizes of the slack, bend and twist; when a loss is put down to unwinding, the slack or the bend; that the plan's estimate of an unwind matches what the dish loses; and the calls from C.
 
 The ranges of your numbers are checked on every call.

@@ -125,9 +125,11 @@ spec fn seconds_out_of_reach(pass: [Direction], at: Int, costs: Costs) -> Int {
 // Whether the motors may go to a direction's elevation, and to its azimuth on some turn.
 spec fn is_in_reach(direction: Direction, costs: Costs) -> Bool {
   costs.visible.min <= direction.elevation <= costs.visible.max
-    and any azimuth in costs.allowed.min..=costs.allowed.max {
-      (azimuth - direction.azimuth) % 360_000 == 0
-    }
+    and any azimuth in costs.allowed.min..=costs.allowed.max { points_at(azimuth, direction) }
+}
+
+spec fn points_at(azimuth: Int, direction: Direction) -> Bool {
+  (azimuth - direction.azimuth) % 360_000 == 0
 }
 
 // Plans a pass for a dish whose azimuth is now `from`.
@@ -169,8 +171,9 @@ fn is_fit(route: [Heading], limits: Span) -> Bool {
 }
 
 // A route costs the seconds that it can be expected to lose. Those are the seconds that it spends
-// unwinding, and those in which the satellite's elevation is `visible` but the route isn't
-// `allowed`. It also pays the `fine` for each unwind, and for each second past a travel limit.
+// unwinding once the satellite is in reach, and those in which the satellite's elevation is
+// `visible` but the route isn't `allowed`. It also pays the `fine` for each unwind, and for each
+// second past a travel limit.
 type Costs { axis: Axis, allowed: Span, visible: Span, fine: Size = 0 }
 
 fn Costs.of_second(self, direction: Direction, azimuth: Int) -> Int {
@@ -180,12 +183,20 @@ fn Costs.of_second(self, direction: Direction, azimuth: Int) -> Int {
   fine + if @visible.has(direction.elevation) and not @allowed.has(azimuth) { 1 } else { 0 }
 }
 
-fn Costs.of_move(self, from: Heading, to: Heading) -> Int {
-  claim result == unwinding_loss(to - from, 0, self)
+fn Costs.of_move(self, from: Heading, to: Heading, spare: Size) -> Int {
+  claim result == unwinding_loss(to - from, spare, self)
 
   if not is_unwind(from, to) { return 0 }
   turning = (to - from).abs().ceil_div(@axis.max_speed)
-  @fine + turning + @axis.max_speed.ceil_div(@axis.max_acceleration)
+  @fine + max(turning + @axis.max_speed.ceil_div(@axis.max_acceleration) - spare, 0)
+}
+
+fn Costs.can_reach(self, direction: Direction) -> Bool {
+  claim result == is_in_reach(direction, self)
+
+  lowest = @allowed.min + (direction.azimuth - @allowed.min).floor_mod(full_turn)
+  prove points_at(lowest, direction)
+  @visible.has(direction.elevation) and @allowed.has(lowest)
 }
 
 // The turns that can put a bearing on any Angle are numbered from 0, as lanes.
@@ -201,10 +212,18 @@ fn azimuth_in(lane: Lane, direction: Direction) -> Heading {
 // Fines can add up to the square of a pass's length, which may be too much for an Int.
 type Cost = i128 where 0 <= it <= 1 << 120
 
-// For one second, the least that the pass can cost from there on in each lane.
-type Outlook = [Cost; lane_count]
+// What lies ahead at the start of one second.
+type Outlook {
+  // For each lane, the least that the pass can cost from there on, and the fewest unwinds that
+  // keep it to that.
+  cost: [Cost; lane_count] = [0; lane_count],
+  unwinds: [Size; lane_count] = [0; lane_count],
+  // The seconds in a row that the satellite is out of reach.
+  spare: Size = 0,
+}
 
-// Returns the route that costs least. Of those that tie, it starts nearest to `from`.
+// Returns the route that costs least. Of those that tie, it has the fewest unwinds, and then starts
+// nearest to `from`.
 fn cheapest_route(pass: [Direction], costs: Costs, from: Angle) -> List<Heading> {
   claim points_along(result, pass)
   claim is_cheapest(result, pass, costs)
@@ -215,12 +234,13 @@ fn cheapest_route(pass: [Direction], costs: Costs, from: Angle) -> List<Heading>
     invariant if at > 0 { route[at - 1] == azimuth_in(lane, pass[at - 1]) }
 
     // What it has lost so far and what it still has to lose add up to the least of the first
-    // outlook.
+    // outlook, and so do its unwinds.
     invariant if at > 0 {
       is_least(
         expected_loss(route, pass, costs)
           - waiting_loss(pass[at - 1], route[at - 1], costs)
-          + outlooks[at - 1][lane],
+          + outlooks[at - 1].cost[lane],
+        unwind_count(route) + outlooks[at - 1].unwinds[lane],
         outlooks[0],
       )
     }
@@ -234,12 +254,13 @@ fn cheapest_route(pass: [Direction], costs: Costs, from: Angle) -> List<Heading>
     route.push(azimuth_in(lane, direction))
   }
 
+  spec loss = expected_loss(route, pass, costs)
   prove every other: List<Heading> {
     if pass.size > 0 and points_along(other, pass) and is_in_lanes(other) {
-      expected_loss(route, pass, costs) <= expected_loss(other, pass, costs)
+      (loss, unwind_count(route)) <= (expected_loss(other, pass, costs), unwind_count(other))
     }
   } by {
-    none_costs_less(other, pass, costs, outlooks, expected_loss(route, pass, costs), pass.size - 1)
+    none_costs_less(other, pass, costs, outlooks, loss, unwind_count(route), pass.size - 1)
   }
 
   route
@@ -250,8 +271,10 @@ fn find_outlooks(pass: [Direction], costs: Costs) -> List<Outlook> {
   claim knows_least_routes(result, pass, costs)
 
   // There's one more for after the pass, when nothing is left to lose.
-  var outlooks = List<Outlook>.filled(pass.size + 1, [0; lane_count])
+  var outlooks = List.filled(pass.size + 1, Outlook {})
   for at in reverse 0..pass.size {
+    invariant outlooks[at].spare == seconds_out_of_reach(pass, at, costs)
+
     outlooks[at] = find_outlook(pass, at, outlooks[at + 1], costs)
   }
 
@@ -260,41 +283,69 @@ fn find_outlooks(pass: [Direction], costs: Costs) -> List<Outlook> {
 
 fn find_outlook(pass: [Direction], at: Size, later: Outlook, costs: Costs) -> Outlook {
   require at < pass.size
+  proved require later.spare == seconds_out_of_reach(pass, at + 1, costs)
   claim knows_least_lanes(result, pass, at, later, costs)
 
-  var outlook: Outlook = [0; lane_count]
+  var outlook = Outlook { spare: if costs.can_reach(pass[at]) { 0 } else { later.spare + 1 } }
   for lane in 0..lane_count {
     azimuth = azimuth_in(lane, pass[at])
     var total: i128 = costs.of_second(pass[at], azimuth)
     if pass.get(at + 1) is some(next) {
-      onward = next_lane(azimuth, next, later, costs)
-      total += costs.of_move(azimuth, azimuth_in(onward, next)) + later[onward]
+      (cost, unwinds) = later.least_from(azimuth, next, costs)
+      total += cost
+      outlook.unwinds[lane] = Size.of(unwinds) else panic("no pass has more unwinds than seconds")
     }
 
-    outlook[lane] = Cost.of(total) else panic("no pass that fits in memory costs this much")
+    outlook.cost[lane] = Cost.of(total) else panic("no pass that fits in memory costs this much")
   }
 
   outlook
 }
 
-fn first_lane(from: Angle, direction: Direction, outlook: Outlook) -> Lane {
-  claim is_least(outlook[result], outlook)
+fn Outlook.least_from(self, from: Heading, next: Direction, costs: Costs) -> (i128, Int) {
+  claim result == least_onward(from, next, self, costs)
 
-  best_lane(lane => (outlook[lane], (azimuth_in(lane, direction) - from).abs()))
+  var least = @by_way_of(0, from, next, costs)
+  for lane in 1..lane_count { least = min(least, @by_way_of(lane, from, next, costs)) }
+  least
 }
 
-// Where it costs the same to unwind now or later, this unwinds now. Otherwise the dish would wait
-// at a limit while the satellite crossed a gap in its travel, and only then set off.
-fn next_lane(from: Heading, direction: Direction, outlook: Outlook, costs: Costs) -> Lane {
-  claim onward_loss(from, result, direction, outlook, costs)
-    == least_onward_loss(from, direction, outlook, costs)
+// The cost and the unwinds that lie ahead of a route that moves to a lane from the second before.
+fn Outlook.by_way_of(
+  self,
+  lane: Lane,
+  from: Heading,
+  next: Direction,
+  costs: Costs,
+) -> (i128, Int) {
+  to = azimuth_in(lane, next)
+  unwinds = if is_unwind(from, to) { 1 } else { 0 }
+  (costs.of_move(from, to, @spare) + @cost[lane], unwinds + @unwinds[lane])
+}
+
+fn first_lane(from: Angle, direction: Direction, outlook: Outlook) -> Lane {
+  claim is_least(outlook.cost[result], outlook.unwinds[result], outlook)
 
   best_lane(lane => {
-    move = costs.of_move(from, azimuth_in(lane, direction))
-    (move + outlook[lane], -move)
+    (outlook.cost[lane], outlook.unwinds[lane], (azimuth_in(lane, direction) - from).abs())
   })
 }
 
-fn best_lane(rank: fn(Lane) -> (i128, Int)) -> Lane {
+// Where it's all the same to unwind now or later, this unwinds now. Otherwise the dish would wait
+// at a limit while the satellite crossed a gap in its travel, and only then set off. Of unwinds
+// that tie, it takes the one that pays most now, and then the quickest, since a long one may be
+// free too.
+fn next_lane(from: Heading, direction: Direction, outlook: Outlook, costs: Costs) -> Lane {
+  claim onward(from, result, direction, outlook, costs)
+    == least_onward(from, direction, outlook, costs)
+
+  best_lane(lane => {
+    to = azimuth_in(lane, direction)
+    (cost, unwinds) = outlook.by_way_of(lane, from, direction, costs)
+    (cost, unwinds, not is_unwind(from, to), outlook.cost[lane], costs.of_move(from, to, 0))
+  })
+}
+
+fn best_lane<Rank: Ordered>(rank: fn(Lane) -> Rank) -> Lane {
   lanes.min_by(rank) else panic("there's always a lane")
 }

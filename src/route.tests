@@ -99,6 +99,11 @@ test "the dish sets off as soon as the satellite enters a gap in its travel" {
   expect unwinds(plan_for(sweep(0, 540), 0, 180)) == [180]
 }
 
+test "the dish unwinds by one turn where two would be free as well" {
+  chosen = plan_for(sweep(10, 600) + sweep(601, 760, elevation: 2) + sweep(761, 800), 0, 720)
+  expect unwinds(chosen) == [591] and chosen.azimuths.last() == 440_000
+}
+
 test "an empty pass fits" {
   expect plan_for([], 10, 20) == Plan { starting_turn: 0, fits: true, azimuths: [] }
 }

@@ -27,24 +27,30 @@ spec fn lane_of(azimuth: Int, direction: Direction) -> Int {
 }
 
 // Why no route costs less than the cheapest: an outlook is the least that the rest of the pass can
-// cost from each lane.
+// cost from each lane. A loss and its unwinds are compared as a pair, so the unwinds only break
+// ties.
 
-spec fn is_least(loss: Int, outlook: Outlook) -> Bool {
-  every lane: Lane { loss <= outlook[lane] }
+spec fn is_least(loss: Int, unwinds: Int, outlook: Outlook) -> Bool {
+  every lane: Lane {
+    (loss, unwinds) <= (Int(outlook.cost[lane]), Int(outlook.unwinds[lane]))
+  }
 }
 
-spec fn onward_loss(from: Int, lane: Lane, next: Direction, later: Outlook, costs: Costs) -> Int {
-  unwinding_loss(azimuth_in(lane, next) - from, 0, costs) + later[lane]
+spec fn onward(from: Int, lane: Lane, next: Direction, later: Outlook, costs: Costs) -> (Int, Int) {
+  jump = azimuth_in(lane, next) - from
+  unwinds = if -180_000 <= jump <= 180_000 { 0 } else { 1 }
+  (unwinding_loss(jump, later.spare, costs) + later.cost[lane], unwinds + later.unwinds[lane])
 }
 
-spec fn least_onward_loss(from: Int, next: Direction, later: Outlook, costs: Costs) -> Int {
+spec fn least_onward(from: Int, next: Direction, later: Outlook, costs: Costs) -> (Int, Int) {
   opaque
 
-  claim every lane: Lane { result <= onward_loss(from, lane, next, later, costs) }
+  claim every lane: Lane { result <= onward(from, lane, next, later, costs) }
 
-  var least = onward_loss(from, 0, next, later, costs)
+  var least = onward(from, 0, next, later, costs)
   for lane in 1..lane_count {
-    least = min(least, onward_loss(from, lane, next, later, costs))
+    other = onward(from, lane, next, later, costs)
+    if other < least { least = other }
   }
 
   least
@@ -57,15 +63,19 @@ spec fn knows_least_lanes(
   later: Outlook,
   costs: Costs,
 ) -> Bool {
-  0 <= at < pass.size and every lane: Lane {
-    outlook[lane]
-      == waiting_loss(pass[at], azimuth_in(lane, pass[at]), costs)
-        + if at + 1 == pass.size {
-          0
-        } else {
-          least_onward_loss(azimuth_in(lane, pass[at]), pass[at + 1], later, costs)
-        }
-  }
+  0 <= at < pass.size
+    and outlook.spare == seconds_out_of_reach(pass, at, costs)
+    and every lane: Lane {
+      azimuth = azimuth_in(lane, pass[at])
+      (loss, unwinds) = if at + 1 == pass.size {
+        (0, 0)
+      } else {
+        least_onward(azimuth, pass[at + 1], later, costs)
+      }
+
+      outlook.cost[lane] == waiting_loss(pass[at], azimuth, costs) + loss
+        and outlook.unwinds[lane] == unwinds
+    }
 }
 
 spec fn knows_least_routes(outlooks: [Outlook], pass: [Direction], costs: Costs) -> Bool {
@@ -79,18 +89,28 @@ proof fn none_costs_less(
   pass: [Direction],
   costs: Costs,
   outlooks: [Outlook],
-  least: Int,
+  loss: Int,
+  unwinds: Int,
   at: Int,
 ) {
   require knows_least_routes(outlooks, pass, costs), 0 <= at < pass.size
-  require points_along(route, pass), is_in_lanes(route), is_least(least, outlooks[0])
-  claim 0 <= lane_of(route[at], pass[at]) < lane_count
-  claim azimuth_in(lane_of(route[at], pass[at]), pass[at]) == route[at]
-  claim least
-    <= expected_loss(route[..at + 1], pass, costs)
-      - waiting_loss(pass[at], route[at], costs)
-      + outlooks[at][lane_of(route[at], pass[at])]
+  require points_along(route, pass), is_in_lanes(route), is_least(loss, unwinds, outlooks[0])
+
+  spec lane = lane_of(route[at], pass[at])
+
+  claim 0 <= lane < lane_count
+  claim azimuth_in(lane, pass[at]) == route[at]
+  claim (loss, unwinds)
+    <= (
+      expected_loss(route[..at + 1], pass, costs)
+        - waiting_loss(pass[at], route[at], costs)
+        + outlooks[at].cost[lane],
+      unwind_count(route[..at + 1]) + outlooks[at].unwinds[lane],
+    )
+
   decreases at
 
-  if at > 0 { none_costs_less(route, pass, costs, outlooks, least, at - 1) }
+  if at > 0 {
+    none_costs_less(route, pass, costs, outlooks, loss, unwinds, at - 1)
+  }
 }
