@@ -361,6 +361,42 @@ test "with no pass to follow, a dish that's sheltering when a call ends goes on 
   expect dish.position() == Position { azimuth: 10, elevation: 89_680 }
 }
 
+// Hands over time with no pass, in calls of at most some seconds.
+fn Dish.idle(edit self, winds: [Wind], seconds: Int) {
+  for piece in winds.chunks(seconds) { _ = @follow(piece, [], []) }
+}
+
+const short_storm = blowing(25, 5) + blowing(0, 195)
+
+test "after a short storm, the dish parks in its storm position however often it's called" {
+  var dish = Dish.new(gapped, place(20, 10))
+  dish.idle(short_storm, each(200, 1))
+  expect dish.position() == place(180, 90)
+}
+
+test "the dish goes on to its storm position, even if the retreat ended in an earlier call" {
+  var dish = Dish.new(gapped, place(20, 10))
+  expect dish.follow(short_storm[..20], [], []).retreats
+    == [Retreat { start: -20, end: -5, stowed_at: none }]
+  expect dish.follow(short_storm[20..], [], []).retreats == []
+  expect dish.position() == place(180, 90)
+}
+
+test "a dish that's moving as a pass ends comes back to that place however often it's called" {
+  var dish = Dish.new(gapped, place(20, 10))
+  _ = dish.follow_in_calm(sweep(100, 5_000, 10), lead_in: 100)
+  dish.idle(blowing(0, 30), each(30, 1))
+  expect dish.position() == place(150, 30)
+}
+
+test "after the next pass, the dish doesn't go back to its storm position" {
+  var dish = Dish.new(gapped, place(20, 10))
+  dish.idle(short_storm, 200)
+  _ = dish.follow_in_calm(sweep(100, 0, 10), lead_in: 100)
+  dish.idle(blowing(0, 60), 60)
+  expect dish.position() == place(100, 30)
+}
+
 // A lead-in and a pass, in which anything may change from one second to the next.
 type Job {
   lead_in: List<Wind> where it.size <= 20,
