@@ -4,6 +4,8 @@
 // A panic would end the C program, unless it calls the dish_try_ form of each function.
 must only panic explicitly
 
+part dish_proofs
+
 import ./src/drive { Drive }
 import ./src/leg { Leg }
 import ./src/mount { Axis, Mount, Position }

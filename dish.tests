@@ -783,3 +783,63 @@ test "the retreats are those that the weather calls for, however it's split into
 fn draw_gust(edit rng: random.Rng) -> Int {
   if rng.chance(0.75) { 15_000 } else { [15_001, 24_999, 25_000][rng.below(3)] }
 }
+
+test "idle time leaves the dish the same however it's split, and so is the next report" (
+  seed: Int,
+) {
+  var rng = random.new(seed)
+  mount = draw_mount(edit rng)
+  var once = Dish.new(mount, draw_position(edit rng, mount))
+  var often = copy once
+  for _ in 0..3 {
+    weather = draw_weather(edit rng, rng.below(40))
+    _ = once.follow(weather, [], [])
+
+    // Some of the calls have no seconds at all.
+    var done = 0
+    while done < weather.size {
+      end = min(done + rng.below(8), weather.size)
+      _ = often.follow(weather[done..end], [], [])
+      done = end
+    }
+
+    expect often == once
+    lead_in = draw_weather(edit rng, rng.below(10))
+    pass = draw_pass(edit rng, draw_position(edit rng, mount), rng.between(1, 10))
+    winds = draw_weather(edit rng, pass.size)
+    expect often.follow(lead_in, pass, winds) == once.follow(lead_in, pass, winds)
+  }
+}
+
+test "with no pass, the dish rests where the last one left it, unless it has sheltered since" (
+  seed: Int,
+) {
+  var rng = random.new(seed)
+  mount = stiffened_mount(draw_mount(edit rng))
+  var expected = draw_position(edit rng, mount)
+  var dish = Dish.new(mount, expected)
+  for _ in 0..4 {
+    pass = draw_pass(edit rng, draw_position(edit rng, mount), rng.below(2) * rng.below(10))
+    lead_in = draw_weather(edit rng, rng.below(10))
+    report = dish.follow(lead_in, pass, draw_weather(edit rng, pass.size))
+    if report.seconds.last() is some(last) {
+      expected = if last.lost is some(:storm) { mount.storm.position } else { last.position }
+    } else if report.retreats.size > 0 {
+      expected = mount.storm.position
+    }
+
+    // A reported position is rounded to the nearest millidegree, and the resting place toward zero.
+    var later = copy dish
+    later.idle(blowing(0, 200), rng.between(1, 20))
+    expect (later.position().azimuth - expected.azimuth).abs() <= 1
+    expect (later.position().elevation - expected.elevation).abs() <= 1
+  }
+}
+
+// Winds that are calm for a drawn mount, but for a gust now and then.
+fn draw_weather(edit rng: random.Rng, seconds: Int) -> List<Wind> {
+  List.filled_by(seconds, _ => Wind {
+    speed: if rng.chance(0.04) { 25_000 } else { rng.below(15_000) },
+    from: rng.below(360_000),
+  })
+}

@@ -1,0 +1,26 @@
+// Rules that compare several calls. None of this ever runs.
+
+part of dish
+
+// **Parking.** Time with no pass leaves the dish in just the same state, whether it comes in one
+// call or in two, and the next pass gets just the same report. Either piece can be split again, so
+// that goes for any number of calls.
+pub fn splitting_idle_time_changes_nothing(
+  dish: Dish,
+  idle: [Wind],
+  split: Size,
+  lead_in: [Wind],
+  pass: [Direction],
+  winds: [Wind],
+) -> ProofOnly<Bool> {
+  require split <= idle.size, winds.size == pass.size
+  claim result
+
+  var once = copy dish, twice = copy dish
+  _ = once.follow(idle, [], [])
+  _ = twice.follow(idle[..split], [], [])
+  _ = twice.follow(idle[split..], [], [])
+  spec is_same = identical(once, twice)
+  (first, second) = (once.follow(lead_in, pass, winds), twice.follow(lead_in, pass, winds))
+  proof_only(is_same and identical(first, second))
+}
