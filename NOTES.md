@@ -5,7 +5,6 @@
 - **Should a pass that only just fits be unwound, if that would lose less time?** Here it never is, since SPEC.md says that a turn that fits is chosen.
 - **May a mount tip over the zenith to follow an overhead pass?** Here it doesn't, even if its elevation goes past 90 degrees. It swings round in azimuth, and may be outrun.
 - **Should two unwinds share one spell out of reach?** Each has the spell's seconds taken off in full, as the owner's rule says. So a plan that has to go back two turns may do it as two unwinds a second apart, and expect to lose less than it will.
-- **Should a dish with no pass finish its way to the storm position, if the retreat ended in an earlier call?** Here it does so only within the call, and the next call holds it where it has got to. So where it parks can depend on how the idle time is split into calls.
 
 ## Rules that must always hold
 1. The dish never passes its travel limits, even with the slack in its gears and the bend in its frame.
@@ -15,6 +14,7 @@
 5. A second is called tracked only if the satellite was in the beam at each of its 100 steps.
 6. The dish never tracks in a storm wind. It heads for its storm position.
 7. The plan expects to lose no more seconds than any other route that it may take, by the estimate below.
+8. However time with no pass is split into calls, the dish ends up in just the same state, and the next pass gets just the same report.
 
 ## Other rules
 - A pass fits if each of its azimuths is inside the limits, and the dish can take the short way from each to the next. A step of exactly 180 degrees may go either way. Elevation plays no part in this.
@@ -33,4 +33,6 @@
 - A retreat starts in the first second whose wind is at least `retreat_wind`. It ends at the first calm second that follows `calm_seconds` calm ones in a row, even if the dish isn't stowed yet.
 - A retreat that's under way when a call ends is in that call's report, and in the next one's too if it lasts into that call's first second.
 - A start or a storm position that's on a travel limit is accepted, and the dish stands as near to it as its motors go.
-- With an empty pass, the dish holds its place, unless it shelters during the call or is sheltering when the call begins. Then it goes on to the storm position and stays there until the call ends, even if the retreat ends first.
+- With no pass, the dish heads for its resting place and stays there. That's where its motors stood when the last pass ended, to a whole millidegree toward zero, or where they started if there has been none. So a dish that's moving as a pass ends brakes and comes back.
+- The resting place becomes the storm position if the dish is sheltering when that pass ends, or shelters at any time afterwards. It stays so when the retreat ends, until the next call that has a pass.
+- A call with no seconds at all changes nothing.

@@ -25,7 +25,9 @@ Start from [examples/station.c](examples/station.c). out/dish.h describes every 
 | `dish_Dish_plan(&dish, pass)` | Only chooses the turns. Free the result with `dish_drop_Plan`. |
 | `dish_Dish_position`, `dish_Dish_cable_twist`, `dish_Dish_is_sheltering` | Say how the dish stands now. |
 
-The dish carries on from where the last call left it, so `lead_in` is the wind for all of the time between two passes. A day-long pass takes about 1.5 seconds to simulate, or twice that if the dish is behind for most of it.
+The dish carries on from where the last call left it, so `lead_in` is the wind from then until the pass begins. To hand over idle time, in any pieces that you like, leave `pass` and `winds` empty. The dish then rests where the last pass left it, or in its storm position if it has sheltered since.
+
+A day-long pass takes about 1.5 seconds to simulate, or twice that if the dish is behind for most of it.
 
 A number that's out of its range, or a `winds` that isn't as long as `pass`, ends the program. To get a status instead, with the dish unmoved, call the `dish_try_` form, as the example does.
 
@@ -52,12 +54,14 @@ Each second is tracked, or lost for one of these reasons:
 - **At every step of a retreat, the motors are aimed at the storm position.** At every other step of a pass, they're aimed along the plan.
 - **If a retreat lasts long enough, the motors come to rest in the storm position, and stay there until it ends.** If it's next to a limit, they stop as near to it as they can go. The dish can still be off by its slack and bend. However an axis was moving, it needs at most the time to cover the distance at top speed, 3.5 times the time to reach that speed, and one more second, with each rounded up.
 - **The retreats in a report are just the seconds that were spent sheltering,** in the lead-in and the pass. `stowed_at` is the first of a retreat's seconds to end with the motors at rest there.
+- **It makes no difference how time with no pass is split into calls.** The dish ends up in just the same state, and the next pass gets just the same report. A call with no seconds changes nothing.
+- **With no pass, the motors are aimed at one resting place,** unless the dish is sheltering. That's where they stood when the last pass ended, or the storm position if the dish was sheltering then or has been since. That they get there, and that a new dish rests where it started, is only tested.
 - **Every mount is accepted** if it has room for its slack and bend, its start and storm position are inside its limits, and its calm wind is below its retreat wind. No other is.
 
 The proofs about each step go by [src/replay.stet](src/replay.stet), which says what drives the motors in each second. It uses the library's own gears, frame and wind, so they don't show that those are right.
 
 ## What's only tested
-- **On drawn mounts, passes and weather:** that the pointing error agrees with the reported position, by other formulas; that the motors keep up with a gentle pass; that a dish with time to unwind while a slow satellite is out of reach gives up no signal; that a dish at rest stows in the second that the ideal slew ends in, give or take 0.05 s; when a retreat ends; that a frame of any stiffness settles as a damped spring does; and when a loss is put down to a limit, to slewing or to being outrun.
+- **On drawn mounts, passes and weather:** that the pointing error agrees with the reported position, by other formulas; that the motors keep up with a gentle pass; that a dish with time to unwind while a slow satellite is out of reach gives up no signal; that a dish at rest stows in the second that the ideal slew ends in, give or take 0.05 s; when a retreat ends; where a dish with no pass comes to rest; that a frame of any stiffness settles as a damped spring does; and when a loss is put down to a limit, to slewing or to being outrun.
 - **Against a search of every route for a short pass:** that a tie between plans goes to the nearest start, and then to unwinding now.
 - **By examples:** the sizes of the slack, bend and twist; when a loss is put down to unwinding, the slack or the bend; that the plan's estimate of an unwind matches what the dish loses; and the calls from C.
 

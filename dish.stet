@@ -10,7 +10,7 @@ import ./src/drive { Drive }
 import ./src/leg { Leg }
 import ./src/mount { Axis, Mount, Position }
 import ./src/pedestal { Cause, Miss, Pedestal }
-import ./src/replay { Replay, retreats_stow, tracked_is_in_beam }
+import ./src/replay { Replay, idle_piece_keeps_step, retreats_stow, tracked_is_in_beam }
 import ./src/report { Reason, Report, Second }
 import ./src/route { Heading, Plan }
 import ./src/sky { Direction, Wind }
@@ -27,7 +27,13 @@ pub type BadMount =
   | calm_not_below_retreat
 
 // An antenna, which keeps its place from one pass to the next.
-pub type Dish { mount: Mount, pedestal: Pedestal, watch: Watch }
+pub type Dish {
+  mount: Mount,
+  pedestal: Pedestal,
+  watch: Watch,
+  // Where it heads while it has no pass.
+  resting_place: Position,
+}
   claim @pedestal.is_built_to(@mount)
   claim every method { @mount == old @mount }
 
@@ -52,7 +58,7 @@ export fn Dish.new(mount: Mount, start: Position) -> Dish fails BadMount {
     elevation: Drive.new(mount.elevation, start.elevation),
   }
 
-  Dish { mount, pedestal, watch: Watch.new() }
+  Dish { mount, pedestal, watch: Watch.new(), resting_place: pedestal.motor_position() }
 }
 
 // Whether the travel holds the slack, rounded up to an even number, and the bend both ways.
@@ -90,7 +96,8 @@ export fn Dish.plan(self, pass: [Direction]) -> Plan {
 
 // Plans a pass, turns toward its start during the lead-in, and then follows it. Each list has one
 // item for each second: `lead_in` has the wind from now until the pass begins, and `winds` has the
-// wind during the pass. If the pass is empty, the dish only moves for a storm.
+// wind during the pass. If the pass is empty, the dish heads for its resting place. That's where
+// its motors stood when the last pass ended, or its storm position if it has sheltered since.
 export fn Dish.follow(edit self, lead_in: [Wind], pass: [Direction], winds: [Wind]) -> Report {
   require winds.size == pass.size
   claim result.seconds.size == pass.size
@@ -143,22 +150,24 @@ export fn Dish.follow(edit self, lead_in: [Wind], pass: [Direction], winds: [Win
   // **Shelter.** The dish gets to its storm position in good time, and stays there.
   claim every retreat in result.retreats { replay.stows_during(retreat) }
 
+  // **Rest.** It remembers where to go while it has no pass.
+  claim @resting_place == replay.last_resting_place()
+  claim if lead_in.size == 0 and pass.size == 0 { identical(self, old self) }
+
   plan = @plan(pass)
   spec run = @replay(lead_in, pass, winds, plan.azimuths)
-  var retreats = List<Retreat>(), ready = @waiting_place(pass, plan)
+  var retreats = List<Retreat>()
   for at, wind in lead_in {
     invariant @pedestal.kept_to_rates(old @pedestal, 100 * at)
     invariant @has_reached(run, at - lead_in.size)
     invariant run.has_retreats(retreats, at - lead_in.size)
-    invariant ready == run.waiting_place(at - lead_in.size)
+    invariant @resting_place == run.resting_place_before(at - lead_in.size)
     invariant if is_quiet { not @is_sheltering() }
 
     @watch.observe(wind.speed, @mount.storm)
-    @pedestal.head_for(if @is_sheltering() { @mount.storm.position } else { ready }, wind)
+    if @is_sheltering() { @resting_place = @mount.storm.position }
+    @pedestal.head_for(@waiting_place(pass, plan), wind)
     @note_retreat(edit retreats, at - lead_in.size, proof_only(run))
-
-    // With no pass to get ready for, there's no reason to come back from a storm.
-    if @is_sheltering() and pass.is_empty() { ready = @mount.storm.position }
   }
 
   var seconds = List<Second>(), chase = Chase.setting_out
@@ -176,6 +185,14 @@ export fn Dish.follow(edit self, lead_in: [Wind], pass: [Direction], winds: [Win
     if at > 0 and route.is_unwind(plan.azimuths[at - 1], plan.azimuths[at]) { chase = :unwinding }
     seconds.push(@follow_leg(Leg.of(pass, plan.azimuths, at), wind, edit chase))
     @note_retreat(edit retreats, at, proof_only(run))
+  }
+
+  if not pass.is_empty() {
+    @resting_place = if @is_sheltering() {
+      @mount.storm.position
+    } else {
+      @pedestal.motor_position()
+    }
   }
 
   prove every at, second in seconds {
@@ -198,7 +215,16 @@ fn Dish.replay(
 ) -> Replay {
   require winds.size == pass.size, azimuths.size == pass.size
 
-  Replay { mount: @mount, pedestal: @pedestal, watch: @watch, lead_in, pass, winds, azimuths }
+  Replay {
+    mount: @mount,
+    pedestal: @pedestal,
+    watch: @watch,
+    resting_place: @resting_place,
+    lead_in,
+    pass,
+    winds,
+    azimuths,
+  }
 }
 
 spec fn Dish.has_reached(self, replay: Replay, second: Int) -> Bool {
@@ -300,14 +326,12 @@ table blame(cause: Cause, chase: Chase) -> Reason {
   :bend   | _            => :flexing
 }
 
-// Where the dish waits for a pass to begin.
+// Where the dish heads in a second of the lead-in.
 fn Dish.waiting_place(self, pass: [Direction], plan: Plan) -> Position {
   require plan.azimuths.size == pass.size
 
-  if pass.is_empty() {
-    return if @is_sheltering() { @mount.storm.position } else { @pedestal.motor_position() }
-  }
-
+  if @is_sheltering() { return @mount.storm.position }
+  if pass.is_empty() { return @resting_place }
   travel = @mount.azimuth.travel
   Position { azimuth: plan.azimuths[0].clamp(travel.min, travel.max), elevation: pass[0].elevation }
 }

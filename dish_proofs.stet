@@ -19,7 +19,19 @@ pub fn splitting_idle_time_changes_nothing(
   var once = copy dish, twice = copy dish
   _ = once.follow(idle, [], [])
   _ = twice.follow(idle[..split], [], [])
+  spec between = twice
   _ = twice.follow(idle[split..], [], [])
+
+  spec whole = dish.replay(idle, [], [], [])
+  proof idle_piece_keeps_step(whole, dish.replay(idle[..split], [], [], []), 0, split)
+  proof idle_piece_keeps_step(
+    whole,
+    between.replay(idle[split..], [], [], []),
+    split,
+    idle.size - split,
+  )
+  prove identical(once, twice)
+
   spec is_same = identical(once, twice)
   (first, second) = (once.follow(lead_in, pass, winds), twice.follow(lead_in, pass, winds))
   proof_only(is_same and identical(first, second))

@@ -18,6 +18,7 @@ pub data Replay {
   mount: Mount,
   pedestal: Pedestal,
   watch: Watch,
+  resting_place: Position,
   lead_in: [Wind],
   pass: [Direction],
   winds: [Wind],
@@ -62,8 +63,23 @@ pub spec fn Replay.waiting_place(self, second: Int) -> Position {
     return Position { azimuth, elevation: @pass[0].elevation }
   }
 
-  has_sheltered = any earlier in @first()..=second { @watch_before(earlier).is_sheltering() }
-  if has_sheltered { @mount.storm.position } else { @pedestal.motor_position() }
+  @resting_place_before(second)
+}
+
+// In the lead-in, the resting place stays as it was until the dish shelters.
+pub spec fn Replay.resting_place_before(self, second: Int) -> Position {
+  require @first() <= second <= 0
+  decreases second - @first()
+
+  if second == @first() { return @resting_place }
+  if @shelters_in(second - 1) { @mount.storm.position } else { @resting_place_before(second - 1) }
+}
+
+// The resting place that the call leaves the dish with.
+pub spec fn Replay.last_resting_place(self) -> Position {
+  if @pass.size == 0 { return @resting_place_before(0) }
+  if @shelters_in(@pass.size - 1) { return @mount.storm.position }
+  @pedestal_before(@pass.size).motor_position()
 }
 
 // What the motors are driven along during a second.

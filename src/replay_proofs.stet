@@ -48,3 +48,26 @@ proof fn each_second_counts(replay: Replay, start: Int, end: Int) {
     pedestal.each_step_counts(replay.pedestal_before(end - 1), shelter, replay.wind(end - 1), 100)
   }
 }
+
+// If `piece` has some of the idle seconds of `whole`, and starts as that stood before them, then
+// the two stay alike.
+pub proof fn idle_piece_keeps_step(whole: Replay, piece: Replay, skipped: Int, seconds: Int) {
+  require whole.pass.size == 0, piece.pass.size == 0, piece.mount == whole.mount
+  require 0 <= skipped,
+    0 <= seconds <= piece.lead_in.size,
+    skipped + piece.lead_in.size <= whole.lead_in.size
+  require piece.lead_in == whole.lead_in[skipped..skipped + piece.lead_in.size]
+  require stand_alike(whole, whole.first() + skipped, piece, piece.first())
+  claim stand_alike(whole, whole.first() + skipped + seconds, piece, piece.first() + seconds)
+  decreases seconds
+
+  if seconds > 0 { idle_piece_keeps_step(whole, piece, skipped, seconds - 1) }
+}
+
+spec fn stand_alike(a: Replay, a_second: Int, b: Replay, b_second: Int) -> Bool {
+  require a.first() <= a_second <= 0, b.first() <= b_second <= 0
+
+  identical(a.pedestal_before(a_second), b.pedestal_before(b_second))
+    and a.watch_before(a_second) == b.watch_before(b_second)
+    and a.resting_place_before(a_second) == b.resting_place_before(b_second)
+}
