@@ -1,10 +1,7 @@
 # Notes
 
 ## Open questions
-- **Do the travel limits bind the motor, or the dish itself?** Here they bind the dish. So each motor stops short of its limits by half of its slack plus `max_bend`, and a pass that fits can still lose seconds that close to a limit.
-- **Should a pass that only just fits be unwound, if that would lose less time?** Here it never is, since SPEC.md says that a turn that fits is chosen.
-- **May a mount tip over the zenith to follow an overhead pass?** Here it doesn't, even if its elevation goes past 90 degrees. It swings round in azimuth, and may be outrun.
-- **Should two unwinds share one spell out of reach?** Each has the spell's seconds taken off in full, as the owner's rule says. So a plan that has to go back two turns may do it as two unwinds a second apart, and expect to lose less than it will.
+- **Should two unwinds share one spell out of reach?** Each has the spell's seconds taken off in full, as the owner's rule says. So a plan that has to go back two turns may do it as two unwinds a second apart, and expect to lose less than it will. With 760 degrees of travel and a spell of 63 seconds, one plan expected both to be free, and lost 43 more seconds unwinding.
 
 ## Rules that must always hold
 1. The dish never passes its travel limits, even with the slack in its gears and the bend in its frame.
@@ -17,6 +14,9 @@
 8. However time with no pass is split into calls, the dish ends up in just the same state, and the next pass gets just the same report.
 
 ## Other rules
+- The travel limits bind the dish itself. So each motor stops short of its limits by half of its slack plus `max_bend`, and a pass that fits can still lose seconds that close to a limit.
+- A pass that fits is never unwound, however much it loses near a limit, and even if an unwind would be free.
+- The dish doesn't tip over the zenith, even if its elevation goes past 90 degrees. It swings round in azimuth, and may be outrun.
 - A pass fits if each of its azimuths is inside the limits, and the dish can take the short way from each to the next. A step of exactly 180 degrees may go either way. Elevation plays no part in this.
 - Among turns that fit, the plan takes the one with the fewest seconds in which the satellite is within the elevation's reach and past the azimuth's. Of those that tie, it takes the one that starts nearest to the dish. It doesn't consider the wind, how long the lead-in is, or the room that a motor needs to brake.
 - If no turn fits, the plan unwinds or waits at a limit, whichever it expects to lose fewer seconds. Waiting loses each second in which the satellite is within the elevation's reach and past the azimuth's.

@@ -29,6 +29,8 @@ The dish carries on from where the last call left it, so `lead_in` is the wind f
 
 A day-long pass takes about 1.5 seconds to simulate, or twice that if the dish is behind for most of it.
 
+**A `max_bend` that's set too low hides what the wind would cost.** The frame bends no further than that, however hard it blows, so seconds that a real dish would lose are reported as tracked.
+
 A number that's out of its range, or a `winds` that isn't as long as `pass`, ends the program. To get a status instead, with the dish unmoved, call the `dish_try_` form, as the example does.
 
 Each second is tracked, or lost for one of these reasons:
