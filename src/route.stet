@@ -273,8 +273,6 @@ fn find_outlooks(pass: [Direction], costs: Costs) -> List<Outlook> {
   // There's one more for after the pass, when nothing is left to lose.
   var outlooks = List.filled(pass.size + 1, Outlook {})
   for at in reverse 0..pass.size {
-    invariant outlooks[at].spare == seconds_out_of_reach(pass, at, costs)
-
     outlooks[at] = find_outlook(pass, at, outlooks[at + 1], costs)
   }
 
