@@ -1,7 +1,7 @@
 # Notes
 
 ## Open questions
-- **Should two unwinds share one spell out of reach?** Each has the spell's seconds taken off in full, as the owner's rule says. So a plan that has to go back two turns may do it as two unwinds a second apart, and expect to lose less than it will. With 760 degrees of travel and a spell of 63 seconds, one plan expected both to be free, and lost 43 more seconds unwinding.
+- **Should two unwinds share one spell out of reach?** Each has the spell's seconds taken off in full, as the owner's rule says. So a plan that has to go back two turns may do it as two unwinds a second apart, and expect to lose less than it will. With 760 degrees of travel and a spell of 63 seconds, one plan expected both to be free, and was still unwinding about 40 seconds after the spell.
 
 ## Rules that must always hold
 1. The dish never passes its travel limits, even with the slack in its gears and the bend in its frame.

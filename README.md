@@ -65,7 +65,7 @@ The proofs about each step go by [src/replay.stet](src/replay.stet), which says 
 ## What's only tested
 - **On drawn mounts, passes and weather:** that the pointing error agrees with the reported position, by other formulas; that the motors keep up with a gentle pass; that a dish with time to unwind while a slow satellite is out of reach gives up no signal; that a dish at rest stows in the second that the ideal slew ends in, give or take 0.05 s; when a retreat ends; where a dish with no pass comes to rest; that a frame of any stiffness settles as a damped spring does; and when a loss is put down to a limit, to slewing or to being outrun.
 - **Against a search of every route for a short pass:** that a tie between plans goes to the nearest start, and then to unwinding now.
-- **By examples:** the sizes of the slack, bend and twist; when a loss is put down to unwinding, the slack or the bend; that the plan's estimate of an unwind matches what the dish loses; and the calls from C.
+- **By examples:** the sizes of the slack, bend and twist; when a loss is put down to unwinding, the slack or the bend; that the plan's estimate of a single unwind matches what the dish loses; that the quicker of two free unwinds is taken; and the calls from C.
 
 The ranges of your numbers are checked on every call.
 
