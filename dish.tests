@@ -843,3 +843,46 @@ fn draw_weather(edit rng: random.Rng, seconds: Int) -> List<Wind> {
     from: rng.below(360_000),
   })
 }
+
+// Its elevation goes from one horizon to the other. It's rigid, and has no slack.
+const horizon_to_horizon = Mount {
+  ..gapped,
+  azimuth: Axis { ..gapped.azimuth, travel: degrees(0, 360) },
+  elevation: Axis { ..gapped.elevation, travel: degrees(0, 180) },
+}
+
+fn degrees(min: Int, max: Int) -> Span { Span { min: min * 1000, max: max * 1000 } }
+
+const springy = Frame { frequency: 3_000, damping: 50, wind_bend: 100, max_bend: 500 }
+
+test "a head wind lifts the beam, whichever side of the zenith the dish is on" {
+  (start, elevation) = each((place(100, 30), 30_087), (place(280, 150), 149_913))
+  mount = Mount {
+    ..horizon_to_horizon,
+    elevation: Axis { ..horizon_to_horizon.elevation, frame: springy },
+  }
+
+  var dish = Dish.new(mount, start)
+  dish.idle(blowing(10, 100, from: 100), 100)
+  expect dish.position() == Position { ..start, elevation }
+}
+
+test "any wind bends a dish that's past 90 degrees to where it bends an upright one" (seed: Int) {
+  var rng = random.new(seed)
+  mount = Mount {
+    ..horizon_to_horizon,
+    azimuth: Axis { ..horizon_to_horizon.azimuth, travel: degrees(-10, 550), frame: springy },
+    elevation: Axis { ..horizon_to_horizon.elevation, frame: springy },
+  }
+
+  (azimuth, elevation) = (rng.below(360), rng.between(1, 89))
+  var upright = Dish.new(mount, place(azimuth, elevation))
+  var tipped = Dish.new(mount, place(azimuth + 180, 180 - elevation))
+  winds = blowing(rng.below(22), 20, from: rng.below(360))
+  upright.idle(winds, 20)
+  tipped.idle(winds, 20)
+
+  // Each position is rounded to a millidegree.
+  expect (tipped.position().azimuth - 180_000 - upright.position().azimuth).abs() <= 1
+  expect (180_000 - tipped.position().elevation - upright.position().elevation).abs() <= 1
+}

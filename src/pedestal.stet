@@ -205,5 +205,8 @@ fn Pedestal.wind_load(self, wind: Wind) -> WindLoad {
   facing = @position()
   push = (F64(wind.speed) / reference_wind).powi(2) * radians(F64(facing.elevation)).cos()
   off_wind = radians(F64(facing.azimuth - wind.from))
-  WindLoad { azimuth: push * off_wind.sin(), elevation: push * off_wind.cos() }
+
+  // Past 90 degrees, the push and the side that the wind is on both change sign. That suits the
+  // azimuth, but the elevation's motor then lowers the beam where it would have raised it.
+  WindLoad { azimuth: push * off_wind.sin(), elevation: push.abs() * off_wind.cos() }
 }
