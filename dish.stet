@@ -25,6 +25,8 @@ pub type BadMount =
   | storm_position_outside_travel
   // The wind that ends a retreat has to be weaker than the one that starts it.
   | calm_not_below_retreat
+  // The mount may tip, but its elevation's motor can't go to both sides of 90 degrees.
+  | no_room_to_tip
 
 // An antenna, which keeps its place from one pass to the next.
 pub type Dish {
@@ -44,7 +46,8 @@ export fn Dish.new(mount: Mount, start: Position) -> Dish fails BadMount {
       and is_roomy(mount.elevation)
       and is_within_limits(start, mount)
       and is_within_limits(mount.storm.position, mount)
-      and mount.storm.calm_wind < mount.storm.retreat_wind)
+      and mount.storm.calm_wind < mount.storm.retreat_wind
+      and (not mount.may_tip or straddles_zenith(mount.elevation)))
   claim if succeeds { result.mount == mount and not result.is_sheltering() }
 
   if not mount.azimuth.has_room() { fail :no_azimuth_travel }
@@ -52,6 +55,7 @@ export fn Dish.new(mount: Mount, start: Position) -> Dish fails BadMount {
   if not mount.allows(start) { fail :start_outside_travel }
   if not mount.allows(mount.storm.position) { fail :storm_position_outside_travel }
   if mount.storm.calm_wind >= mount.storm.retreat_wind { fail :calm_not_below_retreat }
+  if mount.may_tip and not mount.elevation.can_tip() { fail :no_room_to_tip }
 
   pedestal = Pedestal {
     azimuth: Drive.new(mount.azimuth, start.azimuth),
@@ -64,6 +68,12 @@ export fn Dish.new(mount: Mount, start: Position) -> Dish fails BadMount {
 // Whether the travel holds the slack, rounded up to an even number, and the bend both ways.
 spec fn is_roomy(axis: Axis) -> Bool {
   axis.travel.max - axis.travel.min >= axis.slack + axis.slack % 2 + 2 * axis.frame.max_bend
+}
+
+// Whether the travel goes past 90 degrees each way by more than half of the slack, and the bend.
+spec fn straddles_zenith(axis: Axis) -> Bool {
+  room = min(90_000 - axis.travel.min, axis.travel.max - 90_000)
+  room > (axis.slack + 1) / 2 + axis.frame.max_bend
 }
 
 // Where the dish points, including the slack and the bend.

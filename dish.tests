@@ -423,7 +423,8 @@ test "any mount keeps its limits and its count in any weather" (drawn: Mount, jo
   }
 
   start = Position { azimuth: azimuth.travel.min, elevation: elevation.travel.min }
-  var dish = Dish.new(Mount { ..drawn, azimuth, elevation, storm }, start)
+  may_tip = drawn.may_tip and elevation.can_tip()
+  var dish = Dish.new(Mount { ..drawn, azimuth, elevation, storm, may_tip }, start)
   for job in jobs {
     report = dish.follow(job.lead_in, job.pass.map(item => item.0), job.pass.map(item => item.1))
     for at, second in report.seconds {
@@ -860,6 +861,7 @@ test "a head wind lifts the beam, whichever side of the zenith the dish is on" {
   mount = Mount {
     ..horizon_to_horizon,
     elevation: Axis { ..horizon_to_horizon.elevation, frame: springy },
+    may_tip: each(false, true),
   }
 
   var dish = Dish.new(mount, start)
@@ -885,4 +887,28 @@ test "any wind bends a dish that's past 90 degrees to where it bends an upright 
   // Each position is rounded to a millidegree.
   expect (tipped.position().azimuth - 180_000 - upright.position().azimuth).abs() <= 1
   expect (180_000 - tipped.position().elevation - upright.position().elevation).abs() <= 1
+}
+
+const tipper = Mount { ..horizon_to_horizon, may_tip: true }
+
+test "a mount that may tip is refused unless its elevation's motor can go to both sides of 90" {
+  (min, max, has_room) =
+    each((0, 90_500, false), (89_500, 180_000, false), (0, 90_501, true), (89_499, 180_000, true))
+
+  mount = Mount {
+    ..tipper,
+    elevation: Axis { ..tipper.elevation, travel: Span { min, max }, frame: springy },
+  }
+
+  _ = Dish.new(Mount { ..mount, may_tip: false }, place(180, 90))
+  if has_room {
+    _ = Dish.new(mount, place(180, 90))
+  } else {
+    expect Dish.new(mount, place(180, 90)) fails :no_room_to_tip
+  }
+}
+
+test "having no room to tip is the last reason to refuse a mount" {
+  restless = Mount { ..station, storm: Storm { ..station.storm, calm_wind: 25_000 }, may_tip: true }
+  expect Dish.new(restless, place(0, 30)) fails :calm_not_below_retreat
 }

@@ -1,6 +1,6 @@
 // What the caller says about its antenna. Angles are in millidegrees.
 
-import ./sky { WindSpeed }
+import ./sky { WindSpeed, zenith }
 
 // An axis's angle. An azimuth isn't wrapped, so 370 degrees is one turn further round than 10.
 pub type Angle = Int where -720_000 <= it <= 720_000
@@ -58,6 +58,13 @@ pub fn Axis.reach(self) -> Span {
   Span { min: @travel.min + @margin(), max: @travel.max - @margin() }
 }
 
+// Whether an elevation's motor can go to both sides of the zenith.
+pub fn Axis.can_tip(self) -> Bool {
+  require @has_room()
+
+  @reach().min < zenith < @reach().max
+}
+
 // Where the two axes stand.
 pub data Position { azimuth: Angle, elevation: Angle }
 
@@ -79,6 +86,8 @@ pub data Mount {
   // The most that the dish can be off the satellite and still have a signal.
   half_beamwidth: Int where 0 <= it <= 180_000,
   storm: Storm,
+  // Whether the dish may tip over the zenith, and follow a pass with its elevation past 90 degrees.
+  may_tip: Bool = false,
 }
 
 // Whether a position is inside the travel limits.
