@@ -12,7 +12,7 @@ import ./src/mount { Axis, Mount, Position }
 import ./src/pedestal { Cause, Miss, Pedestal }
 import ./src/replay { Replay, idle_piece_keeps_step, retreats_stow, tracked_is_in_beam }
 import ./src/report { Reason, Report, Second }
-import ./src/route { Heading, Plan }
+import ./src/route { Plan }
 import ./src/sky { Direction, Wind }
 import ./src/storm { Retreat, Watch }
 
@@ -114,7 +114,7 @@ export fn Dish.follow(edit self, lead_in: [Wind], pass: [Direction], winds: [Win
 
   // **Steps.** Each second is 100 steps, which drive the motors to the storm position if the dish
   // is sheltering, and otherwise along the plan. The report says what came of them.
-  spec replay = (old self).replay(lead_in, pass, winds, result.plan.azimuths)
+  spec replay = (old self).replay(lead_in, pass, winds, result.plan)
 
   claim @has_reached(replay, pass.size)
   claim every at, second in result.seconds { replay.agrees_with(at, second) }
@@ -165,7 +165,7 @@ export fn Dish.follow(edit self, lead_in: [Wind], pass: [Direction], winds: [Win
   claim if lead_in.size == 0 and pass.size == 0 { identical(self, old self) }
 
   plan = @plan(pass)
-  spec run = @replay(lead_in, pass, winds, plan.azimuths)
+  spec run = @replay(lead_in, pass, winds, plan)
   var retreats = List<Retreat>()
   for at, wind in lead_in {
     invariant @pedestal.kept_to_rates(old @pedestal, 100 * at)
@@ -193,7 +193,7 @@ export fn Dish.follow(edit self, lead_in: [Wind], pass: [Direction], winds: [Win
     }
 
     if at > 0 and route.is_unwind(plan.azimuths[at - 1], plan.azimuths[at]) { chase = :unwinding }
-    seconds.push(@follow_leg(Leg.of(pass, plan.azimuths, at), wind, edit chase))
+    seconds.push(@follow_second(pass, plan, at, wind, edit chase))
     @note_retreat(edit retreats, at, proof_only(run))
   }
 
@@ -216,14 +216,8 @@ export fn Dish.follow(edit self, lead_in: [Wind], pass: [Direction], winds: [Win
   Report.of(plan, seconds, retreats)
 }
 
-fn Dish.replay(
-  self,
-  lead_in: [Wind],
-  pass: [Direction],
-  winds: [Wind],
-  azimuths: [Heading],
-) -> Replay {
-  require winds.size == pass.size, azimuths.size == pass.size
+fn Dish.replay(self, lead_in: [Wind], pass: [Direction], winds: [Wind], plan: Plan) -> Replay {
+  require winds.size == pass.size, plan.azimuths.size == pass.size
 
   Replay {
     mount: @mount,
@@ -233,7 +227,7 @@ fn Dish.replay(
     lead_in,
     pass,
     winds,
-    azimuths,
+    plan,
   }
 }
 
@@ -267,18 +261,31 @@ spec fn has_no_storm(winds: [Wind], mount: Mount) -> Bool {
 }
 
 // Runs one second of a pass.
-fn Dish.follow_leg(edit self, leg: Leg, wind: Wind, edit chase: Chase) -> Second {
+fn Dish.follow_second(
+  edit self,
+  pass: [Direction],
+  plan: Plan,
+  at: Size,
+  wind: Wind,
+  edit chase: Chase,
+) -> Second {
+  require at < pass.size, plan.azimuths.size == pass.size
+
   spec storm_orders = Leg.staying_at(old @mount.storm.position)
 
   claim @watch == (old @watch).having_seen(wind.speed, @mount.storm)
   claim identical(
     @pedestal,
-    (old @pedestal).after(if @is_sheltering() { storm_orders } else { leg }, wind, 100),
+    (old @pedestal).after(
+      if @is_sheltering() { storm_orders } else { Leg.planned(plan, at) },
+      wind,
+      100,
+    ),
   )
   claim (old @pedestal).is_worst(
     result.pointing_error,
-    leg,
-    if @is_sheltering() { storm_orders } else { leg },
+    Leg.of(pass, plan, at),
+    if @is_sheltering() { storm_orders } else { Leg.planned(plan, at) },
     wind,
     100,
   )
@@ -294,11 +301,16 @@ fn Dish.follow_leg(edit self, leg: Leg, wind: Wind, edit chase: Chase) -> Second
   }
 
   @watch.observe(wind.speed, @mount.storm)
-  orders = if @is_sheltering() { Leg.staying_at(@mount.storm.position) } else { leg }
-  before = @pedestal
-  miss = @pedestal.track(leg, orders, wind)
+  orders = if @is_sheltering() {
+    Leg.staying_at(@mount.storm.position)
+  } else {
+    Leg.planned(plan, at)
+  }
 
-  if @pedestal.had_caught(before, leg, @mount.half_beamwidth) { chase = :caught }
+  before = @pedestal
+  miss = @pedestal.track(Leg.of(pass, plan, at), orders, wind)
+
+  if @pedestal.had_caught(before, orders, @mount.half_beamwidth) { chase = :caught }
   if @is_sheltering() { chase = :setting_out }
   Second {
     position: @position(),
@@ -343,5 +355,8 @@ fn Dish.waiting_place(self, pass: [Direction], plan: Plan) -> Position {
   if @is_sheltering() { return @mount.storm.position }
   if pass.is_empty() { return @resting_place }
   travel = @mount.azimuth.travel
-  Position { azimuth: plan.azimuths[0].clamp(travel.min, travel.max), elevation: pass[0].elevation }
+  Position {
+    azimuth: plan.azimuths[0].clamp(travel.min, travel.max),
+    elevation: plan.elevations[0],
+  }
 }

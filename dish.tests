@@ -604,7 +604,7 @@ test "a limit is blamed if the satellite is past it, and never if no motor has t
   pass = draw_pass(edit rng, draw_position(edit rng, mount), 40)
   report = dish.follow_in_calm(pass, lead_in: 0)
   for at, second in report.seconds {
-    leg = Leg.of(pass, report.plan.azimuths, at)
+    leg = Leg.of(pass, report.plan, at)
     axes = [
       (mount.azimuth, leg.azimuth, second.position.azimuth),
       (mount.elevation, leg.elevation, second.position.elevation),

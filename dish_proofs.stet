@@ -22,11 +22,12 @@ pub fn splitting_idle_time_changes_nothing(
   spec between = twice
   _ = twice.follow(idle[split..], [], [])
 
-  spec whole = dish.replay(idle, [], [], [])
-  proof idle_piece_keeps_step(whole, dish.replay(idle[..split], [], [], []), 0, split)
+  spec no_plan = dish.plan([])
+  spec whole = dish.replay(idle, [], [], no_plan)
+  proof idle_piece_keeps_step(whole, dish.replay(idle[..split], [], [], no_plan), 0, split)
   proof idle_piece_keeps_step(
     whole,
-    between.replay(idle[split..], [], [], []),
+    between.replay(idle[split..], [], [], no_plan),
     split,
     idle.size - split,
   )

@@ -2,11 +2,11 @@
 
 import ./motor { Aim, nanos_per_milli, ticks_per_second }
 import ./mount { Position }
-import ./route { Heading }
+import ./route { Heading, Plan }
 import ./sky { Direction, Ray, full_turn, half_turn }
 
 // One axis's part, in millidegrees. It starts at `from`, and moves steadily by `by`.
-pub data Sweep { from: Heading, by: Int where -half_turn <= it <= half_turn = 0 }
+pub data Sweep { from: Heading, by: Int where -full_turn <= it <= full_turn = 0 }
 
 pub data Leg { azimuth: Sweep, elevation: Sweep }
 
@@ -29,27 +29,60 @@ pub fn Leg.staying_at(position: Position) -> Leg {
   Leg { azimuth: Sweep { from: position.azimuth }, elevation: Sweep { from: position.elevation } }
 }
 
-// One second of a pass, along the planned azimuths. The last second has no direction to end at, so
-// it carries on as the one before it did.
-pub fn Leg.of(pass: [Direction], azimuths: [Heading], at: Size) -> Leg {
-  require at < pass.size, azimuths.size == pass.size
-  claim if route.points_along(azimuths, pass) { result.goes_with(pass, at) }
+// The satellite's path in one second of a pass.
+pub fn Leg.of(pass: [Direction], plan: Plan, at: Size) -> Leg {
+  require at < pass.size, plan.azimuths.size == pass.size
+  claim if route.points_along(plan.azimuths, pass) { result.goes_with(pass, at) }
 
-  // It's on the planned turn, and stays there unless the plan unwinds.
-  claim result.azimuth.from == azimuths[at]
-  claim if at + 1 < pass.size and (azimuths[at + 1] - azimuths[at]).abs() <= 180_000 {
-    result.azimuth.from + result.azimuth.by == azimuths[at + 1]
-  }
-
-  next = min(at + 1, pass.size - 1)
-  previous = max(next - 1, 0)
+  (previous, next) = pacing_seconds(at, pass.size)
   Leg {
-    azimuth: Sweep { from: azimuths[at], by: short_way(azimuths[previous], azimuths[next]) },
+    azimuth: Sweep {
+      from: plan.azimuths[at],
+      by: short_way(plan.azimuths[previous], plan.azimuths[next]),
+    },
     elevation: Sweep {
       from: pass[at].elevation,
       by: pass[next].elevation - pass[previous].elevation,
     },
   }
+}
+
+// What the plan has the motors follow in one second.
+pub fn Leg.planned(plan: Plan, at: Size) -> Leg {
+  require at < plan.azimuths.size
+
+  // It's on the planned turn, and stays there unless the plan unwinds.
+  spec is_last = at + 1 == plan.azimuths.size
+
+  claim result.azimuth.from == plan.azimuths[at] and result.elevation.from == plan.elevations[at]
+  claim if not is_last {
+    result.elevation.from + result.elevation.by == plan.elevations[at + 1]
+  }
+
+  claim if not is_last and (plan.azimuths[at + 1] - plan.azimuths[at]).abs() <= 180_000 {
+    result.azimuth.from + result.azimuth.by == plan.azimuths[at + 1]
+  }
+
+  (previous, next) = pacing_seconds(at, plan.azimuths.size)
+  Leg {
+    azimuth: Sweep {
+      from: plan.azimuths[at],
+      by: short_way(plan.azimuths[previous], plan.azimuths[next]),
+    },
+    elevation: Sweep {
+      from: plan.elevations[at],
+      by: plan.elevations[next] - plan.elevations[previous],
+    },
+  }
+}
+
+// The two seconds whose difference says how far a leg moves. The last second has no direction to
+// end at, so it carries on as the one before it did.
+fn pacing_seconds(at: Size, size: Size) -> (Size, Size) {
+  require at < size
+
+  next = min(at + 1, size - 1)
+  (max(next - 1, 0), next)
 }
 
 // Whether a leg starts at one second's direction and ends at the next one's. The last second moves

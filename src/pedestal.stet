@@ -155,7 +155,7 @@ pub fn Pedestal.track(edit self, leg: Leg, orders: Leg, wind: Wind) -> Miss {
     error = @beam().angle_to(satellite)
     prove identical(error, (old self).error_after(leg, orders, wind, tick))
     if error > worst.error {
-      worst = Miss { error, cause: @find_cause(leg, tick, satellite) }
+      worst = Miss { error, cause: @find_cause(orders, tick, satellite) }
     }
   }
 
@@ -163,7 +163,7 @@ pub fn Pedestal.track(edit self, leg: Leg, orders: Leg, wind: Wind) -> Miss {
 }
 
 // Splits the error into the links from the satellite to the beam, and names the longest.
-fn Pedestal.find_cause(self, leg: Leg, tick: Tick, satellite: Ray) -> Cause {
+fn Pedestal.find_cause(self, orders: Leg, tick: Tick, satellite: Ray) -> Cause {
   motors = @motor_ray()
   gears = ray_at(@azimuth.gear, @elevation.gear)
   (lag, slack, bend) = (satellite.angle_to(motors), motors.angle_to(gears), gears.angle_to(@beam()))
@@ -171,8 +171,8 @@ fn Pedestal.find_cause(self, leg: Leg, tick: Tick, satellite: Ray) -> Cause {
     return if slack > bend { :slack } else { :bend }
   }
 
-  is_barred = @azimuth.motor.is_barred_from(leg.azimuth.aim(tick))
-    or @elevation.motor.is_barred_from(leg.elevation.aim(tick))
+  is_barred = @azimuth.motor.is_barred_from(orders.azimuth.aim(tick))
+    or @elevation.motor.is_barred_from(orders.elevation.aim(tick))
   if is_barred { :limit } else { :motors }
 }
 

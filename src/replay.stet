@@ -8,11 +8,11 @@ import ./leg { Leg }
 import ./mount { Mount, Position }
 import ./pedestal { Pedestal }
 import ./report { Second }
-import ./route { Heading }
+import ./route { Plan }
 import ./sky { Direction, Wind }
 import ./storm { Retreat, Watch }
 
-// How the dish stood when it was called, what it was given, and the azimuths that it planned. As in
+// How the dish stood when it was called, what it was given, and what it planned. As in
 // a report, seconds count from 0 at the start of the pass, so those of the lead-in are negative.
 pub data Replay {
   mount: Mount,
@@ -22,8 +22,8 @@ pub data Replay {
   lead_in: [Wind],
   pass: [Direction],
   winds: [Wind],
-  azimuths: [Heading],
-} where winds.size == pass.size and azimuths.size == pass.size
+  plan: read Plan,
+} where winds.size == pass.size and plan.azimuths.size == pass.size
 
 pub spec fn Replay.first(self) -> Int { -@lead_in.size }
 
@@ -59,8 +59,8 @@ pub spec fn Replay.waiting_place(self, second: Int) -> Position {
 
   if @pass.size > 0 {
     travel = @mount.azimuth.travel
-    azimuth = max(travel.min, min(@azimuths[0], travel.max))
-    return Position { azimuth, elevation: @pass[0].elevation }
+    azimuth = max(travel.min, min(@plan.azimuths[0], travel.max))
+    return Position { azimuth, elevation: @plan.elevations[0] }
   }
 
   @resting_place_before(second)
@@ -87,7 +87,7 @@ pub spec fn Replay.orders(self, second: Int) -> Leg {
   require @first() <= second < @pass.size
 
   if @shelters_in(second) { return Leg.staying_at(@mount.storm.position) }
-  if second < 0 { Leg.staying_at(@waiting_place(second)) } else { Leg.of(@pass, @azimuths, second) }
+  if second < 0 { Leg.staying_at(@waiting_place(second)) } else { Leg.planned(@plan, second) }
 }
 
 pub spec fn Replay.pedestal_before(self, second: Int) -> Pedestal {
@@ -105,7 +105,7 @@ pub spec fn Replay.agrees_with(self, at: Int, second: Second) -> Bool {
 
   require 0 <= at < @pass.size
 
-  leg = Leg.of(@pass, @azimuths, at)
+  leg = Leg.of(@pass, @plan, at)
   second.position == @pedestal_before(at + 1).position()
     and @pedestal_before(at).is_worst(second.pointing_error, leg, @orders(at), @wind(at), 100)
     and (second.lost is some(:storm)) == @shelters_in(at)
@@ -117,9 +117,10 @@ pub spec fn Replay.keeps_signal_in(self, at: Int) -> Bool {
 
   require 0 <= at < @pass.size
 
-  (start, leg) = (@pedestal_before(at), Leg.of(@pass, @azimuths, at))
+  (start, leg) = (@pedestal_before(at), Leg.of(@pass, @plan, at))
+  orders = Leg.planned(@plan, at)
   every tick in 1..=100 {
-    not (start.error_after(leg, leg, @winds[at], tick) > F64(@mount.half_beamwidth))
+    not (start.error_after(leg, orders, @winds[at], tick) > F64(@mount.half_beamwidth))
   }
 }
 

@@ -1,7 +1,7 @@
 fn report_of(outcomes: [Reason?]) -> Report {
   position = Position { azimuth: 0, elevation: 0 }
   seconds = outcomes.map(lost => Second { position, cable_twist: 0, pointing_error: 0.0, lost })
-  Report.of(Plan { starting_turn: 0, fits: true, azimuths: [] }, seconds, [])
+  Report.of(Plan { starting_turn: 0, fits: true, azimuths: [], elevations: [] }, seconds, [])
 }
 
 test "lost seconds join up until one is tracked or the reason changes" {

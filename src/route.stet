@@ -10,6 +10,9 @@ import ./sky { Direction, full_turn, half_turn }
 // An azimuth that isn't wrapped, on any turn from a whole one past each end of an Angle's range.
 pub type Heading = Int where -1_080_000 <= it <= 1_080_000
 
+// An elevation to aim at, which may be past the zenith.
+pub type Tilt = Int where -90_000 <= it <= 270_000
+
 // How the dish will follow a pass.
 pub data Plan {
   // The whole turns that are added to the pass's first azimuth. It's 0 for an empty pass.
@@ -19,7 +22,9 @@ pub data Plan {
   // The azimuth to aim at in each second, which isn't wrapped. If one is past a limit, the dish
   // waits at that limit. A jump of more than half a turn is an unwind.
   azimuths: List<Heading>,
-}
+  // The elevation to aim at in each second.
+  elevations: List<Tilt>,
+} where elevations.size == azimuths.size
 
 // Whether a route points the same way as the pass in every second.
 pub spec fn points_along(route: [Heading], pass: [Direction]) -> Bool {
@@ -155,7 +160,8 @@ pub fn plan(pass: [Direction], azimuth: Axis, elevation: Axis, from: Angle) -> P
 
   route = if fits { fitting } else { cheapest_route(pass, costs, from) }
   starting_turn = if pass.is_empty() { 0 } else { (route[0] - pass[0].azimuth) / full_turn }
-  Plan { starting_turn, fits, azimuths: route }
+  elevations: List<Tilt> = pass.map(direction => direction.elevation)
+  Plan { starting_turn, fits, azimuths: route, elevations }
 }
 
 pub fn is_unwind(from: Heading, to: Heading) -> Bool { (to - from).abs() > half_turn }

@@ -104,8 +104,13 @@ test "the dish unwinds by one turn where two would be free as well" {
   expect unwinds(chosen) == [591] and chosen.azimuths.last() == 440_000
 }
 
+test "the plan aims at the satellite's elevation, even where that's out of reach" {
+  pass = [toward(10, elevation: 2), toward(11), toward(12, elevation: 90)]
+  expect plan_for(pass, 0, 360).elevations == [2_000, 30_000, 90_000]
+}
+
 test "an empty pass fits" {
-  expect plan_for([], 10, 20) == Plan { starting_turn: 0, fits: true, azimuths: [] }
+  expect plan_for([], 10, 20) == Plan { starting_turn: 0, fits: true, azimuths: [], elevations: [] }
 }
 
 // Tries each way to follow the rest of a pass from an azimuth in degrees.
