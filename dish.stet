@@ -15,6 +15,7 @@ import ./src/report { Reason, Report, Second }
 import ./src/route { Plan }
 import ./src/sky { Direction, Wind }
 import ./src/storm { Retreat, Watch }
+import ./src/tipping
 
 // Why a dish can't be made.
 pub type BadMount =
@@ -95,13 +96,14 @@ export fn Dish.cable_twist(self) -> Int { @pedestal.azimuth.twist() }
 // Whether the dish is in its storm position, or on the way there.
 export fn Dish.is_sheltering(self) -> Bool { @watch.is_sheltering() }
 
-// Chooses the turns for a pass that has one direction for each second, without moving the dish.
+// Chooses the turns and the poses for a pass that has one direction for each second, without moving
+// the dish.
 export fn Dish.plan(self, pass: [Direction]) -> Plan {
   // **Fit.**
   claim route.fits_if_any_can(result, pass, @mount.azimuth.travel)
   claim route.loses_least(result, pass, @mount.azimuth, @mount.elevation)
 
-  route.plan(pass, @mount.azimuth, @mount.elevation, @position().azimuth)
+  tipping.plan(pass, @mount, @position().azimuth)
 }
 
 // Plans a pass, turns toward its start during the lead-in, and then follows it. Each list has one

@@ -912,3 +912,76 @@ test "having no room to tip is the last reason to refuse a mount" {
   restless = Mount { ..station, storm: Storm { ..station.storm, calm_wind: 25_000 }, may_tip: true }
   expect Dish.new(restless, place(0, 30)) fails :calm_not_below_retreat
 }
+
+fn Mount.with_azimuth(self, min: Int, max: Int) -> Mount {
+  Mount { ..self, azimuth: Axis { ..@azimuth, travel: degrees(min, max) } }
+}
+
+fn Mount.with_elevation(self, min: Int, max: Int) -> Mount {
+  Mount { ..self, elevation: Axis { ..@elevation, travel: degrees(min, max) } }
+}
+
+fn Mount.kept_upright(self) -> Mount { Mount { ..self, may_tip: false } }
+
+fn calm_report(mount: Mount, pass: [Direction], start: Position = place(180, 90)) -> Report {
+  var dish = Dish.new(mount, start)
+  dish.follow_in_calm(pass, lead_in: 100)
+}
+
+const across_north = sweep(320, 400, 200)
+
+test "a pass that would have to be unwound is followed tipped" {
+  report = calm_report(tipper.with_elevation(0, each(180, 150)), across_north)
+  expect report.plan == Plan {
+    starting_turn: -1,
+    fits: true,
+    azimuths: List.filled_by(200, at => 140_000 + 400 * at),
+    elevations: List.filled(200, 150_000),
+    starts_tipped: true,
+  }
+
+  expect report.tracked_seconds == 200
+}
+
+test "a mount that may not tip unwinds, however far its elevation goes" {
+  report = calm_report(tipper.kept_upright(), across_north)
+  expect unwinds(report.plan) == [100] and report.tracked_seconds == 142
+}
+
+test "the dish doesn't tip if its elevation couldn't then reach the satellite" {
+  mount = tipper.with_elevation(0, 149)
+  expect calm_report(mount, across_north) == calm_report(mount.kept_upright(), across_north)
+}
+
+test "the dish doesn't tip for a pass that fits upright, even if it's tipped already" {
+  (mount, start) = (tipper.with_azimuth(-190, 190), each(place(180, 90), place(140, 150)))
+  report = calm_report(mount, across_north, start)
+  expect report == calm_report(mount.kept_upright(), across_north, start)
+  expect not report.plan.tips() and report.plan.starting_turn == -1
+  expect report.tracked_seconds == 200
+}
+
+test "the dish tips for a pass that fits upright, if that keeps it off a limit" {
+  mount = Mount { ..tipper, azimuth: Axis { ..tipper.azimuth, frame: springy } }
+  expect calm_report(mount.kept_upright(), sweep(0, 0, 20)).tracked_seconds == 0
+  report = calm_report(mount, sweep(0, 0, 20))
+  expect report.plan.starts_tipped and report.tracked_seconds == 20
+}
+
+test "after a storm the dish goes back to its tipped pass, and rests where that ends" {
+  var dish = Dish.new(tipper, place(180, 90))
+  winds = blowing(0, 50) + blowing(25, 5) + blowing(0, 145)
+  report = dish.follow(blowing(0, 100), across_north, winds)
+
+  // The elevation stops 45 degrees toward its shelter. That takes a second, and coming back 16.
+  expect report.losses
+    == [Loss { start: 50, end: 65, reason: :storm }, Loss { start: 65, end: 82, reason: :slewing }]
+  expect report.seconds[199].position == place(220, 150)
+  dish.idle(blowing(0, 30), 30)
+  expect dish.position() == place(220, 150)
+}
+
+test "an empty pass doesn't tip" {
+  expect Dish.new(tipper, place(140, 150)).plan([])
+    == Plan { starting_turn: 0, fits: true, azimuths: [], elevations: [] }
+}

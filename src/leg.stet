@@ -32,19 +32,27 @@ pub fn Leg.staying_at(position: Position) -> Leg {
 // The satellite's path in one second of a pass.
 pub fn Leg.of(pass: [Direction], plan: Plan, at: Size) -> Leg {
   require at < pass.size, plan.azimuths.size == pass.size
-  claim if route.points_along(plan.azimuths, pass) { result.goes_with(pass, at) }
+  claim if plan.tips() or route.points_along(plan.azimuths, pass) { result.goes_with(pass, at) }
 
   (previous, next) = pacing_seconds(at, pass.size)
   Leg {
     azimuth: Sweep {
-      from: plan.azimuths[at],
-      by: short_way(plan.azimuths[previous], plan.azimuths[next]),
+      from: satellite_azimuth(pass, plan, at),
+      by: short_way(satellite_azimuth(pass, plan, previous), satellite_azimuth(pass, plan, next)),
     },
     elevation: Sweep {
       from: pass[at].elevation,
       by: pass[next].elevation - pass[previous].elevation,
     },
   }
+}
+
+// It's on the planned turn if the dish stays upright. Any turn is the same direction, but another
+// would round the pointing error differently.
+fn satellite_azimuth(pass: [Direction], plan: Plan, at: Size) -> Heading {
+  require at < pass.size, plan.azimuths.size == pass.size
+
+  if plan.tips() { pass[at].azimuth } else { plan.azimuths[at] }
 }
 
 // What the plan has the motors follow in one second.

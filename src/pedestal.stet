@@ -133,7 +133,7 @@ pub spec fn Pedestal.is_worst(
 }
 
 // Drives the motors along `orders` for one second, and measures the beam against a satellite that
-// flies along `leg`. The two differ only in a storm.
+// flies along `leg`. The two differ only in a storm, or if the plan tips.
 pub fn Pedestal.track(edit self, leg: Leg, orders: Leg, wind: Wind) -> Miss {
   claim @azimuth.axis == old @azimuth.axis and @elevation.axis == old @elevation.axis
   claim identical(self, (old self).after(orders, wind, 100))

@@ -15,7 +15,8 @@ pub type Tilt = Int where -90_000 <= it <= 270_000
 
 // How the dish will follow a pass.
 pub data Plan {
-  // The whole turns that are added to the pass's first azimuth. It's 0 for an empty pass.
+  // The whole turns that are added to the pass's first azimuth, after the 180 degrees of a tipped
+  // start. It's 0 for an empty pass.
   starting_turn: Int,
   // Whether the whole pass stays inside the azimuth's travel limits without unwinding.
   fits: Bool,
@@ -24,7 +25,11 @@ pub data Plan {
   azimuths: List<Heading>,
   // The elevation to aim at in each second.
   elevations: List<Tilt>,
+  // Whether the dish starts over the zenith, with its azimuth 180 degrees from the satellite's.
+  starts_tipped: Bool = false,
 } where elevations.size == azimuths.size
+
+pub fn Plan.tips(self) -> Bool { @starts_tipped }
 
 // Whether a route points the same way as the pass in every second.
 pub spec fn points_along(route: [Heading], pass: [Direction]) -> Bool {
@@ -137,15 +142,32 @@ spec fn points_at(azimuth: Int, direction: Direction) -> Bool {
   (azimuth - direction.azimuth) % 360_000 == 0
 }
 
-// Plans a pass for a dish whose azimuth is now `from`.
+// Plans a pass for an upright dish whose azimuth is now `from`.
 pub fn plan(pass: [Direction], azimuth: Axis, elevation: Axis, from: Angle) -> Plan {
   require azimuth.has_room(), elevation.has_room()
   claim fits_if_any_can(result, pass, azimuth.travel)
   claim loses_least(result, pass, azimuth, elevation)
 
+  fitting = fitting_route(pass, azimuth, elevation, from)
+  fits = fitting is not none
+  route = fitting else cheapest_route(pass, Costs.new(azimuth, elevation), from)
+  starting_turn = if pass.is_empty() { 0 } else { (route[0] - pass[0].azimuth) / full_turn }
+  elevations: List<Tilt> = pass.map(direction => direction.elevation)
+  Plan { starting_turn, fits, azimuths: route, elevations }
+}
+
+// Of the routes that fit, the one that expects to lose least, and then starts nearest to `from`.
+pub fn fitting_route(
+  pass: [Direction],
+  azimuth: Axis,
+  elevation: Axis,
+  from: Angle,
+) -> List<Heading>? {
+  require azimuth.has_room(), elevation.has_room()
+
   // The route that loses the least time may unwind to keep off a limit, or stray past one while the
   // satellite is too low to see. A fine of more than the whole pass puts any route that fits first.
-  costs = Costs { axis: azimuth, allowed: azimuth.reach(), visible: elevation.reach() }
+  costs = Costs.new(azimuth, elevation)
   strict = Costs { ..costs, fine: pass.size + 1 }
   fitting = cheapest_route(pass, strict, from)
   fits = is_fit(fitting, azimuth.travel)
@@ -158,10 +180,22 @@ pub fn plan(pass: [Direction], azimuth: Axis, elevation: Axis, from: Angle) -> P
     only_misfits_are_fined(other, pass, costs, strict)
   }
 
-  route = if fits { fitting } else { cheapest_route(pass, costs, from) }
-  starting_turn = if pass.is_empty() { 0 } else { (route[0] - pass[0].azimuth) / full_turn }
-  elevations: List<Tilt> = pass.map(direction => direction.elevation)
-  Plan { starting_turn, fits, azimuths: route, elevations }
+  if fits { fitting } else { none }
+}
+
+// The seconds in which the dish could see the satellite, but its motor stops short of the route.
+pub fn seconds_at_limits(
+  route: [Heading],
+  pass: [Direction],
+  azimuth: Axis,
+  elevation: Axis,
+) -> Size {
+  require azimuth.has_room(), elevation.has_room(), route.size == pass.size
+
+  costs = Costs.new(azimuth, elevation)
+  var seconds = 0
+  for at, direction in pass { seconds += costs.of_second(direction, route[at]) }
+  seconds
 }
 
 pub fn is_unwind(from: Heading, to: Heading) -> Bool { (to - from).abs() > half_turn }
@@ -181,6 +215,12 @@ fn is_fit(route: [Heading], limits: Span) -> Bool {
 // `visible` but the route isn't `allowed`. It also pays the `fine` for each unwind, and for each
 // second past a travel limit.
 type Costs { axis: Axis, allowed: Span, visible: Span, fine: Size = 0 }
+
+fn Costs.new(azimuth: Axis, elevation: Axis) -> Costs {
+  require azimuth.has_room(), elevation.has_room()
+
+  Costs { axis: azimuth, allowed: azimuth.reach(), visible: elevation.reach() }
+}
 
 fn Costs.of_second(self, direction: Direction, azimuth: Int) -> Int {
   claim result == waiting_loss(direction, azimuth, self)
