@@ -96,6 +96,30 @@ pub fn calls_for_shelter(winds: [Int], storm: Storm) -> Bool {
   true
 }
 
+// A pass of 121 seconds that goes east at half a degree a second. In second 60 it's nearest to the
+// zenith, some degrees south of it.
+pub fn near_miss(south: F64) -> List<Direction> {
+  List.filled_by(121, at => {
+    east = 0.5 * F64(at - 60)
+    Direction {
+      azimuth: rounded(east.atan2(-south).to_degrees()).floor_mod(360_000),
+      elevation: rounded(90.0 - east.hypot(south)),
+    }
+  })
+}
+
+fn rounded(degrees: F64) -> Int {
+  (degrees * 1000.0).round().to_int() else panic("an angle is finite")
+}
+
+// A pass of 121 seconds that goes west at half a degree a second, and is overhead in second 60.
+pub fn overhead() -> List<Direction> {
+  List.filled_by(121, at => Direction {
+    azimuth: if at < 60 { 90_000 } else { 270_000 },
+    elevation: 90_000 - 500 * (at - 60).abs(),
+  })
+}
+
 // The seconds in which a plan's unwinds begin.
 pub fn unwinds(plan: Plan) -> List<Int> {
   var seconds = List<Int>()

@@ -2,8 +2,8 @@
 
 import ./motor { Aim, nanos_per_milli, ticks_per_second }
 import ./mount { Position }
-import ./route { Heading, Plan }
-import ./sky { Direction, Ray, full_turn, half_turn }
+import ./route { Plan }
+import ./sky { Direction, Heading, Ray, full_turn, turn_between }
 
 // One axis's part, in millidegrees. It starts at `from`, and moves steadily by `by`.
 pub data Sweep { from: Heading, by: Int where -full_turn <= it <= full_turn = 0 }
@@ -107,8 +107,7 @@ pub spec fn Leg.goes_with(self, pass: [Direction], at: Int) -> Bool {
 
 // How far the satellite moves between two planned azimuths, leaving out any unwinding.
 fn short_way(from: Heading, to: Heading) -> Int {
-  if not route.is_unwind(from, to) { return to - from }
-  (to - from + half_turn).floor_mod(full_turn) - half_turn
+  if route.is_unwind(from, to) { turn_between(from, to) } else { to - from }
 }
 
 // Where the satellite is at the start and the end of the second.

@@ -5,6 +5,9 @@ import ./sky { WindSpeed, zenith }
 // An axis's angle. An azimuth isn't wrapped, so 370 degrees is one turn further round than 10.
 pub type Angle = Int where -720_000 <= it <= 720_000
 
+// How far an axis turns, either way. Two Headings can be this far apart.
+pub type Turn = Int where -2_160_000 <= it <= 2_160_000
+
 // Millidegrees a second, or for an acceleration, millidegrees a second per second.
 pub type Rate = Int where 1 <= it <= 360_000
 
@@ -56,6 +59,11 @@ pub fn Axis.reach(self) -> Span {
   require @has_room()
 
   Span { min: @travel.min + @margin(), max: @travel.max - @margin() }
+}
+
+// The time for a turn either way at top speed and the time to start and stop, each rounded up.
+pub fn Axis.seconds_to_turn(self, turn: Turn) -> Int {
+  turn.abs().ceil_div(@max_speed) + @max_speed.ceil_div(@max_acceleration)
 }
 
 // Whether an elevation's motor can go to both sides of the zenith.

@@ -5,10 +5,7 @@
 part route_proofs
 
 import ./mount { Angle, Axis, Span }
-import ./sky { Direction, full_turn, half_turn }
-
-// An azimuth that isn't wrapped, on any turn from a whole one past each end of an Angle's range.
-pub type Heading = Int where -1_080_000 <= it <= 1_080_000
+import ./sky { Direction, Heading, full_turn, half_turn }
 
 // An elevation to aim at, which may be past the zenith.
 pub type Tilt = Int where -90_000 <= it <= 270_000
@@ -233,8 +230,7 @@ fn Costs.of_move(self, from: Heading, to: Heading, spare: Size) -> Int {
   claim result == unwinding_loss(to - from, spare, self)
 
   if not is_unwind(from, to) { return 0 }
-  turning = (to - from).abs().ceil_div(@axis.max_speed)
-  @fine + max(turning + @axis.max_speed.ceil_div(@axis.max_acceleration) - spare, 0)
+  @fine + max(@axis.seconds_to_turn(to - from) - spare, 0)
 }
 
 fn Costs.can_reach(self, direction: Direction) -> Bool {

@@ -10,8 +10,16 @@ pub const zenith = 90_000
 pub type Bearing = Int where 0 <= it <= full_turn
 pub type Elevation = Int where -90_000 <= it <= 90_000
 
+// An azimuth that isn't wrapped, on any turn from a whole one past each end of an Angle's range.
+pub type Heading = Int where -1_080_000 <= it <= 1_080_000
+
 // Where the satellite is at the start of one second of a pass.
 pub data Direction { azimuth: Bearing, elevation: Elevation }
+
+// The turn that takes one azimuth to another the short way. Half a turn goes anticlockwise.
+pub fn turn_between(from: Heading, to: Heading) -> Int {
+  (to - from + half_turn).floor_mod(full_turn) - half_turn
+}
 
 // Millimeters a second.
 pub type WindSpeed = Size
