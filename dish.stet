@@ -312,7 +312,8 @@ fn Dish.follow_second(
   before = @pedestal
   miss = @pedestal.track(Leg.of(pass, plan, at), orders, wind)
 
-  if @pedestal.had_caught(before, orders, @mount.half_beamwidth) { chase = :caught }
+  if @had_caught(before, orders, chase) { chase = :caught }
+  if plan.crosses_in(at) { chase = :crossing }
   if @is_sheltering() { chase = :setting_out }
   Second {
     position: @position(),
@@ -320,6 +321,17 @@ fn Dish.follow_second(
     pointing_error: miss.error,
     lost: @judge(miss, chase),
   }
+}
+
+// Whether the motors had reached the satellite by the second that has just ended, given how they
+// stood `before` it.
+fn Dish.had_caught(self, before: Pedestal, orders: Leg, chase: Chase) -> Bool {
+  // A crossing can throw the azimuth past the satellite, and it hasn't arrived until it turns back.
+  if chase == :crossing and not @pedestal.has_kept_up(orders, @mount.half_beamwidth) {
+    return false
+  }
+
+  @pedestal.had_caught(before, orders, @mount.half_beamwidth)
 }
 
 // Why a second was lost, or none if it was tracked.
@@ -339,12 +351,13 @@ fn Dish.note_retreat(self, edit retreats: List<Retreat>, second: Int, run: Proof
 }
 
 // Whether the motors have reached the satellite since they last had to leave it.
-type Chase = setting_out | unwinding | caught
+type Chase = setting_out | unwinding | crossing | caught
 
 table blame(cause: Cause, chase: Chase) -> Reason {
   :limit  | _            => :travel_limit
   :motors | :setting_out => :slewing
   :motors | :unwinding   => :unwinding
+  :motors | :crossing    => :crossing
   :motors | :caught      => :outrun
   :slack  | _            => :gear_slack
   :bend   | _            => :flexing

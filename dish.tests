@@ -1,6 +1,8 @@
 import random
+import ./src/crossing { Crossing }
 import ./src/helpers {
-  calls_for_shelter, cosine, draw_mount, draw_pass, draw_position, draw_winds, separation, unwinds,
+  calls_for_shelter, cosine, draw_mount, draw_pass, draw_position, draw_winds, near_miss, overhead,
+  separation, unwinds,
 }
 import ./src/leg { Sweep }
 import ./src/motor { Motor }
@@ -984,4 +986,81 @@ test "after a storm the dish goes back to its tipped pass, and rests where that 
 test "an empty pass doesn't tip" {
   expect Dish.new(tipper, place(140, 150)).plan([])
     == Plan { starting_turn: 0, fits: true, azimuths: [], elevations: [] }
+}
+
+test "the dish tips over the zenith with a pass that's straight overhead, and tracks it all" {
+  report = calm_report(tipper, overhead())
+  expect report.plan == Plan {
+    starting_turn: 0,
+    fits: true,
+    azimuths: List.filled(121, 90_000),
+    elevations: List.filled_by(121, at => 60_000 + 500 * at),
+    crossing: Crossing { start: 59, length: 2 },
+  }
+
+  expect report.tracked_seconds == 121
+  expect calm_report(tipper.kept_upright(), overhead()).tracked_seconds == 90
+}
+
+test "the dish crosses from tipped to upright if only that fits" {
+  report = calm_report(tipper.with_azimuth(180, 360), overhead())
+  expect report.plan == Plan {
+    starting_turn: 0,
+    fits: true,
+    azimuths: List.filled(121, 270_000),
+    elevations: List.filled_by(121, at => 120_000 - 500 * at),
+    starts_tipped: true,
+    crossing: Crossing { start: 59, length: 2 },
+  }
+
+  expect report.tracked_seconds == 121
+}
+
+test "the dish doesn't cross if its elevation couldn't follow the rest of the pass" {
+  mount = tipper.with_elevation(0, 110)
+  report = calm_report(mount, overhead())
+  expect report == calm_report(mount.kept_upright(), overhead())
+  expect report.losses == [Loss { start: 60, end: 91, reason: :outrun }]
+}
+
+test "the dish crosses in a pass that just misses the zenith, and loses less than by swinging" {
+  report = calm_report(tipper, near_miss(1.0))
+  plan = report.plan
+  expect not plan.starts_tipped and plan.crossing == Crossing { start: 56, length: 10 }
+  expect plan.azimuths[56..67] == List.filled_by(11, at => 243_435 + 4_500 * at)
+  expect plan.elevations[56..67] == List.filled_by(11, at => 87_764 + 5_398 * at / 10)
+  expect 121 - report.tracked_seconds <= 15
+  expect report.losses.map(loss => loss.reason) == [:crossing]
+  expect calm_report(tipper.kept_upright(), near_miss(1.0)).tracked_seconds == 121 - 24
+}
+
+test "a loss while the azimuth turns back is put down to the crossing, however wide the beam is" {
+  mount = Mount { ..tipper, half_beamwidth: 10 * each(1..110) }
+
+  // A narrow beam also loses the first second, while the motors get up to the satellite's speed.
+  expect calm_report(mount, near_miss(1.0)).losses
+    .all(loss => loss.reason == :crossing or loss.end == 1)
+}
+
+test "the dish swings round if that takes no more than twice as long as crossing" {
+  expect calm_report(tipper, near_miss(2.0)) == calm_report(tipper.kept_upright(), near_miss(2.0))
+
+  // The crossing takes 2 seconds, and the swing takes the rest of the pass, from second 59.
+  dish = Dish.new(tipper, place(180, 90))
+  expect not dish.plan(overhead()[..63]).tips() and dish.plan(overhead()[..64]).tips()
+}
+
+test "a storm that ends in a crossing is followed by that crossing, and a longer one by slewing" {
+  (gust, reason) = each((54, Reason.crossing), (55, :slewing))
+  var dish = Dish.new(tipper, place(180, 90))
+  winds = blowing(0, gust) + blowing(25, 1) + blowing(0, 120 - gust)
+  losses = dish.follow(blowing(0, 100), near_miss(1.0), winds).losses
+  expect losses.map(loss => (loss.start, loss.reason)) == [(gust, :storm), (gust + 11, reason)]
+}
+
+test "a dish that has caught the satellite since it crossed can be outrun again" {
+  pass = overhead()[..100] + sweep(280, 10_000, 6, elevation: 70)
+  report = calm_report(tipper, pass)
+  expect report.plan.crossing == Crossing { start: 59, length: 2 }
+  expect report.losses == [Loss { start: 99, end: 106, reason: :outrun }]
 }

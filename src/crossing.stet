@@ -1,7 +1,7 @@
 // When the dish can cross from one pose to the other, and how long it would take to swing round
 // instead.
 
-import ./mount { Mount, Position }
+import ./mount { Mount, Position, Turn }
 import ./sky { Direction, half_turn, turn_between }
 
 // The seconds in which the dish goes from upright to tipped, or back. They count from 0 at the
@@ -10,6 +10,21 @@ pub data Crossing { start: Size, length: Size where it >= 1 }
 
 // The first second that's spent in the other pose.
 pub fn Crossing.end(self) -> Int { @start + @length }
+
+pub fn Crossing.has(self, second: Int) -> Bool { @start <= second < @end() }
+
+// How much of an axis's turn is done as a second of the crossing begins.
+pub fn Crossing.share(self, turn: Turn, second: Size) -> Int {
+  require @start <= second <= @end()
+
+  Int(i128(turn) * (second - @start) / @length)
+}
+
+// Whether the dish is tipped in a second. Until a crossing ends, that goes by the pose it's
+// leaving.
+pub fn is_tipped(starts_tipped: Bool, crossing: Crossing?, second: Int) -> Bool {
+  starts_tipped != (crossing is some(taken) and second >= taken.end())
+}
 
 // Where the dish aims, in one of its two poses, to point in a direction.
 pub fn aim_at(direction: Direction, is_tipped: Bool) -> Position {

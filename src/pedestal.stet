@@ -3,7 +3,7 @@
 import ./drive { Drive }
 import ./leg { Leg, Tick }
 import ./motor { nanos_per_milli, ticks_per_second }
-import ./mount { Mount, Position }
+import ./mount { Angle, Mount, Position }
 import ./sky { Ray, Wind, half_turn, radians }
 
 pub data Pedestal { azimuth: Drive, elevation: Drive }
@@ -94,6 +94,11 @@ pub fn Pedestal.had_caught(self, before: Pedestal, leg: Leg, tolerance: Int) -> 
   lag <= half_turn * nanos_per_milli
     and before.motor_ray().angle_to(leg.ends().0) <= F64(tolerance)
     and @lag(leg, ticks_per_second) >= lag
+}
+
+// Whether each motor has ended a leg within `tolerance` of its own aim.
+pub fn Pedestal.has_kept_up(self, leg: Leg, tolerance: Angle) -> Bool {
+  @lag(leg, ticks_per_second) <= tolerance * nanos_per_milli
 }
 
 // How far the further motor is from its aim, in nanodegrees.

@@ -20,6 +20,8 @@ pub type Reason =
   | gear_slack
   // The motors were on the satellite, but wind or a jolt bent the beam off it.
   | flexing
+  // The dish was crossing between upright and tipped, or hadn't reached the satellite since.
+  | crossing
 
 // One second of a pass. Its angles are in millidegrees.
 pub data Second {

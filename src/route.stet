@@ -4,6 +4,7 @@
 
 part route_proofs
 
+import ./crossing { Crossing }
 import ./mount { Angle, Axis, Span }
 import ./sky { Direction, Heading, full_turn, half_turn }
 
@@ -24,9 +25,14 @@ pub data Plan {
   elevations: List<Tilt>,
   // Whether the dish starts over the zenith, with its azimuth 180 degrees from the satellite's.
   starts_tipped: Bool = false,
+  // When it changes from that pose to the other, if it does. Meanwhile it's aimed off the
+  // satellite.
+  crossing: Crossing? = none,
 } where elevations.size == azimuths.size
 
-pub fn Plan.tips(self) -> Bool { @starts_tipped }
+pub fn Plan.tips(self) -> Bool { @starts_tipped or @crossing is not none }
+
+pub fn Plan.crosses_in(self, second: Int) -> Bool { @crossing is some(taken) and taken.has(second) }
 
 // Whether a route points the same way as the pass in every second.
 pub spec fn points_along(route: [Heading], pass: [Direction]) -> Bool {
