@@ -50,6 +50,7 @@ None.
 - The upright plan, which is chosen by the rules above, stands unless a route that tips fits where it doesn't, or expects to lose fewer seconds.
 - Of routes that tip, the plan takes the one that expects to lose least. Ties go to one that doesn't cross, then to an upright start, then to the start that's nearest in azimuth, and then to the lower turn.
 - The lead-in heads for the plan's first aim, in its pose.
+- If the plan tips, motors that point at the satellite from the wrong pose haven't reached it.
 - A crossing can throw a motor past the satellite. So after one, the motors have reached it only if each also ends that second within the half beamwidth of its own aim.
 - A storm that ends during a crossing is followed by `crossing`, and one that outlasts it by `slewing`.
 - If the crossing ends as the last second begins, the aim carries on at the satellite's rate, and not the crossing's.

@@ -279,7 +279,7 @@ fn Dish.follow_second(
   claim identical(
     @pedestal,
     (old @pedestal).after(
-      if @is_sheltering() { storm_orders } else { Leg.planned(plan, at) },
+      if @is_sheltering() { storm_orders } else { Leg.planned(pass, plan, at) },
       wind,
       100,
     ),
@@ -287,7 +287,7 @@ fn Dish.follow_second(
   claim (old @pedestal).is_worst(
     result.pointing_error,
     Leg.of(pass, plan, at),
-    if @is_sheltering() { storm_orders } else { Leg.planned(plan, at) },
+    if @is_sheltering() { storm_orders } else { Leg.planned(pass, plan, at) },
     wind,
     100,
   )
@@ -306,13 +306,13 @@ fn Dish.follow_second(
   orders = if @is_sheltering() {
     Leg.staying_at(@mount.storm.position)
   } else {
-    Leg.planned(plan, at)
+    Leg.planned(pass, plan, at)
   }
 
   before = @pedestal
   miss = @pedestal.track(Leg.of(pass, plan, at), orders, wind)
 
-  if @had_caught(before, orders, chase) { chase = :caught }
+  if @had_caught(before, orders, plan, chase) { chase = :caught }
   if plan.crosses_in(at) { chase = :crossing }
   if @is_sheltering() { chase = :setting_out }
   Second {
@@ -325,13 +325,16 @@ fn Dish.follow_second(
 
 // Whether the motors had reached the satellite by the second that has just ended, given how they
 // stood `before` it.
-fn Dish.had_caught(self, before: Pedestal, orders: Leg, chase: Chase) -> Bool {
-  // A crossing can throw the azimuth past the satellite, and it hasn't arrived until it turns back.
-  if chase == :crossing and not @pedestal.has_kept_up(orders, @mount.half_beamwidth) {
-    return false
-  }
+fn Dish.had_caught(self, before: Pedestal, orders: Leg, plan: Plan, chase: Chase) -> Bool {
+  tolerance = @mount.half_beamwidth
 
-  @pedestal.had_caught(before, orders, @mount.half_beamwidth)
+  // The motors can point at the satellite from the wrong pose. A plan that stays upright lets that
+  // count, since its report has to be that of a dish that knows nothing of poses.
+  if plan.tips() and not before.is_posed_for(orders, tolerance) { return false }
+
+  // A crossing can throw the azimuth past the satellite, and it hasn't arrived until it turns back.
+  if chase == :crossing and not @pedestal.has_kept_up(orders, tolerance) { return false }
+  @pedestal.had_caught(before, orders, tolerance)
 }
 
 // Why a second was lost, or none if it was tracked.

@@ -1064,3 +1064,12 @@ test "a dish that has caught the satellite since it crossed can be outrun again"
   expect report.plan.crossing == Crossing { start: 59, length: 2 }
   expect report.losses == [Loss { start: 99, end: 106, reason: :outrun }]
 }
+
+test "a dish that points at the satellite from the wrong pose is slewing, and isn't outrun" {
+  // The satellite gains on the azimuth's motor while that gets up to speed. Later it turns back
+  // faster than the motor can.
+  var dish = Dish.new(tipper, place(350, 30))
+  report = dish.follow_in_calm(sweep(350, -2_000, 60) + sweep(230, 2_000, 80), lead_in: 0)
+  expect report.plan.starts_tipped
+  expect report.losses.map(loss => (loss.start, loss.reason)) == [(0, :slewing), (60, :outrun)]
+}

@@ -56,11 +56,11 @@ fn satellite_azimuth(pass: [Direction], plan: Plan, at: Size) -> Heading {
 }
 
 // What the plan has the motors follow in one second.
-pub fn Leg.planned(plan: Plan, at: Size) -> Leg {
-  require at < plan.azimuths.size
+pub fn Leg.planned(pass: [Direction], plan: Plan, at: Size) -> Leg {
+  require at < pass.size, plan.azimuths.size == pass.size
 
   // It's on the planned turn, and stays there unless the plan unwinds.
-  spec is_last = at + 1 == plan.azimuths.size
+  spec is_last = at + 1 == pass.size
 
   claim result.azimuth.from == plan.azimuths[at] and result.elevation.from == plan.elevations[at]
   claim if not is_last {
@@ -71,7 +71,17 @@ pub fn Leg.planned(plan: Plan, at: Size) -> Leg {
     result.azimuth.from + result.azimuth.by == plan.azimuths[at + 1]
   }
 
-  (previous, next) = pacing_seconds(at, plan.azimuths.size)
+  // It's the satellite that carries on in the last second, and not a crossing that has just ended.
+  if at + 1 == pass.size and plan.crosses_in(at - 1) {
+    satellite = Leg.of(pass, plan, at)
+    climb = if plan.starts_tipped { satellite.elevation.by } else { -satellite.elevation.by }
+    return Leg {
+      azimuth: Sweep { from: plan.azimuths[at], by: satellite.azimuth.by },
+      elevation: Sweep { from: plan.elevations[at], by: climb },
+    }
+  }
+
+  (previous, next) = pacing_seconds(at, pass.size)
   Leg {
     azimuth: Sweep {
       from: plan.azimuths[at],

@@ -96,6 +96,12 @@ pub fn Pedestal.had_caught(self, before: Pedestal, leg: Leg, tolerance: Int) -> 
     and @lag(leg, ticks_per_second) >= lag
 }
 
+// Whether the elevation's motor is within `tolerance` of where a leg begins. One that points the
+// same way from the other pose isn't, unless it's at the zenith.
+pub fn Pedestal.is_posed_for(self, leg: Leg, tolerance: Angle) -> Bool {
+  (@elevation.motor.position - leg.elevation.aim(0).position).abs() <= tolerance * nanos_per_milli
+}
+
 // Whether each motor has ended a leg within `tolerance` of its own aim.
 pub fn Pedestal.has_kept_up(self, leg: Leg, tolerance: Angle) -> Bool {
   @lag(leg, ticks_per_second) <= tolerance * nanos_per_milli

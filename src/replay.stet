@@ -87,7 +87,11 @@ pub spec fn Replay.orders(self, second: Int) -> Leg {
   require @first() <= second < @pass.size
 
   if @shelters_in(second) { return Leg.staying_at(@mount.storm.position) }
-  if second < 0 { Leg.staying_at(@waiting_place(second)) } else { Leg.planned(@plan, second) }
+  if second < 0 {
+    Leg.staying_at(@waiting_place(second))
+  } else {
+    Leg.planned(@pass, @plan, second)
+  }
 }
 
 pub spec fn Replay.pedestal_before(self, second: Int) -> Pedestal {
@@ -118,7 +122,7 @@ pub spec fn Replay.keeps_signal_in(self, at: Int) -> Bool {
   require 0 <= at < @pass.size
 
   (start, leg) = (@pedestal_before(at), Leg.of(@pass, @plan, at))
-  orders = Leg.planned(@plan, at)
+  orders = Leg.planned(@pass, @plan, at)
   every tick in 1..=100 {
     not (start.error_after(leg, orders, @winds[at], tick) > F64(@mount.half_beamwidth))
   }
