@@ -1,8 +1,8 @@
 import random
 import ./src/crossing { Crossing }
 import ./src/helpers {
-  calls_for_shelter, cosine, draw_mount, draw_pass, draw_position, draw_winds, near_miss, overhead,
-  separation, unwinds,
+  calls_for_shelter, cosine, draw_high_pass, draw_mount, draw_pass, draw_position, draw_tipper,
+  draw_winds, near_miss, overhead, separation, unwinds,
 }
 import ./src/leg { Sweep }
 import ./src/motor { Motor }
@@ -1072,4 +1072,71 @@ test "a dish that points at the satellite from the wrong pose is slewing, and is
   report = dish.follow_in_calm(sweep(350, -2_000, 60) + sweep(230, 2_000, 80), lead_in: 0)
   expect report.plan.starts_tipped
   expect report.losses.map(loss => (loss.start, loss.reason)) == [(0, :slewing), (60, :outrun)]
+}
+
+test "a dish that doesn't tip for a pass reports just what one that may not tip does" (seed: Int) {
+  var rng = random.new(seed)
+  mount = draw_tipper(edit rng)
+  var dish = Dish.new(mount, draw_position(edit rng, mount))
+  for _ in 0..3 {
+    var upright = Dish { ..dish, mount: mount.kept_upright() }
+    pass = draw_high_pass(edit rng, mount)
+    (lead_in, winds) = (draw_weather(edit rng, rng.below(20)), draw_weather(edit rng, pass.size))
+    (report, expected) = (dish.follow(lead_in, pass, winds), upright.follow(lead_in, pass, winds))
+    expect not expected.plan.tips()
+    if report.plan.tips() {
+      expect report.plan.fits and unwinds(report.plan) == []
+    } else {
+      expect report == expected and dish.pedestal == upright.pedestal
+    }
+  }
+}
+
+test "tipped or crossing, the dish keeps its limits, and tracks only what's in its beam" (
+  seed: Int,
+) {
+  var rng = random.new(seed)
+  mount = draw_tipper(edit rng)
+  var dish = Dish.new(mount, draw_position(edit rng, mount))
+  pass = draw_high_pass(edit rng, mount)
+  lead_in = draw_winds(edit rng, 0, 10_000, each(0, 80))
+  report = dish.follow(lead_in, pass, draw_winds(edit rng, 0, 10_000, pass.size))
+  for at, second in report.seconds {
+    expect mount.allows(second.position)
+    if report.plan.crosses_in(at) {
+      expect second.lost is not some(:slewing | :outrun | :unwinding)
+    } else if second.lost is some(:crossing) {
+      expect report.plan.crossing is some(taken) and at >= taken.end()
+    }
+
+    (now, before) = (pass[at], pass[max(at - 1, 0)])
+    satellite = match pass.get(at + 1) {
+      some(next) => (next.azimuth, next.elevation)
+      none => (2 * now.azimuth - before.azimuth, 2 * now.elevation - before.elevation)
+    }
+
+    miss = separation((second.position.azimuth, second.position.elevation), satellite)
+    expect miss <= second.pointing_error + rounding
+    if second.lost is none { expect miss <= F64(mount.half_beamwidth) + rounding }
+  }
+}
+
+test "a pass that's followed tipped fares as it would upright, with the travel turned to suit" (
+  seed: Int,
+) {
+  var rng = random.new(seed)
+  drawn = draw_mount(edit rng)
+  storm = Storm { ..drawn.storm, position: place(180, 90) }
+  mount = Mount { ..drawn, storm, may_tip: true }.with_azimuth(100, 260).with_elevation(0, 180)
+  pass = sweep(rng.between(-20, 20), rng.between(-900, 900), 40, elevation: rng.between(10, 80))
+  winds = draw_winds(edit rng, 0, 24_999, pass.size)
+  var tipped = Dish.new(mount, place(180, 135))
+  var upright = Dish.new(mount.kept_upright().with_azimuth(-80, 260), place(0, 45))
+  (report, expected) = (tipped.follow([], pass, winds), upright.follow([], pass, winds))
+  expect report.plan.starts_tipped
+
+  // The wind's push goes by a position that's rounded to a millidegree.
+  for at, second in report.seconds {
+    expect second.pointing_error.is_near(expected.seconds[at].pointing_error, 0.1)
+  }
 }

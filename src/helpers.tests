@@ -31,6 +31,13 @@ pub fn draw_mount(edit rng: Rng) -> Mount {
   Mount { azimuth, elevation, half_beamwidth: rng.between(20, 1_000), storm }
 }
 
+// A drawn mount that may tip, though its elevation may not go far past the zenith.
+pub fn draw_tipper(edit rng: Rng) -> Mount {
+  mount = draw_mount(edit rng)
+  travel = Span { ..mount.elevation.travel, max: rng.between(100_000, 200_000) }
+  Mount { ..mount, elevation: Axis { ..mount.elevation, travel }, may_tip: true }
+}
+
 fn draw_axis(edit rng: Rng, travel: Span) -> Axis {
   frame = Frame {
     frequency: rng.between(1_000, 10_000),
@@ -110,6 +117,18 @@ pub fn near_miss(south: F64) -> List<Direction> {
 
 fn rounded(degrees: F64) -> Int {
   (degrees * 1000.0).round().to_int() else panic("an angle is finite")
+}
+
+// Part of a pass that goes near the zenith on any course, or else any drawn pass.
+pub fn draw_high_pass(edit rng: Rng, mount: Mount) -> List<Direction> {
+  if rng.chance(0.3) {
+    return draw_pass(edit rng, draw_position(edit rng, mount), 30)
+  }
+
+  course = rng.below(360_000)
+  near_miss(rng.float() * 4.0 - 2.0)[rng.between(45, 59)..rng.between(61, 90)].map(direction => {
+    Direction { ..direction, azimuth: (direction.azimuth + course) % 360_000 }
+  })
 }
 
 // A pass of 121 seconds that goes west at half a degree a second, and is overhead in second 60.
