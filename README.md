@@ -1,8 +1,8 @@
 # A dish chasing satellites
-A library for C that simulates a ground antenna as it follows satellite passes. You give it the mount's limits, the predicted directions and the wind. It chooses which turn of the cables to start on, and steps both axes 100 times a second, with acceleration limits, slack in the gears and a frame that bends. It returns the pointing error, the intervals in which the signal was lost and why, and the retreats to the storm position.
+A library for C that simulates a ground antenna as it follows satellite passes. You give it the mount's limits, the predicted directions and the wind. It chooses which turn of the cables to start on and whether to tip over the zenith, and steps both axes 100 times a second, with acceleration limits, slack in the gears and a frame that bends. It returns the pointing error, the intervals in which the signal was lost and why, and the retreats to the storm position.
 
 ## Try it
-This builds the library, and a small scheduler that books five passes:
+This builds the library, and a small scheduler that books five passes, and tries two of them again on a dish that may tip:
 
     stet release dish.stet --lib c -o out
     cc -O2 -iquote out examples/station.c out/dish_rt.c out/dish_try.c out/libdish.a -pthread -lm -o out/station
@@ -15,6 +15,17 @@ Among them is one that the cables won't allow:
       at most 0.035 degrees off while tracking
       lost from 268 to 325 s: unwinding the cables
 
+A dish that may tip follows all of that one, with its elevation past 90 degrees. In an overhead pass it crosses from one pose to the other, and loses 12 seconds where swinging round loses 26:
+
+    Nearly overhead, if it may tip: tracked 577 of 589 s
+      starts tipped on turn -1 and fits, with up to 31 degrees of cable twist
+      crosses the zenith from 291 to 300 s
+      at most 0.082 degrees off while tracking
+      lost from 291 to 303 s: crossing the zenith
+    Across the south, if it may tip: tracked 565 of 565 s
+      starts tipped on turn -1 and fits, with up to 74 degrees of cable twist
+      at most 0.033 degrees off while tracking
+
 ## Call it
 Start from [examples/station.c](examples/station.c). out/dish.h describes every field and its range. Angles are in millidegrees, wind is in millimeters a second, and each list has one item for each second.
 
@@ -22,10 +33,12 @@ Start from [examples/station.c](examples/station.c). out/dish.h describes every 
 |-|-|
 | `dish_Dish_new(&mount, &start)` | Makes a dish, or says what's wrong with the mount. |
 | `dish_Dish_follow(&dish, lead_in, pass, winds)` | Turns toward the pass during the lead-in, follows it, and returns a report. Free that with `dish_drop_Report`. |
-| `dish_Dish_plan(&dish, pass)` | Only chooses the turns. Free the result with `dish_drop_Plan`. |
+| `dish_Dish_plan(&dish, pass)` | Only chooses the turns and the poses. Free the result with `dish_drop_Plan`. |
 | `dish_Dish_position`, `dish_Dish_cable_twist`, `dish_Dish_is_sheltering` | Say how the dish stands now. |
 
 The dish carries on from where the last call left it, so `lead_in` is the wind from then until the pass begins. To hand over idle time, in any pieces that you like, leave `pass` and `winds` empty. The dish then rests where the last pass left it, or in its storm position if it has sheltered since.
+
+Set the mount's `may_tip` to let the dish tip. Its elevation's motor then has to be able to go to both sides of 90 degrees. A tipped dish's azimuth is 180 degrees further round than the satellite's, and its elevation is 180 less the satellite's. The plan has each second's aim in `azimuths` and `elevations`, and says whether it `starts_tipped` and when any `crossing` comes. The dish tips only to make a pass fit, or where it expects to lose fewer seconds. It may have further to go to its first aim, so allow for that in the lead-in.
 
 A day-long pass takes about 1.5 seconds to simulate, or twice that if the dish is behind for most of it.
 
@@ -44,6 +57,7 @@ Each second is tracked, or lost for one of these reasons:
 | `outrun` | The motors couldn't keep up, as in an overhead pass. |
 | `gear_slack` | The slack in the gears left the beam off the satellite. |
 | `flexing` | Wind or a jolt bent the beam off the satellite. |
+| `crossing` | The dish was crossing between upright and tipped, or hadn't reached the satellite since. |
 
 ## What's proved
 - **The dish never passes its travel limits,** at any step, counting its slack and its bend. The model takes the mount's `max_bend` on trust, and bends the frame no further.

@@ -1,5 +1,5 @@
 // A small scheduler. It predicts five passes of a satellite in low orbit, makes up the wind, and
-// prints how the dish copes with each.
+// prints how the dish copes with each. Then it tries two of them on a dish that may tip.
 #include <inttypes.h>
 #include <math.h>
 #include <stdio.h>
@@ -73,6 +73,7 @@ static const char *const reasons[] = {
   [dish_Reason_outrun] = "outrun",
   [dish_Reason_gear_slack] = "slack in the gears",
   [dish_Reason_flexing] = "flexing",
+  [dish_Reason_crossing] = "crossing the zenith",
 };
 
 static void print_report(const char *name, const dish_Report *report) {
@@ -84,8 +85,15 @@ static void print_report(const char *name, const dish_Report *report) {
   }
 
   printf("%s: tracked %" PRId64 " of %zu s\n", name, report->tracked_seconds, report->seconds.size);
-  printf("  starts on turn %" PRId64 " and %s, with up to %.0f degrees of cable twist\n",
-         report->plan.starting_turn, report->plan.fits ? "fits" : "can't fit", most_twist / DEGREE);
+  const dish_Plan *plan = &report->plan;
+  printf("  starts %son turn %" PRId64 " and %s, with up to %.0f degrees of cable twist\n",
+         plan->starts_tipped ? "tipped " : "", plan->starting_turn, plan->fits ? "fits" : "can't fit",
+         most_twist / DEGREE);
+  if (plan->crossing.is_some) {
+    dish_Crossing crossing = plan->crossing.value;
+    printf("  crosses the zenith from %" PRId64 " to %" PRId64 " s\n", crossing.start,
+           crossing.start + crossing.length);
+  }
   printf("  at most %.3f degrees off while tracking\n", worst_error / DEGREE);
 
   for (size_t i = 0; i < report->losses.size; i++) {
@@ -121,13 +129,20 @@ static bool run(dish_Dish *dish, const Booking *booking) {
   return true;
 }
 
-int main(void) {
-  dish_DishOrBadMount made = dish_Dish_new(&mount, &mount.storm.position);
+static bool run_all(const dish_Mount *chosen, const Booking *bookings, size_t count) {
+  dish_DishOrBadMount made = dish_Dish_new(chosen, &chosen->storm.position);
   if (made.kind == dish_DishOrBadMount_failed) {
     fprintf(stderr, "The mount was refused, with dish_BadMount %d.\n", made.failed);
-    return 1;
+    return false;
   }
 
+  bool is_ok = true;
+  for (size_t i = 0; i < count; i++) is_ok &= run(&made.ok, &bookings[i]);
+  dish_drop_Dish(&made.ok);
+  return is_ok;
+}
+
+int main(void) {
   const Booking bookings[] = {
     {"Low in the east", 90, 900, 0},
     {"Across the north", 0, 600, 0},
@@ -135,8 +150,15 @@ int main(void) {
     {"Across the south", 180, 600, 0},
     {"Through a squall", 20, 900, 25},
   };
-  bool is_ok = true;
-  for (size_t i = 0; i < sizeof bookings / sizeof *bookings; i++) is_ok &= run(&made.ok, &bookings[i]);
-  dish_drop_Dish(&made.ok);
+  bool is_ok = run_all(&mount, bookings, sizeof bookings / sizeof *bookings);
+
+  dish_Mount tipping = mount;
+  tipping.elevation.travel.max = 177 * DEGREE;
+  tipping.may_tip = true;
+  const Booking again[] = {
+    {"Nearly overhead, if it may tip", 270, 10, 0},
+    {"Across the south, if it may tip", 180, 600, 0},
+  };
+  is_ok &= run_all(&tipping, again, sizeof again / sizeof *again);
   return is_ok ? 0 : 1;
 }

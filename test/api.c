@@ -46,6 +46,11 @@ static void test_bad_mounts(void) {
   dish_DishOrBadMount made = dish_Dish_new(&mount, &start);
   EXPECT(made.kind == dish_DishOrBadMount_failed && made.failed == dish_BadMount_no_elevation_travel);
 
+  mount = station();
+  mount.may_tip = true;
+  made = dish_Dish_new(&mount, &start);
+  EXPECT(made.kind == dish_DishOrBadMount_failed && made.failed == dish_BadMount_no_room_to_tip);
+
   // A number that's out of its range stops the call.
   mount = station();
   mount.azimuth.max_speed = 0;
@@ -60,6 +65,8 @@ static void test_plan(void) {
   dish_Plan plan = dish_Dish_plan(&dish, (dish_DirectionSlice){pass, 3});
   EXPECT(plan.fits && plan.starting_turn == -1 && plan.azimuths.size == 3);
   EXPECT(plan.azimuths.data[0] == -1000 && plan.azimuths.data[2] == 1000);
+  EXPECT(plan.elevations.size == 3 && plan.elevations.data[2] == 30000);
+  EXPECT(!plan.starts_tipped && !plan.crossing.is_some);
   dish_drop_Plan(&plan);
 }
 
@@ -112,9 +119,35 @@ static void test_a_whole_day(void) {
   dish_drop_Report(&report);
 }
 
+// The satellite takes a whole day to go from east to west, straight through the zenith.
+static void test_a_whole_day_that_crosses(void) {
+  enum { DAY = 86400, NOON = DAY / 2 };
+  static dish_Direction pass[DAY];
+  static dish_Wind winds[DAY];
+  for (int at = 0; at < DAY; at++) pass[at] = (dish_Direction){at < NOON ? 90000 : 270000, 90000 - abs(at - NOON)};
+
+  dish_Mount mount = station();
+  mount.azimuth.travel = (dish_Span){.min = 180000, .max = 360000};
+  mount.elevation.travel.max = 180000;
+  mount.storm.position.azimuth = 180000;
+  mount.may_tip = true;
+  dish_DishOrBadMount made = dish_Dish_new(&mount, &start);
+  EXPECT(made.kind == dish_DishOrBadMount_ok);
+
+  dish_Report report = dish_Dish_follow(&made.ok, (dish_WindSlice){winds, 120}, (dish_DirectionSlice){pass, DAY},
+                                        (dish_WindSlice){winds, DAY});
+  dish_Plan plan = report.plan;
+  EXPECT(plan.fits && plan.starts_tipped && plan.starting_turn == 0 && plan.crossing.is_some);
+  EXPECT(plan.crossing.value.start == NOON - 1 && plan.crossing.value.length == 3);
+  EXPECT(plan.azimuths.data[0] == 270000 && plan.elevations.data[0] == 90000 + NOON);
+  EXPECT(report.tracked_seconds == DAY);
+  dish_drop_Report(&report);
+}
+
 int main(void) {
   test_bad_mounts();
   test_plan();
   test_bad_passes();
   test_a_whole_day();
+  test_a_whole_day_that_crosses();
 }

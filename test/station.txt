@@ -19,3 +19,11 @@ Through a squall: tracked 377 of 531 s
   lost from 179 to 295 s: sheltering from a storm
   lost from 295 to 318 s: slewing to the satellite
   retreated from 179 to 295 s, and was stowed at 202 s
+Nearly overhead, if it may tip: tracked 577 of 589 s
+  starts tipped on turn -1 and fits, with up to 31 degrees of cable twist
+  crosses the zenith from 291 to 300 s
+  at most 0.082 degrees off while tracking
+  lost from 291 to 303 s: crossing the zenith
+Across the south, if it may tip: tracked 565 of 565 s
+  starts tipped on turn -1 and fits, with up to 74 degrees of cable twist
+  at most 0.033 degrees off while tracking
