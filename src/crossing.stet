@@ -1,7 +1,7 @@
 // When the dish can cross from one pose to the other, and how long it would take to swing round
 // instead.
 
-import ./mount { Mount, Position, Turn }
+import ./mount { Axis, Mount, Position, Turn }
 import ./sky { Direction, half_turn, turn_between }
 
 // The seconds in which the dish goes from upright to tipped, or back. They count from 0 at the
@@ -37,12 +37,19 @@ pub fn aim_at(direction: Direction, is_tipped: Bool) -> Position {
 
 // The only crossing that a pass allows, if any. It's the same from either pose.
 pub fn find(pass: [Direction], mount: Mount) -> Crossing? {
+  claim if result is some(found) { found.is_allowed(pass, mount) }
+  claim every other: Crossing {
+    if other.is_allowed(pass, mount) { result == other }
+  }
+
   start = try fast_second(pass, mount)
   Crossing { start, length: try seconds_to_meet(pass, start, mount, changes_pose: true) }
 }
 
 // The seconds that a dish that keeps its pose needs to catch a satellite that has outrun it.
 pub fn swing(pass: [Direction], mount: Mount) -> Size {
+  claim result == swing_length(pass, mount)
+
   start = fast_second(pass, mount) else return 0
   seconds_to_meet(pass, start, mount, changes_pose: false) else (pass.size - start)
 }
@@ -50,7 +57,12 @@ pub fn swing(pass: [Direction], mount: Mount) -> Size {
 // The first second in which the satellite's azimuth moves further than the motor can. The last
 // second moves as far as the one before it, so it's never the first.
 fn fast_second(pass: [Direction], mount: Mount) -> Size? {
+  claim (result else pass.size) == next_fast(pass, 0, mount)
+  claim if result is some(at) { at + 1 < pass.size }
+
   for next in 1..pass.size {
+    invariant next_fast(pass, 0, mount) == next_fast(pass, next - 1, mount)
+
     turn = turn_between(pass[next - 1].azimuth, pass[next].azimuth)
     if turn.abs() > mount.azimuth.max_speed { return next - 1 }
   }
@@ -61,9 +73,14 @@ fn fast_second(pass: [Direction], mount: Mount) -> Size? {
 // The fewest seconds in which both motors can get from the satellite to where it will then be.
 fn seconds_to_meet(pass: [Direction], start: Size, mount: Mount, changes_pose: Bool) -> Size? {
   require start < pass.size
+  claim (result else (pass.size - start)) == meeting_time(pass, start, 1, mount, changes_pose)
+  claim if result is some(seconds) { 1 <= seconds < pass.size - start }
 
   from = pass[start]
   for seconds in 1..pass.size - start {
+    invariant meeting_time(pass, start, 1, mount, changes_pose)
+      == meeting_time(pass, start, seconds, mount, changes_pose)
+
     to = aim_at(pass[start + seconds], changes_pose)
     turning = mount.azimuth.seconds_to_turn(turn_between(from.azimuth, to.azimuth))
     tilting = mount.elevation.seconds_to_turn(to.elevation - from.elevation)
@@ -71,4 +88,62 @@ fn seconds_to_meet(pass: [Direction], start: Size, mount: Mount, changes_pose: B
   }
 
   none
+}
+
+// Whether it begins in the fast second, lasts the fewest seconds that the motors need, and ends at
+// one of the pass's directions.
+pub spec fn Crossing.is_allowed(self, pass: [Direction], mount: Mount) -> Bool {
+  @start + @length < pass.size
+    and @start == next_fast(pass, 0, mount)
+    and @length == meeting_time(pass, @start, 1, mount, true)
+}
+
+pub spec fn swing_length(pass: [Direction], mount: Mount) -> Int {
+  start = next_fast(pass, 0, mount)
+  if start == pass.size { 0 } else { meeting_time(pass, start, 1, mount, false) }
+}
+
+// The first fast second from `at` on, or else the pass's size.
+spec fn next_fast(pass: [Direction], at: Int, mount: Mount) -> Int {
+  require at >= 0
+  claim 0 <= result <= pass.size
+  decreases pass.size - at
+
+  if at + 1 >= pass.size { return pass.size }
+  if apart(pass[at].azimuth, pass[at + 1].azimuth) > mount.azimuth.max_speed { return at }
+  next_fast(pass, at + 1, mount)
+}
+
+// The fewest seconds, from `least` up, that are enough for both motors, or else the rest of the
+// pass.
+spec fn meeting_time(
+  pass: [Direction],
+  start: Int,
+  least: Int,
+  mount: Mount,
+  changes_pose: Bool,
+) -> Int {
+  require 0 <= start, 1 <= least <= pass.size - start
+  claim least <= result <= pass.size - start
+  decreases pass.size - least
+
+  if start + least == pass.size { return least }
+  (from, to) = (pass[start], pass[start + least])
+  turn = apart(from.azimuth, to.azimuth + if changes_pose { 180_000 } else { 0 })
+  tilt = from.elevation - if changes_pose { 180_000 - to.elevation } else { to.elevation }
+  if has_time(mount.azimuth, turn, least) and has_time(mount.elevation, tilt.abs(), least) {
+    return least
+  }
+
+  meeting_time(pass, start, least + 1, mount, changes_pose)
+}
+
+spec fn has_time(axis: Axis, distance: Int, seconds: Int) -> Bool {
+  distance.ceil_div(axis.max_speed) + axis.max_speed.ceil_div(axis.max_acceleration) <= seconds
+}
+
+// How far apart two azimuths are, the short way.
+spec fn apart(from: Int, to: Int) -> Int {
+  clockwise = (to - from).floor_mod(360_000)
+  min(clockwise, 360_000 - clockwise)
 }

@@ -74,6 +74,17 @@ pub spec fn loses_least(chosen: Plan, pass: [Direction], azimuth: Axis, elevatio
   }
 }
 
+// The seconds that a route can be expected to lose to the azimuth's limits, and to unwinding.
+pub spec fn loss_along(route: [Heading], pass: [Direction], azimuth: Axis, elevation: Axis) -> Int {
+  require azimuth.has_room(), elevation.has_room(), route.size <= pass.size
+
+  expected_loss(route, pass, Costs {
+    axis: azimuth,
+    allowed: azimuth.reach(),
+    visible: elevation.reach(),
+  })
+}
+
 spec fn is_cheapest(route: [Heading], pass: [Direction], costs: Costs) -> Bool {
   opaque
 
@@ -150,6 +161,8 @@ pub fn plan(pass: [Direction], azimuth: Axis, elevation: Axis, from: Angle) -> P
   require azimuth.has_room(), elevation.has_room()
   claim fits_if_any_can(result, pass, azimuth.travel)
   claim loses_least(result, pass, azimuth, elevation)
+  claim not result.tips()
+  claim every at, direction in pass { result.elevations[at] == direction.elevation }
 
   fitting = fitting_route(pass, azimuth, elevation, from)
   fits = fitting is not none
@@ -167,6 +180,17 @@ pub fn fitting_route(
   from: Angle,
 ) -> List<Heading>? {
   require azimuth.has_room(), elevation.has_room()
+  claim if result is some(route) {
+    points_along(route, pass) and stays_inside(route, azimuth.travel)
+  }
+
+  claim every other: List<Heading> {
+    if points_along(other, pass) and stays_inside(other, azimuth.travel) {
+      result is some(route)
+        and loss_along(route, pass, azimuth, elevation)
+          <= loss_along(other, pass, azimuth, elevation)
+    }
+  }
 
   // The route that loses the least time may unwind to keep off a limit, or stray past one while the
   // satellite is too low to see. A fine of more than the whole pass puts any route that fits first.
@@ -194,10 +218,17 @@ pub fn seconds_at_limits(
   elevation: Axis,
 ) -> Size {
   require azimuth.has_room(), elevation.has_room(), route.size == pass.size
+  proved require stays_inside(route, azimuth.travel)
+  claim result == loss_along(route, pass, azimuth, elevation)
 
   costs = Costs.new(azimuth, elevation)
   var seconds = 0
-  for at, direction in pass { seconds += costs.of_second(direction, route[at]) }
+  for at, direction in pass {
+    invariant seconds == expected_loss(route[..at], pass, costs) and 0 <= seconds <= at
+
+    seconds += costs.of_second(direction, route[at])
+  }
+
   seconds
 }
 

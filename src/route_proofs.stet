@@ -22,6 +22,25 @@ proof fn only_misfits_are_fined(route: [Heading], pass: [Direction], plain: Cost
   }
 }
 
+// What a route that fits loses depends on the satellite's elevations alone.
+pub proof fn bearings_dont_matter(
+  route: [Heading],
+  pass: [Direction],
+  other: [Direction],
+  azimuth: Axis,
+  elevation: Axis,
+) {
+  require azimuth.has_room(), elevation.has_room(), stays_inside(route, azimuth.travel)
+  require route.size <= pass.size, other.size == pass.size
+  require every at, direction in pass { other[at].elevation == direction.elevation }
+  claim loss_along(route, pass, azimuth, elevation) == loss_along(route, other, azimuth, elevation)
+  decreases route.size
+
+  if route.size > 0 {
+    bearings_dont_matter(route[..route.size - 1], pass, other, azimuth, elevation)
+  }
+}
+
 spec fn lane_of(azimuth: Int, direction: Direction) -> Int {
   (azimuth - direction.azimuth) / full_turn - lowest_turn
 }
