@@ -100,8 +100,16 @@ export fn Dish.is_sheltering(self) -> Bool { @watch.is_sheltering() }
 // the dish.
 export fn Dish.plan(self, pass: [Direction]) -> Plan {
   // **Fit.**
-  claim route.fits_if_any_can(result, pass, @mount.azimuth.travel)
-  claim route.loses_least(result, pass, @mount.azimuth, @mount.elevation)
+  claim result.azimuths.size == pass.size
+  claim tipping.fits_if_any_can(result, pass, @mount)
+  claim tipping.loses_least(result, pass, @mount)
+
+  // **Tipping.** Unless that gains something, the plan is just that of a dish that may not tip.
+  claim tipping.tips_only_to_gain(result, pass, @mount)
+  claim if not @mount.may_tip { not result.tips() }
+  claim if not result.tips() {
+    result == route.plan(pass, @mount.azimuth, @mount.elevation, @position().azimuth)
+  }
 
   tipping.plan(pass, @mount, @position().azimuth)
 }
@@ -131,8 +139,9 @@ export fn Dish.follow(edit self, lead_in: [Wind], pass: [Direction], winds: [Win
   }
 
   // **Fit.**
-  claim route.fits_if_any_can(result.plan, pass, @mount.azimuth.travel)
-  claim route.loses_least(result.plan, pass, @mount.azimuth, @mount.elevation)
+  claim result.plan == (old self).plan(pass)
+  claim tipping.fits_if_any_can(result.plan, pass, @mount)
+  claim tipping.loses_least(result.plan, pass, @mount)
 
   // **Count.**
   claim result.counts_each_second_once()

@@ -17,17 +17,16 @@ pub fn splitting_idle_time_changes_nothing(
   claim result
 
   var once = copy dish, twice = copy dish
-  _ = once.follow(idle, [], [])
-  _ = twice.follow(idle[..split], [], [])
+  whole_plan = once.follow(idle, [], []).plan
+  early_plan = twice.follow(idle[..split], [], []).plan
   spec between = twice
-  _ = twice.follow(idle[split..], [], [])
+  late_plan = twice.follow(idle[split..], [], []).plan
 
-  spec no_plan = dish.plan([])
-  spec whole = dish.replay(idle, [], [], no_plan)
-  proof idle_piece_keeps_step(whole, dish.replay(idle[..split], [], [], no_plan), 0, split)
+  spec whole = dish.replay(idle, [], [], whole_plan)
+  proof idle_piece_keeps_step(whole, dish.replay(idle[..split], [], [], early_plan), 0, split)
   proof idle_piece_keeps_step(
     whole,
-    between.replay(idle[split..], [], [], no_plan),
+    between.replay(idle[split..], [], [], late_plan),
     split,
     idle.size - split,
   )

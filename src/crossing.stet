@@ -16,8 +16,22 @@ pub fn Crossing.has(self, second: Int) -> Bool { @start <= second < @end() }
 // How much of an axis's turn is done as a second of the crossing begins.
 pub fn Crossing.share(self, turn: Turn, second: Size) -> Int {
   require @start <= second <= @end()
+  claim result == part_of(turn, second - @start, @length)
 
   Int(i128(turn) * (second - @start) / @length)
+}
+
+// How far an aim that moves evenly has gone after some of a crossing's seconds. It's rounded toward
+// where it began.
+pub spec fn part_of(turn: Int, seconds: Int, length: Int) -> Int {
+  opaque
+
+  require 0 <= seconds <= length, length >= 1
+  claim min(turn, 0) <= result <= max(turn, 0)
+  claim if seconds == 0 { result == 0 }
+  claim if seconds == length { result == turn }
+
+  turn * seconds / length
 }
 
 // Whether the dish is tipped in a second. Until a crossing ends, that goes by the pose it's
@@ -146,4 +160,22 @@ spec fn has_time(axis: Axis, distance: Int, seconds: Int) -> Bool {
 spec fn apart(from: Int, to: Int) -> Int {
   clockwise = (to - from).floor_mod(360_000)
   min(clockwise, 360_000 - clockwise)
+}
+
+// A crossing of one second has no time to turn at all, and a longer one shares its turn out.
+pub proof fn steps_are_short(
+  crossing: Crossing,
+  pass: [Direction],
+  mount: Mount,
+  turn: Int,
+  seconds: Int,
+) {
+  require crossing.is_allowed(pass, mount), 1 <= seconds <= crossing.length, turn.abs() <= 180_000
+  require (pass[crossing.start].azimuth + turn + 180_000 - pass[crossing.end()].azimuth) % 360_000
+    == 0
+  claim (
+    part_of(turn, seconds, crossing.length) - part_of(turn, seconds - 1, crossing.length)
+  ).abs() < 180_000
+
+  if crossing.length == 1 { prove turn == 0 }
 }

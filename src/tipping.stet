@@ -1,17 +1,174 @@
 // Chooses whether the dish follows a pass upright, or tips over the zenith.
 
-import ./crossing { Crossing, aim_at }
+part tipping_proofs
+
+import ./crossing { Crossing, aim_at, part_of }
 import ./mount { Angle, Mount, Turn }
 import ./route { Plan, Tilt }
 import ./sky { Direction, Heading, full_turn, half_turn, turn_between }
 
+// Whether a plan tips by the rules, and fits: it never unwinds, its azimuths are inside the limits,
+// and the elevation's motor can reach its aim in every second in which it could upright.
+pub spec fn is_allowed(plan: Plan, pass: [Direction], mount: Mount) -> Bool {
+  require mount.elevation.has_room()
+
+  reach = mount.elevation.reach()
+  mount.may_tip
+    and plan.tips()
+    and plan.azimuths.size == pass.size > 0
+    and route.stays_inside(plan.azimuths, mount.azimuth.travel)
+    and (plan.crossing is not some(taken)
+      or (taken.is_allowed(pass, mount) and azimuth_turn(plan).abs() <= 180_000))
+    and (every at in 0..pass.size { aims_rightly(plan, pass, at) })
+    and every at in 0..pass.size {
+      not reach.has(pass[at].elevation) or reach.has(plan.elevations[at])
+    }
+}
+
+// How far the azimuth goes during a plan's crossing.
+spec fn azimuth_turn(plan: Plan) -> Int {
+  taken = plan.crossing else return 0
+  if taken.end() >= plan.azimuths.size { return 0 }
+  plan.azimuths[taken.end()] - plan.azimuths[taken.start]
+}
+
+// Whether both aims are moving evenly through a crossing, or else point at the satellite from the
+// pose that the dish is in.
+spec fn aims_rightly(plan: Plan, pass: [Direction], at: Int) -> Bool {
+  require 0 <= at < pass.size, plan.azimuths.size == pass.size
+
+  var is_tipped = plan.starts_tipped
+  if plan.crossing is some(taken) and at > taken.start {
+    (start, end) = (taken.start, taken.start + taken.length)
+    if end >= pass.size { return false }
+    if at < end {
+      (azimuths, elevations) = (plan.azimuths, plan.elevations)
+      return azimuths[at]
+          == azimuths[start] + part_of(azimuths[end] - azimuths[start], at - start, taken.length)
+        and elevations[at]
+          == elevations[start]
+            + part_of(elevations[end] - elevations[start], at - start, taken.length)
+    }
+
+    is_tipped = not is_tipped
+  }
+
+  satellite = pass[at]
+  (plan.azimuths[at] - satellite.azimuth - if is_tipped { 180_000 } else { 0 }) % 360_000 == 0
+    and plan.elevations[at]
+      == if is_tipped { 180_000 - satellite.elevation } else { satellite.elevation }
+}
+
+// The seconds that a route that fits can be expected to lose, if it has this crossing.
+spec fn expected_loss(
+  azimuths: [Heading],
+  taken: Crossing?,
+  pass: [Direction],
+  mount: Mount,
+) -> Int {
+  require mount.azimuth.has_room(), mount.elevation.has_room(), azimuths.size == pass.size
+
+  route.loss_along(azimuths, pass, mount.azimuth, mount.elevation)
+    + if taken is some(it) { 2 * it.length } else { crossing.swing_length(pass, mount) }
+}
+
+// Whether a plan is for this pass and says truly whether it fits, and does fit if there's any way
+// at all to follow the whole pass without unwinding, upright or by tipping.
+pub spec fn fits_if_any_can(chosen: Plan, pass: [Direction], mount: Mount) -> Bool {
+  opaque
+
+  require mount.elevation.has_room()
+
+  if chosen.tips() {
+    return is_allowed(chosen, pass, mount) and chosen.fits and counts_its_turn(chosen, pass)
+  }
+
+  route.fits_if_any_can(chosen, pass, mount.azimuth.travel)
+    and (every at, direction in pass { chosen.elevations[at] == direction.elevation })
+    and every other: Plan {
+      if is_allowed(other, pass, mount) { chosen.fits }
+    }
+}
+
+spec fn counts_its_turn(plan: Plan, pass: [Direction]) -> Bool {
+  require plan.azimuths.size == pass.size > 0
+
+  tip = if plan.starts_tipped { 180_000 } else { 0 }
+  plan.azimuths[0] == pass[0].azimuth + tip + plan.starting_turn * 360_000
+}
+
+// Whether a plan expects to lose no more seconds than any route that tips, with ties going to one
+// that doesn't cross, and then to an upright start. If it stays upright, it's also the best of the
+// upright routes.
+pub spec fn loses_least(chosen: Plan, pass: [Direction], mount: Mount) -> Bool {
+  opaque
+
+  require mount.azimuth.has_room(), mount.elevation.has_room(), chosen.azimuths.size == pass.size
+
+  (chosen.tips() or route.loses_least(chosen, pass, mount.azimuth, mount.elevation))
+    and every other: Plan {
+      if is_allowed(other, pass, mount) { merit(chosen, pass, mount) <= merit(other, pass, mount) }
+    }
+}
+
+spec fn merit(plan: Plan, pass: [Direction], mount: Mount) -> (Int, Bool, Bool) {
+  require mount.azimuth.has_room(), mount.elevation.has_room(), plan.azimuths.size == pass.size
+
+  (
+    expected_loss(plan.azimuths, plan.crossing, pass, mount),
+    plan.crossing is not none,
+    plan.starts_tipped,
+  )
+}
+
+// Whether a plan tips only if every upright route either doesn't fit, or expects to lose more.
+pub spec fn tips_only_to_gain(chosen: Plan, pass: [Direction], mount: Mount) -> Bool {
+  opaque
+
+  require mount.azimuth.has_room(), mount.elevation.has_room(), chosen.azimuths.size == pass.size
+
+  not chosen.tips() or every other: List<Heading> {
+    if route.points_along(other, pass) and route.stays_inside(other, mount.azimuth.travel) {
+      expected_loss(chosen.azimuths, chosen.crossing, pass, mount)
+        < expected_loss(other, none, pass, mount)
+    }
+  }
+}
+
 // Plans a pass for a dish whose azimuth is now `from`.
 pub fn plan(pass: [Direction], mount: Mount, from: Angle) -> Plan {
   require mount.azimuth.has_room(), mount.elevation.has_room()
+  claim result.azimuths.size == pass.size
+  claim fits_if_any_can(result, pass, mount)
+  claim loses_least(result, pass, mount)
+  claim tips_only_to_gain(result, pass, mount)
+  claim if not mount.may_tip { not result.tips() }
+  claim if not result.tips() {
+    result == route.plan(pass, mount.azimuth, mount.elevation, from)
+  }
 
   var best = route.plan(pass, mount.azimuth, mount.elevation, from)
   if not mount.may_tip or pass.is_empty() { return best }
-  for course in tipping_courses(pass, mount) {
+  spec upright = best
+  courses = tipping_courses(pass, mount)
+  for tried, course in courses {
+    invariant best.azimuths.size == pass.size
+    invariant if best.tips() {
+      is_allowed(best, pass, mount) and best.fits and counts_its_turn(best, pass)
+    } else {
+      best == upright
+    }
+
+    invariant if best.tips() and upright.fits {
+      merit(best, pass, mount) < merit(upright, pass, mount)
+    }
+
+    invariant every rival: Plan {
+      if is_allowed(rival, pass, mount) and courses[..tried].has(course_of(rival)) {
+        best.fits and merit(best, pass, mount) <= merit(rival, pass, mount)
+      }
+    }
+
     other = course.plan(pass, mount, from) else continue
     if not best.fits or rank(other, pass, mount, from) < rank(best, pass, mount, from) {
       best = other
@@ -31,6 +188,8 @@ fn rank(
 ) -> (Int, Bool, Bool, Int, Heading) {
   require mount.azimuth.has_room(), mount.elevation.has_room()
   require plan.azimuths.size == pass.size, pass.size > 0
+  proved require route.stays_inside(plan.azimuths, mount.azimuth.travel)
+  claim (result.0, result.1, result.2) == merit(plan, pass, mount)
 
   start = plan.azimuths[0]
   (
@@ -45,6 +204,8 @@ fn rank(
 // The seconds that a plan that fits expects to lose.
 fn charge(plan: Plan, pass: [Direction], mount: Mount) -> Int {
   require mount.azimuth.has_room(), mount.elevation.has_room(), plan.azimuths.size == pass.size
+  proved require route.stays_inside(plan.azimuths, mount.azimuth.travel)
+  claim result == expected_loss(plan.azimuths, plan.crossing, pass, mount)
 
   // A crossing counts twice, since the motor has to turn back.
   outrun = if plan.crossing is some(taken) { 2 * taken.length } else { crossing.swing(pass, mount) }
@@ -60,6 +221,12 @@ type Course {
 }
 
 fn tipping_courses(pass: [Direction], mount: Mount) -> List<Course> {
+  require mount.elevation.has_room()
+  claim every course in result { course.is_valid(pass, mount) }
+  claim every other: Plan {
+    if is_allowed(other, pass, mount) { result.has(course_of(other)) }
+  }
+
   var courses: List<Course> = [Course { starts_tipped: true }]
   found = crossing.find(pass, mount) else return courses
   turn = turn_between(pass[found.start].azimuth, pass[found.end()].azimuth + half_turn)
@@ -78,19 +245,54 @@ fn tipping_courses(pass: [Direction], mount: Mount) -> List<Course> {
 // The best plan along this course, or none if no such plan fits.
 fn Course.plan(self, pass: [Direction], mount: Mount, from: Angle) -> Plan? {
   require mount.azimuth.has_room(), mount.elevation.has_room(), pass.size > 0
+  proved require mount.may_tip and @is_valid(pass, mount)
+  claim if result is some(found) {
+    is_allowed(found, pass, mount) and found.fits and counts_its_turn(found, pass)
+  }
+
+  claim every other: Plan {
+    if is_allowed(other, pass, mount) and course_of(other) == self {
+      result is some(found) and merit(found, pass, mount) <= merit(other, pass, mount)
+    }
+  }
+
+  prove every other: Plan {
+    if is_allowed(other, pass, mount) and course_of(other) == self { @is_followed_by(other, pass) }
+  } by {
+    allowed_plan_follows(self, other, pass, mount)
+  }
 
   // The turns are chosen as for a satellite that's at the dish's bearings, and its own elevations.
   var facing = List<Direction>(), elevations = List<Tilt>()
   reach = mount.elevation.reach()
   for at, direction in pass {
+    invariant facing.size == at and elevations.size == at
+    invariant every done in 0..at {
+      facing[done].elevation == pass[done].elevation
+        and facing[done].azimuth == @aim_in(pass, done).0.floor_mod(360_000)
+        and elevations[done] == @aim_in(pass, done).1
+        and (not reach.has(pass[done].elevation) or reach.has(elevations[done]))
+    }
+
     (azimuth, elevation) = @aim(pass, at)
     if reach.has(direction.elevation) and not reach.has(elevation) { return none }
     facing.push(Direction { ..direction, azimuth: azimuth.floor_mod(full_turn) })
     elevations.push(elevation)
   }
 
+  prove every other: Plan {
+    if is_allowed(other, pass, mount) and course_of(other) == self {
+      route.points_along(other.azimuths, facing)
+        and route.loss_along(other.azimuths, pass, mount.azimuth, mount.elevation)
+          == route.loss_along(other.azimuths, facing, mount.azimuth, mount.elevation)
+    }
+  } by {
+    route.bearings_dont_matter(other.azimuths, pass, facing, mount.azimuth, mount.elevation)
+  }
+
   azimuths = try route.fitting_route(facing, mount.azimuth, mount.elevation, from)
-  Plan {
+  proof route.bearings_dont_matter(azimuths, pass, facing, mount.azimuth, mount.elevation)
+  fitting = Plan {
     starting_turn: (azimuths[0] - aim_at(pass[0], @starts_tipped).azimuth) / full_turn,
     fits: true,
     azimuths,
@@ -98,11 +300,16 @@ fn Course.plan(self, pass: [Direction], mount: Mount, from: Angle) -> Plan? {
     starts_tipped: @starts_tipped,
     crossing: @crossing,
   }
+
+  proof follower_aims_rightly(self, fitting, pass, mount)
+  fitting
 }
 
 // The azimuth, on any turn, and the elevation to aim at as a second begins.
 fn Course.aim(self, pass: [Direction], at: Size) -> (Int, Tilt) {
   require at < pass.size
+  proved require @ends_within(pass)
+  claim result == @aim_in(pass, at)
 
   if @crossing is some(taken) and taken.has(at) {
     from = aim_at(pass[taken.start], @starts_tipped)
