@@ -75,8 +75,6 @@ fn fast_second(pass: [Direction], mount: Mount) -> Size? {
   claim if result is some(at) { at + 1 < pass.size }
 
   for next in 1..pass.size {
-    invariant next_fast(pass, 0, mount) == next_fast(pass, next - 1, mount)
-
     turn = turn_between(pass[next - 1].azimuth, pass[next].azimuth)
     if turn.abs() > mount.azimuth.max_speed { return next - 1 }
   }
@@ -176,6 +174,4 @@ pub proof fn steps_are_short(
   claim (
     part_of(turn, seconds, crossing.length) - part_of(turn, seconds - 1, crossing.length)
   ).abs() < 180_000
-
-  if crossing.length == 1 { prove turn == 0 }
 }

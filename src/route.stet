@@ -223,11 +223,7 @@ pub fn seconds_at_limits(
 
   costs = Costs.new(azimuth, elevation)
   var seconds = 0
-  for at, direction in pass {
-    invariant seconds == expected_loss(route[..at], pass, costs) and 0 <= seconds <= at
-
-    seconds += costs.of_second(direction, route[at])
-  }
+  for at, direction in pass { seconds += costs.of_second(direction, route[at]) }
 
   seconds
 }

@@ -152,17 +152,18 @@ pub fn plan(pass: [Direction], mount: Mount, from: Angle) -> Plan {
   spec upright = best
   courses = tipping_courses(pass, mount)
   for tried, course in courses {
-    invariant best.azimuths.size == pass.size
     invariant if best.tips() {
       is_allowed(best, pass, mount) and best.fits and counts_its_turn(best, pass)
     } else {
       best == upright
     }
 
+    // The upright plan is only ever replaced by a better one.
     invariant if best.tips() and upright.fits {
       merit(best, pass, mount) < merit(upright, pass, mount)
     }
 
+    // No plan along a course that has been tried beats the best so far.
     invariant every rival: Plan {
       if is_allowed(rival, pass, mount) and courses[..tried].has(course_of(rival)) {
         best.fits and merit(best, pass, mount) <= merit(rival, pass, mount)
@@ -258,8 +259,6 @@ fn Course.plan(self, pass: [Direction], mount: Mount, from: Angle) -> Plan? {
 
   prove every other: Plan {
     if is_allowed(other, pass, mount) and course_of(other) == self { @is_followed_by(other, pass) }
-  } by {
-    allowed_plan_follows(self, other, pass, mount)
   }
 
   // The turns are chosen as for a satellite that's at the dish's bearings, and its own elevations.
@@ -267,12 +266,6 @@ fn Course.plan(self, pass: [Direction], mount: Mount, from: Angle) -> Plan? {
   reach = mount.elevation.reach()
   for at, direction in pass {
     invariant facing.size == at and elevations.size == at
-    invariant every done in 0..at {
-      facing[done].elevation == pass[done].elevation
-        and facing[done].azimuth == @aim_in(pass, done).0.floor_mod(360_000)
-        and elevations[done] == @aim_in(pass, done).1
-        and (not reach.has(pass[done].elevation) or reach.has(elevations[done]))
-    }
 
     (azimuth, elevation) = @aim(pass, at)
     if reach.has(direction.elevation) and not reach.has(elevation) { return none }

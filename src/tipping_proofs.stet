@@ -49,19 +49,6 @@ spec fn Course.is_followed_by(self, plan: Plan, pass: [Direction]) -> Bool {
   every at in 0..pass.size { @is_followed_in(plan, pass, at) }
 }
 
-proof fn allowed_plan_follows(course: Course, plan: Plan, pass: [Direction], mount: Mount) {
-  require mount.elevation.has_room(), is_allowed(plan, pass, mount), course_of(plan) == course
-  claim course.is_followed_by(plan, pass)
-
-  if plan.crossing is some(taken) {
-    prove aims_rightly(plan, pass, taken.start) and aims_rightly(plan, pass, taken.end())
-  }
-
-  prove every at in 0..pass.size { course.is_followed_in(plan, pass, at) } by {
-    prove aims_rightly(plan, pass, at)
-  }
-}
-
 proof fn follower_aims_rightly(course: Course, plan: Plan, pass: [Direction], mount: Mount) {
   require course.is_valid(pass, mount), plan.azimuths.size == pass.size
   require plan.starts_tipped == course.starts_tipped, plan.crossing == course.crossing
@@ -76,13 +63,6 @@ proof fn follower_aims_rightly(course: Course, plan: Plan, pass: [Direction], mo
     } by {
       stays_on_its_turn(course, taken, plan, pass, mount, at)
     }
-
-    prove course.is_followed_in(plan, pass, taken.start)
-      and course.is_followed_in(plan, pass, taken.end())
-  }
-
-  prove every at in 0..pass.size { aims_rightly(plan, pass, at) } by {
-    prove course.is_followed_in(plan, pass, at)
   }
 }
 
@@ -105,6 +85,5 @@ proof fn stays_on_its_turn(
   if at > taken.start {
     stays_on_its_turn(course, taken, plan, pass, mount, at - 1)
     crossing.steps_are_short(taken, pass, mount, course.turn, at - taken.start)
-    prove course.is_followed_in(plan, pass, taken.start) and course.is_followed_in(plan, pass, at)
   }
 }
