@@ -1,7 +1,8 @@
 # Notes
 
 ## Open questions
-None.
+- **Should the choice to tip count the time that it takes to get there?** The dish tips whenever that gains a fit, as the owner's rule says, however little the upright plan would lose and however short the lead-in is. With no lead-in, a pass that ends just past a limit lost 41 seconds slewing to its tipped start, where waiting at the limit loses 2.
+- **When have the motors reached the satellite after a crossing?** By the test that's used after a slew, they would have as the azimuth flies through it, and the last 4 of the 15 seconds that a pass 1 degree from the zenith loses would be `outrun`. The owner calls those `crossing`, so the test after a crossing is stricter, as under Tipping below.
 
 ## Rules that must always hold
 1. The dish never passes its travel limits, whether it's upright, tipped or crossing, even with the slack in its gears and the bend in its frame.

@@ -1140,3 +1140,13 @@ test "a pass that's followed tipped fares as it would upright, with the travel t
     expect second.pointing_error.is_near(expected.seconds[at].pointing_error, 0.1)
   }
 }
+
+test "the dish tips to gain a fit, even if it has no lead-in and waiting at a limit would lose less" {
+  pass = across_north[..102]
+  var tipped = Dish.new(tipper, place(320, 30))
+  var upright = Dish.new(tipper.kept_upright(), place(320, 30))
+  expect tipped.follow_in_calm(pass, lead_in: 0).losses
+    == [Loss { start: 0, end: 41, reason: :slewing }]
+  expect upright.follow_in_calm(pass, lead_in: 0).losses
+    == [Loss { start: 100, end: 102, reason: :travel_limit }]
+}
