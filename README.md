@@ -60,26 +60,28 @@ Each second is tracked, or lost for one of these reasons:
 | `crossing` | The dish was crossing between upright and tipped, or hadn't reached the satellite since. |
 
 ## What's proved
-- **The dish never passes its travel limits,** at any step, counting its slack and its bend. The model takes the mount's `max_bend` on trust, and bends the frame no further.
+- **The dish never passes its travel limits,** at any step, upright, tipped or crossing, counting its slack and its bend. The model takes the mount's `max_bend` on trust, and bends the frame no further.
 - **No step of a motor** exceeds the mount's speed or acceleration, even to stop at a limit. Each second is exactly 100 steps, in the lead-in too. So two positions that are reported a second apart differ by no more than the top speed, the slack and the bend allow.
-- **If a starting turn lets the whole pass fit** inside the azimuth's limits without unwinding, the plan is one that does, and its `fits` is true just then.
-- **The plan expects to lose no more seconds than any other route that fits.** If none fits, that goes for any route that stays within three turns of north, and none that expects to lose the same has fewer unwinds. That's by the estimate in NOTES.md, and not by the seconds that the simulation goes on to lose.
+- **If any start lets the whole pass fit** inside the azimuth's limits without unwinding, the plan is one that does, and its `fits` is true just then. For a mount that may tip, that includes the routes that start tipped or cross, if the elevation can follow them.
+- **The dish tips only if its mount may, and only to gain a fit or to expect fewer lost seconds.** Otherwise its plan is just that of a dish that may not tip. That its report is too is only tested.
+- **A plan that tips always fits,** and its elevation's aim is within the motor's reach in every second in which the satellite's is. It points at the satellite from the planned pose, apart from any crossing. That begins in the fast second, lasts the fewest seconds that the motors need by the rule in NOTES.md, and moves both aims evenly.
+- **The plan expects to lose no more seconds than any other route that fits.** Of routes that tip and tie, it takes one that doesn't cross, and then an upright start. If none fits, it's no worse than any upright route that stays within three turns of north, and none that expects to lose the same has fewer unwinds. That's by the estimate in NOTES.md, and not by the seconds that the simulation goes on to lose.
 - **Each second is counted once,** as tracked or in one lost interval that has its reason.
-- **A second is tracked only if none of its 100 steps leaves the satellite outside the beam.** Its pointing error is that of its worst step, and outside a storm it's tracked exactly if that's within the half beamwidth. Each second's path runs from its predicted direction to the next, even across an unwind. The trigonometry that measures a step's error is only tested, and so is the fact that it never gives a NaN.
+- **A second is tracked only if none of its 100 steps leaves the satellite outside the beam.** Its pointing error is that of its worst step, and outside a storm it's tracked exactly if that's within the half beamwidth. Each second's path runs from its predicted direction to the next, even across an unwind or a crossing. The trigonometry that measures a step's error is only tested, and so is the fact that it never gives a NaN.
 - **A second with a storm wind is always lost to the storm.** None is if the dish wasn't already sheltering and no storm wind blows.
 - **At every step of a retreat, the motors are aimed at the storm position.** At every other step of a pass, they're aimed along the plan.
 - **If a retreat lasts long enough, the motors come to rest in the storm position, and stay there until it ends.** If it's next to a limit, they stop as near to it as they can go. The dish can still be off by its slack and bend. However an axis was moving, it needs at most the time to cover the distance at top speed, 3.5 times the time to reach that speed, and one more second, with each rounded up.
 - **The retreats in a report are just the seconds that were spent sheltering,** in the lead-in and the pass. `stowed_at` is the first of a retreat's seconds to end with the motors at rest there.
 - **It makes no difference how time with no pass is split into calls.** The dish ends up in just the same state, and the next pass gets just the same report. A call with no seconds changes nothing.
 - **With no pass, the motors are aimed at one resting place,** unless the dish is sheltering. That's where they stood when the last pass ended, or the storm position if the dish was sheltering then or has been since. That they get there, and that a new dish rests where it started, is only tested.
-- **Every mount is accepted** if it has room for its slack and bend, its start and storm position are inside its limits, and its calm wind is below its retreat wind. No other is.
+- **Every mount is accepted** if it has room for its slack and bend, its start and storm position are inside its limits, its calm wind is below its retreat wind, and, if it may tip, its elevation's motor can go to both sides of 90 degrees. No other is.
 
 The proofs about each step go by [src/replay.stet](src/replay.stet), which says what drives the motors in each second. It uses the library's own gears, frame and wind, so they don't show that those are right.
 
 ## What's only tested
-- **On drawn mounts, passes and weather:** that the pointing error agrees with the reported position, by other formulas; that the motors keep up with a gentle pass; that a dish with time to unwind while a slow satellite is out of reach gives up no signal; that a dish at rest stows in the second that the ideal slew ends in, give or take 0.05 s; when a retreat ends; where a dish with no pass comes to rest; that a frame of any stiffness settles as a damped spring does; and when a loss is put down to a limit, to slewing or to being outrun.
-- **Against a search of every route for a short pass:** that a tie between plans goes to the nearest start, and then to unwinding now.
-- **By examples:** the sizes of the slack, bend and twist; when a loss is put down to unwinding, the slack or the bend; that the plan's estimate of a single unwind matches what the dish loses; that the quicker of two free unwinds is taken; and the calls from C.
+- **On drawn mounts, passes and weather:** that the pointing error agrees with the reported position, by other formulas; that the motors keep up with a gentle pass; that a dish with time to unwind while a slow satellite is out of reach gives up no signal; that a dish at rest stows in the second that the ideal slew ends in, give or take 0.05 s; when a retreat ends; where a dish with no pass comes to rest; that a frame of any stiffness settles as a damped spring does; and when a loss is put down to a limit, to slewing or to being outrun; and that wind bends a tipped dish as it does an upright one.
+- **Against a search of every route for a short pass:** that a tie between plans goes to the nearest start, and then to unwinding now; and that a tie between plans that tip goes to the nearest start, and then to the lower turn.
+- **By examples:** the sizes of the slack, bend and twist; when a loss is put down to unwinding, a crossing, the slack or the bend; how the aim carries on in the last second of a pass; that the plan's estimate of a single unwind matches what the dish loses; that the quicker of two free unwinds is taken; and the calls from C.
 
 The ranges of your numbers are checked on every call.
 
