@@ -1,8 +1,7 @@
 # Notes
 
 ## Open questions
-- **Should the choice to tip count the time that it takes to get there?** The dish tips whenever that gains a fit, as the owner's rule says, however little the upright plan would lose and however short the lead-in is. With no lead-in, a pass that ends just past a limit lost 41 seconds slewing to its tipped start, where waiting at the limit loses 2.
-- **When have the motors reached the satellite after a crossing?** By the test that's used after a slew, they would have as the azimuth flies through it, and the last 4 of the 15 seconds that a pass 1 degree from the zenith loses would be `outrun`. The owner calls those `crossing`, so the test after a crossing is stricter, as under Tipping below.
+- **Should the park delay run on from one call with no pass to the next?** It does. The owner's words were that "in a call with no pass" the dish rests for that many seconds. Starting again in each call would break rule 8: with a delay of 20, one call of 60 seconds would park the dish, and three of 20 wouldn't.
 
 ## Rules that must always hold
 1. The dish never passes its travel limits, whether it's upright, tipped or crossing, even with the slack in its gears and the bend in its frame.
@@ -14,6 +13,9 @@
 7. The plan expects to lose no more seconds than any other route that it may take, by the estimate below.
 8. However time with no pass is split into calls, the dish ends up in just the same state, and the next pass gets just the same report.
 9. The dish tips only if its mount may, and only to gain a fit or to expect fewer lost seconds. Otherwise its plan and report are just those of a dish that may not tip.
+10. With a park delay of zero, the dish never parks.
+11. Parking never takes the dish off a pass or its lead-in.
+12. Parking is never reported as a retreat, and never loses a second to `storm`.
 
 ## Other rules
 - The travel limits bind the dish itself. So each motor stops short of its limits by half of its slack plus `max_bend`, and a pass that fits can still lose seconds that close to a limit.
@@ -39,6 +41,11 @@
 - The resting place becomes the storm position if the dish is sheltering when that pass ends, or shelters at any time afterwards. It stays so when the retreat ends, until the next call that has a pass.
 - A call with no seconds at all changes nothing.
 
+### Parking
+- The dish is idle in each second of a call with no pass. Those seconds add up from call to call, since the last call that had a pass or since the dish was made. A lead-in isn't idle time, however long it is.
+- Once the dish has been idle for its mount's park delay, its resting place is the storm position, from the next idle second until the next call that has a pass. That call takes the dish from wherever it has got to.
+- Parking isn't sheltering, so there's no calm to wait for. A storm starts and ends a retreat in the same seconds whether or not the dish has parked.
+
 ### Tipping
 - A mount that may tip is refused unless its elevation motor can go to both sides of 90 degrees. That's checked last.
 - A tipped dish's azimuth is 180 degrees further round than the satellite's, on any turn, and its elevation is 180 less the satellite's. A tipped start's turn is counted after adding the 180. A route tips if it starts tipped, or crosses from either pose to the other, which it may do once.
@@ -49,6 +56,7 @@
 - It's charged for seconds near an azimuth limit as an upright route is, going by the satellite's own elevation, and in a crossing too. A crossing is also charged twice its length.
 - If there's a fast second, a route that doesn't cross is charged its swing. That's the length that a crossing would have if it kept its pose. If there's no such length, it's the rest of the pass, counting the fast second.
 - The upright plan, which is chosen by the rules above, stands unless a route that tips fits where it doesn't, or expects to lose fewer seconds.
+- The choice to tip doesn't count the time that it takes to get there. So the dish tips to gain a fit, however little the upright plan would lose and however short the lead-in is.
 - Of routes that tip, the plan takes the one that expects to lose least. Ties go to one that doesn't cross, then to an upright start, then to the start that's nearest in azimuth, and then to the lower turn.
 - The lead-in heads for the plan's first aim, in its pose.
 - If the plan tips, motors that point at the satellite from the wrong pose haven't reached it.
