@@ -36,6 +36,8 @@ pub type Dish {
   watch: Watch,
   // Where it heads while it has no pass.
   resting_place: Position,
+  // How much of the park delay has gone by, in all the calls since the last one that had a pass.
+  delay_spent: Size,
 }
   claim @pedestal.is_built_to(@mount)
   claim every method { @mount == old @mount }
@@ -63,7 +65,13 @@ export fn Dish.new(mount: Mount, start: Position) -> Dish fails BadMount {
     elevation: Drive.new(mount.elevation, start.elevation),
   }
 
-  Dish { mount, pedestal, watch: Watch.new(), resting_place: pedestal.motor_position() }
+  Dish {
+    mount,
+    pedestal,
+    watch: Watch.new(),
+    resting_place: pedestal.motor_position(),
+    delay_spent: 0,
+  }
 }
 
 // Whether the travel holds the slack, rounded up to an even number, and the bend both ways.
@@ -117,7 +125,8 @@ export fn Dish.plan(self, pass: [Direction]) -> Plan {
 // Plans a pass, turns toward its start during the lead-in, and then follows it. Each list has one
 // item for each second: `lead_in` has the wind from now until the pass begins, and `winds` has the
 // wind during the pass. If the pass is empty, the dish heads for its resting place. That's where
-// its motors stood when the last pass ended, or its storm position if it has sheltered since.
+// its motors stood when the last pass ended, or its storm position if it has since sheltered or
+// been idle for the park delay.
 export fn Dish.follow(edit self, lead_in: [Wind], pass: [Direction], winds: [Wind]) -> Report {
   require winds.size == pass.size
   claim result.seconds.size == pass.size
@@ -187,6 +196,7 @@ export fn Dish.follow(edit self, lead_in: [Wind], pass: [Direction], winds: [Win
 
     @watch.observe(wind.speed, @mount.storm)
     if @is_sheltering() { @resting_place = @mount.storm.position }
+    if pass.is_empty() { @begin_idle_second() }
     @pedestal.head_for(@waiting_place(pass, plan), wind)
     @note_retreat(edit retreats, at - lead_in.size, proof_only(run))
   }
@@ -209,6 +219,7 @@ export fn Dish.follow(edit self, lead_in: [Wind], pass: [Direction], winds: [Win
   }
 
   if not pass.is_empty() {
+    @delay_spent = 0
     @resting_place = if @is_sheltering() {
       @mount.storm.position
     } else {
@@ -373,6 +384,16 @@ table blame(cause: Cause, chase: Chase) -> Reason {
   :motors | :caught      => :outrun
   :slack  | _            => :gear_slack
   :bend   | _            => :flexing
+}
+
+// Spends a second of the park delay, or parks the dish if there's none left.
+fn Dish.begin_idle_second(edit self) {
+  if @mount.park_delay == 0 { return }
+  if @delay_spent < @mount.park_delay {
+    @delay_spent += 1
+  } else {
+    @resting_place = @mount.storm.position
+  }
 }
 
 // Where the dish heads in a second of the lead-in.

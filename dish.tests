@@ -1150,3 +1150,81 @@ test "the dish tips to gain a fit, even if it has no lead-in and waiting at a li
   expect upright.follow_in_calm(pass, lead_in: 0).losses
     == [Loss { start: 100, end: 102, reason: :travel_limit }]
 }
+
+const parker = Mount { ..tipper, park_delay: 20 }
+const low_in_the_east = sweep(100, 0, 100, elevation: 10)
+
+// A dish that has just followed a pass tipped, and ended it at (220, 150).
+fn left_tipped(mount: Mount) -> Dish {
+  var dish = Dish.new(mount, place(180, 90))
+  _ = dish.follow_in_calm(across_north, lead_in: 100)
+  dish
+}
+
+test "an idle dish rests for its park delay, and then goes to its storm position with no retreat" {
+  (seconds, expected, tolerance) = each(
+    (20, place(220, 150), 0),
+    (21, Position { azimuth: 218_500, elevation: 148_500 }, 20),
+    (30, Position { azimuth: 180_000, elevation: 121_500 }, 20),
+    (60, place(180, 90), 0),
+  )
+
+  var dish = left_tipped(parker)
+  expect dish.follow(blowing(0, seconds), [], []).retreats == []
+  expect not dish.is_sheltering()
+  expect (dish.position().azimuth - expected.azimuth).abs() <= tolerance
+  expect (dish.position().elevation - expected.elevation).abs() <= tolerance
+}
+
+test "a dish stays where the pass left it if its park delay is zero, or the longest there is" {
+  var dish = left_tipped(Mount { ..parker, park_delay: each(0, 1 << 56) })
+  dish.idle(blowing(0, 600), 600)
+  expect dish.position() == place(220, 150)
+}
+
+test "a parked dish is in time for a pass at short notice, and one that never parks isn't" {
+  late: List<Loss> = [Loss { start: 0, end: 18, reason: :slewing }]
+  (park_delay, losses, tracked) = each((20, List<Loss>(), 100), (0, late, 82))
+  var dish = left_tipped(Mount { ..parker, park_delay })
+  dish.idle(blowing(0, 60), 60)
+  report = dish.follow_in_calm(low_in_the_east, lead_in: 30)
+  expect report.losses == losses and report.tracked_seconds == tracked
+}
+
+test "a pass takes a dish that's on its way to park from where it is, and starts the delay again" {
+  var dish = left_tipped(parker)
+  dish.idle(blowing(0, 30), 30)
+  report = dish.follow_in_calm(low_in_the_east, lead_in: 30)
+  expect report.losses == [Loss { start: 0, end: 8, reason: :slewing }]
+  expect report.tracked_seconds == 92
+
+  (seconds, expected) = each((20, place(100, 10)), (60, place(180, 90)))
+  dish.idle(blowing(0, seconds), seconds)
+  expect dish.position() == expected
+}
+
+test "a new dish parks too" {
+  (seconds, expected) = each((20, place(100, 10)), (60, place(180, 90)))
+  var dish = Dish.new(parker, place(100, 10))
+  dish.idle(blowing(0, seconds), seconds)
+  expect dish.position() == expected
+}
+
+test "the dish doesn't park in a lead-in that's longer than its park delay" {
+  var dish = Dish.new(parker, place(100, 10))
+  expect dish.follow_in_calm(low_in_the_east, lead_in: 600).tracked_seconds == 100
+}
+
+test "a storm that finds the dish parked is a retreat like any other, and is stowed at once" {
+  var dish = left_tipped(parker)
+  report = dish.follow(blowing(0, 50) + blowing(25, 5) + blowing(0, 45), [], [])
+  expect report.retreats == [Retreat { start: -50, end: -35, stowed_at: -50 }]
+  expect dish.position() == place(180, 90) and not dish.is_sheltering()
+}
+
+test "the park delay runs on through calls that are each too short to use it up" {
+  var once = left_tipped(parker), often = left_tipped(parker)
+  once.idle(blowing(0, 30), 30)
+  often.idle(blowing(0, 30), each(1, 7, 20))
+  expect often == once
+}

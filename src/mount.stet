@@ -96,6 +96,9 @@ pub data Mount {
   storm: Storm,
   // Whether the dish may tip over the zenith, and follow a pass with its elevation past 90 degrees.
   may_tip: Bool = false,
+  // The seconds that the dish rests with no pass before it parks in its storm position. With zero,
+  // it never parks.
+  park_delay: Size = 0,
 }
 
 // Whether a position is inside the travel limits.
