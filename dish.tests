@@ -814,7 +814,7 @@ test "idle time leaves the dish the same however it's split, and so is the next 
   }
 }
 
-test "with no pass, the dish rests where the last one left it, unless it has sheltered since" (
+test "with no pass, the dish rests where the last one left it, until it shelters or parks" (
   seed: Int,
 ) {
   var rng = random.new(seed)
@@ -834,8 +834,9 @@ test "with no pass, the dish rests where the last one left it, unless it has she
     // A reported position is rounded to the nearest millidegree, and the resting place toward zero.
     var later = copy dish
     later.idle(blowing(0, 200), rng.between(1, 20))
-    expect (later.position().azimuth - expected.azimuth).abs() <= 1
-    expect (later.position().elevation - expected.elevation).abs() <= 1
+    goal = if mount.park_delay == 0 { expected } else { mount.storm.position }
+    expect (later.position().azimuth - goal.azimuth).abs() <= 1
+    expect (later.position().elevation - goal.elevation).abs() <= 1
   }
 }
 
@@ -1227,4 +1228,64 @@ test "the park delay runs on through calls that are each too short to use it up"
   once.idle(blowing(0, 30), 30)
   often.idle(blowing(0, 30), each(1, 7, 20))
   expect often == once
+}
+
+// The arguments of one call of `Dish.follow`.
+data Call { lead_in: List<Wind>, pass: List<Direction>, winds: List<Wind> }
+
+// Most of these have no pass.
+fn draw_call(edit rng: random.Rng, mount: Mount) -> Call {
+  size = if rng.chance(0.3) { rng.between(1, 5) } else { 0 }
+  Call {
+    lead_in: draw_weather(edit rng, rng.below(15)),
+    pass: draw_pass(edit rng, draw_position(edit rng, mount), size),
+    winds: draw_weather(edit rng, size),
+  }
+}
+
+fn Dish.answer(edit self, call: Call) -> Report { @follow(call.lead_in, call.pass, call.winds) }
+
+fn draw_parker(edit rng: random.Rng) -> Mount {
+  mount = if rng.chance(0.5) { draw_tipper(edit rng) } else { draw_mount(edit rng) }
+  Mount { ..mount, park_delay: rng.between(1, 12) }
+}
+
+test "a dish that parks acts like one that never does, but is sent there by hand" (seed: Int) {
+  var rng = random.new(seed)
+  mount = draw_parker(edit rng)
+  start = draw_position(edit rng, mount)
+  var dish = Dish.new(mount, start), by_hand = Dish.new(Mount { ..mount, park_delay: 0 }, start)
+  var idle_seconds = 0
+  for _ in 0..8 {
+    call = draw_call(edit rng, mount)
+    report = dish.answer(call)
+    if call.pass.is_empty() {
+      for wind in call.lead_in {
+        if idle_seconds == mount.park_delay { by_hand.resting_place = mount.storm.position }
+        by_hand.idle([wind], 1)
+        idle_seconds += 1
+      }
+    } else {
+      expect report == by_hand.answer(call)
+      idle_seconds = 0
+    }
+
+    expect dish.pedestal == by_hand.pedestal
+  }
+}
+
+test "parking changes neither when the dish retreats nor which seconds a storm takes" (seed: Int) {
+  var rng = random.new(seed)
+  mount = draw_parker(edit rng)
+  start = draw_position(edit rng, mount)
+  var dish = Dish.new(mount, start), unparked = Dish.new(Mount { ..mount, park_delay: 0 }, start)
+  for _ in 0..8 {
+    call = draw_call(edit rng, mount)
+    (report, expected) = (dish.answer(call), unparked.answer(call))
+    expect report.retreats.map(retreat => (retreat.start, retreat.end))
+      == expected.retreats.map(retreat => (retreat.start, retreat.end))
+    expect report.losses.filter(loss => loss.reason == :storm)
+      == expected.losses.filter(loss => loss.reason == :storm)
+    expect dish.is_sheltering() == unparked.is_sheltering()
+  }
 }

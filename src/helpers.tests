@@ -16,7 +16,7 @@ pub fn cosine(millidegrees: F64) -> F64 { (millidegrees / 1000.0).to_radians().c
 fn haversine(millidegrees: Int) -> F64 { (F64(millidegrees) / 2000.0).to_radians().sin().powi(2) }
 
 // Generated Mounts tend to be too slow or too cramped to track anything, so this draws one that
-// could be built. Its storm position may be on a limit.
+// could be built. Its storm position may be on a limit, and half of the time it never parks.
 pub fn draw_mount(edit rng: Rng) -> Mount {
   low = rng.between(-400_000, 0)
   azimuth = draw_axis(edit rng, Span { min: low, max: low + rng.between(90_000, 700_000) })
@@ -28,7 +28,8 @@ pub fn draw_mount(edit rng: Rng) -> Mount {
   }
 
   storm = Storm { position, retreat_wind: 25_000, calm_wind: 15_000, calm_seconds: rng.below(6) }
-  Mount { azimuth, elevation, half_beamwidth: rng.between(20, 1_000), storm }
+  park_delay = rng.below(2) * rng.between(1, 20)
+  Mount { azimuth, elevation, half_beamwidth: rng.between(20, 1_000), storm, park_delay }
 }
 
 // A drawn mount that may tip, though its elevation may not go far past the zenith.
