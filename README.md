@@ -36,7 +36,9 @@ Start from [examples/station.c](examples/station.c). out/dish.h describes every 
 | `dish_Dish_plan(&dish, pass)` | Only chooses the turns and the poses. Free the result with `dish_drop_Plan`. |
 | `dish_Dish_position`, `dish_Dish_cable_twist`, `dish_Dish_is_sheltering` | Say how the dish stands now. |
 
-The dish carries on from where the last call left it, so `lead_in` is the wind from then until the pass begins. To hand over idle time, in any pieces that you like, leave `pass` and `winds` empty. The dish then rests where the last pass left it, or in its storm position if it has sheltered since.
+The dish carries on from where the last call left it, so `lead_in` is the wind from then until the pass begins. To hand over idle time, in any pieces that you like, leave `pass` and `winds` empty. The dish then rests where the last pass left it, or in its storm position if it has sheltered or parked since.
+
+Set the mount's `park_delay` to have an idle dish park in its storm position. From straight up, it can reach a pass at short notice sooner than from the far horizon. The dish rests for that many seconds, counted over all the calls since its last pass or since it was made, and sets off in the next. Zero means that it never parks. A call that has a pass takes the dish from wherever it has got to, and doesn't park it, however long its lead-in is. Parking isn't a retreat, so there's no calm to wait for.
 
 Set the mount's `may_tip` to let the dish tip. Its elevation's motor then has to be able to go to both sides of 90 degrees. A tipped dish's azimuth is 180 degrees further round than the satellite's, and its elevation is 180 less the satellite's. The plan has each second's aim in `azimuths` and `elevations`, and says whether it `starts_tipped` and when any `crossing` comes. The dish tips only to make a pass fit, or where it expects to lose fewer seconds. It may have further to go to its first aim, so allow for that in the lead-in.
 

@@ -144,10 +144,36 @@ static void test_a_whole_day_that_crosses(void) {
   dish_drop_Report(&report);
 }
 
+// The park delay is a whole day, and the idle time comes an hour at a time.
+static void test_parking_after_a_day(void) {
+  enum { HOUR = 3600 };
+  static dish_Wind calm[HOUR];
+  dish_Mount mount = station();
+  mount.park_delay = -1;
+  dish_DishOrBadMount made;
+  EXPECT(dish_try_Dish_new(NULL, &mount, &start, &made) != dish_RETURNED);
+
+  mount.park_delay = 24 * HOUR;
+  made = dish_Dish_new(&mount, &start);
+  EXPECT(made.kind == dish_DishOrBadMount_ok);
+  for (int hour = 0; hour < 25; hour++) {
+    EXPECT(dish_Dish_position(&made.ok).azimuth == start.azimuth);
+    dish_Report report = dish_Dish_follow(&made.ok, (dish_WindSlice){calm, HOUR}, (dish_DirectionSlice){NULL, 0},
+                                          (dish_WindSlice){NULL, 0});
+    EXPECT(report.retreats.size == 0 && !dish_Dish_is_sheltering(&made.ok));
+    dish_drop_Report(&report);
+  }
+
+  // The elevation's motor stops short of its limit, and each gear trails by half of its slack.
+  dish_Position parked = dish_Dish_position(&made.ok);
+  EXPECT(parked.azimuth == 10 && parked.elevation == 89680);
+}
+
 int main(void) {
   test_bad_mounts();
   test_plan();
   test_bad_passes();
   test_a_whole_day();
   test_a_whole_day_that_crosses();
+  test_parking_after_a_day();
 }
