@@ -40,6 +40,7 @@ pub type Dish {
   delay_spent: Size,
 }
   claim @pedestal.is_built_to(@mount)
+  claim @delay_spent <= @mount.park_delay
   claim every method { @mount == old @mount }
 
 // Makes a dish that's at rest at `start`, or as near to it as the motors go.
@@ -52,6 +53,7 @@ export fn Dish.new(mount: Mount, start: Position) -> Dish fails BadMount {
       and mount.storm.calm_wind < mount.storm.retreat_wind
       and (not mount.may_tip or straddles_zenith(mount.elevation)))
   claim if succeeds { result.mount == mount and not result.is_sheltering() }
+  claim if succeeds { result.delay_spent == 0 }
 
   if not mount.azimuth.has_room() { fail :no_azimuth_travel }
   if not mount.elevation.has_room() { fail :no_elevation_travel }
@@ -184,6 +186,14 @@ export fn Dish.follow(edit self, lead_in: [Wind], pass: [Direction], winds: [Win
   claim @resting_place == replay.last_resting_place()
   claim if lead_in.size == 0 and pass.size == 0 { identical(self, old self) }
 
+  // **Parking.** Idle seconds add up until the next pass. Short of a storm, the resting place
+  // changes only once they outlast a delay that isn't zero, and that's never a retreat.
+  spec idle_seconds = old @delay_spent + lead_in.size
+
+  claim @delay_spent == if pass.size == 0 { min(idle_seconds, @mount.park_delay) } else { 0 }
+  claim if is_quiet and pass.size == 0 { @is_parked_if_due(old self, lead_in.size) }
+  claim if is_quiet { result.retreats.size == 0 and not @is_sheltering() }
+
   plan = @plan(pass)
   spec run = @replay(lead_in, pass, winds, plan)
   var retreats = List<Retreat>()
@@ -192,11 +202,20 @@ export fn Dish.follow(edit self, lead_in: [Wind], pass: [Direction], winds: [Win
     invariant @has_reached(run, at - lead_in.size)
     invariant run.has_retreats(retreats, at - lead_in.size)
     invariant @resting_place == run.resting_place_before(at - lead_in.size)
-    invariant if is_quiet { not @is_sheltering() }
+    invariant if is_quiet { not @is_sheltering() and retreats.size == 0 }
+    invariant if pass.size == 0 {
+      @delay_spent == min(old @delay_spent + at, @mount.park_delay)
+    }
+
+    invariant if is_quiet and pass.size == 0 { @is_parked_if_due(old self, at) }
 
     @watch.observe(wind.speed, @mount.storm)
     if @is_sheltering() { @resting_place = @mount.storm.position }
     if pass.is_empty() { @begin_idle_second() }
+
+    // The replay counts a second's own parking, as the dish just has.
+    prove @watch == run.watch_before(at - lead_in.size + 1)
+    prove @resting_place == run.resting_place_before(at - lead_in.size + 1)
     @pedestal.head_for(@waiting_place(pass, plan), wind)
     @note_retreat(edit retreats, at - lead_in.size, proof_only(run))
   }
@@ -208,7 +227,7 @@ export fn Dish.follow(edit self, lead_in: [Wind], pass: [Direction], winds: [Win
     invariant run.has_retreats(retreats, at)
     invariant every done, second in seconds { run.agrees_with(done, second) }
     invariant if at > 0 { seconds[at - 1].position == @position() }
-    invariant if is_quiet { not @is_sheltering() }
+    invariant if is_quiet { not @is_sheltering() and retreats.size == 0 }
     invariant if is_quiet {
       every second in seconds { second.lost is not some(:storm) }
     }
@@ -246,6 +265,7 @@ fn Dish.replay(self, lead_in: [Wind], pass: [Direction], winds: [Wind], plan: Pl
     pedestal: @pedestal,
     watch: @watch,
     resting_place: @resting_place,
+    delay_spent: @delay_spent,
     lead_in,
     pass,
     winds,
@@ -257,6 +277,13 @@ spec fn Dish.has_reached(self, replay: Replay, second: Int) -> Bool {
   require replay.first() <= second <= replay.pass.size
 
   identical(@pedestal, replay.pedestal_before(second)) and @watch == replay.watch_before(second)
+}
+
+// Whether some more idle seconds have parked a dish if they outlasted its delay, and otherwise left
+// its resting place alone.
+spec fn Dish.is_parked_if_due(self, before: Dish, seconds: Int) -> Bool {
+  is_due = 0 < @mount.park_delay < before.delay_spent + seconds
+  @resting_place == if is_due { @mount.storm.position } else { before.resting_place }
 }
 
 spec fn is_a_second_apart(from: Position, to: Position, mount: Mount) -> Bool {
@@ -368,6 +395,7 @@ fn Dish.note_retreat(self, edit retreats: List<Retreat>, second: Int, run: Proof
   proved require run.first() <= second < run.pass.size and run.mount == @mount
   proved require @has_reached(run, second + 1) and run.has_retreats(retreats, second)
   claim run.has_retreats(retreats, second + 1)
+  claim if not @is_sheltering() { retreats.size == old retreats.size }
 
   if not @is_sheltering() { return }
   storm.record(edit retreats, second, @pedestal.is_resting_at(@mount.storm.position))

@@ -2,7 +2,7 @@
 
 part of dish
 
-// **Parking.** Time with no pass leaves the dish in just the same state, whether it comes in one
+// **Idle time.** Time with no pass leaves the dish in just the same state, whether it comes in one
 // call or in two, and the next pass gets just the same report. Either piece can be split again, so
 // that goes for any number of calls.
 pub fn splitting_idle_time_changes_nothing(

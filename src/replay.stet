@@ -19,6 +19,7 @@ pub data Replay {
   pedestal: Pedestal,
   watch: Watch,
   resting_place: Position,
+  delay_spent: Size,
   lead_in: [Wind],
   pass: [Direction],
   winds: [Wind],
@@ -63,16 +64,22 @@ pub spec fn Replay.waiting_place(self, second: Int) -> Position {
     return Position { azimuth, elevation: @plan.elevations[0] }
   }
 
-  @resting_place_before(second)
+  if @parks_in(second) { @mount.storm.position } else { @resting_place_before(second) }
 }
 
-// In the lead-in, the resting place stays as it was until the dish shelters.
+// Whether a second is idle, and comes after the whole of the park delay.
+pub spec fn Replay.parks_in(self, second: Int) -> Bool {
+  @pass.size == 0 and 0 < @mount.park_delay <= @delay_spent + second - @first()
+}
+
+// In the lead-in, the resting place stays as it was until the dish shelters or parks.
 pub spec fn Replay.resting_place_before(self, second: Int) -> Position {
   require @first() <= second <= 0
   decreases second - @first()
 
   if second == @first() { return @resting_place }
-  if @shelters_in(second - 1) { @mount.storm.position } else { @resting_place_before(second - 1) }
+  if @shelters_in(second - 1) or @parks_in(second - 1) { return @mount.storm.position }
+  @resting_place_before(second - 1)
 }
 
 // The resting place that the call leaves the dish with.

@@ -57,6 +57,7 @@ pub proof fn idle_piece_keeps_step(whole: Replay, piece: Replay, skipped: Int, s
     0 <= seconds <= piece.lead_in.size,
     skipped + piece.lead_in.size <= whole.lead_in.size
   require piece.lead_in == whole.lead_in[skipped..skipped + piece.lead_in.size]
+  require piece.delay_spent == min(whole.delay_spent + skipped, whole.mount.park_delay)
   require stand_alike(whole, whole.first() + skipped, piece, piece.first())
   claim stand_alike(whole, whole.first() + skipped + seconds, piece, piece.first() + seconds)
   decreases seconds
