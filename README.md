@@ -75,13 +75,16 @@ Each second is tracked, or lost for one of these reasons:
 - **If a retreat lasts long enough, the motors come to rest in the storm position, and stay there until it ends.** If it's next to a limit, they stop as near to it as they can go. The dish can still be off by its slack and bend. However an axis was moving, it needs at most the time to cover the distance at top speed, 3.5 times the time to reach that speed, and one more second, with each rounded up.
 - **The retreats in a report are just the seconds that were spent sheltering,** in the lead-in and the pass. `stowed_at` is the first of a retreat's seconds to end with the motors at rest there.
 - **It makes no difference how time with no pass is split into calls.** The dish ends up in just the same state, and the next pass gets just the same report. A call with no seconds changes nothing.
-- **With no pass, the motors are aimed at one resting place,** unless the dish is sheltering. That's where they stood when the last pass ended, or the storm position if the dish was sheltering then or has been since. That they get there, and that a new dish rests where it started, is only tested.
+- **With no pass, the motors are aimed at one resting place,** unless the dish is sheltering. That's where they stood when the last pass ended, or the storm position if the dish was sheltering then, or has sheltered or parked since. That they get there, and that a new dish rests where it started, is only tested.
+- **The dish parks from the first idle second after its park delay,** counted since its last pass or since it was made, and no sooner. With a delay of zero it never does.
+- **Parking never takes the dish off a pass or its lead-in.** At every step of a lead-in, the motors are aimed at the plan's start, unless the dish is sheltering.
+- **Parking is never reported as a retreat, and never loses a second to `storm`.** When the dish shelters depends only on the wind and the mount's storm settings.
 - **Every mount is accepted** if it has room for its slack and bend, its start and storm position are inside its limits, its calm wind is below its retreat wind, and, if it may tip, its elevation's motor can go to both sides of 90 degrees. No other is.
 
 The proofs about each step go by [src/replay.stet](src/replay.stet), which says what drives the motors in each second. It uses the library's own gears, frame and wind, so they don't show that those are right.
 
 ## What's only tested
-- **On drawn mounts, passes and weather:** that the pointing error agrees with the reported position, by other formulas; that the motors keep up with a gentle pass; that a dish with time to unwind while a slow satellite is out of reach gives up no signal; that a dish at rest stows in the second that the ideal slew ends in, give or take 0.05 s; when a retreat ends; where a dish with no pass comes to rest; that a frame of any stiffness settles as a damped spring does; and when a loss is put down to a limit, to slewing or to being outrun; and that wind bends a tipped dish as it does an upright one.
+- **On drawn mounts, passes and weather:** that the pointing error agrees with the reported position, by other formulas; that the motors keep up with a gentle pass; that a dish with time to unwind while a slow satellite is out of reach gives up no signal; that a dish at rest stows in the second that the ideal slew ends in, give or take 0.05 s; when a retreat ends; where a dish with no pass comes to rest; that a dish that parks gives the same report of a pass as one that was sent there by hand; that a frame of any stiffness settles as a damped spring does; and when a loss is put down to a limit, to slewing or to being outrun; and that wind bends a tipped dish as it does an upright one.
 - **Against a search of every route for a short pass:** that a tie between plans goes to the nearest start, and then to unwinding now; and that a tie between plans that tip goes to the nearest start, and then to the lower turn.
 - **By examples:** the sizes of the slack, bend and twist; when a loss is put down to unwinding, a crossing, the slack or the bend; how the aim carries on in the last second of a pass; that the plan's estimate of a single unwind matches what the dish loses; that the quicker of two free unwinds is taken; and the calls from C.
 
