@@ -62,24 +62,35 @@ Each second is tracked, or lost for one of these reasons:
 | `crossing` | The dish was crossing between upright and tipped, or hadn't reached the satellite since. |
 
 ## What's proved
+### The mount
 - **The dish never passes its travel limits,** at any step, upright, tipped or crossing, counting its slack and its bend. The model takes the mount's `max_bend` on trust, and bends the frame no further.
-- **No step of a motor** exceeds the mount's speed or acceleration, even to stop at a limit. Each second is exactly 100 steps, in the lead-in too. So two positions that are reported a second apart differ by no more than the top speed, the slack and the bend allow.
-- **If any start lets the whole pass fit** inside the azimuth's limits without unwinding, the plan is one that does, and its `fits` is true just then. For a mount that may tip, that includes the routes that start tipped or cross, if the elevation can follow them.
-- **The dish tips only if its mount may, and only to gain a fit or to expect fewer lost seconds.** Otherwise its plan is just that of a dish that may not tip. That its report is too is only tested.
-- **A plan that tips always fits,** and its elevation's aim is within the motor's reach in every second in which the satellite's is. It points at the satellite from the planned pose, apart from any crossing. That begins in the fast second, lasts the fewest seconds that the motors need by the rule in NOTES.md, and moves both aims evenly.
-- **The plan expects to lose no more seconds than any other route that fits.** Of routes that tip and tie, it takes one that doesn't cross, and then an upright start. If none fits, it's no worse than any upright route that stays within three turns of north, and none that expects to lose the same has fewer unwinds. That's by the estimate in NOTES.md, and not by the seconds that the simulation goes on to lose.
-- **Each second is counted once,** as tracked or in one lost interval that has its reason.
-- **A second is tracked only if none of its 100 steps leaves the satellite outside the beam.** Its pointing error is that of its worst step, and outside a storm it's tracked exactly if that's within the half beamwidth. Each second's path runs from its predicted direction to the next, even across an unwind or a crossing. The trigonometry that measures a step's error is only tested, and so is the fact that it never gives a NaN.
-- **A second with a storm wind is always lost to the storm.** None is if the dish wasn't already sheltering and no storm wind blows.
-- **At every step of a retreat, the motors are aimed at the storm position.** At every other step of a pass, they're aimed along the plan.
-- **If a retreat lasts long enough, the motors come to rest in the storm position, and stay there until it ends.** If it's next to a limit, they stop as near to it as they can go. The dish can still be off by its slack and bend. However an axis was moving, it needs at most the time to cover the distance at top speed, 3.5 times the time to reach that speed, and one more second, with each rounded up.
-- **The retreats in a report are just the seconds that were spent sheltering,** in the lead-in and the pass. `stowed_at` is the first of a retreat's seconds to end with the motors at rest there.
-- **It makes no difference how time with no pass is split into calls.** The dish ends up in just the same state, and the next pass gets just the same report. A call with no seconds changes nothing.
-- **With no pass, the motors are aimed at one resting place,** unless the dish is sheltering. That's where they stood when the last pass ended, or the storm position if the dish was sheltering then, or has sheltered or parked since. That they get there, and that a new dish rests where it started, is only tested.
-- **The dish parks from the first idle second after its park delay,** counted since its last pass or since it was made, and no sooner. With a delay of zero it never does.
-- **Parking never takes the dish off a pass or its lead-in.** At every step of a lead-in, the motors are aimed at the plan's start, unless the dish is sheltering.
-- **Parking is never reported as a retreat, and never loses a second to `storm`.** When the dish shelters depends only on the wind and the mount's storm settings.
+- **No step of a motor exceeds the mount's speed or acceleration,** even to stop at a limit. Each second is exactly 100 steps, in the lead-in too. So two positions that are reported a second apart differ by no more than the top speed, the slack and the bend allow.
 - **Every mount is accepted** if it has room for its slack and bend, its start and storm position are inside its limits, its calm wind is below its retreat wind, and, if it may tip, its elevation's motor can go to both sides of 90 degrees. No other is.
+
+### The plan
+A route *fits* if its azimuth stays inside the limits without unwinding. It can still lose seconds, or even the whole pass, next to a limit or beyond the elevation's reach. What a route *expects to lose* is the estimate in NOTES.md, and the simulation may lose more.
+
+- **If any start lets the whole pass fit, the plan fits,** and its `fits` is true just then. For a mount that may tip, that includes the routes that the next two rules allow.
+- **A plan that tips always fits,** and its elevation can reach the satellite in every second in which it could upright. Outside a crossing, it points at the satellite. If no route that tips can do all that, the dish stays upright, however much it loses.
+- **A plan crosses at most once,** starting in the first second in which the satellite's azimuth moves faster than the motor can. So a slower pass never crosses, even if that would make it fit. A crossing moves both aims evenly, and lasts the fewest seconds that the motors need by the rule in NOTES.md.
+- **The dish tips only if its mount may, and only to gain a fit or to expect fewer lost seconds.** Otherwise its plan is that of a dish that may not tip. That their reports match is only tested.
+- **The plan expects to lose no more seconds than any other route that fits.** Of routes that tip and tie, it takes one that doesn't cross, and then an upright start. If none fits, it's no worse than any upright route that stays within three turns of north, and none that expects to lose the same has fewer unwinds.
+
+### The report
+- **Each second is counted once,** as tracked or in one lost interval that has its reason. That the reason is the right one is only tested, except for `storm`.
+- **A second is tracked only if none of its 100 steps leaves the satellite outside the beam.** Its pointing error is that of its worst step, and outside a retreat it's tracked exactly if that's within the half beamwidth. Each second's path runs from its predicted direction to the next, even across an unwind or a crossing. The trigonometry that measures a step's error is only tested, and so is the fact that it never gives a NaN.
+- **A second with a storm wind is always lost to the storm.** None is if the dish wasn't already sheltering and no storm wind blows.
+- **The retreats in a report are just the seconds that were spent sheltering,** in the lead-in and the pass. `stowed_at` is the first of a retreat's seconds to end with the motors at rest in the storm position. That a retreat ends once the calm has lasted is only tested.
+
+### Where the dish goes
+These rules say where the motors are aimed. That they get there is proved only for a retreat. That they keep up with a pass, reach its start, come to rest or finish parking is only tested.
+
+- **At every step of a retreat, the motors are aimed at the storm position.** Otherwise they're aimed at the plan's start in a lead-in, and along the plan in a pass. So parking never takes the dish off either. How the aim moves in the second before an unwind, and in the last second of a pass, is only tested.
+- **If a retreat lasts long enough, the motors come to rest in the storm position, and stay there until it ends.** If it's next to a limit, they stop as near to it as they can go. The dish can still be off by its slack and bend. However an axis was moving, it needs at most the time to cover the distance at top speed, plus 3.5 times the time to reach that speed, plus one second, with each rounded up.
+- **With no pass, the motors are aimed at one resting place,** unless the dish is sheltering. That's where they stood when the last pass ended, or the storm position if the dish was sheltering then, or has sheltered or parked since. That a new dish rests where it started is only tested.
+- **The dish sets off to park in the first idle second after its park delay,** counted since its last pass or since it was made, and no sooner. With a delay of zero it never does.
+- **Parking is never reported as a retreat, and never loses a second to `storm`.** When the dish shelters depends only on the wind and the mount's storm settings.
+- **It makes no difference how time with no pass is split into calls.** The dish ends up in just the same state, and the next pass gets just the same report. A call with no seconds changes nothing.
 
 The proofs about each step go by [src/replay.stet](src/replay.stet), which says what drives the motors in each second. It uses the library's own gears, frame and wind, so they don't show that those are right.
 
