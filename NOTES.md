@@ -1,7 +1,7 @@
 # Notes
 
 ## Open questions
-- **Should the park delay run on from one call with no pass to the next?** It does. The owner's words were that "in a call with no pass" the dish rests for that many seconds. Starting again in each call would break rule 8: with a delay of 20, one call of 60 seconds would park the dish, and three of 20 wouldn't.
+None.
 
 ## Rules that must always hold
 1. The dish never passes its travel limits, whether it's upright, tipped or crossing, even with the slack in its gears and the bend in its frame.
