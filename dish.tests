@@ -1289,3 +1289,10 @@ test "parking changes neither when the dish retreats nor which seconds a storm t
     expect dish.is_sheltering() == unparked.is_sheltering()
   }
 }
+
+test "a limit that costs nothing isn't blamed for slewing, and one that keeps the beam off is" {
+  (elevation, end, reason) = each((-1, 36, Reason.slewing), (-1_000, 100, :travel_limit))
+  var dish = Dish.new(tipper, place(300, 0))
+  pass = List.filled(100, Direction { azimuth: 100_000, elevation })
+  expect dish.follow_in_calm(pass, lead_in: 0).losses == [Loss { start: 0, end, reason }]
+}
