@@ -1296,3 +1296,30 @@ test "a limit that costs nothing isn't blamed for slewing, and one that keeps th
   pass = List.filled(100, Direction { azimuth: 100_000, elevation })
   expect dish.follow_in_calm(pass, lead_in: 0).losses == [Loss { start: 0, end, reason }]
 }
+
+test "a limit is blamed for getting to a satellite only if the dish couldn't track it once there" (
+  seed: Int,
+) {
+  var rng = random.new(seed)
+  mount = stiffened_mount(draw_mount(edit rng))
+  (azimuths, elevations) = (mount.azimuth.travel, mount.elevation.travel)
+
+  // The satellite is still, and up to two half beamwidths to either side of a limit.
+  off = rng.between(-2 * mount.half_beamwidth, 2 * mount.half_beamwidth)
+  (azimuth, elevation) = each(
+    (azimuths.min + off, 45_000),
+    (azimuths.max + off, 45_000),
+    (azimuths.min + 45_000, elevations.min + off),
+    (azimuths.max + off, elevations.min + off),
+  )
+
+  pass = List.filled(150, Direction { azimuth: azimuth.floor_mod(360_000), elevation })
+  winds = blowing(0, 100) + blowing(25, 5) + blowing(0, 45)
+  var dish = Dish.new(mount, Position { ..draw_position(edit rng, mount), elevation: 70_000 })
+  seconds = dish.follow([], pass, winds).seconds
+
+  // It has 100 seconds to get there, and sets out again after a storm.
+  reason = if seconds[99].lost is none { Reason.slewing } else { :travel_limit }
+  expect seconds[0].lost == reason
+  expect seconds.all(second => second.lost is none | some(:storm) or second.lost == reason)
+}
