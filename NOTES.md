@@ -29,6 +29,7 @@ None.
 - Of routes that expect to lose the same, the plan takes the one with the fewest unwinds, and of those the one that starts nearest to the dish, or on the lower turn if two are as near. If it's then all the same to unwind now or later, it unwinds now. Of unwinds that it could begin now, it takes the one that's charged most, and then the quickest.
 - A direction is for the start of its second. The satellite flies straight to the next one, and in the last second it carries on at the rate of the one before.
 - A lost second is blamed on the largest of three errors at its worst step: the motors' lag, the slack and the bend.
+- A limit is to blame for the motors' lag if an aim is past it, or a motor has to brake for it. But until they've reached the satellite, it isn't at a step where they're more than the half beamwidth off it, and wouldn't be if each stood as near to its aim as it may go.
 - Unless a limit is to blame, the motors' lag is called `slewing` at the start and after a storm, `unwinding` after an unwind, `crossing` during and after a crossing, and `outrun` once they've reached the satellite. They've reached it once they start a second on the planned turn, pointing within the half beamwidth of it, and gain nothing on it in that second.
 - The motors don't correct for slack or bend. A gear stays still until its motor has taken up the slack, even in wind.
 - Wind bends the frame by the square of its speed, and by the cosine of the elevation. The azimuth feels the part that's across the dish, and the elevation the part that's along it. Past 90 degrees, up or down, it pushes any dish the same way across the sky as it would upright.

@@ -53,7 +53,7 @@ Each second is tracked, or lost for one of these reasons:
 | Reason | Meaning |
 |-|-|
 | `storm` | The dish was in its storm position, or on the way there. |
-| `travel_limit` | The satellite was past a limit on this turn, or a motor had to brake for one. |
+| `travel_limit` | The satellite was past a limit on this turn, or a motor had to brake for one. While the dish is still on its way, a limit is blamed only if it would keep the beam off the satellite anyway. |
 | `unwinding` | The dish was going the long way round, to free its cables. |
 | `slewing` | The dish hadn't reached the satellite yet, at the start or after a storm. |
 | `outrun` | The motors couldn't keep up, as in an overhead pass. |

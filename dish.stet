@@ -357,7 +357,7 @@ fn Dish.follow_second(
   }
 
   before = @pedestal
-  miss = @pedestal.track(Leg.of(pass, plan, at), orders, wind)
+  miss = @pedestal.track(Leg.of(pass, plan, at), orders, wind, @mount.half_beamwidth)
 
   if @had_caught(before, orders, plan, chase) { chase = :caught }
   if plan.crosses_in(at) { chase = :crossing }
@@ -405,13 +405,14 @@ fn Dish.note_retreat(self, edit retreats: List<Retreat>, second: Int, run: Proof
 type Chase = setting_out | unwinding | crossing | caught
 
 table blame(cause: Cause, chase: Chase) -> Reason {
-  :limit  | _            => :travel_limit
-  :motors | :setting_out => :slewing
-  :motors | :unwinding   => :unwinding
-  :motors | :crossing    => :crossing
-  :motors | :caught      => :outrun
-  :slack  | _            => :gear_slack
-  :bend   | _            => :flexing
+  :limit                     | _            => :travel_limit
+  :motors or :harmless_limit | :setting_out => :slewing
+  :motors or :harmless_limit | :unwinding   => :unwinding
+  :motors or :harmless_limit | :crossing    => :crossing
+  :harmless_limit            | :caught      => :travel_limit
+  :motors                    | :caught      => :outrun
+  :slack                     | _            => :gear_slack
+  :bend                      | _            => :flexing
 }
 
 // Spends a second of the park delay, or parks the dish if there's none left.

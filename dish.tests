@@ -8,6 +8,7 @@ import ./src/leg { Sweep }
 import ./src/motor { Motor }
 import ./src/mount { Frame, Span, Storm }
 import ./src/report { Loss }
+import ./src/sky { Ray }
 
 // Each motor stops 0.31 degrees short of its limits.
 const azimuth_axis = Axis {
@@ -597,7 +598,7 @@ test "a dish that falls behind a satellite that it was tracking is outrun" (seed
   }
 }
 
-test "a limit is blamed if the satellite is past it, and never if no motor has to brake for it" (
+test "a limit is blamed if it keeps the beam off, and never if no motor has to brake for it" (
   seed: Int,
 ) {
   var rng = random.new(seed)
@@ -613,7 +614,8 @@ test "a limit is blamed if the satellite is past it, and never if no motor has t
     ]
 
     if second.lost is some(reason) and axes.any(((axis, path, _)) => stays_past(axis, path)) {
-      expect reason == :travel_limit
+      expect reason is :travel_limit | :slewing | :unwinding
+      if is_kept_off(mount, leg) { expect reason == :travel_limit }
     }
 
     if axes.all(((axis, path, angle)) => is_clear(axis, path, angle)) {
@@ -625,6 +627,24 @@ test "a limit is blamed if the satellite is past it, and never if no motor has t
 fn stays_past(axis: Axis, path: Sweep) -> Bool {
   ends = [path.from, path.from + path.by]
   ends.all(end => end < axis.travel.min) or ends.all(end => end > axis.travel.max)
+}
+
+// Whether the satellite is outside the beam at every step, for a rigid dish that stands as near to
+// its aim as it may go.
+fn is_kept_off(mount: Mount, leg: Leg) -> Bool {
+  (start, end) = leg.ends()
+  List.filled_by(100, step => F64(step + 1) / 100.0).all(part => {
+    beam = Ray.toward(
+      nearest(mount.azimuth, leg.azimuth, part),
+      nearest(mount.elevation, leg.elevation, part),
+    )
+
+    beam.angle_to(start.part_way_to(end, part)) > F64(mount.half_beamwidth)
+  })
+}
+
+fn nearest(axis: Axis, path: Sweep, part: F64) -> F64 {
+  (F64(path.from) + F64(path.by) * part).clamp(F64(axis.travel.min), F64(axis.travel.max))
 }
 
 // Whether the satellite stays inside the limits, and has room to stop or else the dish has. The
@@ -1322,4 +1342,13 @@ test "a limit is blamed for getting to a satellite only if the dish couldn't tra
   reason = if seconds[99].lost is none { Reason.slewing } else { :travel_limit }
   expect seconds[0].lost == reason
   expect seconds.all(second => second.lost is none | some(:storm) or second.lost == reason)
+}
+
+test "a limit that costs nothing is still blamed once the dish has reached the satellite" {
+  pass = List.filled_by(30, at => Direction {
+    azimuth: if at < 10 { 100_000 } else { 130_000 },
+    elevation: -1,
+  })
+
+  expect calm_report(tipper, pass).losses == [Loss { start: 9, end: 16, reason: :travel_limit }]
 }

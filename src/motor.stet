@@ -88,6 +88,9 @@ pub fn Motor.is_resting_at(self, angle: Angle) -> Bool {
   @speed == 0 and @position == (angle * nanos_per_milli).clamp(@low, @high)
 }
 
+// As near to an aim as the motor may go.
+pub fn Motor.nearest_to(self, aim: Aim) -> Nanodegrees { aim.position.clamp(@low, @high) }
+
 // Whether an aim is past a limit, or is running at one so fast that the motor is braking for it.
 pub fn Motor.is_barred_from(self, aim: Aim) -> Bool {
   if not @low <= aim.position <= @high { return true }

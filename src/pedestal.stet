@@ -116,7 +116,13 @@ fn Pedestal.lag(self, leg: Leg, tick: Tick) -> Int {
 }
 
 // What did most to put the beam off the satellite.
-pub type Cause = limit | motors | slack | bend
+pub type Cause =
+  | limit
+  // A motor was held back by a limit, but the satellite can be tracked from inside the limits.
+  | harmless_limit
+  | motors
+  | slack
+  | bend
 
 // The largest pointing error at any tick of a second, in millidegrees.
 pub data Miss { error: F64, cause: Cause }
@@ -145,7 +151,7 @@ pub spec fn Pedestal.is_worst(
 
 // Drives the motors along `orders` for one second, and measures the beam against a satellite that
 // flies along `leg`. The two differ only in a storm, or if the plan tips.
-pub fn Pedestal.track(edit self, leg: Leg, orders: Leg, wind: Wind) -> Miss {
+pub fn Pedestal.track(edit self, leg: Leg, orders: Leg, wind: Wind, tolerance: Angle) -> Miss {
   claim @azimuth.axis == old @azimuth.axis and @elevation.axis == old @elevation.axis
   claim identical(self, (old self).after(orders, wind, 100))
   claim (old self).is_worst(result.error, leg, orders, wind, 100)
@@ -166,7 +172,7 @@ pub fn Pedestal.track(edit self, leg: Leg, orders: Leg, wind: Wind) -> Miss {
     error = @beam().angle_to(satellite)
     prove identical(error, (old self).error_after(leg, orders, wind, tick))
     if error > worst.error {
-      worst = Miss { error, cause: @find_cause(orders, tick, satellite) }
+      worst = Miss { error, cause: @find_cause(orders, tick, satellite, tolerance) }
     }
   }
 
@@ -174,7 +180,7 @@ pub fn Pedestal.track(edit self, leg: Leg, orders: Leg, wind: Wind) -> Miss {
 }
 
 // Splits the error into the links from the satellite to the beam, and names the longest.
-fn Pedestal.find_cause(self, orders: Leg, tick: Tick, satellite: Ray) -> Cause {
+fn Pedestal.find_cause(self, orders: Leg, tick: Tick, satellite: Ray, tolerance: Angle) -> Cause {
   motors = @motor_ray()
   gears = ray_at(@azimuth.gear, @elevation.gear)
   (lag, slack, bend) = (satellite.angle_to(motors), motors.angle_to(gears), gears.angle_to(@beam()))
@@ -182,9 +188,12 @@ fn Pedestal.find_cause(self, orders: Leg, tick: Tick, satellite: Ray) -> Cause {
     return if slack > bend { :slack } else { :bend }
   }
 
-  is_barred = @azimuth.motor.is_barred_from(orders.azimuth.aim(tick))
-    or @elevation.motor.is_barred_from(orders.elevation.aim(tick))
-  if is_barred { :limit } else { :motors }
+  (azimuth, elevation) = (orders.azimuth.aim(tick), orders.elevation.aim(tick))
+  is_barred = @azimuth.motor.is_barred_from(azimuth) or @elevation.motor.is_barred_from(elevation)
+  if not is_barred { return :motors }
+
+  nearest = ray_at(@azimuth.motor.nearest_to(azimuth), @elevation.motor.nearest_to(elevation))
+  if satellite.angle_to(nearest) <= F64(tolerance) < lag { :harmless_limit } else { :limit }
 }
 
 fn Pedestal.step(edit self, leg: Leg, tick: Tick, load: WindLoad) {

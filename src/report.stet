@@ -8,7 +8,8 @@ import ./storm { Retreat }
 pub type Reason =
   // The dish was in its storm position, or on the way there.
   | storm
-  // The satellite was past a limit on this turn, or a motor had to brake for one.
+  // The satellite was past a limit on this turn, or a motor had to brake for one. While the dish
+  // is still on its way, a limit is blamed only if it would keep the beam off the satellite anyway.
   | travel_limit
   // The dish was going the long way round, to free its cables.
   | unwinding
