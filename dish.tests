@@ -1,3 +1,4 @@
+import math { tau }
 import random
 import ./src/crossing { Crossing }
 import ./src/helpers {
@@ -1351,4 +1352,50 @@ test "a limit that costs nothing is still blamed once the dish has reached the s
   })
 
   expect calm_report(tipper, pass).losses == [Loss { start: 9, end: 16, reason: :travel_limit }]
+}
+
+// A pass as examples/station.c predicts it, from the bearing in degrees at which the satellite is
+// nearest, and how many kilometers away its ground track then is.
+fn orbit(bearing: Int, offset: Int) -> List<Direction> {
+  (earth, radius) = (6371.0, 6921.0)
+  tilt = F64(offset) / earth
+  directions = List.filled_by(900, at => {
+    angle = tau * F64(at - 450) / 5730.0
+    (along, across) = (radius * angle.sin(), radius * angle.cos() * tilt.sin())
+    up = radius * angle.cos() * tilt.cos() - earth
+    Direction {
+      azimuth: millidegrees(F64(bearing).to_radians() + along.atan2(across)).floor_mod(360_000),
+      elevation: millidegrees(up.atan2(along.hypot(across))),
+    }
+  })
+
+  directions.filter(direction => direction.elevation >= 5_000)
+}
+
+// The report of a dish that starts straight up in the middle of its travel, with 300 seconds'
+// notice.
+fn centered_report(mount: Mount, pass: [Direction]) -> Report {
+  travel = mount.azimuth.travel
+  position = Position { azimuth: (travel.min + travel.max) / 2, elevation: 90_000 }
+  var dish = Dish.new(Mount { ..mount, storm: Storm { ..mount.storm, position } }, position)
+  dish.follow_in_calm(pass, lead_in: 300)
+}
+
+// Its azimuth is slow to start and stop, so it can swing past a satellite that's speeding up.
+const sluggish = Mount {
+  ..horizon_to_horizon,
+  azimuth: Axis {
+    ..horizon_to_horizon.azimuth,
+    travel: Span { min: -189_500, max: 189_500 },
+    max_acceleration: 500,
+  },
+}
+
+test "a dish that swings past the satellite as an unwind ends is unwinding, and isn't outrun" {
+  report = centered_report(sluggish, orbit(242, 150))
+  expect report.seconds.size == 587
+  expect report.losses == [
+    Loss { start: 229, end: 303, reason: :unwinding },
+    Loss { start: 304, end: 307, reason: :unwinding },
+  ]
 }
