@@ -1399,3 +1399,38 @@ test "a dish that swings past the satellite as an unwind ends is unwinding, and 
     Loss { start: 304, end: 307, reason: :unwinding },
   ]
 }
+
+test "after an unwind, a dish isn't outrun until it has kept with the satellite for a second" (
+  seed: Int,
+) {
+  var rng = random.new(seed)
+  azimuth = Axis { ..sluggish.azimuth, max_acceleration: rng.between(200, 1_000) }
+  mount = Mount { ..sluggish, azimuth, half_beamwidth: rng.between(100, 1_500) }
+  bearing = 180 + each(1, -1) * rng.between(30, 70)
+  report = centered_report(mount, orbit(bearing, rng.between(80, 250))[100..400])
+  for start in unwinds(report.plan) {
+    var has_kept_with_it = false
+    for at in start..report.seconds.size - 1 {
+      if is_on_aim(report, at - 1, mount) and is_on_aim(report, at, mount) {
+        has_kept_with_it = true
+      }
+
+      if not has_kept_with_it { expect report.seconds[at].lost is not some(:outrun) }
+    }
+  }
+}
+
+// Whether a rigid dish ends a second on the planned turn, with the satellite in its beam or each
+// axis that near to its aim.
+fn is_on_aim(report: Report, at: Int, mount: Mount) -> Bool {
+  position = report.seconds[at].position
+  aim = (report.plan.azimuths[at + 1], report.plan.elevations[at + 1])
+  off = separation((position.azimuth, position.elevation), aim)
+  lag = max((position.azimuth - aim.0).abs(), (position.elevation - aim.1).abs())
+  lag <= 180_000 and min(off, F64(lag)) <= F64(mount.half_beamwidth) + rounding
+}
+
+test "a dish that has caught the satellite since it unwound can be outrun again" {
+  report = calm_report(horizon_to_horizon, across_north + sweep(40, 10_000, 6))
+  expect report.losses.map(loss => (loss.start, loss.reason)) == [(100, :unwinding), (200, :outrun)]
+}
