@@ -31,6 +31,7 @@ None.
 - A lost second is blamed on the largest of three errors at its worst step: the motors' lag, the slack and the bend.
 - A limit is to blame for the motors' lag if an aim is past it, or a motor has to brake for it. But until they've reached the satellite, it isn't at a step where they're more than the half beamwidth off it, and wouldn't be if each stood as near to its aim as it may go.
 - Unless a limit is to blame, the motors' lag is called `slewing` at the start and after a storm, `unwinding` after an unwind, `crossing` during and after a crossing, and `outrun` once they've reached the satellite. They've reached it once they start a second on the planned turn, pointing within the half beamwidth of it, and gain nothing on it in that second.
+- An unwind or a crossing can throw a motor past the satellite. So after one, the motors have reached it only if each also ends that second within the half beamwidth of its own aim.
 - The motors don't correct for slack or bend. A gear stays still until its motor has taken up the slack, even in wind.
 - Wind bends the frame by the square of its speed, and by the cosine of the elevation. The azimuth feels the part that's across the dish, and the elevation the part that's along it. Past 90 degrees, up or down, it pushes any dish the same way across the sky as it would upright.
 - A frame above 32 Hz rings too fast for the steps to show. It's shown ringing more slowly, and settling about as soon as it really would.
@@ -61,6 +62,5 @@ None.
 - Of routes that tip, the plan takes the one that expects to lose least. Ties go to one that doesn't cross, then to an upright start, then to the start that's nearest in azimuth, and then to the lower turn.
 - The lead-in heads for the plan's first aim, in its pose.
 - If the plan tips, motors that point at the satellite from the wrong pose haven't reached it.
-- A crossing can throw a motor past the satellite. So after one, the motors have reached it only if each also ends that second within the half beamwidth of its own aim.
 - A storm that ends during a crossing is followed by `crossing`, and one that outlasts it by `slewing`.
 - If the crossing ends as the last second begins, the aim carries on at the satellite's rate, and not the crossing's.

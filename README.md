@@ -54,7 +54,7 @@ Each second is tracked, or lost for one of these reasons:
 |-|-|
 | `storm` | The dish was in its storm position, or on the way there. |
 | `travel_limit` | The satellite was past a limit on this turn, or a motor had to brake for one. While the dish is still on its way, a limit is blamed only if it would keep the beam off the satellite anyway. |
-| `unwinding` | The dish was going the long way round, to free its cables. |
+| `unwinding` | The dish was going the long way round to free its cables, or hadn't reached the satellite since. |
 | `slewing` | The dish hadn't reached the satellite yet, at the start or after a storm. |
 | `outrun` | The motors couldn't keep up, as in an overhead pass. |
 | `gear_slack` | The slack in the gears left the beam off the satellite. |

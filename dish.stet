@@ -379,8 +379,12 @@ fn Dish.had_caught(self, before: Pedestal, orders: Leg, plan: Plan, chase: Chase
   // count, since its report has to be that of a dish that knows nothing of poses.
   if plan.tips() and not before.is_posed_for(orders, tolerance) { return false }
 
-  // A crossing can throw the azimuth past the satellite, and it hasn't arrived until it turns back.
-  if chase == :crossing and not @pedestal.has_kept_up(orders, tolerance) { return false }
+  // A crossing or an unwind can throw the azimuth past the satellite, and it hasn't arrived until
+  // it turns back.
+  if chase is :crossing | :unwinding and not @pedestal.has_kept_up(orders, tolerance) {
+    return false
+  }
+
   @pedestal.had_caught(before, orders, tolerance)
 }
 

@@ -11,7 +11,8 @@ pub type Reason =
   // The satellite was past a limit on this turn, or a motor had to brake for one. While the dish
   // is still on its way, a limit is blamed only if it would keep the beam off the satellite anyway.
   | travel_limit
-  // The dish was going the long way round, to free its cables.
+  // The dish was going the long way round to free its cables, or hadn't reached the satellite
+  // since.
   | unwinding
   // The dish hadn't reached the satellite yet.
   | slewing
