@@ -1434,3 +1434,26 @@ test "a dish that has caught the satellite since it unwound can be outrun again"
   report = calm_report(horizon_to_horizon, across_north + sweep(40, 10_000, 6))
   expect report.losses.map(loss => (loss.start, loss.reason)) == [(100, :unwinding), (200, :outrun)]
 }
+
+const wide_beamed = Mount { ..horizon_to_horizon, half_beamwidth: 5_000 }
+
+test "the dish waits at a limit for a satellite that stays in its beam" {
+  report = centered_report(wide_beamed, sweep(350, 20, 700))
+  expect not report.plan.fits and unwinds(report.plan) == [] and report.losses == []
+}
+
+test "the dish unwinds as soon as its beam would reach the satellite from the other limit" {
+  report = centered_report(wide_beamed, sweep(350, 20, 1_500))
+  expect unwinds(report.plan) == [250]
+  expect report.losses == [Loss { start: 251, end: 311, reason: :unwinding }]
+}
+
+test "the dish doesn't unwind for a satellite that wanders across north" {
+  pass = List.filled_by(3_600, at => Direction {
+    azimuth: if at / 600 % 2 == 0 { 50 } else { 359_950 },
+    elevation: 30_000,
+  })
+
+  report = centered_report(horizon_to_horizon, pass)
+  expect not report.plan.fits and unwinds(report.plan) == [] and report.losses == []
+}
