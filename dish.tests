@@ -1457,3 +1457,25 @@ test "the dish doesn't unwind for a satellite that wanders across north" {
   report = centered_report(horizon_to_horizon, pass)
   expect not report.plan.fits and unwinds(report.plan) == [] and report.losses == []
 }
+
+test "a dish gives up no signal from a satellite that it could track by waiting at a limit" (
+  seed: Int,
+) {
+  var rng = random.new(seed)
+  drawn = stiffened_mount(draw_mount(edit rng))
+  low = drawn.azimuth.travel.min
+  travel = Span { min: low, max: low + 360_000 - rng.below(2) * rng.below(2_000) }
+  mount = Mount { ..drawn, azimuth: Axis { ..drawn.azimuth, travel } }
+
+  // The satellite drifts out from 2 degrees inside a limit, and stops up to a half beamwidth past
+  // it.
+  (limit, outward) = each((travel.max, 1), (travel.min, -1))
+  past = rng.between(1, mount.half_beamwidth)
+  pass = List.filled_by(300, at => Direction {
+    azimuth: (limit + outward * min(20 * at - 2_000, past)).floor_mod(360_000),
+    elevation: 45_000,
+  })
+
+  report = centered_report(mount.with_elevation(0, 90), pass)
+  expect not report.plan.fits and unwinds(report.plan) == [] and report.losses == []
+}
