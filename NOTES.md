@@ -23,8 +23,8 @@ None.
 - A dish whose mount may not tip follows every pass upright, even if its elevation goes past 90 degrees. It swings round in azimuth, and may be outrun.
 - An upright route fits if each of its azimuths is inside the limits, and the dish can take the short way from each to the next. A step of exactly 180 degrees may go either way. Elevation plays no part in this.
 - Among turns that fit, the plan takes the one with the fewest seconds in which the satellite is within the elevation's reach and past the azimuth's. Of those that tie, it takes the one that starts nearest to the dish. It doesn't consider the wind, how long the lead-in is, or the room that a motor needs to brake.
-- If no turn fits, the plan unwinds or waits at a limit, whichever it expects to lose fewer seconds. Waiting loses each second in which the satellite is within the elevation's reach and past the azimuth's.
-- The satellite is out of reach in a second if its elevation is beyond where the motor may go, or its azimuth is beyond that on every turn.
+- If no turn fits, the plan unwinds or waits at a limit, whichever it expects to lose fewer seconds. Waiting loses each second in which the satellite is within the elevation's reach, and the planned azimuth is more than the half beamwidth past where the motor may go.
+- For an unwind, the satellite is out of reach in a second if its elevation is beyond where the motor may go, or its azimuth is more than the half beamwidth beyond that on every turn.
 - An unwind begins in the first second whose planned azimuth is on the new turn. It takes the time to turn at top speed and the time to start and stop, each rounded up. It's charged that time, less the seconds in a row that the satellite is out of reach from the one in which it begins. Only seconds of the pass are taken off, and the charge is never below zero. Two unwinds in one spell out of reach each have it taken off, so a plan may expect to lose less than it will.
 - Of routes that expect to lose the same, the plan takes the one with the fewest unwinds, and of those the one that starts nearest to the dish, or on the lower turn if two are as near. If it's then all the same to unwind now or later, it unwinds now. Of unwinds that it could begin now, it takes the one that's charged most, and then the quickest.
 - A direction is for the start of its second. The satellite flies straight to the next one, and in the last second it carries on at the rate of the one before.

@@ -38,6 +38,8 @@ Start from [examples/station.c](examples/station.c). out/dish.h describes every 
 
 The dish carries on from where the last call left it, so `lead_in` is the wind from then until the pass begins. To hand over idle time, in any pieces that you like, leave `pass` and `winds` empty. The dish then rests where the last pass left it, or in its storm position if it has sheltered or parked since.
 
+If no route fits, the dish waits at a limit or unwinds, whichever it expects to lose fewer seconds. It then counts an azimuth as in reach if that's no more than the half beamwidth past where the motor may go. It makes no allowance for the elevation, though the beam covers more azimuth higher up, or for the slack, though that can leave the beam short. So it may unwind where waiting would have kept the signal, or lose seconds that it expected to track.
+
 Set the mount's `park_delay` to have an idle dish park in its storm position. From straight up, it can reach a pass at short notice sooner than from the far horizon. The dish rests for that many seconds, counted over all the calls since its last pass or since it was made, and sets off in the next. Zero means that it never parks. A call that has a pass takes the dish from wherever it has got to, and doesn't park it, however long its lead-in is. Parking isn't a retreat, so there's no calm to wait for.
 
 Set the mount's `may_tip` to let the dish tip. Its elevation's motor then has to be able to go to both sides of 90 degrees. A tipped dish's azimuth is 180 degrees further round than the satellite's, and its elevation is 180 less the satellite's. The plan has each second's aim in `azimuths` and `elevations`, and says whether it `starts_tipped` and when any `crossing` comes. The dish tips only to make a pass fit, or where it expects to lose fewer seconds. It may have further to go to its first aim, so allow for that in the lead-in.

@@ -117,9 +117,7 @@ export fn Dish.plan(self, pass: [Direction]) -> Plan {
   // **Tipping.** Unless that gains something, the plan is just that of a dish that may not tip.
   claim tipping.tips_only_to_gain(result, pass, @mount)
   claim if not @mount.may_tip { not result.tips() }
-  claim if not result.tips() {
-    result == route.plan(pass, @mount.azimuth, @mount.elevation, @position().azimuth)
-  }
+  claim if not result.tips() { result == route.plan(pass, @mount, @position().azimuth) }
 
   tipping.plan(pass, @mount, @position().azimuth)
 }

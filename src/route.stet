@@ -5,7 +5,7 @@
 part route_proofs
 
 import ./crossing { Crossing }
-import ./mount { Angle, Axis, Span }
+import ./mount { Angle, Axis, Mount, Span }
 import ./sky { Direction, Heading, full_turn, half_turn }
 
 // An elevation to aim at, which may be past the zenith.
@@ -59,14 +59,18 @@ pub spec fn fits_if_any_can(chosen: Plan, pass: [Direction], limits: Span) -> Bo
 
 // Whether a plan expects to lose no more seconds than any other route that fits. If it can't fit,
 // that goes for any route that keeps within three turns of north, and none that expects to lose the
-// same has fewer unwinds. No mount's travel goes past two turns.
-pub spec fn loses_least(chosen: Plan, pass: [Direction], azimuth: Axis, elevation: Axis) -> Bool {
+// same has fewer unwinds. No mount's travel and beam go past two and a half turns.
+pub spec fn loses_least(chosen: Plan, pass: [Direction], mount: Mount) -> Bool {
   opaque
 
-  require azimuth.has_room(), elevation.has_room()
+  require mount.azimuth.has_room(), mount.elevation.has_room()
 
-  costs = Costs { axis: azimuth, allowed: azimuth.reach(), visible: elevation.reach() }
-  if not chosen.fits { return is_cheapest(chosen.azimuths, pass, costs) }
+  azimuth = mount.azimuth
+  costs = Costs { axis: azimuth, allowed: azimuth.reach(), visible: mount.elevation.reach() }
+  if not chosen.fits {
+    return is_cheapest(chosen.azimuths, pass, Costs { ..costs, leeway: mount.half_beamwidth })
+  }
+
   chosen.azimuths.size == pass.size and every other: List<Heading> {
     if points_along(other, pass) and stays_inside(other, azimuth.travel) {
       expected_loss(chosen.azimuths, pass, costs) <= expected_loss(other, pass, costs)
@@ -122,7 +126,8 @@ spec fn expected_loss(route: [Heading], pass: [Direction], costs: Costs) -> Int 
 spec fn waiting_loss(direction: Direction, azimuth: Int, costs: Costs) -> Int {
   fine = if costs.axis.travel.min <= azimuth <= costs.axis.travel.max { 0 } else { costs.fine }
   is_visible = costs.visible.min <= direction.elevation <= costs.visible.max
-  fine + if is_visible and not costs.allowed.min <= azimuth <= costs.allowed.max { 1 } else { 0 }
+  is_covered = costs.allowed.min - costs.leeway <= azimuth <= costs.allowed.max + costs.leeway
+  fine + if is_visible and not is_covered { 1 } else { 0 }
 }
 
 // An unwind takes the time to cover its jump at top speed, and the time to start and stop. It loses
@@ -146,10 +151,13 @@ spec fn seconds_out_of_reach(pass: [Direction], at: Int, costs: Costs) -> Int {
   1 + seconds_out_of_reach(pass, at + 1, costs)
 }
 
-// Whether the motors may go to a direction's elevation, and to its azimuth on some turn.
+// Whether the motors may go to a direction's elevation, and to within the leeway of its azimuth on
+// some turn.
 spec fn is_in_reach(direction: Direction, costs: Costs) -> Bool {
   costs.visible.min <= direction.elevation <= costs.visible.max
-    and any azimuth in costs.allowed.min..=costs.allowed.max { points_at(azimuth, direction) }
+    and any azimuth in costs.allowed.min - costs.leeway..=costs.allowed.max + costs.leeway {
+      points_at(azimuth, direction)
+    }
 }
 
 spec fn points_at(azimuth: Int, direction: Direction) -> Bool {
@@ -157,16 +165,16 @@ spec fn points_at(azimuth: Int, direction: Direction) -> Bool {
 }
 
 // Plans a pass for an upright dish whose azimuth is now `from`.
-pub fn plan(pass: [Direction], azimuth: Axis, elevation: Axis, from: Angle) -> Plan {
-  require azimuth.has_room(), elevation.has_room()
-  claim fits_if_any_can(result, pass, azimuth.travel)
-  claim loses_least(result, pass, azimuth, elevation)
+pub fn plan(pass: [Direction], mount: Mount, from: Angle) -> Plan {
+  require mount.azimuth.has_room(), mount.elevation.has_room()
+  claim fits_if_any_can(result, pass, mount.azimuth.travel)
+  claim loses_least(result, pass, mount)
   claim not result.tips()
   claim every at, direction in pass { result.elevations[at] == direction.elevation }
 
-  fitting = fitting_route(pass, azimuth, elevation, from)
+  fitting = fitting_route(pass, mount.azimuth, mount.elevation, from)
   fits = fitting is not none
-  route = fitting else cheapest_route(pass, Costs.new(azimuth, elevation), from)
+  route = fitting else cheapest_route(pass, Costs.without_fit(mount), from)
   starting_turn = if pass.is_empty() { 0 } else { (route[0] - pass[0].azimuth) / full_turn }
   elevations: List<Tilt> = pass.map(direction => direction.elevation)
   Plan { starting_turn, fits, azimuths: route, elevations }
@@ -242,9 +250,9 @@ fn is_fit(route: [Heading], limits: Span) -> Bool {
 
 // A route costs the seconds that it can be expected to lose. Those are the seconds that it spends
 // unwinding once the satellite is in reach, and those in which the satellite's elevation is
-// `visible` but the route isn't `allowed`. It also pays the `fine` for each unwind, and for each
-// second past a travel limit.
-type Costs { axis: Axis, allowed: Span, visible: Span, fine: Size = 0 }
+// `visible` but the route is more than the `leeway` past what's `allowed`. It also pays the `fine`
+// for each unwind, and for each second past a travel limit.
+type Costs { axis: Axis, allowed: Span, visible: Span, leeway: Size = 0, fine: Size = 0 }
 
 fn Costs.new(azimuth: Axis, elevation: Axis) -> Costs {
   require azimuth.has_room(), elevation.has_room()
@@ -252,11 +260,22 @@ fn Costs.new(azimuth: Axis, elevation: Axis) -> Costs {
   Costs { axis: azimuth, allowed: azimuth.reach(), visible: elevation.reach() }
 }
 
+// If no route fits, the beam of a dish that waits at a limit counts toward its reach.
+fn Costs.without_fit(mount: Mount) -> Costs {
+  require mount.azimuth.has_room(), mount.elevation.has_room()
+
+  Costs { ..Costs.new(mount.azimuth, mount.elevation), leeway: mount.half_beamwidth }
+}
+
+fn Costs.covers(self, azimuth: Int) -> Bool {
+  @allowed.min - @leeway <= azimuth <= @allowed.max + @leeway
+}
+
 fn Costs.of_second(self, direction: Direction, azimuth: Int) -> Int {
   claim result == waiting_loss(direction, azimuth, self)
 
   fine = if @axis.travel.has(azimuth) { 0 } else { @fine }
-  fine + if @visible.has(direction.elevation) and not @allowed.has(azimuth) { 1 } else { 0 }
+  fine + if @visible.has(direction.elevation) and not @covers(azimuth) { 1 } else { 0 }
 }
 
 fn Costs.of_move(self, from: Heading, to: Heading, spare: Size) -> Int {
@@ -269,9 +288,10 @@ fn Costs.of_move(self, from: Heading, to: Heading, spare: Size) -> Int {
 fn Costs.can_reach(self, direction: Direction) -> Bool {
   claim result == is_in_reach(direction, self)
 
-  lowest = @allowed.min + (direction.azimuth - @allowed.min).floor_mod(full_turn)
+  edge = @allowed.min - @leeway
+  lowest = edge + (direction.azimuth - edge).floor_mod(full_turn)
   prove points_at(lowest, direction)
-  @visible.has(direction.elevation) and @allowed.has(lowest)
+  @visible.has(direction.elevation) and @covers(lowest)
 }
 
 // The turns that can put a bearing on any Angle are numbered from 0, as lanes.

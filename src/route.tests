@@ -1,6 +1,6 @@
 import random
 import ./helpers { unwinds }
-import ./mount { Frame }
+import ./mount { Frame, Position, Storm }
 
 // These tests use whole degrees. The motor stops 1 degree short of each limit, and takes 62 seconds
 // to unwind by one turn.
@@ -26,8 +26,14 @@ fn sweep(first: Int, last: Int, elevation: Int = 30) -> List<Direction> {
   )
 }
 
+fn mount_with(azimuth: Axis, half_beamwidth: Int = 150) -> Mount {
+  position = Position { azimuth: azimuth.travel.min, elevation: 90_000 }
+  storm = Storm { position, retreat_wind: 22_000, calm_wind: 18_000, calm_seconds: 10 }
+  Mount { azimuth, elevation: axis(5, 90), half_beamwidth, storm }
+}
+
 fn plan_for(pass: [Direction], min: Int, max: Int, from: Int = 0) -> Plan {
-  plan(pass, axis(min, max), axis(5, 90), from * 1000)
+  plan(pass, mount_with(axis(min, max)), from * 1000)
 }
 
 test "the dish goes the long way round to start on the only turn that fits" {
@@ -150,27 +156,37 @@ data Score { misfit: Int, lost: Int, unwinds: Int, distance: Int }
 Score is Ordered
 
 // Scores a route by the rules in NOTES.md, for a mount that sees from 6 to 89 degrees up.
-fn score(route: [Int], pass: [Direction], mount: Axis, from: Int) -> Score {
-  var misfit = 0, lost = 0, count = 0
+fn score(route: [Int], pass: [Direction], mount: Axis, half_beamwidth: Int, from: Int) -> Score {
+  fits = route.all(it => mount.travel.has(it))
+    and List.filled_by(route.size, at => jump(route, at)).all(it => it <= 180_000)
+  needed = 1_000 - if fits { 0 } else { half_beamwidth }
+  var lost = 0, count = 0
   for at, azimuth in route {
     clearance = min(azimuth - mount.travel.min, mount.travel.max - azimuth)
-    if clearance < 0 or jump(route, at) > 180_000 { misfit = 1 }
-    if clearance < 1_000 and 6_000 <= pass[at].elevation <= 89_000 { lost += 1 }
+    if clearance < needed and 6_000 <= pass[at].elevation <= 89_000 { lost += 1 }
     if jump(route, at) > 180_000 {
       turning = (jump(route, at) - 1) / mount.max_speed + 1
       time = turning + (mount.max_speed - 1) / mount.max_acceleration + 1
-      spare = pass[at..].find_where(direction => can_point(mount, direction)) else pass.size - at
+      spare =
+        pass[at..].find_where(direction => can_point(mount, needed, direction)) else pass.size - at
       lost += max(time - spare, 0)
       count += 1
     }
   }
 
-  Score { misfit, lost, unwinds: count, distance: (route[0] - from).abs() }
+  Score {
+    misfit: if fits { 0 } else { 1 },
+    lost,
+    unwinds: count,
+    distance: (route[0] - from).abs(),
+  }
 }
 
-fn can_point(mount: Axis, direction: Direction) -> Bool {
+fn can_point(mount: Axis, clearance: Int, direction: Direction) -> Bool {
   6_000 <= direction.elevation <= 89_000 and [-2, -1, 0, 1].any(turn => {
-    mount.travel.min + 1_000 <= direction.azimuth + turn * 360_000 <= mount.travel.max - 1_000
+    mount.travel.min + clearance
+      <= direction.azimuth + turn * 360_000
+      <= mount.travel.max - clearance
   })
 }
 
@@ -202,14 +218,17 @@ test "a search of every route finds none that's better than the plan" (seed: Int
   }
 
   from = rng.between(mount.travel.min, mount.travel.max)
-  route = plan(pass, mount, axis(5, 90), from).azimuths
-  chosen = score(route, pass, mount, from)
+
+  // Some beams just reach a satellite that's on a limit or 30 degrees past it, and some just don't.
+  beam = [0, 999, 1_000, 30_999, 31_000][rng.below(5)]
+  route = plan(pass, mount_with(mount, beam), from).azimuths
+  chosen = score(route, pass, mount, beam, from)
   others = all_routes(pass)
-  best = others.map(other => score(other, pass, mount, from)).min() else panic("no routes")
+  best = others.map(other => score(other, pass, mount, beam, from)).min() else panic("no routes")
   expect chosen <= best
 
   // A route that ties never parts from the plan by unwinding when the plan doesn't.
-  for other in others.filter(other => score(other, pass, mount, from) == chosen) {
+  for other in others.filter(other => score(other, pass, mount, beam, from) == chosen) {
     for at in 1..pass.size {
       if other[..at] == route[..at] and jump(other, at) > 180_000 {
         expect jump(route, at) > 180_000

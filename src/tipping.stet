@@ -105,10 +105,9 @@ pub spec fn loses_least(chosen: Plan, pass: [Direction], mount: Mount) -> Bool {
 
   require mount.azimuth.has_room(), mount.elevation.has_room(), chosen.azimuths.size == pass.size
 
-  (chosen.tips() or route.loses_least(chosen, pass, mount.azimuth, mount.elevation))
-    and every other: Plan {
-      if is_allowed(other, pass, mount) { merit(chosen, pass, mount) <= merit(other, pass, mount) }
-    }
+  (chosen.tips() or route.loses_least(chosen, pass, mount)) and every other: Plan {
+    if is_allowed(other, pass, mount) { merit(chosen, pass, mount) <= merit(other, pass, mount) }
+  }
 }
 
 spec fn merit(plan: Plan, pass: [Direction], mount: Mount) -> (Int, Bool, Bool) {
@@ -143,11 +142,9 @@ pub fn plan(pass: [Direction], mount: Mount, from: Angle) -> Plan {
   claim loses_least(result, pass, mount)
   claim tips_only_to_gain(result, pass, mount)
   claim if not mount.may_tip { not result.tips() }
-  claim if not result.tips() {
-    result == route.plan(pass, mount.azimuth, mount.elevation, from)
-  }
+  claim if not result.tips() { result == route.plan(pass, mount, from) }
 
-  var best = route.plan(pass, mount.azimuth, mount.elevation, from)
+  var best = route.plan(pass, mount, from)
   if not mount.may_tip or pass.is_empty() { return best }
   spec upright = best
   courses = tipping_courses(pass, mount)
