@@ -1479,3 +1479,51 @@ test "a dish gives up no signal from a satellite that it could track by waiting 
   report = centered_report(mount.with_elevation(0, 90), pass)
   expect not report.plan.fits and unwinds(report.plan) == [] and report.losses == []
 }
+
+// A pass that starts on the horizon, and rises by a tenth of a degree a second.
+fn rising(azimuth: Int, rate: Int, seconds: Int) -> List<Direction> {
+  level = sweep(azimuth, rate, seconds)
+  List.filled_by(seconds, at => Direction { ..level[at], elevation: 100 * at })
+}
+
+fn held_at_a_limit(start: Int, end: Int) -> List<Loss> {
+  [Loss { start, end, reason: :travel_limit }]
+}
+
+const northern = tipper.with_azimuth(-90, 90)
+
+test "the dish tips for a pass that it can't reach upright, though the lowest degree is lost" {
+  report = centered_report(northern.with_elevation(0, 179), rising(120, 200, 600))
+  expect report.plan == Plan {
+    starting_turn: -1,
+    fits: false,
+    azimuths: List.filled_by(600, at => -60_000 + 200 * at),
+    elevations: List.filled_by(600, at => 180_000 - 100 * at),
+    starts_tipped: true,
+  }
+
+  expect report.losses == held_at_a_limit(0, 9)
+}
+
+test "a pass that fits in neither pose is followed in the one that loses less, or upright on a tie" {
+  (may_tip, azimuth, seconds, start, lost) = each(
+    (true, 70, 600, -110_000, held_at_a_limit(0, 80)),
+    (false, 70, 600, 70_000, held_at_a_limit(80, 600)),
+    (true, 0, 600, 0, held_at_a_limit(360, 600)),
+    (true, 50, 321, 50_000, held_at_a_limit(160, 321)),
+  )
+
+  report = centered_report(Mount { ..northern, may_tip }, sweep(azimuth, 250, seconds))
+  expect not report.plan.fits and report.plan.azimuths[0] == start
+  expect report.plan.starts_tipped == (start < 0) and report.losses == lost
+}
+
+test "the dish tips to save an unwind, unless its elevation would then lose more" {
+  tipped = centered_report(tipper.with_elevation(0, 179), rising(320, 400, 200))
+  expect not tipped.plan.fits and tipped.plan.starts_tipped and tipped.plan.azimuths[0] == 140_000
+  expect tipped.losses == held_at_a_limit(0, 9)
+
+  upright = centered_report(tipper.with_elevation(0, 170), rising(320, 400, 200))
+  expect not upright.plan.fits and not upright.plan.tips()
+  expect upright.losses == [Loss { start: 100, end: 158, reason: :unwinding }]
+}
