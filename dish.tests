@@ -1527,3 +1527,23 @@ test "the dish tips to save an unwind, unless its elevation would then lose more
   expect not upright.plan.fits and not upright.plan.tips()
   expect upright.losses == [Loss { start: 100, end: 158, reason: :unwinding }]
 }
+
+test "a dish that may tip tracks a slow pass as well as it would if it were held in either pose" (
+  seed: Int,
+) {
+  var rng = random.new(seed)
+  (low, high) = (-rng.between(30, 80), rng.between(30, 80))
+  (lowest, highest) = (rng.below(10), rng.between(165, 180))
+  mount = tipper.with_azimuth(low, high).with_elevation(lowest, highest)
+
+  // It goes further than the travel, so it can't fit, but not far enough to come round again.
+  pass = rising(rng.below(360), each(900, -900), 190)
+  tracked = centered_report(mount, pass).tracked_seconds
+
+  // This one stands upright just where the other would stand tipped.
+  mirrored = mount.with_azimuth(low + 180, high + 180).with_elevation(180 - highest, 180 - lowest)
+  held = each(mount, mirrored).kept_upright()
+
+  // The estimate goes by each second's start, so it can miss the one in which a limit is passed.
+  expect tracked >= centered_report(held, pass).tracked_seconds - 2
+}

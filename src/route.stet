@@ -4,7 +4,7 @@
 
 part route_proofs
 
-import ./crossing { Crossing }
+import ./crossing { Crossing, aim_at }
 import ./mount { Angle, Axis, Mount, Span }
 import ./sky { Direction, Heading, full_turn, half_turn }
 
@@ -89,6 +89,28 @@ pub spec fn loss_along(route: [Heading], pass: [Direction], azimuth: Axis, eleva
   })
 }
 
+// The seconds that a route in one pose can be expected to lose if no route fits. That includes each
+// one in which its elevation's aim is out of reach.
+pub spec fn loss_without_fit(plan: Plan, pass: [Direction], mount: Mount) -> Int {
+  require mount.azimuth.has_room(), mount.elevation.has_room(), plan.azimuths.size == pass.size
+
+  costs = Costs {
+    axis: mount.azimuth,
+    allowed: mount.azimuth.reach(),
+    visible: mount.elevation.reach(),
+    leeway: mount.half_beamwidth,
+    is_tipped: plan.starts_tipped,
+  }
+
+  expected_loss(plan.azimuths, if plan.starts_tipped { from_behind(pass) } else { pass }, costs)
+    + pass.count(direction => not is_visible(direction, costs))
+}
+
+// A pass at the bearings that a tipped dish faces, and the satellite's own elevations.
+spec fn from_behind(pass: [Direction]) -> [Direction] {
+  pass.map(direction => Direction { ..direction, azimuth: (direction.azimuth + 180_000) % 360_000 })
+}
+
 spec fn is_cheapest(route: [Heading], pass: [Direction], costs: Costs) -> Bool {
   opaque
 
@@ -100,11 +122,11 @@ spec fn is_cheapest(route: [Heading], pass: [Direction], costs: Costs) -> Bool {
   }
 }
 
-spec fn is_in_lanes(route: [Heading]) -> Bool {
+pub spec fn is_in_lanes(route: [Heading]) -> Bool {
   every azimuth in route { azimuth.abs() < 3 * 360_000 }
 }
 
-spec fn unwind_count(route: [Heading]) -> Int {
+pub spec fn unwind_count(route: [Heading]) -> Int {
   if route.size <= 1 { return 0 }
   at = route.size - 1
   unwind_count(route[..at]) + if -180_000 <= route[at] - route[at - 1] <= 180_000 { 0 } else { 1 }
@@ -125,9 +147,8 @@ spec fn expected_loss(route: [Heading], pass: [Direction], costs: Costs) -> Int 
 // A second is lost if the dish could see the satellite, but can't turn far enough.
 spec fn waiting_loss(direction: Direction, azimuth: Int, costs: Costs) -> Int {
   fine = if costs.axis.travel.min <= azimuth <= costs.axis.travel.max { 0 } else { costs.fine }
-  is_visible = costs.visible.min <= direction.elevation <= costs.visible.max
   is_covered = costs.allowed.min - costs.leeway <= azimuth <= costs.allowed.max + costs.leeway
-  fine + if is_visible and not is_covered { 1 } else { 0 }
+  fine + if is_visible(direction, costs) and not is_covered { 1 } else { 0 }
 }
 
 // An unwind takes the time to cover its jump at top speed, and the time to start and stop. It loses
@@ -154,10 +175,15 @@ spec fn seconds_out_of_reach(pass: [Direction], at: Int, costs: Costs) -> Int {
 // Whether the motors may go to a direction's elevation, and to within the leeway of its azimuth on
 // some turn.
 spec fn is_in_reach(direction: Direction, costs: Costs) -> Bool {
-  costs.visible.min <= direction.elevation <= costs.visible.max
+  is_visible(direction, costs)
     and any azimuth in costs.allowed.min - costs.leeway..=costs.allowed.max + costs.leeway {
       points_at(azimuth, direction)
     }
+}
+
+spec fn is_visible(direction: Direction, costs: Costs) -> Bool {
+  aim = if costs.is_tipped { 180_000 - direction.elevation } else { direction.elevation }
+  costs.visible.min <= aim <= costs.visible.max
 }
 
 spec fn points_at(azimuth: Int, direction: Direction) -> Bool {
@@ -249,10 +275,17 @@ fn is_fit(route: [Heading], limits: Span) -> Bool {
 }
 
 // A route costs the seconds that it can be expected to lose. Those are the seconds that it spends
-// unwinding once the satellite is in reach, and those in which the satellite's elevation is
-// `visible` but the route is more than the `leeway` past what's `allowed`. It also pays the `fine`
-// for each unwind, and for each second past a travel limit.
-type Costs { axis: Axis, allowed: Span, visible: Span, leeway: Size = 0, fine: Size = 0 }
+// unwinding once the satellite is in reach, and those in which the elevation's aim is `visible` but
+// the route is more than the `leeway` past what's `allowed`. It also pays the `fine` for each
+// unwind, and for each second past a travel limit.
+type Costs {
+  axis: Axis,
+  allowed: Span,
+  visible: Span,
+  is_tipped: Bool = false,
+  leeway: Size = 0,
+  fine: Size = 0,
+}
 
 fn Costs.new(azimuth: Axis, elevation: Axis) -> Costs {
   require azimuth.has_room(), elevation.has_room()
@@ -267,6 +300,10 @@ fn Costs.without_fit(mount: Mount) -> Costs {
   Costs { ..Costs.new(mount.azimuth, mount.elevation), leeway: mount.half_beamwidth }
 }
 
+fn Costs.sees(self, direction: Direction) -> Bool {
+  @visible.has(aim_at(direction, @is_tipped).elevation)
+}
+
 fn Costs.covers(self, azimuth: Int) -> Bool {
   @allowed.min - @leeway <= azimuth <= @allowed.max + @leeway
 }
@@ -275,7 +312,7 @@ fn Costs.of_second(self, direction: Direction, azimuth: Int) -> Int {
   claim result == waiting_loss(direction, azimuth, self)
 
   fine = if @axis.travel.has(azimuth) { 0 } else { @fine }
-  fine + if @visible.has(direction.elevation) and not @covers(azimuth) { 1 } else { 0 }
+  fine + if @sees(direction) and not @covers(azimuth) { 1 } else { 0 }
 }
 
 fn Costs.of_move(self, from: Heading, to: Heading, spare: Size) -> Int {
@@ -291,7 +328,7 @@ fn Costs.can_reach(self, direction: Direction) -> Bool {
   edge = @allowed.min - @leeway
   lowest = edge + (direction.azimuth - edge).floor_mod(full_turn)
   prove points_at(lowest, direction)
-  @visible.has(direction.elevation) and @covers(lowest)
+  @sees(direction) and @covers(lowest)
 }
 
 // The turns that can put a bearing on any Angle are numbered from 0, as lanes.

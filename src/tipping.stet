@@ -134,12 +134,42 @@ pub spec fn tips_only_to_gain(chosen: Plan, pass: [Direction], mount: Mount) -> 
   }
 }
 
+// Whether a plan points at the satellite from one pose throughout, and it's one that the mount may
+// take. It may wait at limits, and unwind.
+spec fn keeps_its_pose(plan: Plan, pass: [Direction], mount: Mount) -> Bool {
+  (mount.may_tip or not plan.starts_tipped)
+    and plan.crossing is none
+    and plan.azimuths.size == pass.size
+    and every at in 0..pass.size { aims_rightly(plan, pass, at) }
+}
+
+// Whether a plan that doesn't fit expects to lose no more seconds than any route that keeps one
+// pose, within three turns of north. Ties go to an upright one, and then to the fewest unwinds.
+pub spec fn saves_what_it_can(chosen: Plan, pass: [Direction], mount: Mount) -> Bool {
+  opaque
+
+  require mount.azimuth.has_room(), mount.elevation.has_room(), chosen.azimuths.size == pass.size
+
+  chosen.fits or every other: Plan {
+    if keeps_its_pose(other, pass, mount) and route.is_in_lanes(other.azimuths) {
+      merit_without_fit(chosen, pass, mount) <= merit_without_fit(other, pass, mount)
+    }
+  }
+}
+
+spec fn merit_without_fit(plan: Plan, pass: [Direction], mount: Mount) -> (Int, Bool, Int) {
+  require mount.azimuth.has_room(), mount.elevation.has_room(), plan.azimuths.size == pass.size
+
+  (route.loss_without_fit(plan, pass, mount), plan.starts_tipped, route.unwind_count(plan.azimuths))
+}
+
 // Plans a pass for a dish whose azimuth is now `from`.
 pub fn plan(pass: [Direction], mount: Mount, from: Angle) -> Plan {
   require mount.azimuth.has_room(), mount.elevation.has_room()
   claim result.azimuths.size == pass.size
   claim fits_if_any_can(result, pass, mount)
   claim loses_least(result, pass, mount)
+  claim saves_what_it_can(result, pass, mount)
   claim tips_only_to_gain(result, pass, mount)
   claim if not mount.may_tip { not result.tips() }
   claim if not result.tips() { result == route.plan(pass, mount, from) }
