@@ -54,12 +54,14 @@ None.
 - The fast second is the first in which the satellite's azimuth moves further than the top speed allows, the short way. A crossing can begin only there.
 - A crossing lasts the fewest whole seconds in which both motors can get from their aim to where the satellite will then be, in the other pose. Each needs the time to turn at top speed and the time to start and stop, each rounded up, even if it has no way to go. If the pass has no direction that late, there's no crossing.
 - In a crossing the azimuth goes the short way, or either way if that's exactly 180 degrees. Both aims move evenly, rounded toward where they began.
-- A route that tips is allowed only if it fits: it never unwinds, its azimuths are inside the limits, and the elevation motor can reach its aim in every second in which it could upright.
-- It's charged for seconds near an azimuth limit as an upright route is, going by the satellite's own elevation, and in a crossing too. A crossing is also charged twice its length.
-- If there's a fast second, a route that doesn't cross is charged its swing. That's the length that a crossing would have if it kept its pose. If there's no such length, it's the rest of the pass, counting the fast second.
-- The upright plan, which is chosen by the rules above, stands unless a route that tips fits where it doesn't, or expects to lose fewer seconds.
+- A route that tips fits if it never unwinds, its azimuths are inside the limits, and the elevation motor can reach its aim in every second in which it could upright.
+- One that fits is charged for seconds near an azimuth limit as an upright route is, going by the satellite's own elevation, and in a crossing too. A crossing is also charged twice its length.
+- If there's a fast second, a route that fits and doesn't cross is charged its swing. That's the length that a crossing would have if it kept its pose. If there's no such length, it's the rest of the pass, counting the fast second.
+- If any route fits, the plan is one that does. The upright plan, which is chosen by the rules above, stands unless a route that tips fits where it doesn't, or expects to lose fewer seconds.
 - The choice to tip doesn't count the time that it takes to get there. So the dish tips to gain a fit, however little the upright plan would lose and however short the lead-in is.
-- Of routes that tip, the plan takes the one that expects to lose least. Ties go to one that doesn't cross, then to an upright start, then to the start that's nearest in azimuth, and then to the lower turn.
+- Of routes that tip and fit, the plan takes the one that expects to lose least. Ties go to one that doesn't cross, then to an upright start, then to the start that's nearest in azimuth, and then to the lower turn.
+- If no route fits, the dish also weighs staying tipped for the whole pass, with no crossing. That route waits at limits and unwinds by the rules for an upright one that doesn't fit, going by its own aims for what's in reach. That's so even if only its elevation keeps it from fitting.
+- To compare those two, each is also charged every second in which its elevation's aim is out of reach. The dish tips if that expects to lose fewer seconds, and stays upright on a tie. Either way, the plan says that it doesn't fit.
 - The lead-in heads for the plan's first aim, in its pose.
 - If the plan tips, motors that point at the satellite from the wrong pose haven't reached it.
 - A storm that ends during a crossing is followed by `crossing`, and one that outlasts it by `slewing`.

@@ -42,7 +42,7 @@ If no route fits, the dish waits at a limit or unwinds, whichever it expects to 
 
 Set the mount's `park_delay` to have an idle dish park in its storm position. From straight up, it can reach a pass at short notice sooner than from the far horizon. The dish rests for that many seconds, counted over all the calls since its last pass or since it was made, and sets off in the next. Zero means that it never parks. A call that has a pass takes the dish from wherever it has got to, and doesn't park it, however long its lead-in is. Parking isn't a retreat, so there's no calm to wait for.
 
-Set the mount's `may_tip` to let the dish tip. Its elevation's motor then has to be able to go to both sides of 90 degrees. A tipped dish's azimuth is 180 degrees further round than the satellite's, and its elevation is 180 less the satellite's. The plan has each second's aim in `azimuths` and `elevations`, and says whether it `starts_tipped` and when any `crossing` comes. The dish tips only to make a pass fit, or where it expects to lose fewer seconds. It may have further to go to its first aim, so allow for that in the lead-in.
+Set the mount's `may_tip` to let the dish tip. Its elevation's motor then has to be able to go to both sides of 90 degrees. A tipped dish's azimuth is 180 degrees further round than the satellite's, and its elevation is 180 less the satellite's. The plan has each second's aim in `azimuths` and `elevations`, and says whether it `starts_tipped` and when any `crossing` comes. The dish tips only to make a pass fit, or where it expects to lose fewer seconds. If no route fits, it stays in whichever pose expects to lose fewer, and `fits` is false. It may have further to go to its first aim, so allow for that in the lead-in.
 
 A day-long pass takes about 1.5 seconds to simulate, or twice that if the dish is behind for most of it.
 
@@ -70,13 +70,14 @@ Each second is tracked, or lost for one of these reasons:
 - **Every mount is accepted** if it has room for its slack and bend, its start and storm position are inside its limits, its calm wind is below its retreat wind, and, if it may tip, its elevation's motor can go to both sides of 90 degrees. No other is.
 
 ### The plan
-A route *fits* if its azimuth stays inside the limits without unwinding. It can still lose seconds, or even the whole pass, next to a limit or beyond the elevation's reach. What a route *expects to lose* is the estimate in NOTES.md, and the simulation may lose more.
+A route *fits* if its azimuth stays inside the limits without unwinding, and, if it tips, its elevation can reach the satellite in every second in which it could upright. It can still lose seconds, or even the whole pass, next to a limit or beyond the elevation's reach. What a route *expects to lose* is the estimate in NOTES.md, and the simulation may lose more.
 
-- **If any start lets the whole pass fit, the plan fits,** and its `fits` is true just then. For a mount that may tip, that includes the routes that the next two rules allow.
-- **A plan that tips always fits,** and its elevation can reach the satellite in every second in which it could upright. Outside a crossing, it points at the satellite. If no route that tips can do all that, the dish stays upright, however much it loses.
+- **If any start lets the whole pass fit, the plan fits,** and its `fits` is true just then. For a mount that may tip, that includes tipped starts, and the crossings that are allowed below.
+- **Outside a crossing, the plan points at the satellite.** One that doesn't fit keeps one pose throughout.
 - **A plan crosses at most once,** starting in the first second in which the satellite's azimuth moves faster than the motor can. So a slower pass never crosses, even if that would make it fit. A crossing moves both aims evenly, and lasts the fewest seconds that the motors need by the rule in NOTES.md.
 - **The dish tips only if its mount may, and only to gain a fit or to expect fewer lost seconds.** Otherwise its plan is that of a dish that may not tip. That their reports match is only tested.
-- **The plan expects to lose no more seconds than any other route that fits.** Of routes that tip and tie, it takes one that doesn't cross, and then an upright start. If none fits, it's no worse than any upright route that stays within three turns of north, and none that expects to lose the same has fewer unwinds.
+- **The plan expects to lose no more seconds than any other route that fits.** Of routes that tip and tie, it takes one that doesn't cross, and then an upright start.
+- **If none fits, the plan expects to lose no more seconds than any route that keeps one pose,** upright or, if the mount may tip, tipped. That's of routes that stay within three turns of north. Of those that tie, it takes an upright one, and then one with the fewest unwinds.
 
 ### The report
 - **Each second is counted once,** as tracked or in one lost interval that has its reason. That the reason is the right one is only tested, except for `storm`.
@@ -97,8 +98,8 @@ These rules say where the motors are aimed. That they get there is proved only f
 The proofs about each step go by [src/replay.stet](src/replay.stet), which says what drives the motors in each second. It uses the library's own gears, frame and wind, so they don't show that those are right.
 
 ## What's only tested
-- **On drawn mounts, passes and weather:** that the pointing error agrees with the reported position, by other formulas; that the motors keep up with a gentle pass; that a dish with time to unwind while a slow satellite is out of reach gives up no signal; that a dish at rest stows in the second that the ideal slew ends in, give or take 0.05 s; when a retreat ends; where a dish with no pass comes to rest; that a dish that parks gives the same report of a pass as one that was sent there by hand; that a frame of any stiffness settles as a damped spring does; and when a loss is put down to a limit, to slewing or to being outrun; and that wind bends a tipped dish as it does an upright one.
-- **Against a search of every route for a short pass:** that a tie between plans goes to the nearest start, and then to unwinding now; and that a tie between plans that tip goes to the nearest start, and then to the lower turn.
+- **On drawn mounts, passes and weather:** that the pointing error agrees with the reported position, by other formulas; that the motors keep up with a gentle pass; that a dish with time to unwind while a slow satellite is out of reach gives up no signal, and nor does one that could keep it by waiting at a limit; that a dish that may tip tracks a slow pass that doesn't fit as well as it would in either pose, give or take 2 s; that a dish at rest stows in the second that the ideal slew ends in, give or take 0.05 s; when a retreat ends; where a dish with no pass comes to rest; that a dish that parks gives the same report of a pass as one that was sent there by hand; that a frame of any stiffness settles as a damped spring does; and when a loss is put down to a limit, to slewing or to being outrun, after an unwind too; and that wind bends a tipped dish as it does an upright one.
+- **Against a search of every route for a short pass:** that a tie between plans goes to the nearest start, and then to unwinding now; that a tie between plans that tip goes to the nearest start; and, if they fit, that it then goes to the lower turn.
 - **By examples:** the sizes of the slack, bend and twist; when a loss is put down to unwinding, a crossing, the slack or the bend; how the aim carries on in the last second of a pass; that the plan's estimate of a single unwind matches what the dish loses; that the quicker of two free unwinds is taken; and the calls from C.
 
 The ranges of your numbers are checked on every call.

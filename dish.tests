@@ -1106,10 +1106,12 @@ test "a dish that doesn't tip for a pass reports just what one that may not tip 
     (lead_in, winds) = (draw_weather(edit rng, rng.below(20)), draw_weather(edit rng, pass.size))
     (report, expected) = (dish.follow(lead_in, pass, winds), upright.follow(lead_in, pass, winds))
     expect not expected.plan.tips()
-    if report.plan.tips() {
-      expect report.plan.fits and unwinds(report.plan) == []
-    } else {
+    if not report.plan.tips() {
       expect report == expected and dish.pedestal == upright.pedestal
+    } else if report.plan.fits {
+      expect unwinds(report.plan) == []
+    } else {
+      expect not expected.plan.fits and report.plan.crossing is none
     }
   }
 }
@@ -1546,4 +1548,13 @@ test "a dish that may tip tracks a slow pass as well as it would if it were held
 
   // The estimate goes by each second's start, so it can miss the one in which a limit is passed.
   expect tracked >= centered_report(held, pass).tracked_seconds - 2
+}
+
+test "a tipped dish unwinds just as an upright one does" {
+  // The satellite crosses north twice, and south only once.
+  pass = sweep(270, 1_000, 540)
+  report = centered_report(tipper, pass)
+  expect report.plan.starts_tipped and not report.plan.fits and unwinds(report.plan) == [270]
+  expect report.losses.map(loss => loss.reason) == [:unwinding]
+  expect report.losses == centered_report(horizon_to_horizon.with_azimuth(180, 540), pass).losses
 }

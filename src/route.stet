@@ -16,7 +16,8 @@ pub data Plan {
   // The whole turns that are added to the pass's first azimuth, after the 180 degrees of a tipped
   // start. It's 0 for an empty pass.
   starting_turn: Int,
-  // Whether the whole pass stays inside the azimuth's travel limits without unwinding.
+  // Whether the whole pass stays inside the azimuth's travel limits without unwinding. If it tips,
+  // its elevation also has to reach the satellite whenever it could upright.
   fits: Bool,
   // The azimuth to aim at in each second, which isn't wrapped. If one is past a limit, the dish
   // waits at that limit. A jump of more than half a turn is an unwind.
@@ -107,7 +108,7 @@ pub spec fn loss_without_fit(plan: Plan, pass: [Direction], mount: Mount) -> Int
 }
 
 // A pass at the bearings that a tipped dish faces, and the satellite's own elevations.
-spec fn from_behind(pass: [Direction]) -> [Direction] {
+pub spec fn from_behind(pass: [Direction]) -> [Direction] {
   pass.map(direction => Direction { ..direction, azimuth: (direction.azimuth + 180_000) % 360_000 })
 }
 
@@ -200,10 +201,58 @@ pub fn plan(pass: [Direction], mount: Mount, from: Angle) -> Plan {
 
   fitting = fitting_route(pass, mount.azimuth, mount.elevation, from)
   fits = fitting is not none
-  route = fitting else cheapest_route(pass, Costs.without_fit(mount), from)
+  route = fitting else cheapest_route(pass, Costs.without_fit(mount, is_tipped: false), from)
   starting_turn = if pass.is_empty() { 0 } else { (route[0] - pass[0].azimuth) / full_turn }
   elevations: List<Tilt> = pass.map(direction => direction.elevation)
   Plan { starting_turn, fits, azimuths: route, elevations }
+}
+
+// Plans a pass that no route fits, for a dish that stays tipped throughout.
+pub fn tipped_plan(pass: [Direction], mount: Mount, from: Angle) -> Plan {
+  require mount.azimuth.has_room(), mount.elevation.has_room(), pass.size > 0
+  claim result.starts_tipped and result.crossing is none and not result.fits
+  claim points_along(result.azimuths, from_behind(pass))
+  claim every at, direction in pass { result.elevations[at] == 180_000 - direction.elevation }
+  claim result.azimuths[0] == pass[0].azimuth + 180_000 + result.starting_turn * 360_000
+  claim every other: Plan {
+    if other.starts_tipped
+        and points_along(other.azimuths, from_behind(pass))
+        and is_in_lanes(other.azimuths) {
+      (loss_without_fit(result, pass, mount), unwind_count(result.azimuths))
+        <= (loss_without_fit(other, pass, mount), unwind_count(other.azimuths))
+    }
+  }
+
+  costs = Costs.without_fit(mount, is_tipped: true)
+  azimuths = cheapest_route(facing(pass, is_tipped: true), costs, from)
+  Plan {
+    starting_turn: (azimuths[0] - aim_at(pass[0], is_tipped: true).azimuth) / full_turn,
+    fits: false,
+    azimuths,
+    elevations: pass.map(direction => aim_at(direction, is_tipped: true).elevation),
+    starts_tipped: true,
+  }
+}
+
+// The seconds that a plan expects to lose, if it doesn't fit.
+pub fn charge_without_fit(plan: Plan, pass: [Direction], mount: Mount) -> i128 {
+  require mount.azimuth.has_room(), mount.elevation.has_room(), plan.azimuths.size == pass.size
+  claim result == loss_without_fit(plan, pass, mount)
+
+  costs = Costs.without_fit(mount, plan.starts_tipped)
+  costs.of_route(plan.azimuths, facing(pass, plan.starts_tipped))
+    + pass.count(direction => not costs.sees(direction))
+}
+
+// A pass at the bearings that the dish faces in one pose, and the satellite's own elevations.
+fn facing(pass: [Direction], is_tipped: Bool) -> List<Direction> {
+  claim result == if is_tipped { from_behind(pass) } else { pass }
+
+  if not is_tipped { return pass }
+  pass.map(direction => Direction {
+    ..direction,
+    azimuth: (direction.azimuth + half_turn) % full_turn,
+  })
 }
 
 // Of the routes that fit, the one that expects to lose least, and then starts nearest to `from`.
@@ -294,10 +343,10 @@ fn Costs.new(azimuth: Axis, elevation: Axis) -> Costs {
 }
 
 // If no route fits, the beam of a dish that waits at a limit counts toward its reach.
-fn Costs.without_fit(mount: Mount) -> Costs {
+fn Costs.without_fit(mount: Mount, is_tipped: Bool) -> Costs {
   require mount.azimuth.has_room(), mount.elevation.has_room()
 
-  Costs { ..Costs.new(mount.azimuth, mount.elevation), leeway: mount.half_beamwidth }
+  Costs { ..Costs.new(mount.azimuth, mount.elevation), is_tipped, leeway: mount.half_beamwidth }
 }
 
 fn Costs.sees(self, direction: Direction) -> Bool {
@@ -320,6 +369,24 @@ fn Costs.of_move(self, from: Heading, to: Heading, spare: Size) -> Int {
 
   if not is_unwind(from, to) { return 0 }
   @fine + max(@axis.seconds_to_turn(to - from) - spare, 0)
+}
+
+fn Costs.of_route(self, route: [Heading], pass: [Direction]) -> Cost {
+  require route.size == pass.size
+  claim result == expected_loss(route, pass, self)
+
+  var total: Cost = 0, spare: Size = 0
+  for at in reverse 0..pass.size {
+    invariant spare == seconds_out_of_reach(pass, at, self)
+    invariant expected_loss(route[..at], pass, self) + total == expected_loss(route, pass, self)
+
+    spare = if @can_reach(pass[at]) { 0 } else { spare + 1 }
+    move = if at == 0 { 0 } else { @of_move(route[at - 1], route[at], spare) }
+    total = Cost.of(total + move + @of_second(pass[at], route[at]))
+      else panic("no pass that fits in memory costs this much")
+  }
+
+  total
 }
 
 fn Costs.can_reach(self, direction: Direction) -> Bool {

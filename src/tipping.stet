@@ -79,15 +79,28 @@ pub spec fn fits_if_any_can(chosen: Plan, pass: [Direction], mount: Mount) -> Bo
 
   require mount.elevation.has_room()
 
+  if chosen.tips() and chosen.fits {
+    return is_allowed(chosen, pass, mount) and counts_its_turn(chosen, pass)
+  }
+
   if chosen.tips() {
-    return is_allowed(chosen, pass, mount) and chosen.fits and counts_its_turn(chosen, pass)
+    return keeps_its_pose(chosen, pass, mount)
+      and pass.size > 0
+      and counts_its_turn(chosen, pass)
+      and nothing_fits(pass, mount)
   }
 
   route.fits_if_any_can(chosen, pass, mount.azimuth.travel)
     and (every at, direction in pass { chosen.elevations[at] == direction.elevation })
-    and every other: Plan {
-      if is_allowed(other, pass, mount) { chosen.fits }
-    }
+    and (chosen.fits or nothing_fits(pass, mount))
+}
+
+spec fn nothing_fits(pass: [Direction], mount: Mount) -> Bool {
+  require mount.elevation.has_room()
+
+  (every other: Plan { not is_allowed(other, pass, mount) }) and every other: List<Heading> {
+    not (route.points_along(other, pass) and route.stays_inside(other, mount.azimuth.travel))
+  }
 }
 
 spec fn counts_its_turn(plan: Plan, pass: [Direction]) -> Bool {
@@ -97,9 +110,9 @@ spec fn counts_its_turn(plan: Plan, pass: [Direction]) -> Bool {
   plan.azimuths[0] == pass[0].azimuth + tip + plan.starting_turn * 360_000
 }
 
-// Whether a plan expects to lose no more seconds than any route that tips, with ties going to one
-// that doesn't cross, and then to an upright start. If it stays upright, it's also the best of the
-// upright routes.
+// Whether a plan expects to lose no more seconds than any route that tips and fits, with ties going
+// to one that doesn't cross, and then to an upright start. If it stays upright, it's also the best
+// of the upright routes.
 pub spec fn loses_least(chosen: Plan, pass: [Direction], mount: Mount) -> Bool {
   opaque
 
@@ -120,13 +133,25 @@ spec fn merit(plan: Plan, pass: [Direction], mount: Mount) -> (Int, Bool, Bool) 
   )
 }
 
-// Whether a plan tips only if every upright route either doesn't fit, or expects to lose more.
+// Whether a plan tips only if it fits where no upright route does, or else expects to lose less
+// than any that the dish could take instead.
 pub spec fn tips_only_to_gain(chosen: Plan, pass: [Direction], mount: Mount) -> Bool {
   opaque
 
   require mount.azimuth.has_room(), mount.elevation.has_room(), chosen.azimuths.size == pass.size
 
-  not chosen.tips() or every other: List<Heading> {
+  if not chosen.tips() { return true }
+  if not chosen.fits {
+    return every other: Plan {
+      if keeps_its_pose(other, pass, mount)
+          and not other.tips()
+          and route.is_in_lanes(other.azimuths) {
+        route.loss_without_fit(chosen, pass, mount) < route.loss_without_fit(other, pass, mount)
+      }
+    }
+  }
+
+  every other: List<Heading> {
     if route.points_along(other, pass) and route.stays_inside(other, mount.azimuth.travel) {
       expected_loss(chosen.azimuths, chosen.crossing, pass, mount)
         < expected_loss(other, none, pass, mount)
@@ -203,7 +228,11 @@ pub fn plan(pass: [Direction], mount: Mount, from: Angle) -> Plan {
     }
   }
 
-  best
+  if best.fits { return best }
+  tipped = route.tipped_plan(pass, mount, from)
+  gains =
+    route.charge_without_fit(tipped, pass, mount) < route.charge_without_fit(best, pass, mount)
+  if gains { tipped } else { best }
 }
 
 // How good a plan that fits is. Each part matters only if those before it tie, and less is better.

@@ -31,7 +31,8 @@ test "a crossing of exactly half a turn goes whichever way fits" {
   expect chosen.fits and chosen.azimuths == [0, step, 2 * step, 3 * step, 3 * step]
 }
 
-// The rest is a slow model of the rules in NOTES.md, which tries every route that fits.
+// The rest is a slow model of the rules in NOTES.md, which tries every route that fits, and every
+// one that keeps its pose.
 
 fn short_ways(from: Int, to: Int) -> List<Int> {
   clockwise = (to - from).floor_mod(360_000)
@@ -145,6 +146,67 @@ fn loss(other: Plan, pass: [Direction], mount: Mount) -> Int {
   near_limits + (change_time(pass, mount, pose, pose) else (pass.size - fast))
 }
 
+// How good a route that keeps one pose is, if none fits. Each field matters only if those before it
+// tie, and less is better.
+data Score { lost: Int, is_tipped: Bool, unwinds: Int, distance: Int }
+
+Score is Ordered
+
+fn is_in_beam(mount: Mount, azimuth: Int) -> Bool {
+  past = max(mount.azimuth.travel.min + 1_000 - azimuth, azimuth + 1_000 - mount.azimuth.travel.max)
+  past <= mount.half_beamwidth
+}
+
+fn turns_of(azimuth: Int) -> List<Int> { [-2, -1, 0, 1].map(turn => azimuth + turn * 360_000) }
+
+// The score of a route once it has gone on to an azimuth for the first second of `rest`.
+fn Score.after(self, previous: Int, azimuth: Int, rest: [Direction], mount: Mount) -> Score {
+  aims = rest.map(direction => posed(direction, @is_tipped))
+  is_tracked = is_clear(mount.elevation, aims[0].1) and is_in_beam(mount, azimuth)
+  lost = @lost + if is_tracked { 0 } else { 1 }
+  if (azimuth - previous).abs() <= 180_000 { return Score { ..self, lost } }
+
+  spare = aims.find_where(aim => {
+    is_clear(mount.elevation, aim.1) and turns_of(aim.0).any(it => is_in_beam(mount, it))
+  }) else rest.size
+
+  unwinding = max(time_for(mount.azimuth, azimuth - previous) - spare, 0)
+  Score { ..self, lost: lost + unwinding, unwinds: @unwinds + 1 }
+}
+
+// The best score of any route in a pose, given the azimuths that it may take in each second.
+fn best_score(
+  choices: [List<Int>],
+  is_tipped: Bool,
+  pass: [Direction],
+  mount: Mount,
+  from: Int,
+) -> Score {
+  var ends = choices[0].map(start => {
+    begun = Score { lost: 0, is_tipped, unwinds: 0, distance: (start - from).abs() }
+    (begun.after(start, start, pass, mount), start)
+  })
+
+  for at in 1..pass.size {
+    ends = choices[at].map(azimuth => {
+      scores = ends.map(((score, previous)) => score.after(previous, azimuth, pass[at..], mount))
+      (scores.min() else panic("no route"), azimuth)
+    })
+  }
+
+  ends.map(end => end.0).min() else panic("no route")
+}
+
+fn is_best_without_fit(chosen: Plan, pass: [Direction], mount: Mount, from: Int) -> Bool {
+  scores = [false, true].map(is_tipped => {
+    choices = pass.map(direction => turns_of(posed(direction, is_tipped).0))
+    best_score(choices, is_tipped, pass, mount, from)
+  })
+
+  taken: List<List<Int>> = chosen.azimuths.map(azimuth => [Int(azimuth)])
+  best_score(taken, chosen.starts_tipped, pass, mount, from) == scores.min()
+}
+
 // A pass that's often on a limit or out of reach, and often steps by exactly half a turn.
 fn draw_short_pass(edit rng: Rng) -> List<Direction> {
   var pass = List<Direction>(), azimuth = 30 * rng.below(12)
@@ -156,15 +218,18 @@ fn draw_short_pass(edit rng: Rng) -> List<Direction> {
   pass
 }
 
-test "a search of every route that fits finds none that's better than the plan" (seed: Int) {
+test "a search of every route that the dish may take finds none that's better than the plan" (
+  seed: Int,
+) {
   var rng = random.new(seed)
   for _ in 0..30 {
     low = -30 * rng.below(7)
-    mount = tipper(
+    drawn = tipper(
       axis(low, low + 30 * rng.between(3, 18), speed: 30 * rng.between(1, 3)),
       axis([-20, 0, 30][rng.below(3)], [101, 151, 180, 200][rng.below(4)], speed: 60),
     )
 
+    mount = Mount { ..drawn, half_beamwidth: [150, 1_000, 31_000][rng.below(3)] }
     pass = draw_short_pass(edit rng)
     from = 30_000 * rng.between(-6, 12)
     chosen = plan(pass, mount, from)
@@ -184,6 +249,12 @@ test "a search of every route that fits finds none that's better than the plan" 
       )
     })
 
-    expect chosen == (best else upright)
+    if best is none and not upright.fits {
+      expect not chosen.fits and chosen.crossing is none
+      expect is_best_without_fit(chosen, pass, mount, from)
+      if not chosen.starts_tipped { expect chosen == upright }
+    } else {
+      expect chosen == (best else upright)
+    }
   }
 }
