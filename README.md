@@ -50,6 +50,8 @@ A day-long pass takes about 1.5 seconds to simulate, or twice that if the dish i
 
 A number that's out of its range, or a `winds` that isn't as long as `pass`, ends the program. To get a status instead, with the dish unmoved, call the `dish_try_` form, as the example does.
 
+**A refused call that was given a heap frees everything in that heap.** Every report and plan that was made with it then points into freed memory, so don't read or drop them. Every later call with that heap is refused too, with `dish_HEAP_LOST`. The dish itself is unharmed, and carries on with a new heap or none. Pass `NULL` for the heap, as the example does, and a refused call leaves your earlier reports and plans safe.
+
 Each second is tracked, or lost for one of these reasons:
 
 | Reason | Meaning |

@@ -84,6 +84,44 @@ static void test_bad_passes(void) {
   EXPECT(dish_Dish_position(&dish).azimuth == start.azimuth && !dish_Dish_is_sheltering(&dish));
 }
 
+// Follows a satellite that stays still for 100 seconds, with this many winds.
+static dish_TryStatus follow_still(dish_Heap *heap, dish_Dish *dish, size_t wind_count, dish_Report *report) {
+  static dish_Direction pass[100];
+  static dish_Wind calm[300];
+  for (int at = 0; at < 100; at++) pass[at] = (dish_Direction){100000, 10000};
+  return dish_try_Dish_follow(heap, dish, (dish_WindSlice){calm, 300}, (dish_DirectionSlice){pass, 100},
+                              (dish_WindSlice){calm, wind_count}, report);
+}
+
+static void test_refusal_with_no_heap_keeps_reports(void) {
+  dish_Dish dish = new_dish();
+  dish_Report kept, later;
+  EXPECT(follow_still(NULL, &dish, 100, &kept) == dish_RETURNED && kept.seconds.size == 100);
+  dish_Second seconds[100];
+  memcpy(seconds, kept.seconds.data, sizeof seconds);
+
+  EXPECT(follow_still(NULL, &dish, 99, &later) == dish_PANICKED);
+  EXPECT(follow_still(NULL, &dish, 100, &later) == dish_RETURNED && later.tracked_seconds == 100);
+  EXPECT(later.seconds.data != kept.seconds.data && memcmp(seconds, kept.seconds.data, sizeof seconds) == 0);
+  dish_drop_Report(&kept);
+  dish_drop_Report(&later);
+}
+
+static void test_refusal_loses_its_heap(void) {
+  dish_Dish dish = new_dish();
+  dish_Heap heap = {0}, fresh = {0};
+  dish_Report report;
+  EXPECT(follow_still(&heap, &dish, 100, &report) == dish_RETURNED && heap.size > 0);
+  dish_Position before = dish_Dish_position(&dish);
+
+  EXPECT(follow_still(&heap, &dish, 99, &report) == dish_PANICKED && heap.size == 0);
+  EXPECT(follow_still(&heap, &dish, 100, &report) == dish_HEAP_LOST);
+
+  EXPECT(dish_Dish_position(&dish).azimuth == before.azimuth);
+  EXPECT(follow_still(&fresh, &dish, 100, &report) == dish_RETURNED && report.tracked_seconds == 100);
+  dish_free_heap(&fresh);
+}
+
 // The satellite circles the dish once an hour for a whole day, and there's one gust at noon.
 static void test_a_whole_day(void) {
   enum { DAY = 86400 };
@@ -173,6 +211,8 @@ int main(void) {
   test_bad_mounts();
   test_plan();
   test_bad_passes();
+  test_refusal_with_no_heap_keeps_reports();
+  test_refusal_loses_its_heap();
   test_a_whole_day();
   test_a_whole_day_that_crosses();
   test_parking_after_a_day();
