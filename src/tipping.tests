@@ -157,7 +157,10 @@ fn is_in_beam(mount: Mount, azimuth: Int) -> Bool {
   past <= mount.half_beamwidth
 }
 
-fn turns_of(azimuth: Int) -> List<Int> { [-2, -1, 0, 1].map(turn => azimuth + turn * 360_000) }
+// A route that waits at a limit can run on to any turn within three of north.
+fn turns_of(azimuth: Int) -> List<Int> {
+  List.filled_by(6, turn => azimuth % 360_000 + (turn - 3) * 360_000)
+}
 
 // The score of a route once it has gone on to an azimuth for the first second of `rest`.
 fn Score.after(self, previous: Int, azimuth: Int, rest: [Direction], mount: Mount) -> Score {
