@@ -182,6 +182,30 @@ static void test_a_whole_day_that_crosses(void) {
   dish_drop_Report(&report);
 }
 
+// The satellite rises in the south and stays there all day, where only a tipped dish can see it.
+static void test_a_whole_day_that_tips_without_fitting(void) {
+  enum { DAY = 86400 };
+  static dish_Direction pass[DAY];
+  static dish_Wind winds[DAY];
+  for (int at = 0; at < DAY; at++) pass[at] = (dish_Direction){120000 + at, at < 600 ? 100 * at : 60000};
+
+  dish_Mount mount = station();
+  mount.azimuth.travel = (dish_Span){.min = -90000, .max = 90000};
+  mount.elevation.travel = (dish_Span){.min = 0, .max = 179000};
+  mount.may_tip = true;
+  dish_DishOrBadMount made = dish_Dish_new(&mount, &mount.storm.position);
+  EXPECT(made.kind == dish_DishOrBadMount_ok);
+
+  dish_Report report = dish_Dish_follow(&made.ok, (dish_WindSlice){winds, 120}, (dish_DirectionSlice){pass, DAY},
+                                        (dish_WindSlice){winds, DAY});
+  EXPECT(!report.plan.fits && report.plan.starts_tipped && !report.plan.crossing.is_some);
+
+  // The elevation's motor stops 1.31 degrees above the far horizon, and the beam reaches 0.1 lower.
+  EXPECT(report.losses.size == 1 && report.losses.data[0].reason == dish_Reason_travel_limit);
+  EXPECT(report.losses.data[0].start == 0 && report.losses.data[0].end == 13);
+  dish_drop_Report(&report);
+}
+
 // The park delay is a whole day, and the idle time comes an hour at a time.
 static void test_parking_after_a_day(void) {
   enum { HOUR = 3600 };
@@ -215,5 +239,6 @@ int main(void) {
   test_refusal_loses_its_heap();
   test_a_whole_day();
   test_a_whole_day_that_crosses();
+  test_a_whole_day_that_tips_without_fitting();
   test_parking_after_a_day();
 }
