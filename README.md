@@ -38,7 +38,7 @@ Start from [examples/station.c](examples/station.c). out/dish.h describes every 
 
 The dish carries on from where the last call left it, so `lead_in` is the wind from then until the pass begins. To hand over idle time, in any pieces that you like, leave `pass` and `winds` empty. The dish then rests where the last pass left it, or in its storm position if it has sheltered or parked since.
 
-If no route fits, the dish waits at a limit or unwinds, whichever it expects to lose fewer seconds. It then counts an azimuth as in reach if that's no more than the half beamwidth past where the motor may go. It makes no allowance for the elevation, though the beam covers more azimuth higher up, or for the slack, though that can leave the beam short. So it may unwind where waiting would have kept the signal, or lose seconds that it expected to track.
+If no route fits, the dish waits at a limit or unwinds, whichever it expects to lose fewer seconds. It then counts an azimuth as in reach if that's no more than the half beamwidth past where the motor may go. It makes no allowance for the elevation or the slack. The beam covers more azimuth higher up, so the dish may still unwind where waiting would have kept the signal. An elevation that's past where the motor may go counts as out of reach, even if the beam would cover it. And slack can leave the beam short, in seconds that the plan expected to track.
 
 Set the mount's `park_delay` to have an idle dish park in its storm position. From straight up, it can reach a pass at short notice sooner than from the far horizon. The dish rests for that many seconds, counted over all the calls since its last pass or since it was made, and sets off in the next. Zero means that it never parks. A call that has a pass takes the dish from wherever it has got to, and doesn't park it, however long its lead-in is. Parking isn't a retreat, so there's no calm to wait for.
 
