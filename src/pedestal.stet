@@ -118,7 +118,8 @@ fn Pedestal.lag(self, leg: Leg, tick: Tick) -> Int {
 // What did most to put the beam off the satellite.
 pub type Cause =
   | limit
-  // A motor was held back by a limit, but the satellite can be tracked from inside the limits.
+  // As for a limit, but the motors are off the satellite, and wouldn't be if each stood as near to
+  // its aim as it may go.
   | harmless_limit
   | motors
   | slack
@@ -150,7 +151,8 @@ pub spec fn Pedestal.is_worst(
 }
 
 // Drives the motors along `orders` for one second, and measures the beam against a satellite that
-// flies along `leg`. The two differ only in a storm, or if the plan tips.
+// flies along `leg`. The two differ only in a storm, or if the plan tips. Motors are off the
+// satellite if they're more than `tolerance` from it.
 pub fn Pedestal.track(edit self, leg: Leg, orders: Leg, wind: Wind, tolerance: Angle) -> Miss {
   claim @azimuth.axis == old @azimuth.axis and @elevation.axis == old @elevation.axis
   claim identical(self, (old self).after(orders, wind, 100))

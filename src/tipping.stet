@@ -340,6 +340,8 @@ fn Course.plan(self, pass: [Direction], mount: Mount, from: Angle) -> Plan? {
   }
 
   azimuths = try route.fitting_route(facing, mount.azimuth, mount.elevation, from)
+
+  // It loses the same along the real pass, since only the bearings differ.
   proof route.bearings_dont_matter(azimuths, pass, facing, mount.azimuth, mount.elevation)
   fitting = Plan {
     starting_turn: (azimuths[0] - aim_at(pass[0], @starts_tipped).azimuth) / full_turn,
