@@ -1,15 +1,18 @@
-import math { tau }
-import random
+import random { Rng }
 import ./src/crossing { Crossing }
-import ./src/helpers {
-  calls_for_shelter, cosine, draw_high_pass, draw_mount, draw_pass, draw_position, draw_tipper,
-  draw_winds, near_miss, overhead, separation, unwinds,
-}
 import ./src/leg { Sweep }
 import ./src/motor { Motor }
 import ./src/mount { Frame, Span, Storm }
 import ./src/report { Loss }
 import ./src/sky { Ray }
+import ./tests/support/measures { cosine, rounding, separation, unwinds }
+import ./tests/support/mounts {
+  degrees, draw_mount, draw_position, draw_tipper, place, stiffened, stiffened_mount,
+}
+import ./tests/support/passes {
+  across_north, draw_high_pass, draw_pass, flyover, near_miss, orbit, overhead, rising, sweep,
+}
+import ./tests/support/weather { blowing, calls_for_shelter, draw_weather, draw_winds }
 
 // Each motor stops 0.31 degrees short of its limits.
 const azimuth_axis = Axis {
@@ -30,19 +33,6 @@ const station = Mount {
     calm_wind: 15_000,
     calm_seconds: 30,
   },
-}
-
-// Makes a position from whole degrees.
-fn place(azimuth: Int, elevation: Int) -> Position {
-  Position { azimuth: azimuth * 1000, elevation: elevation * 1000 }
-}
-
-// A pass at a steady rate, which is in millidegrees a second. It starts at whole degrees.
-fn sweep(azimuth: Int, rate: Int, seconds: Int, elevation: Int = 30) -> List<Direction> {
-  List.filled_by(seconds, at => Direction {
-    azimuth: (azimuth * 1000 + rate * at).floor_mod(360_000),
-    elevation: elevation * 1000,
-  })
 }
 
 test "a new dish is where it was put, and its cables are twisted from the middle of the travel" {
@@ -72,11 +62,6 @@ test "a start outside the travel is refused" {
 test "a plan starts from where the dish is" {
   expect Dish.new(station, place(0, 30)).plan(sweep(300, 100, 60)).starting_turn == -1
   expect Dish.new(station, place(200, 30)).plan(sweep(300, 100, 60)).starting_turn == 0
-}
-
-// A steady wind, in meters a second, from a bearing in degrees.
-fn blowing(speed: Int, seconds: Int, from: Int = 0) -> List<Wind> {
-  List.filled(seconds, Wind { speed: speed * 1000, from: from * 1000 })
 }
 
 fn Dish.follow_in_calm(edit self, pass: [Direction], lead_in: Int = 120) -> Report {
@@ -124,22 +109,6 @@ test "the wind bends the dish by the square of its speed, and away from where it
 test "a pass may last one second" {
   var dish = Dish.new(station, place(10, 30))
   expect dish.follow_in_calm(sweep(10, 0, 1)).seconds[0].pointing_error < 0.001
-}
-
-// A satellite that flies east in a straight line, 500 km up, at 7.5 km/s. After 150 seconds it's at
-// its nearest, some kilometers south of the dish.
-fn flyover(kilometers_south: F64) -> List<Direction> {
-  List.filled_by(300, at => {
-    east = 7.5 * F64(at - 150)
-    Direction {
-      azimuth: millidegrees(east.atan2(-kilometers_south)).floor_mod(360_000),
-      elevation: millidegrees((500.0).atan2(east.hypot(kilometers_south))),
-    }
-  })
-}
-
-fn millidegrees(radians: F64) -> Int {
-  (radians.to_degrees() * 1000.0).round().to_int() else panic("an angle is finite")
 }
 
 test "a pass that's well to one side is tracked throughout" {
@@ -465,9 +434,6 @@ test "a very stiff frame takes up its bend in a steady wind, and doesn't shake t
   expect report.seconds.all(second => second.pointing_error.is_near(69.3, 0.1))
 }
 
-// A reported position is rounded by up to half a millidegree in each axis.
-const rounding = 0.72
-
 test "no second's pointing error is less than its position shows" (seed: Int) {
   var rng = random.new(seed)
   mount = draw_mount(edit rng)
@@ -498,14 +464,6 @@ test "a dish that's standing still is as far off as the satellite gets" (seed: I
     expected = furthest(separation(beam, from), separation(beam, to), separation(from, to))
     expect report.seconds[at].pointing_error.is_near(expected, 0.01)
   }
-}
-
-fn stiffened_mount(mount: Mount) -> Mount {
-  Mount { ..mount, azimuth: stiffened(mount.azimuth), elevation: stiffened(mount.elevation) }
-}
-
-fn stiffened(axis: Axis) -> Axis {
-  Axis { ..axis, slack: 0, frame: Frame { ..axis.frame, max_bend: 0 } }
 }
 
 // The furthest that a satellite is from a still beam at any of 100 steps along a straight line.
@@ -804,7 +762,7 @@ test "the retreats are those that the weather calls for, however it's split into
 }
 
 // A speed that's mostly calm, and always on the edge of one of a drawn mount's rules.
-fn draw_gust(edit rng: random.Rng) -> Int {
+fn draw_gust(edit rng: Rng) -> Int {
   if rng.chance(0.75) { 15_000 } else { [15_001, 24_999, 25_000][rng.below(3)] }
 }
 
@@ -861,22 +819,12 @@ test "with no pass, the dish rests where the last one left it, until it shelters
   }
 }
 
-// Winds that are calm for a drawn mount, but for a gust now and then.
-fn draw_weather(edit rng: random.Rng, seconds: Int) -> List<Wind> {
-  List.filled_by(seconds, _ => Wind {
-    speed: if rng.chance(0.04) { 25_000 } else { rng.below(15_000) },
-    from: rng.below(360_000),
-  })
-}
-
 // Its elevation goes from one horizon to the other. It's rigid, and has no slack.
 const horizon_to_horizon = Mount {
   ..gapped,
   azimuth: Axis { ..gapped.azimuth, travel: degrees(0, 360) },
   elevation: Axis { ..gapped.elevation, travel: degrees(0, 180) },
 }
-
-fn degrees(min: Int, max: Int) -> Span { Span { min: min * 1000, max: max * 1000 } }
 
 const springy = Frame { frequency: 3_000, damping: 50, wind_bend: 100, max_bend: 500 }
 
@@ -951,8 +899,6 @@ fn calm_report(mount: Mount, pass: [Direction], start: Position = place(180, 90)
   var dish = Dish.new(mount, start)
   dish.follow_in_calm(pass, lead_in: 100)
 }
-
-const across_north = sweep(320, 400, 200)
 
 test "a pass that would have to be unwound is followed tipped" {
   report = calm_report(tipper.with_elevation(0, each(180, 150)), across_north)
@@ -1176,6 +1122,7 @@ test "the dish tips to gain a fit, even if it has no lead-in and waiting at a li
 }
 
 const parker = Mount { ..tipper, park_delay: 20 }
+
 const low_in_the_east = sweep(100, 0, 100, elevation: 10)
 
 // A dish that has just followed a pass tipped, and ended it at (220, 150).
@@ -1257,7 +1204,7 @@ test "the park delay runs on through calls that are each too short to use it up"
 data Call { lead_in: List<Wind>, pass: List<Direction>, winds: List<Wind> }
 
 // Most of these have no pass.
-fn draw_call(edit rng: random.Rng, mount: Mount) -> Call {
+fn draw_call(edit rng: Rng, mount: Mount) -> Call {
   size = if rng.chance(0.3) { rng.between(1, 5) } else { 0 }
   Call {
     lead_in: draw_weather(edit rng, rng.below(15)),
@@ -1268,7 +1215,7 @@ fn draw_call(edit rng: random.Rng, mount: Mount) -> Call {
 
 fn Dish.answer(edit self, call: Call) -> Report { @follow(call.lead_in, call.pass, call.winds) }
 
-fn draw_parker(edit rng: random.Rng) -> Mount {
+fn draw_parker(edit rng: Rng) -> Mount {
   mount = if rng.chance(0.5) { draw_tipper(edit rng) } else { draw_mount(edit rng) }
   Mount { ..mount, park_delay: rng.between(1, 12) }
 }
@@ -1354,24 +1301,6 @@ test "a limit that costs nothing is still blamed once the dish has reached the s
   })
 
   expect calm_report(tipper, pass).losses == [Loss { start: 9, end: 16, reason: :travel_limit }]
-}
-
-// A pass as examples/station.c predicts it, from the bearing in degrees at which the satellite is
-// nearest, and how many kilometers away its ground track then is.
-fn orbit(bearing: Int, offset: Int) -> List<Direction> {
-  (earth, radius) = (6371.0, 6921.0)
-  tilt = F64(offset) / earth
-  directions = List.filled_by(900, at => {
-    angle = tau * F64(at - 450) / 5730.0
-    (along, across) = (radius * angle.sin(), radius * angle.cos() * tilt.sin())
-    up = radius * angle.cos() * tilt.cos() - earth
-    Direction {
-      azimuth: millidegrees(F64(bearing).to_radians() + along.atan2(across)).floor_mod(360_000),
-      elevation: millidegrees(up.atan2(along.hypot(across))),
-    }
-  })
-
-  directions.filter(direction => direction.elevation >= 5_000)
 }
 
 // The report of a dish that starts straight up in the middle of its travel, with 300 seconds'
@@ -1480,12 +1409,6 @@ test "a dish gives up no signal from a satellite that it could track by waiting 
 
   report = centered_report(mount.with_elevation(0, 90), pass)
   expect not report.plan.fits and unwinds(report.plan) == [] and report.losses == []
-}
-
-// A pass that starts on the horizon, and rises by a tenth of a degree a second.
-fn rising(azimuth: Int, rate: Int, seconds: Int) -> List<Direction> {
-  level = sweep(azimuth, rate, seconds)
-  List.filled_by(seconds, at => Direction { ..level[at], elevation: 100 * at })
 }
 
 fn held_at_a_limit(start: Int, end: Int) -> List<Loss> {

@@ -1,5 +1,5 @@
-import ./helpers { near_miss, overhead }
-import ./mount { Axis, Frame, Span, Storm }
+import ./mount { Frame, Span, Storm }
+import /tests/support/passes { near_miss, overhead }
 
 const axis = Axis {
   travel: Span { min: 0, max: 360_000 },

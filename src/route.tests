@@ -1,6 +1,6 @@
 import random
-import ./helpers { unwinds }
 import ./mount { Frame, Position, Storm }
+import /tests/support/measures { unwinds }
 
 // These tests use whole degrees. The motor stops 1 degree short of each limit, and takes 62 seconds
 // to unwind by one turn.

@@ -1,5 +1,5 @@
-import ./helpers { separation }
 import ./mount { Position }
+import /tests/support/measures { separation }
 
 test "the angle between two rays is measured across the sky" {
   (a, b, angle) = each(

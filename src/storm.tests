@@ -1,5 +1,5 @@
-import ./helpers { calls_for_shelter }
 import ./mount { Position }
+import /tests/support/weather { calls_for_shelter }
 
 const rule = Storm {
   position: Position { azimuth: 0, elevation: 90_000 },
