@@ -5,35 +5,16 @@ import ./src/motor { Motor }
 import ./src/mount { Frame, Span, Storm }
 import ./src/report { Loss }
 import ./src/sky { Ray }
+import ./tests/support/calls { calm_report, follow_in_calm, idle }
 import ./tests/support/measures { cosine, rounding, separation, unwinds }
 import ./tests/support/mounts {
-  degrees, draw_mount, draw_position, draw_tipper, place, stiffened, stiffened_mount,
+  centered, degrees, draw_mount, draw_position, draw_tipper, gapped, kept_upright, northern, place,
+  springy, station, stiffened, stiffened_mount, tipper, with_azimuth, with_elevation,
 }
 import ./tests/support/passes {
   across_north, draw_high_pass, draw_pass, flyover, near_miss, orbit, overhead, rising, sweep,
 }
 import ./tests/support/weather { blowing, calls_for_shelter, draw_weather, draw_winds }
-
-// Each motor stops 0.31 degrees short of its limits.
-const azimuth_axis = Axis {
-  travel: Span { min: -90_000, max: 360_000 },
-  max_speed: 6_000,
-  max_acceleration: 3_000,
-  slack: 20,
-  frame: Frame { frequency: 3_000, damping: 100, wind_bend: 40, max_bend: 300 },
-}
-
-const station = Mount {
-  azimuth: azimuth_axis,
-  elevation: Axis { ..azimuth_axis, travel: Span { min: 5_000, max: 90_000 }, max_speed: 3_000 },
-  half_beamwidth: 100,
-  storm: Storm {
-    position: place(0, 90),
-    retreat_wind: 25_000,
-    calm_wind: 15_000,
-    calm_seconds: 30,
-  },
-}
 
 test "a new dish is where it was put, and its cables are twisted from the middle of the travel" {
   dish = Dish.new(station, place(-45, 30))
@@ -47,7 +28,7 @@ test "a dish that's put on its limits starts as near as its motors go" {
 
 test "a mount with no room to move is refused" {
   cramped = Axis {
-    ..azimuth_axis,
+    ..station.azimuth,
     travel: each(Span { min: 0, max: 619 }, Span { min: 9_000, max: 0 }),
   }
 
@@ -64,13 +45,9 @@ test "a plan starts from where the dish is" {
   expect Dish.new(station, place(200, 30)).plan(sweep(300, 100, 60)).starting_turn == 0
 }
 
-fn Dish.follow_in_calm(edit self, pass: [Direction], lead_in: Int = 120) -> Report {
-  @follow(blowing(0, lead_in), pass, blowing(0, pass.size))
-}
-
 test "a slow pass is followed to within the slack, on the turn that was planned" {
   var dish = Dish.new(station, place(300, 80))
-  report = dish.follow_in_calm(sweep(330, 500, 120, elevation: 60))
+  report = follow_in_calm(edit dish, sweep(330, 500, 120, elevation: 60))
   expect report.plan.starting_turn == -1
 
   // The gears trail by 10 in each axis, and at this elevation the azimuth's share is halved.
@@ -82,16 +59,16 @@ test "a slow pass is followed to within the slack, on the turn that was planned"
 
 test "a dish falls behind a pass that's faster than its motor" {
   var dish = Dish.new(station, place(0, 30))
-  seconds = dish.follow_in_calm(sweep(0, 10_000, 20)).seconds
+  seconds = follow_in_calm(edit dish, sweep(0, 10_000, 20)).seconds
   expect seconds[19].position.azimuth - seconds[9].position.azimuth == 60_000
   expect seconds[19].pointing_error > 60_000.0
 }
 
 test "in the lead-in, each motor covers just its top speed in each second" {
   var dish = Dish.new(station, place(0, 10))
-  _ = dish.follow_in_calm(sweep(200, 0, 1, elevation: 80), lead_in: 9)
+  _ = follow_in_calm(edit dish, sweep(200, 0, 1, elevation: 80), lead_in: 9)
   before = dish.position()
-  _ = dish.follow_in_calm(sweep(200, 0, 1, elevation: 80), lead_in: 9)
+  _ = follow_in_calm(edit dish, sweep(200, 0, 1, elevation: 80), lead_in: 9)
   expect dish.position().azimuth - before.azimuth == 10 * 6_000
   expect dish.position().elevation - before.elevation == 10 * 3_000
 }
@@ -108,25 +85,25 @@ test "the wind bends the dish by the square of its speed, and away from where it
 
 test "a pass may last one second" {
   var dish = Dish.new(station, place(10, 30))
-  expect dish.follow_in_calm(sweep(10, 0, 1)).seconds[0].pointing_error < 0.001
+  expect follow_in_calm(edit dish, sweep(10, 0, 1)).seconds[0].pointing_error < 0.001
 }
 
 test "a pass that's well to one side is tracked throughout" {
   var dish = Dish.new(station, place(0, 30))
-  report = dish.follow_in_calm(flyover(200.0))
+  report = follow_in_calm(edit dish, flyover(200.0))
   expect report.tracked_seconds == 300 and report.losses == []
 }
 
 test "an overhead pass outruns the azimuth's motor, which needs 30 seconds to turn round" {
   var dish = Dish.new(station, place(0, 30))
-  [loss] = dish.follow_in_calm(flyover(10.0)).losses else panic("not one loss")
+  [loss] = follow_in_calm(edit dish, flyover(10.0)).losses else panic("not one loss")
   expect loss.reason == :outrun and 143 <= loss.start <= 148 and 170 <= loss.end <= 176
 }
 
 test "a dish with too short a lead-in is still slewing when the pass begins" {
   // It takes 120 / 6 seconds, and 2 more to start and stop.
   var dish = Dish.new(station, place(0, 30))
-  report = dish.follow_in_calm(sweep(120, 0, 60), lead_in: 10)
+  report = follow_in_calm(edit dish, sweep(120, 0, 60), lead_in: 10)
   expect report.losses == [Loss { start: 0, end: 12, reason: :slewing }]
 }
 
@@ -140,13 +117,13 @@ test "a dish that's on the last of its way to a still satellite is slewing, and 
 test "a dish that picks up a satellite just before it's overhead is then outrun, and isn't slewing" {
   // So near the zenith, the satellite is in the beam while the azimuth is still degrees behind.
   var dish = Dish.new(Mount { ..station, half_beamwidth: 1_000 }, place(190, 85))
-  report = dish.follow_in_calm(flyover(10.0)[135..], lead_in: 0)
+  report = follow_in_calm(edit dish, flyover(10.0)[135..], lead_in: 0)
   expect report.losses.map(loss => loss.reason) == [:slewing, :outrun]
 }
 
 test "a pass that's longer than the travel loses the time that it takes to unwind" {
   var dish = Dish.new(station, place(0, 30))
-  report = dish.follow_in_calm(sweep(0, 500, 1_200))
+  report = follow_in_calm(edit dish, sweep(0, 500, 1_200))
 
   // It turns back at 270 degrees, and closes on the satellite at 6.5 degrees a second.
   expect not report.plan.fits
@@ -160,36 +137,18 @@ test "a pass that can't fit loses no more than the better of waiting and unwindi
   // The satellite takes a second to cross north, and going round to it takes 358 / 6 + 2 more.
   one_turn = Mount {
     ..station,
-    azimuth: Axis { ..azimuth_axis, travel: Span { min: 0, max: 360_000 } },
+    azimuth: Axis { ..station.azimuth, travel: Span { min: 0, max: 360_000 } },
   }
 
   seconds = each(30, 61, 62, 63, 90)
   var dish = Dish.new(one_turn, place(359, 30))
-  report = dish.follow_in_calm(sweep(359, 0, 100) + sweep(1, 0, seconds))
+  report = follow_in_calm(edit dish, sweep(359, 0, 100) + sweep(1, 0, seconds))
   expect report.seconds.size - report.tracked_seconds == 1 + min(seconds, 62)
-}
-
-// Its azimuth has a gap of 20 degrees at north, and it takes 62 seconds to unwind.
-const gapped = stiffened_mount(Mount {
-  azimuth: Axis { ..station.azimuth, travel: Span { min: 10_000, max: 350_000 } },
-  elevation: station.elevation,
-  half_beamwidth: 150,
-  storm: Storm {
-    position: place(180, 90),
-    retreat_wind: 22_000,
-    calm_wind: 18_000,
-    calm_seconds: 10,
-  },
-})
-
-fn first_report(mount: Mount, pass: [Direction]) -> Report {
-  var dish = Dish.new(mount, place(20, 10))
-  dish.follow_in_calm(pass, lead_in: 100)
 }
 
 test "the dish goes round to meet a satellite that's crossing the gap in its travel" {
   (azimuth, leaves) = each((320, 150), (342, 40))
-  report = first_report(gapped, sweep(azimuth, 200, 290))
+  report = calm_report(gapped, sweep(azimuth, 200, 290), start: place(20, 10))
   expect report.plan.starting_turn == 0 and not report.plan.fits
   expect unwinds(report.plan) == [leaves + 1]
   expect report.losses == [Loss { start: leaves, end: leaves + 100, reason: :travel_limit }]
@@ -197,14 +156,14 @@ test "the dish goes round to meet a satellite that's crossing the gap in its tra
 }
 
 test "the dish doesn't unwind for a pass that ends in the gap, though that would be free" {
-  report = first_report(gapped, sweep(320, 200, 240))
+  report = calm_report(gapped, sweep(320, 200, 240), start: place(20, 10))
   expect unwinds(report.plan) == [] and report.tracked_seconds == 150
 }
 
 test "an unwind that outlasts the gap is charged for the rest, and has to gain more than that" {
   // The satellite is out of reach for 39 seconds, so the charge is 23.
   (seconds, planned, tracked) = each((163, List<Int>(), 100), (164, [101], 106))
-  report = first_report(gapped, sweep(300, 500, seconds))
+  report = calm_report(gapped, sweep(300, 500, seconds), start: place(20, 10))
   expect unwinds(report.plan) == planned and report.tracked_seconds == tracked
 }
 
@@ -215,14 +174,14 @@ test "the dish unwinds as soon as the satellite dips too low to see" {
     elevation: if 30 <= at <= 99 { 4_000 } else { 6_000 },
   })
 
-  plan = first_report(Mount { ..gapped, azimuth }, pass).plan
+  plan = calm_report(Mount { ..gapped, azimuth }, pass, start: place(20, 10)).plan
   expect plan.starting_turn == 0 and unwinds(plan) == [30]
 }
 
 test "a satellite that's below the elevation's limit is lost to that limit" {
   var dish = Dish.new(station, place(0, 30))
   setting = List.filled_by(100, at => Direction { azimuth: 0, elevation: 10_000 - 100 * at })
-  expect dish.follow_in_calm(setting).losses
+  expect follow_in_calm(edit dish, setting).losses
     == [Loss { start: 47, end: 100, reason: :travel_limit }]
 }
 
@@ -230,11 +189,11 @@ test "braking for a limit is blamed on the limit" {
   // The satellite is within reach until second 20, but the motor needs 4 degrees to stop.
   narrow = Mount {
     ..station,
-    azimuth: Axis { ..azimuth_axis, travel: Span { min: -10_000, max: 101_000 } },
+    azimuth: Axis { ..station.azimuth, travel: Span { min: -10_000, max: 101_000 } },
   }
 
   var dish = Dish.new(narrow, place(0, 30))
-  report = dish.follow_in_calm(sweep(0, 5_000, 25))
+  report = follow_in_calm(edit dish, sweep(0, 5_000, 25))
   expect report.losses.last() == Loss { start: 19, end: 25, reason: :travel_limit }
 }
 
@@ -242,11 +201,11 @@ test "a limit isn't blamed while the satellite is inside it and the motor is now
   // The satellite races to 95 degrees, and the motor, which needs 6 to stop, is then only at 24.
   narrow = Mount {
     ..station,
-    azimuth: Axis { ..azimuth_axis, travel: Span { min: -10_000, max: 100_000 } },
+    azimuth: Axis { ..station.azimuth, travel: Span { min: -10_000, max: 100_000 } },
   }
 
   var dish = Dish.new(narrow, place(0, 30))
-  report = dish.follow_in_calm(sweep(0, 19_000, 6) + sweep(95, 0, 4))
+  report = follow_in_calm(edit dish, sweep(0, 19_000, 6) + sweep(95, 0, 4))
   expect report.losses == [Loss { start: 0, end: 10, reason: :outrun }]
 }
 
@@ -269,11 +228,11 @@ test "a second that starts and ends on the satellite is lost if the beam leaves 
 }
 
 test "worn gears are blamed for their slack" {
-  worn = Mount { ..station, azimuth: Axis { ..azimuth_axis, slack: 600 } }
+  worn = Mount { ..station, azimuth: Axis { ..station.azimuth, slack: 600 } }
   var dish = Dish.new(worn, place(0, 30))
 
   // The motor leaves the dish behind at 20 a second, and 116 of azimuth is 100 across the sky.
-  report = dish.follow_in_calm(sweep(0, 20, 60))
+  report = follow_in_calm(edit dish, sweep(0, 20, 60))
   expect report.losses == [Loss { start: 5, end: 60, reason: :gear_slack }]
 }
 
@@ -307,7 +266,7 @@ test "a storm carries over from one pass to the next" {
   var dish = Dish.new(station, place(0, 30))
   first = dish.follow([], sweep(0, 0, 20), blowing(30, 1) + blowing(0, 19))
   expect first.retreats == [Retreat { start: 0, end: 20, stowed_at: none }] and dish.is_sheltering()
-  second = dish.follow_in_calm(sweep(0, 0, 20), lead_in: 5)
+  second = follow_in_calm(edit dish, sweep(0, 0, 20), lead_in: 5)
   expect second.retreats == [Retreat { start: -5, end: 6, stowed_at: -5 }]
   expect not dish.is_sheltering()
 }
@@ -334,16 +293,11 @@ test "with no pass to follow, a dish that's sheltering when a call ends goes on 
   expect dish.position() == Position { azimuth: 10, elevation: 89_680 }
 }
 
-// Hands over time with no pass, in calls of at most some seconds.
-fn Dish.idle(edit self, winds: [Wind], seconds: Int) {
-  for piece in winds.chunks(seconds) { _ = @follow(piece, [], []) }
-}
-
 const short_storm = blowing(25, 5) + blowing(0, 195)
 
 test "after a short storm, the dish parks in its storm position however often it's called" {
   var dish = Dish.new(gapped, place(20, 10))
-  dish.idle(short_storm, each(200, 1))
+  idle(edit dish, short_storm, each(200, 1))
   expect dish.position() == place(180, 90)
 }
 
@@ -357,16 +311,16 @@ test "the dish goes on to its storm position, even if the retreat ended in an ea
 
 test "a dish that's moving as a pass ends comes back to that place however often it's called" {
   var dish = Dish.new(gapped, place(20, 10))
-  _ = dish.follow_in_calm(sweep(100, 5_000, 10), lead_in: 100)
-  dish.idle(blowing(0, 30), each(30, 1))
+  _ = follow_in_calm(edit dish, sweep(100, 5_000, 10), lead_in: 100)
+  idle(edit dish, blowing(0, 30), each(30, 1))
   expect dish.position() == place(150, 30)
 }
 
 test "after the next pass, the dish doesn't go back to its storm position" {
   var dish = Dish.new(gapped, place(20, 10))
-  dish.idle(short_storm, 200)
-  _ = dish.follow_in_calm(sweep(100, 0, 10), lead_in: 100)
-  dish.idle(blowing(0, 60), 60)
+  idle(edit dish, short_storm, 200)
+  _ = follow_in_calm(edit dish, sweep(100, 0, 10), lead_in: 100)
+  idle(edit dish, blowing(0, 60), 60)
   expect dish.position() == place(100, 30)
 }
 
@@ -418,7 +372,7 @@ test "the stiffest frame in the strongest wind still gives a pointing error" {
   frame = Frame { frequency: most, damping: each(0, most), wind_bend: 360_000, max_bend: 300 }
   storm = Storm { ..station.storm, retreat_wind: 1 << 56 }
   var dish =
-    Dish.new(Mount { ..station, azimuth: Axis { ..azimuth_axis, frame }, storm }, place(0, 30))
+    Dish.new(Mount { ..station, azimuth: Axis { ..station.azimuth, frame }, storm }, place(0, 30))
   gale = List.filled(5, Wind { speed: (1 << 56) - 1, from: 90_000 })
   report = dish.follow([], sweep(0, 0, 10), gale + blowing(0, 5))
   expect report.seconds.all(second => second.pointing_error < 500.0)
@@ -541,7 +495,7 @@ test "a dish that falls behind a satellite that it was tracking is outrun" (seed
   pass = flyover(F64(rng.between(1, 20)))[rng.between(140, 149)..160]
   azimuth = pass[0].azimuth + rng.between(-9_000, 9_000)
   var dish = Dish.new(mount, Position { azimuth, elevation: pass[0].elevation })
-  report = dish.follow_in_calm(pass, lead_in: 0)
+  report = follow_in_calm(edit dish, pass, lead_in: 0)
   lags = List.filled_by(pass.size - 1, at => {
     position = report.seconds[at].position
     max(
@@ -564,7 +518,7 @@ test "a limit is blamed if it keeps the beam off, and never if no motor has to b
   mount = stiffened_mount(draw_mount(edit rng))
   var dish = Dish.new(mount, draw_position(edit rng, mount))
   pass = draw_pass(edit rng, draw_position(edit rng, mount), 40)
-  report = dish.follow_in_calm(pass, lead_in: 0)
+  report = follow_in_calm(edit dish, pass, lead_in: 0)
   for at, second in report.seconds {
     leg = Leg.of(pass, report.plan, at)
     axes = [
@@ -626,7 +580,7 @@ test "a dish that follows a steady satellite into a limit loses seconds only to 
 ) {
   var rng = random.new(seed)
   azimuth = Axis {
-    ..azimuth_axis,
+    ..station.azimuth,
     travel: Span { min: -170_000, max: 170_000 },
     max_acceleration: rng.between(1_000, 10_000),
   }
@@ -642,7 +596,7 @@ test "a dish that follows a steady satellite into a limit loses seconds only to 
   })
 
   var dish = Dish.new(mount, Position { azimuth: start, elevation: 30_000 })
-  seconds = dish.follow_in_calm(pass, lead_in: 0).seconds
+  seconds = follow_in_calm(edit dish, pass, lead_in: 0).seconds
   expect seconds[15].lost is none and seconds[24].lost is not none
   expect seconds[15..].all(second => second.lost is none | some(:travel_limit))
 }
@@ -673,7 +627,7 @@ test "a dish that has time to go round while a satellite is out of reach gives u
   })
 
   var dish = Dish.new(mount, draw_position(edit rng, mount))
-  seconds = dish.follow_in_calm(pass).seconds
+  seconds = follow_in_calm(edit dish, pass).seconds
   expect seconds[..before - 1].all(second => second.lost is none)
   expect seconds[before + away..].all(second => second.lost is none)
 }
@@ -704,7 +658,7 @@ test "in a storm, the dish takes the time that its motors need to stow, and then
   var dish = Dish.new(mount, draw_position(edit rng, mount))
   is_moving = each(false, true)
   if is_moving {
-    _ = dish.follow_in_calm(draw_pass(edit rng, dish.position(), 8), lead_in: 0)
+    _ = follow_in_calm(edit dish, draw_pass(edit rng, dish.position(), 8), lead_in: 0)
   }
 
   shelter = mount.storm.position
@@ -812,56 +766,45 @@ test "with no pass, the dish rests where the last one left it, until it shelters
 
     // A reported position is rounded to the nearest millidegree, and the resting place toward zero.
     var later = copy dish
-    later.idle(blowing(0, 200), rng.between(1, 20))
+    idle(edit later, blowing(0, 200), rng.between(1, 20))
     goal = if mount.park_delay == 0 { expected } else { mount.storm.position }
     expect (later.position().azimuth - goal.azimuth).abs() <= 1
     expect (later.position().elevation - goal.elevation).abs() <= 1
   }
 }
 
-// Its elevation goes from one horizon to the other. It's rigid, and has no slack.
-const horizon_to_horizon = Mount {
-  ..gapped,
-  azimuth: Axis { ..gapped.azimuth, travel: degrees(0, 360) },
-  elevation: Axis { ..gapped.elevation, travel: degrees(0, 180) },
-}
-
-const springy = Frame { frequency: 3_000, damping: 50, wind_bend: 100, max_bend: 500 }
-
 test "a head wind lifts the beam, whichever side of the zenith the dish is on" {
   (start, elevation) = each((place(100, 30), 30_087), (place(280, 150), 149_913))
   mount = Mount {
-    ..horizon_to_horizon,
-    elevation: Axis { ..horizon_to_horizon.elevation, frame: springy },
+    ..tipper,
+    elevation: Axis { ..tipper.elevation, frame: springy },
     may_tip: each(false, true),
   }
 
   var dish = Dish.new(mount, start)
-  dish.idle(blowing(10, 100, from: 100), 100)
+  idle(edit dish, blowing(10, 100, from: 100), 100)
   expect dish.position() == Position { ..start, elevation }
 }
 
 test "any wind bends a dish that's past 90 degrees to where it bends an upright one" (seed: Int) {
   var rng = random.new(seed)
   mount = Mount {
-    ..horizon_to_horizon,
-    azimuth: Axis { ..horizon_to_horizon.azimuth, travel: degrees(-10, 550), frame: springy },
-    elevation: Axis { ..horizon_to_horizon.elevation, frame: springy },
+    ..kept_upright(tipper),
+    azimuth: Axis { ..tipper.azimuth, travel: degrees(-10, 550), frame: springy },
+    elevation: Axis { ..tipper.elevation, frame: springy },
   }
 
   (azimuth, elevation) = (rng.below(360), rng.between(1, 89))
   var upright = Dish.new(mount, place(azimuth, elevation))
   var tipped = Dish.new(mount, place(azimuth + 180, 180 - elevation))
   winds = blowing(rng.below(22), 20, from: rng.below(360))
-  upright.idle(winds, 20)
-  tipped.idle(winds, 20)
+  idle(edit upright, winds, 20)
+  idle(edit tipped, winds, 20)
 
   // Each position is rounded to a millidegree.
   expect (tipped.position().azimuth - 180_000 - upright.position().azimuth).abs() <= 1
   expect (180_000 - tipped.position().elevation - upright.position().elevation).abs() <= 1
 }
-
-const tipper = Mount { ..horizon_to_horizon, may_tip: true }
 
 test "a mount that may tip is refused unless its elevation's motor can go to both sides of 90" {
   (min, max, has_room) =
@@ -885,23 +828,8 @@ test "having no room to tip is the last reason to refuse a mount" {
   expect Dish.new(restless, place(0, 30)) fails :calm_not_below_retreat
 }
 
-fn Mount.with_azimuth(self, min: Int, max: Int) -> Mount {
-  Mount { ..self, azimuth: Axis { ..@azimuth, travel: degrees(min, max) } }
-}
-
-fn Mount.with_elevation(self, min: Int, max: Int) -> Mount {
-  Mount { ..self, elevation: Axis { ..@elevation, travel: degrees(min, max) } }
-}
-
-fn Mount.kept_upright(self) -> Mount { Mount { ..self, may_tip: false } }
-
-fn calm_report(mount: Mount, pass: [Direction], start: Position = place(180, 90)) -> Report {
-  var dish = Dish.new(mount, start)
-  dish.follow_in_calm(pass, lead_in: 100)
-}
-
 test "a pass that would have to be unwound is followed tipped" {
-  report = calm_report(tipper.with_elevation(0, each(180, 150)), across_north)
+  report = calm_report(with_elevation(tipper, 0, each(180, 150)), across_north)
   expect report.plan == Plan {
     starting_turn: -1,
     fits: true,
@@ -914,26 +842,26 @@ test "a pass that would have to be unwound is followed tipped" {
 }
 
 test "a mount that may not tip unwinds, however far its elevation goes" {
-  report = calm_report(tipper.kept_upright(), across_north)
+  report = calm_report(kept_upright(tipper), across_north)
   expect unwinds(report.plan) == [100] and report.tracked_seconds == 142
 }
 
 test "the dish doesn't tip if its elevation couldn't then reach the satellite" {
-  mount = tipper.with_elevation(0, 149)
-  expect calm_report(mount, across_north) == calm_report(mount.kept_upright(), across_north)
+  mount = with_elevation(tipper, 0, 149)
+  expect calm_report(mount, across_north) == calm_report(kept_upright(mount), across_north)
 }
 
 test "the dish doesn't tip for a pass that fits upright, even if it's tipped already" {
-  (mount, start) = (tipper.with_azimuth(-190, 190), each(place(180, 90), place(140, 150)))
+  (mount, start) = (with_azimuth(tipper, -190, 190), each(place(180, 90), place(140, 150)))
   report = calm_report(mount, across_north, start)
-  expect report == calm_report(mount.kept_upright(), across_north, start)
+  expect report == calm_report(kept_upright(mount), across_north, start)
   expect not report.plan.tips() and report.plan.starting_turn == -1
   expect report.tracked_seconds == 200
 }
 
 test "the dish tips for a pass that fits upright, if that keeps it off a limit" {
   mount = Mount { ..tipper, azimuth: Axis { ..tipper.azimuth, frame: springy } }
-  expect calm_report(mount.kept_upright(), sweep(0, 0, 20)).tracked_seconds == 0
+  expect calm_report(kept_upright(mount), sweep(0, 0, 20)).tracked_seconds == 0
   report = calm_report(mount, sweep(0, 0, 20))
   expect report.plan.starts_tipped and report.tracked_seconds == 20
 }
@@ -947,7 +875,7 @@ test "after a storm the dish goes back to its tipped pass, and rests where that 
   expect report.losses
     == [Loss { start: 50, end: 65, reason: :storm }, Loss { start: 65, end: 82, reason: :slewing }]
   expect report.seconds[199].position == place(220, 150)
-  dish.idle(blowing(0, 30), 30)
+  idle(edit dish, blowing(0, 30), 30)
   expect dish.position() == place(220, 150)
 }
 
@@ -967,11 +895,11 @@ test "the dish tips over the zenith with a pass that's straight overhead, and tr
   }
 
   expect report.tracked_seconds == 121
-  expect calm_report(tipper.kept_upright(), overhead()).tracked_seconds == 90
+  expect calm_report(kept_upright(tipper), overhead()).tracked_seconds == 90
 }
 
 test "the dish crosses from tipped to upright if only that fits" {
-  report = calm_report(tipper.with_azimuth(180, 360), overhead())
+  report = calm_report(with_azimuth(tipper, 180, 360), overhead(), start: place(180, 90))
   expect report.plan == Plan {
     starting_turn: 0,
     fits: true,
@@ -985,9 +913,9 @@ test "the dish crosses from tipped to upright if only that fits" {
 }
 
 test "the dish doesn't cross if its elevation couldn't follow the rest of the pass" {
-  mount = tipper.with_elevation(0, 110)
+  mount = with_elevation(tipper, 0, 110)
   report = calm_report(mount, overhead())
-  expect report == calm_report(mount.kept_upright(), overhead())
+  expect report == calm_report(kept_upright(mount), overhead())
   expect report.losses == [Loss { start: 60, end: 91, reason: :outrun }]
 }
 
@@ -999,7 +927,7 @@ test "the dish crosses in a pass that just misses the zenith, and loses less tha
   expect plan.elevations[56..67] == List.filled_by(11, at => 87_764 + 5_398 * at / 10)
   expect 121 - report.tracked_seconds <= 15
   expect report.losses.map(loss => loss.reason) == [:crossing]
-  expect calm_report(tipper.kept_upright(), near_miss(1.0)).tracked_seconds == 121 - 24
+  expect calm_report(kept_upright(tipper), near_miss(1.0)).tracked_seconds == 121 - 24
 }
 
 test "a loss while the azimuth turns back is put down to the crossing, however wide the beam is" {
@@ -1011,7 +939,7 @@ test "a loss while the azimuth turns back is put down to the crossing, however w
 }
 
 test "the dish swings round if that takes no more than twice as long as crossing" {
-  expect calm_report(tipper, near_miss(2.0)) == calm_report(tipper.kept_upright(), near_miss(2.0))
+  expect calm_report(tipper, near_miss(2.0)) == calm_report(kept_upright(tipper), near_miss(2.0))
 
   // The crossing takes 2 seconds, and the swing takes the rest of the pass, from second 59.
   dish = Dish.new(tipper, place(180, 90))
@@ -1037,7 +965,7 @@ test "a dish that points at the satellite from the wrong pose is slewing, and is
   // The satellite gains on the azimuth's motor while that gets up to speed. Later it turns back
   // faster than the motor can.
   var dish = Dish.new(tipper, place(350, 30))
-  report = dish.follow_in_calm(sweep(350, -2_000, 60) + sweep(230, 2_000, 80), lead_in: 0)
+  report = follow_in_calm(edit dish, sweep(350, -2_000, 60) + sweep(230, 2_000, 80), lead_in: 0)
   expect report.plan.starts_tipped
   expect report.losses.map(loss => (loss.start, loss.reason)) == [(0, :slewing), (60, :outrun)]
 }
@@ -1047,7 +975,7 @@ test "a dish that doesn't tip for a pass reports just what one that may not tip 
   mount = draw_tipper(edit rng)
   var dish = Dish.new(mount, draw_position(edit rng, mount))
   for _ in 0..3 {
-    var upright = Dish { ..dish, mount: mount.kept_upright() }
+    var upright = Dish { ..dish, mount: kept_upright(mount) }
     pass = draw_high_pass(edit rng, mount)
     (lead_in, winds) = (draw_weather(edit rng, rng.below(20)), draw_weather(edit rng, pass.size))
     (report, expected) = (dish.follow(lead_in, pass, winds), upright.follow(lead_in, pass, winds))
@@ -1096,12 +1024,11 @@ test "a pass that's followed tipped fares as it would upright, with the travel t
 ) {
   var rng = random.new(seed)
   drawn = draw_mount(edit rng)
-  storm = Storm { ..drawn.storm, position: place(180, 90) }
-  mount = Mount { ..drawn, storm, may_tip: true }.with_azimuth(100, 260).with_elevation(0, 180)
+  mount = with_elevation(with_azimuth(Mount { ..drawn, may_tip: true }, 100, 260), 0, 180)
   pass = sweep(rng.between(-20, 20), rng.between(-900, 900), 40, elevation: rng.between(10, 80))
   winds = draw_winds(edit rng, 0, 24_999, pass.size)
   var tipped = Dish.new(mount, place(180, 135))
-  var upright = Dish.new(mount.kept_upright().with_azimuth(-80, 260), place(0, 45))
+  var upright = Dish.new(with_azimuth(kept_upright(mount), -80, 260), place(0, 45))
   (report, expected) = (tipped.follow([], pass, winds), upright.follow([], pass, winds))
   expect report.plan.starts_tipped
 
@@ -1114,10 +1041,10 @@ test "a pass that's followed tipped fares as it would upright, with the travel t
 test "the dish tips to gain a fit, even if it has no lead-in and waiting at a limit would lose less" {
   pass = across_north[..102]
   var tipped = Dish.new(tipper, place(320, 30))
-  var upright = Dish.new(tipper.kept_upright(), place(320, 30))
-  expect tipped.follow_in_calm(pass, lead_in: 0).losses
+  var upright = Dish.new(kept_upright(tipper), place(320, 30))
+  expect follow_in_calm(edit tipped, pass, lead_in: 0).losses
     == [Loss { start: 0, end: 41, reason: :slewing }]
-  expect upright.follow_in_calm(pass, lead_in: 0).losses
+  expect follow_in_calm(edit upright, pass, lead_in: 0).losses
     == [Loss { start: 100, end: 102, reason: :travel_limit }]
 }
 
@@ -1128,7 +1055,7 @@ const low_in_the_east = sweep(100, 0, 100, elevation: 10)
 // A dish that has just followed a pass tipped, and ended it at (220, 150).
 fn left_tipped(mount: Mount) -> Dish {
   var dish = Dish.new(mount, place(180, 90))
-  _ = dish.follow_in_calm(across_north, lead_in: 100)
+  _ = follow_in_calm(edit dish, across_north, lead_in: 100)
   dish
 }
 
@@ -1149,7 +1076,7 @@ test "an idle dish rests for its park delay, and then goes to its storm position
 
 test "a dish stays where the pass left it if its park delay is zero, or the longest there is" {
   var dish = left_tipped(Mount { ..parker, park_delay: each(0, 1 << 56) })
-  dish.idle(blowing(0, 600), 600)
+  idle(edit dish, blowing(0, 600), 600)
   expect dish.position() == place(220, 150)
 }
 
@@ -1157,33 +1084,33 @@ test "a parked dish is in time for a pass at short notice, and one that never pa
   late: List<Loss> = [Loss { start: 0, end: 18, reason: :slewing }]
   (park_delay, losses, tracked) = each((20, List<Loss>(), 100), (0, late, 82))
   var dish = left_tipped(Mount { ..parker, park_delay })
-  dish.idle(blowing(0, 60), 60)
-  report = dish.follow_in_calm(low_in_the_east, lead_in: 30)
+  idle(edit dish, blowing(0, 60), 60)
+  report = follow_in_calm(edit dish, low_in_the_east, lead_in: 30)
   expect report.losses == losses and report.tracked_seconds == tracked
 }
 
 test "a pass takes a dish that's on its way to park from where it is, and starts the delay again" {
   var dish = left_tipped(parker)
-  dish.idle(blowing(0, 30), 30)
-  report = dish.follow_in_calm(low_in_the_east, lead_in: 30)
+  idle(edit dish, blowing(0, 30), 30)
+  report = follow_in_calm(edit dish, low_in_the_east, lead_in: 30)
   expect report.losses == [Loss { start: 0, end: 8, reason: :slewing }]
   expect report.tracked_seconds == 92
 
   (seconds, expected) = each((20, place(100, 10)), (60, place(180, 90)))
-  dish.idle(blowing(0, seconds), seconds)
+  idle(edit dish, blowing(0, seconds), seconds)
   expect dish.position() == expected
 }
 
 test "a new dish parks too" {
   (seconds, expected) = each((20, place(100, 10)), (60, place(180, 90)))
   var dish = Dish.new(parker, place(100, 10))
-  dish.idle(blowing(0, seconds), seconds)
+  idle(edit dish, blowing(0, seconds), seconds)
   expect dish.position() == expected
 }
 
 test "the dish doesn't park in a lead-in that's longer than its park delay" {
   var dish = Dish.new(parker, place(100, 10))
-  expect dish.follow_in_calm(low_in_the_east, lead_in: 600).tracked_seconds == 100
+  expect follow_in_calm(edit dish, low_in_the_east, lead_in: 600).tracked_seconds == 100
 }
 
 test "a storm that finds the dish parked is a retreat like any other, and is stowed at once" {
@@ -1195,8 +1122,8 @@ test "a storm that finds the dish parked is a retreat like any other, and is sto
 
 test "the park delay runs on through calls that are each too short to use it up" {
   var once = left_tipped(parker), often = left_tipped(parker)
-  once.idle(blowing(0, 30), 30)
-  often.idle(blowing(0, 30), each(1, 7, 20))
+  idle(edit once, blowing(0, 30), 30)
+  idle(edit often, blowing(0, 30), each(1, 7, 20))
   expect often == once
 }
 
@@ -1232,7 +1159,7 @@ test "a dish that parks acts like one that never does, but is sent there by hand
     if call.pass.is_empty() {
       for wind in call.lead_in {
         if idle_seconds == mount.park_delay { by_hand.resting_place = mount.storm.position }
-        by_hand.idle([wind], 1)
+        idle(edit by_hand, [wind], 1)
         idle_seconds += 1
       }
     } else {
@@ -1264,7 +1191,7 @@ test "a limit that costs nothing isn't blamed for slewing, and one that keeps th
   (elevation, end, reason) = each((-1, 36, Reason.slewing), (-1_000, 100, :travel_limit))
   var dish = Dish.new(tipper, place(300, 0))
   pass = List.filled(100, Direction { azimuth: 100_000, elevation })
-  expect dish.follow_in_calm(pass, lead_in: 0).losses == [Loss { start: 0, end, reason }]
+  expect follow_in_calm(edit dish, pass, lead_in: 0).losses == [Loss { start: 0, end, reason }]
 }
 
 test "a limit is blamed for getting to a satellite only if the dish couldn't track it once there" (
@@ -1303,27 +1230,18 @@ test "a limit that costs nothing is still blamed once the dish has reached the s
   expect calm_report(tipper, pass).losses == [Loss { start: 9, end: 16, reason: :travel_limit }]
 }
 
-// The report of a dish that starts straight up in the middle of its travel, with 300 seconds'
-// notice.
-fn centered_report(mount: Mount, pass: [Direction]) -> Report {
-  travel = mount.azimuth.travel
-  position = Position { azimuth: (travel.min + travel.max) / 2, elevation: 90_000 }
-  var dish = Dish.new(Mount { ..mount, storm: Storm { ..mount.storm, position } }, position)
-  dish.follow_in_calm(pass, lead_in: 300)
-}
-
 // Its azimuth is slow to start and stop, so it can swing past a satellite that's speeding up.
-const sluggish = Mount {
-  ..horizon_to_horizon,
+const sluggish = centered(Mount {
+  ..kept_upright(tipper),
   azimuth: Axis {
-    ..horizon_to_horizon.azimuth,
+    ..tipper.azimuth,
     travel: Span { min: -189_500, max: 189_500 },
     max_acceleration: 500,
   },
-}
+})
 
 test "a dish that swings past the satellite as an unwind ends is unwinding, and isn't outrun" {
-  report = centered_report(sluggish, orbit(242, 150))
+  report = calm_report(sluggish, orbit(242, 150))
   expect report.seconds.size == 587
   expect report.losses == [
     Loss { start: 229, end: 303, reason: :unwinding },
@@ -1338,7 +1256,7 @@ test "after an unwind, a dish isn't outrun until it has kept with the satellite 
   azimuth = Axis { ..sluggish.azimuth, max_acceleration: rng.between(200, 1_000) }
   mount = Mount { ..sluggish, azimuth, half_beamwidth: rng.between(100, 1_500) }
   bearing = 180 + each(1, -1) * rng.between(30, 70)
-  report = centered_report(mount, orbit(bearing, rng.between(80, 250))[100..400])
+  report = calm_report(mount, orbit(bearing, rng.between(80, 250))[100..400])
   for start in unwinds(report.plan) {
     var has_kept_with_it = false
     for at in start..report.seconds.size - 1 {
@@ -1362,19 +1280,19 @@ fn is_on_aim(report: Report, at: Int, mount: Mount) -> Bool {
 }
 
 test "a dish that has caught the satellite since it unwound can be outrun again" {
-  report = calm_report(horizon_to_horizon, across_north + sweep(40, 10_000, 6))
+  report = calm_report(kept_upright(tipper), across_north + sweep(40, 10_000, 6))
   expect report.losses.map(loss => (loss.start, loss.reason)) == [(100, :unwinding), (200, :outrun)]
 }
 
-const wide_beamed = Mount { ..horizon_to_horizon, half_beamwidth: 5_000 }
+const wide_beamed = Mount { ..kept_upright(tipper), half_beamwidth: 5_000 }
 
 test "the dish waits at a limit for a satellite that stays in its beam" {
-  report = centered_report(wide_beamed, sweep(350, 20, 700))
+  report = calm_report(wide_beamed, sweep(350, 20, 700))
   expect not report.plan.fits and unwinds(report.plan) == [] and report.losses == []
 }
 
 test "the dish unwinds as soon as its beam would reach the satellite from the other limit" {
-  report = centered_report(wide_beamed, sweep(350, 20, 1_500))
+  report = calm_report(wide_beamed, sweep(350, 20, 1_500))
   expect unwinds(report.plan) == [250]
   expect report.losses == [Loss { start: 251, end: 311, reason: :unwinding }]
 }
@@ -1385,7 +1303,7 @@ test "the dish doesn't unwind for a satellite that wanders across north" {
     elevation: 30_000,
   })
 
-  report = centered_report(horizon_to_horizon, pass)
+  report = calm_report(kept_upright(tipper), pass)
   expect not report.plan.fits and unwinds(report.plan) == [] and report.losses == []
 }
 
@@ -1407,7 +1325,7 @@ test "a dish gives up no signal from a satellite that it could track by waiting 
     elevation: 45_000,
   })
 
-  report = centered_report(mount.with_elevation(0, 90), pass)
+  report = calm_report(centered(with_elevation(mount, 0, 90)), pass)
   expect not report.plan.fits and unwinds(report.plan) == [] and report.losses == []
 }
 
@@ -1415,10 +1333,8 @@ fn held_at_a_limit(start: Int, end: Int) -> List<Loss> {
   [Loss { start, end, reason: :travel_limit }]
 }
 
-const northern = tipper.with_azimuth(-90, 90)
-
 test "the dish tips for a pass that it can't reach upright, though the lowest degree is lost" {
-  report = centered_report(northern.with_elevation(0, 179), rising(120, 200, 600))
+  report = calm_report(with_elevation(northern, 0, 179), rising(120, 200, 600))
   expect report.plan == Plan {
     starting_turn: -1,
     fits: false,
@@ -1438,17 +1354,17 @@ test "a pass that fits in neither pose is followed in the one that loses less, o
     (true, 50, 321, 50_000, held_at_a_limit(160, 321)),
   )
 
-  report = centered_report(Mount { ..northern, may_tip }, sweep(azimuth, 250, seconds))
+  report = calm_report(Mount { ..northern, may_tip }, sweep(azimuth, 250, seconds))
   expect not report.plan.fits and report.plan.azimuths[0] == start
   expect report.plan.starts_tipped == (start < 0) and report.losses == lost
 }
 
 test "the dish tips to save an unwind, unless its elevation would then lose more" {
-  tipped = centered_report(tipper.with_elevation(0, 179), rising(320, 400, 200))
+  tipped = calm_report(with_elevation(tipper, 0, 179), rising(320, 400, 200))
   expect not tipped.plan.fits and tipped.plan.starts_tipped and tipped.plan.azimuths[0] == 140_000
   expect tipped.losses == held_at_a_limit(0, 9)
 
-  upright = centered_report(tipper.with_elevation(0, 170), rising(320, 400, 200))
+  upright = calm_report(with_elevation(tipper, 0, 170), rising(320, 400, 200))
   expect not upright.plan.fits and not upright.plan.tips()
   expect upright.losses == [Loss { start: 100, end: 158, reason: :unwinding }]
 }
@@ -1459,25 +1375,25 @@ test "a dish that may tip tracks a slow pass as well as it would if it were held
   var rng = random.new(seed)
   (low, high) = (-rng.between(30, 80), rng.between(30, 80))
   (lowest, highest) = (rng.below(10), rng.between(165, 180))
-  mount = tipper.with_azimuth(low, high).with_elevation(lowest, highest)
+  mount = with_elevation(with_azimuth(tipper, low, high), lowest, highest)
 
   // It goes further than the travel, so it can't fit, but not far enough to come round again.
   pass = rising(rng.below(360), each(900, -900), 190)
-  tracked = centered_report(mount, pass).tracked_seconds
+  tracked = calm_report(mount, pass).tracked_seconds
 
   // This one stands upright just where the other would stand tipped.
-  mirrored = mount.with_azimuth(low + 180, high + 180).with_elevation(180 - highest, 180 - lowest)
-  held = each(mount, mirrored).kept_upright()
+  mirrored = with_elevation(with_azimuth(mount, low + 180, high + 180), 180 - highest, 180 - lowest)
+  held = kept_upright(each(mount, mirrored))
 
   // The estimate goes by each second's start, so it can miss the one in which a limit is passed.
-  expect tracked >= centered_report(held, pass).tracked_seconds - 2
+  expect tracked >= calm_report(held, pass).tracked_seconds - 2
 }
 
 test "a tipped dish unwinds just as an upright one does" {
   // The satellite crosses north twice, and south only once.
   pass = sweep(270, 1_000, 540)
-  report = centered_report(tipper, pass)
+  report = calm_report(tipper, pass)
   expect report.plan.starts_tipped and not report.plan.fits and unwinds(report.plan) == [270]
   expect report.losses.map(loss => loss.reason) == [:unwinding]
-  expect report.losses == centered_report(horizon_to_horizon.with_azimuth(180, 540), pass).losses
+  expect report.losses == calm_report(with_azimuth(kept_upright(tipper), 180, 540), pass).losses
 }

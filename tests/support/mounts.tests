@@ -1,7 +1,86 @@
-// The mounts that tests share.
+// The mounts that tests share. Two are written out, and the rest are one of those with a change, or
+// are drawn.
 
 import random { Rng }
 import /src/mount { Axis, Frame, Mount, Position, Span, Storm }
+
+// A mount that can't tip, and has some slack and bend. Each motor stops 0.31 degrees short of its
+// limits.
+pub const station = Mount {
+  azimuth: Axis {
+    travel: degrees(-90, 360),
+    max_speed: 6_000,
+    max_acceleration: 3_000,
+    slack: 20,
+    frame: Frame { frequency: 3_000, damping: 100, wind_bend: 40, max_bend: 300 },
+  },
+  elevation: Axis {
+    travel: degrees(5, 90),
+    max_speed: 3_000,
+    max_acceleration: 3_000,
+    slack: 20,
+    frame: Frame { frequency: 3_000, damping: 100, wind_bend: 40, max_bend: 300 },
+  },
+  half_beamwidth: 100,
+  storm: Storm {
+    position: place(0, 90),
+    retreat_wind: 25_000,
+    calm_wind: 15_000,
+    calm_seconds: 30,
+  },
+}
+
+// A rigid mount with no slack, which may tip from one horizon to the other.
+pub const tipper = Mount {
+  azimuth: Axis {
+    travel: degrees(0, 360),
+    max_speed: 6_000,
+    max_acceleration: 3_000,
+    slack: 0,
+    frame: Frame { frequency: 3_000, damping: 100, wind_bend: 40, max_bend: 0 },
+  },
+  elevation: Axis {
+    travel: degrees(0, 180),
+    max_speed: 3_000,
+    max_acceleration: 3_000,
+    slack: 0,
+    frame: Frame { frequency: 3_000, damping: 100, wind_bend: 40, max_bend: 0 },
+  },
+  half_beamwidth: 150,
+  storm: Storm {
+    position: place(180, 90),
+    retreat_wind: 22_000,
+    calm_wind: 18_000,
+    calm_seconds: 10,
+  },
+  may_tip: true,
+}
+
+// Its azimuth has a gap of 20 degrees at north, and it takes 62 seconds to unwind.
+pub const gapped = with_elevation(with_azimuth(kept_upright(tipper), 10, 350), 5, 90)
+
+// It has to tip to see the southern half of the sky.
+pub const northern = with_azimuth(tipper, -90, 90)
+
+pub const springy = Frame { frequency: 3_000, damping: 50, wind_bend: 100, max_bend: 500 }
+
+pub fn kept_upright(mount: Mount) -> Mount { Mount { ..mount, may_tip: false } }
+
+// The mount with another travel, in whole degrees. It shelters in the middle of that.
+pub fn with_azimuth(mount: Mount, min: Int, max: Int) -> Mount {
+  centered(Mount { ..mount, azimuth: Axis { ..mount.azimuth, travel: degrees(min, max) } })
+}
+
+pub fn with_elevation(mount: Mount, min: Int, max: Int) -> Mount {
+  Mount { ..mount, elevation: Axis { ..mount.elevation, travel: degrees(min, max) } }
+}
+
+// The mount with its storm position straight up, in the middle of the azimuth's travel.
+pub fn centered(mount: Mount) -> Mount {
+  middle = (mount.azimuth.travel.min + mount.azimuth.travel.max) / 2
+  position = Position { azimuth: middle, elevation: 90_000 }
+  Mount { ..mount, storm: Storm { ..mount.storm, position } }
+}
 
 // Makes a position from whole degrees.
 pub fn place(azimuth: Int, elevation: Int) -> Position {
