@@ -1,31 +1,11 @@
-import ./mount { Frame, Span, Storm }
+import /tests/support/mounts { tipper }
 import /tests/support/passes { near_miss, overhead }
-
-const axis = Axis {
-  travel: Span { min: 0, max: 360_000 },
-  max_speed: 6_000,
-  max_acceleration: 3_000,
-  slack: 0,
-  frame: Frame { frequency: 3_000, damping: 50, wind_bend: 0, max_bend: 0 },
-}
-
-const station = Mount {
-  azimuth: axis,
-  elevation: Axis { ..axis, max_speed: 3_000 },
-  half_beamwidth: 150,
-  storm: Storm {
-    position: Position { azimuth: 180_000, elevation: 90_000 },
-    retreat_wind: 22_000,
-    calm_wind: 18_000,
-    calm_seconds: 10,
-  },
-}
 
 test "a crossing is quicker than a swing, by more the nearer the pass is to the zenith" {
   (pass, start, length, swinging) =
     each((overhead(), 59, 2, 32), (near_miss(1.0), 56, 10, 27), (near_miss(2.0), 55, 13, 24))
-  expect find(pass, station) == Crossing { start, length }
-  expect swing(pass, station) == swinging
+  expect find(pass, tipper) == Crossing { start, length }
+  expect swing(pass, tipper) == swinging
 }
 
 test "a second is fast only if the azimuth goes further than the top speed, the short way" {
@@ -38,24 +18,24 @@ test "a second is fast only if the azimuth goes further than the top speed, the 
   )
 
   pass = azimuths.map(azimuth => Direction { azimuth, elevation: 30_000 })
-  expect fast_second(pass, station) == expected
+  expect fast_second(pass, tipper) == expected
   if expected is none {
-    expect find(pass, station) is none and swing(pass, station) == 0
+    expect find(pass, tipper) is none and swing(pass, tipper) == 0
   }
 }
 
 test "there's no crossing if the pass has no direction for it to end at" {
-  expect find(overhead()[..61], station) is none
-  expect find(overhead()[..62], station) == Crossing { start: 59, length: 2 }
+  expect find(overhead()[..61], tipper) is none
+  expect find(overhead()[..62], tipper) == Crossing { start: 59, length: 2 }
 }
 
 test "a swing that the pass has no time for lasts for the rest of it" {
   (size, seconds) = each((61, 2), (70, 11), (91, 32), (92, 32))
-  expect swing(overhead()[..size], station) == seconds
+  expect swing(overhead()[..size], tipper) == seconds
 }
 
 test "a crossing waits for the slower motor" {
   // The elevation has 120 degrees to go, and the azimuth none.
   pass = List.filled_by(60, at => Direction { azimuth: min(at, 1) * 180_000, elevation: 30_000 })
-  expect find(pass, station) == Crossing { start: 0, length: 41 }
+  expect find(pass, tipper) == Crossing { start: 0, length: 41 }
 }

@@ -1,72 +1,56 @@
 import random
-import ./mount { Frame, Position, Storm }
 import /tests/support/measures { unwinds }
+import /tests/support/mounts { axis, kept_upright, tipper }
+import /tests/support/passes { toward }
 
-// These tests use whole degrees. The motor stops 1 degree short of each limit, and takes 62 seconds
-// to unwind by one turn.
-fn axis(min: Int, max: Int) -> Axis {
-  Axis {
-    travel: Span { min: min * 1000, max: max * 1000 },
-    max_speed: 6_000,
-    max_acceleration: 3_000,
-    slack: 0,
-    frame: Frame { frequency: 2_000, damping: 50, wind_bend: 0, max_bend: 1_000 },
-  }
-}
-
-fn toward(azimuth: Int, elevation: Int = 30) -> Direction {
-  Direction { azimuth: azimuth.floor_mod(360) * 1000, elevation: elevation * 1000 }
-}
-
-// A pass that moves by 1 degree a second.
-fn sweep(first: Int, last: Int, elevation: Int = 30) -> List<Direction> {
+// A pass that goes from one azimuth to another, by 1 degree a second.
+fn arc(first: Int, last: Int, elevation: Int = 30) -> List<Direction> {
   List.filled_by(
     (last - first).abs() + 1,
     at => toward(first + at * (last - first).sign(), elevation),
   )
 }
 
-fn mount_with(azimuth: Axis, half_beamwidth: Int = 150) -> Mount {
-  position = Position { azimuth: azimuth.travel.min, elevation: 90_000 }
-  storm = Storm { position, retreat_wind: 22_000, calm_wind: 18_000, calm_seconds: 10 }
-  Mount { azimuth, elevation: axis(5, 90), half_beamwidth, storm }
-}
+// Every mount here stays upright, and sees from 6 to 89 degrees up.
+const upright = Mount { ..kept_upright(tipper), elevation: axis(5, 90) }
 
+// The angles are in whole degrees. The motor stops 1 degree short of each limit, and takes 62
+// seconds to unwind by one turn.
 fn plan_for(pass: [Direction], min: Int, max: Int, from: Int = 0) -> Plan {
-  plan(pass, mount_with(axis(min, max)), from * 1000)
+  plan(pass, Mount { ..upright, azimuth: axis(min, max) }, from * 1000)
 }
 
 test "the dish goes the long way round to start on the only turn that fits" {
-  clockwise = plan_for(sweep(200, 380), -270, 270, from: 200)
+  clockwise = plan_for(arc(200, 380), -270, 270, from: 200)
   expect clockwise.fits and clockwise.starting_turn == -1 and clockwise.azimuths.last() == 20_000
-  anticlockwise = plan_for(sweep(30, -100), 0, 450, from: 30)
+  anticlockwise = plan_for(arc(30, -100), 0, 450, from: 30)
   expect anticlockwise.fits and anticlockwise.starting_turn == 1
 }
 
 test "of two turns that fit, the nearer is chosen" {
-  expect plan_for(sweep(100, 200), -270, 270, from: -79).starting_turn == 0
-  expect plan_for(sweep(100, 200), -270, 270, from: -81).starting_turn == -1
+  expect plan_for(arc(100, 200), -270, 270, from: -79).starting_turn == 0
+  expect plan_for(arc(100, 200), -270, 270, from: -81).starting_turn == -1
 }
 
 test "a turn that the motor can follow is chosen over a nearer one that touches a limit" {
-  expect plan_for(sweep(0, 40), 0, 450).starting_turn == 1
+  expect plan_for(arc(0, 40), 0, 450).starting_turn == 1
 }
 
 test "a pass that only just fits is never unwound, even if that would lose less time" {
-  pass = List.filled(500, toward(0)) + sweep(0, 400) + List.filled(500, toward(400))
+  pass = List.filled(500, toward(0)) + arc(0, 400) + List.filled(500, toward(400))
   chosen = plan_for(pass, 0, 400)
   expect chosen.fits and unwinds(chosen) == []
 }
 
 test "of two turns that fit but go too near to a limit, the one that loses less is chosen" {
   // On turn 0 it's at a limit for 100 seconds, and on turn 1 for 1,000. Unwinding would lose 62.
-  pass = List.filled(100, toward(0)) + sweep(1, 9) + List.filled(1_000, toward(10))
+  pass = List.filled(100, toward(0)) + arc(1, 9) + List.filled(1_000, toward(10))
   chosen = plan_for(pass, 0, 370, from: each(0, 360))
   expect chosen.fits and chosen.starting_turn == 0
 }
 
 test "a pass that fits isn't unwound, even if that would be free and would save seconds" {
-  pass = sweep(0, 329) + sweep(330, 399, elevation: 2) + List.filled(50, toward(400))
+  pass = arc(0, 329) + arc(330, 399, elevation: 2) + List.filled(50, toward(400))
   chosen = plan_for(pass, -1, 400)
   expect chosen.fits and unwinds(chosen) == []
 }
@@ -85,28 +69,28 @@ test "a swing through the zenith keeps off a limit, even if a nearer turn strays
 }
 
 test "a pass that can't fit is unwound once" {
-  chosen = plan_for(sweep(260, 460), 0, 360)
+  chosen = plan_for(arc(260, 460), 0, 360)
   expect not chosen.fits and chosen.starting_turn == 0 and unwinds(chosen) == [100]
 }
 
 test "the dish waits at a limit if that loses less time than unwinding" {
-  late = plan_for(sweep(340, 500), 0, 360, from: 340)
+  late = plan_for(arc(340, 500), 0, 360, from: 340)
   expect late.starting_turn == -1 and unwinds(late) == []
-  early = plan_for(sweep(200, 380), 0, 360)
+  early = plan_for(arc(200, 380), 0, 360)
   expect early.starting_turn == 0 and unwinds(early) == []
 }
 
 test "the dish doesn't unwind for a satellite that's too low to see" {
-  chosen = plan_for(sweep(260, 350) + sweep(351, 460, elevation: 2), 0, 360)
+  chosen = plan_for(arc(260, 350) + arc(351, 460, elevation: 2), 0, 360)
   expect chosen.starting_turn == 0 and unwinds(chosen) == []
 }
 
 test "the dish sets off as soon as the satellite enters a gap in its travel" {
-  expect unwinds(plan_for(sweep(0, 540), 0, 180)) == [180]
+  expect unwinds(plan_for(arc(0, 540), 0, 180)) == [180]
 }
 
 test "the dish unwinds by one turn where two would be free as well" {
-  chosen = plan_for(sweep(10, 600) + sweep(601, 760, elevation: 2) + sweep(761, 800), 0, 720)
+  chosen = plan_for(arc(10, 600) + arc(601, 760, elevation: 2) + arc(761, 800), 0, 720)
   expect unwinds(chosen) == [591] and chosen.azimuths.last() == 440_000
 }
 
@@ -221,7 +205,7 @@ test "a search of every route finds none that's better than the plan" (seed: Int
 
   // Some beams just reach a satellite that's on a limit or 30 degrees past it, and some just don't.
   beam = [0, 999, 1_000, 30_999, 31_000][rng.below(5)]
-  route = plan(pass, mount_with(mount, beam), from).azimuths
+  route = plan(pass, Mount { ..upright, azimuth: mount, half_beamwidth: beam }, from).azimuths
   chosen = score(route, pass, mount, beam, from)
   others = all_routes(pass)
   best = others.map(other => score(other, pass, mount, beam, from)).min() else panic("no routes")

@@ -1,33 +1,20 @@
 import random { Rng }
-import ./mount { Axis, Frame, Position, Span, Storm }
+import ./mount { Axis }
+import /tests/support/measures { unwinds }
+import /tests/support/mounts { axis, tipper }
+import /tests/support/passes { toward }
 
-// These tests use whole degrees. The motors stop 1 degree short of each limit, and are fast enough
-// to cross in a short pass.
-fn axis(min: Int, max: Int, speed: Int = 90) -> Axis {
-  Axis {
-    travel: Span { min: min * 1000, max: max * 1000 },
-    max_speed: speed * 1000,
-    max_acceleration: 360_000,
-    slack: 0,
-    frame: Frame { frequency: 2_000, damping: 50, wind_bend: 0, max_bend: 1_000 },
-  }
-}
-
-fn tipper(azimuth: Axis, elevation: Axis = axis(0, 180)) -> Mount {
-  position = Position { azimuth: azimuth.travel.min, elevation: 90_000 }
-  storm = Storm { position, retreat_wind: 22_000, calm_wind: 18_000, calm_seconds: 10 }
-  Mount { azimuth, elevation, half_beamwidth: 150, storm, may_tip: true }
-}
-
-fn toward(azimuth: Int, elevation: Int = 80) -> Direction {
-  Direction { azimuth: azimuth.floor_mod(360) * 1000, elevation: elevation * 1000 }
+// An axis that's fast enough to cross in a short pass.
+fn fast_axis(min: Int, max: Int, speed: Int = 90) -> Axis {
+  axis(min, max, speed, acceleration: 360)
 }
 
 test "a crossing of exactly half a turn goes whichever way fits" {
   // The satellite darts to each side and comes back, which doesn't fit in either pose.
-  pass = [0, 100, -60, 0, 0].map(azimuth => toward(azimuth))
+  pass = [0, 100, -60, 0, 0].map(azimuth => toward(azimuth, elevation: 80))
   (min, max, step) = each((-10, 190, 60_000), (-190, 10, -60_000))
-  chosen = plan(pass, tipper(axis(min, max)), 0)
+  mount = Mount { ..tipper, azimuth: fast_axis(min, max), elevation: fast_axis(0, 180) }
+  chosen = plan(pass, mount, 0)
   expect chosen.fits and chosen.azimuths == [0, step, 2 * step, 3 * step, 3 * step]
 }
 
@@ -227,12 +214,17 @@ test "a search of every route that the dish may take finds none that's better th
   var rng = random.new(seed)
   for _ in 0..30 {
     low = -30 * rng.below(7)
-    drawn = tipper(
-      axis(low, low + 30 * rng.between(3, 18), speed: 30 * rng.between(1, 3)),
-      axis([-20, 0, 30][rng.below(3)], [101, 151, 180, 200][rng.below(4)], speed: 60),
-    )
+    mount = Mount {
+      ..tipper,
+      azimuth: fast_axis(low, low + 30 * rng.between(3, 18), speed: 30 * rng.between(1, 3)),
+      elevation: fast_axis(
+        [-20, 0, 30][rng.below(3)],
+        [101, 151, 180, 200][rng.below(4)],
+        speed: 60,
+      ),
+      half_beamwidth: [150, 1_000, 31_000][rng.below(3)],
+    }
 
-    mount = Mount { ..drawn, half_beamwidth: [150, 1_000, 31_000][rng.below(3)] }
     pass = draw_short_pass(edit rng)
     from = 30_000 * rng.between(-6, 12)
     chosen = plan(pass, mount, from)

@@ -82,6 +82,17 @@ pub fn centered(mount: Mount) -> Mount {
   Mount { ..mount, storm: Storm { ..mount.storm, position } }
 }
 
+// An axis in whole degrees, whose motor stops 1 degree short of each limit.
+pub fn axis(min: Int, max: Int, speed: Int = 6, acceleration: Int = 3) -> Axis {
+  Axis {
+    travel: degrees(min, max),
+    max_speed: speed * 1000,
+    max_acceleration: acceleration * 1000,
+    slack: 0,
+    frame: Frame { frequency: 2_000, damping: 50, wind_bend: 0, max_bend: 1_000 },
+  }
+}
+
 // Makes a position from whole degrees.
 pub fn place(azimuth: Int, elevation: Int) -> Position {
   Position { azimuth: azimuth * 1000, elevation: elevation * 1000 }

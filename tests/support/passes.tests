@@ -6,6 +6,11 @@ import /src/mount { Mount, Position }
 import /src/sky { Direction }
 import ./mounts { degrees, draw_position }
 
+// Makes a direction from whole degrees.
+pub fn toward(azimuth: Int, elevation: Int = 30) -> Direction {
+  Direction { azimuth: azimuth.floor_mod(360) * 1000, elevation: elevation * 1000 }
+}
+
 // A pass at a steady rate, which is in millidegrees a second. It starts at whole degrees.
 pub fn sweep(azimuth: Int, rate: Int, seconds: Int, elevation: Int = 30) -> List<Direction> {
   List.filled_by(seconds, at => Direction {
