@@ -1,6 +1,8 @@
-// Ways to measure a plan or a report that don't use the library's own code.
+// Ways to measure angles, times and plans that don't use the library's own code.
 
+import /src/mount { Axis }
 import /src/route { Plan }
+import ./mounts { axis }
 
 // A reported position is rounded by up to half a millidegree in each axis.
 pub const rounding = 0.72
@@ -24,4 +26,14 @@ pub fn unwinds(plan: Plan) -> List<Int> {
   }
 
   seconds
+}
+
+// The seconds that an axis needs to go some millidegrees, from rest to rest.
+pub fn slew_time(axis: Axis, distance: F64) -> F64 {
+  (speed, push) = (F64(axis.max_speed), F64(axis.max_acceleration))
+  if distance < speed * speed / push {
+    2.0 * (distance / push).sqrt()
+  } else {
+    distance / speed + speed / push
+  }
 }
