@@ -1,7 +1,10 @@
 // Making a dish. The tests of what it then does are in tests/, with a file for each subject.
 
 import ./src/mount { Span, Storm }
-import ./tests/support/mounts { kept_upright, place, springy, station, tipper }
+import ./tests/support/calls { calm_report }
+import ./tests/support/mounts {
+  degrees, kept_upright, place, springy, station, tipper, with_azimuth,
+}
 import ./tests/support/passes { sweep }
 
 test "a new dish is where it was put, and its cables are twisted from the middle of the travel" {
@@ -17,6 +20,15 @@ test "a dish that's put on its limits starts as near as its motors go" {
 test "a plan starts from where the dish is" {
   expect Dish.new(station, place(0, 30)).plan(sweep(300, 100, 60)).starting_turn == -1
   expect Dish.new(station, place(200, 30)).plan(sweep(300, 100, 60)).starting_turn == 0
+}
+
+test "a dish that's as near to either turn takes the lower" {
+  (azimuth, turn, start) = each((-80_000, -1, -260_000), (-79_999, 0, 100_000))
+  mount = with_azimuth(kept_upright(tipper), -270, 270)
+  from = Position { azimuth, elevation: 90_000 }
+  report = calm_report(mount, sweep(100, 0, 100), from, lead_in: 300)
+  expect report.plan.starting_turn == turn and report.plan.azimuths[0] == start
+  expect report.tracked_seconds == 100
 }
 
 test "a mount with no room to move is refused" {
@@ -62,7 +74,29 @@ test "having no room to tip is the last reason to refuse a mount" {
   expect Dish.new(restless, place(0, 30)) fails :calm_not_below_retreat
 }
 
-// The rest lets the tests in tests/ at a dish's private fields.
+test "a mount with every fault is refused for each in turn, as they're mended" {
+  var start = place(400, 45)
+  var mount = Mount {
+    ..tipper,
+    azimuth: Axis { ..tipper.azimuth, travel: degrees(10, 0) },
+    elevation: Axis { ..tipper.elevation, travel: degrees(10, 0) },
+    storm: Storm { ..tipper.storm, position: start, calm_wind: 22_000 },
+  }
+
+  expect Dish.new(mount, start) fails :no_azimuth_travel
+  mount.azimuth.travel = degrees(0, 360)
+  expect Dish.new(mount, start) fails :no_elevation_travel
+  mount.elevation.travel = degrees(0, 90)
+  expect Dish.new(mount, start) fails :start_outside_travel
+  start = place(180, 45)
+  expect Dish.new(mount, start) fails :storm_position_outside_travel
+  mount.storm.position = start
+  expect Dish.new(mount, start) fails :calm_not_below_retreat
+  mount.storm.calm_wind = 18_000
+  expect Dish.new(mount, start) fails :no_room_to_tip
+}
+
+// Only this file can see a dish's private fields, so the tests in tests/ use them through these.
 
 pub fn pedestal_of(dish: Dish) -> Pedestal { dish.pedestal }
 

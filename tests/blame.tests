@@ -7,6 +7,7 @@ import /src/leg { Leg, Sweep }
 import /src/mount { Axis, Mount, Position, Span }
 import /src/report { Loss, Reason, Report }
 import /src/sky { Direction, Ray }
+import /src/storm { Retreat }
 import ./support/calls { calm_report, follow_in_calm }
 import ./support/measures { rounding, separation, unwinds }
 import ./support/mounts {
@@ -161,6 +162,19 @@ test "a dish that has caught the satellite since it unwound can be outrun again"
   expect report.losses.map(loss => (loss.start, loss.reason)) == [(100, :unwinding), (200, :outrun)]
 }
 
+test "a storm in the middle of an unwind is followed by slewing" {
+  var dish = Dish.new(kept_upright(tipper), place(180, 90))
+  winds = blowing(0, 110) + blowing(25, 1) + blowing(0, 89)
+  report = dish.follow(blowing(0, 300), across_north, winds)
+  expect report.losses == [
+    Loss { start: 100, end: 110, reason: :unwinding },
+    Loss { start: 110, end: 121, reason: :storm },
+    Loss { start: 121, end: 158, reason: :slewing },
+  ]
+
+  expect report.retreats == [Retreat { start: 110, end: 121, stowed_at: none }]
+}
+
 test "a loss while the azimuth turns back is put down to the crossing, however wide the beam is" {
   mount = Mount { ..tipper, half_beamwidth: 10 * each(1..110) }
 
@@ -222,6 +236,26 @@ test "a limit that costs nothing isn't blamed for slewing, and one that keeps th
   var dish = Dish.new(tipper, place(300, 0))
   pass = List.filled(100, Direction { azimuth: 100_000, elevation })
   expect follow_in_calm(edit dish, pass, lead_in: 0).losses == [Loss { start: 0, end, reason }]
+}
+
+test "a limit that costs nothing isn't blamed for an unwind, and one that keeps the beam off is" {
+  (dip, losses): (Int, List<Loss>) = each(
+    (-1, [Loss { start: 100, end: 158, reason: :unwinding }]),
+    (
+      -1_000,
+      [
+        Loss { start: 99, end: 119, reason: :travel_limit },
+        Loss { start: 119, end: 158, reason: :unwinding },
+      ],
+    ),
+  )
+
+  pass = List.filled_by(200, at => Direction {
+    ..across_north[at],
+    elevation: if 100 <= at < 120 { dip } else { 0 },
+  })
+
+  expect calm_report(kept_upright(tipper), pass, lead_in: 300).losses == losses
 }
 
 test "a limit that costs nothing is still blamed once the dish has reached the satellite" {

@@ -8,7 +8,7 @@ import /src/sky { Direction, Wind }
 import /src/storm { Retreat }
 import ./support/calls { follow_in_calm, idle }
 import ./support/mounts {
-  draw_mount, draw_position, draw_tipper, gapped, place, stiffened_mount, tipper,
+  draw_mount, draw_position, draw_tipper, gapped, northern, place, stiffened_mount, tipper,
 }
 import ./support/passes { across_north, draw_pass, sweep }
 import ./support/weather { blowing, draw_weather }
@@ -101,6 +101,17 @@ test "an idle dish rests for its park delay, and then goes to its storm position
   expect not dish.is_sheltering()
   expect (dish.position().azimuth - expected.azimuth).abs() <= tolerance
   expect (dish.position().elevation - expected.elevation).abs() <= tolerance
+}
+
+test "after a tipped pass that doesn't fit, the dish rests where that ends and then parks" {
+  var dish = Dish.new(Mount { ..northern, park_delay: 20 }, place(0, 90))
+  report = follow_in_calm(edit dish, sweep(70, 250, 600), lead_in: 300)
+  expect report.plan.starts_tipped and not report.plan.fits
+  expect report.losses == [Loss { start: 0, end: 80, reason: :travel_limit }]
+  for (seconds, expected) in [(20, place(40, 150)), (40, place(0, 90))] {
+    expect dish.follow(blowing(0, seconds), [], []).retreats == []
+    expect dish.position() == expected
+  }
 }
 
 test "a dish stays where the pass left it if its park delay is zero, or the longest there is" {

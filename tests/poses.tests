@@ -60,6 +60,13 @@ test "the dish doesn't tip for a pass that fits upright, even if it's tipped alr
   expect report.tracked_seconds == 200
 }
 
+test "the dish doesn't tip just to reach an elevation" {
+  pass = sweep(100, 0, 100, elevation: 10)
+  report = calm_report(with_elevation(tipper, 15, 180), pass, lead_in: 300)
+  expect report.plan.fits and not report.plan.tips()
+  expect report.losses == [Loss { start: 0, end: 100, reason: :travel_limit }]
+}
+
 test "an empty pass doesn't tip" {
   expect Dish.new(tipper, place(140, 150)).plan([])
     == Plan { starting_turn: 0, fits: true, azimuths: [], elevations: [] }
