@@ -6,12 +6,13 @@ must only panic explicitly
 
 part dish_proofs
 
+import ./src/blame { Chase, Outcome }
 import ./src/drive { Drive }
 import ./src/leg { Leg }
 import ./src/mount { Axis, Mount, Position }
-import ./src/pedestal { Cause, Miss, Pedestal }
+import ./src/pedestal { Pedestal }
 import ./src/replay { Replay, idle_piece_keeps_step, retreats_stow, tracked_is_in_beam }
-import ./src/report { Reason, Report, Second }
+import ./src/report { Report, Second }
 import ./src/route { Plan }
 import ./src/sky { Direction, Wind }
 import ./src/storm { Retreat, Watch }
@@ -136,7 +137,7 @@ export fn Dish.follow(edit self, lead_in: [Wind], pass: [Direction], winds: [Win
   // is sheltering, and otherwise along the plan. The report says what came of them.
   spec replay = (old self).replay(lead_in, pass, winds, result.plan)
 
-  claim @has_reached(replay, pass.size)
+  claim @is_in_step_with(replay, pass.size)
   claim every at, second in result.seconds { replay.agrees_with(at, second) }
 
   // **Travel.**
@@ -199,7 +200,7 @@ export fn Dish.follow(edit self, lead_in: [Wind], pass: [Direction], winds: [Win
   var retreats = List<Retreat>()
   for at, wind in lead_in {
     invariant @pedestal.kept_to_rates(old @pedestal, 100 * at)
-    invariant @has_reached(run, at - lead_in.size)
+    invariant @is_in_step_with(run, at - lead_in.size)
     invariant run.has_retreats(retreats, at - lead_in.size)
     invariant @resting_place == run.resting_place_before(at - lead_in.size)
     invariant if is_quiet { not @is_sheltering() and retreats.size == 0 }
@@ -223,7 +224,7 @@ export fn Dish.follow(edit self, lead_in: [Wind], pass: [Direction], winds: [Win
   var seconds = List<Second>(), chase = Chase.setting_out
   for at, wind in winds {
     invariant @pedestal.kept_to_rates(old @pedestal, 100 * (lead_in.size + at))
-    invariant @has_reached(run, at)
+    invariant @is_in_step_with(run, at)
     invariant run.has_retreats(retreats, at)
     invariant every done, second in seconds { run.agrees_with(done, second) }
     invariant if at > 0 { seconds[at - 1].position == @position() }
@@ -232,7 +233,6 @@ export fn Dish.follow(edit self, lead_in: [Wind], pass: [Direction], winds: [Win
       every second in seconds { second.lost is not some(:storm) }
     }
 
-    if at > 0 and route.is_unwind(plan.azimuths[at - 1], plan.azimuths[at]) { chase = :unwinding }
     seconds.push(@follow_second(pass, plan, at, wind, edit chase))
     @note_retreat(edit retreats, at, proof_only(run))
   }
@@ -273,7 +273,7 @@ fn Dish.replay(self, lead_in: [Wind], pass: [Direction], winds: [Wind], plan: Pl
   }
 }
 
-spec fn Dish.has_reached(self, replay: Replay, second: Int) -> Bool {
+spec fn Dish.is_in_step_with(self, replay: Replay, second: Int) -> Bool {
   require replay.first() <= second <= replay.pass.size
 
   identical(@pedestal, replay.pedestal_before(second)) and @watch == replay.watch_before(second)
@@ -357,66 +357,26 @@ fn Dish.follow_second(
   }
 
   before = @pedestal
-  miss = @pedestal.track(Leg.of(pass, plan, at), orders, wind, @mount.half_beamwidth)
-
-  if @had_caught(before, orders, plan, chase) { chase = :caught }
-  if plan.crosses_in(at) { chase = :crossing }
-  if @is_sheltering() { chase = :setting_out }
+  worst = @pedestal.track(Leg.of(pass, plan, at), orders, wind)
+  outcome = Outcome { is_sheltering: @is_sheltering(), orders, before, after: @pedestal, worst }
+  chase = chase.after(outcome, plan, at, @mount.half_beamwidth)
   Second {
     position: @position(),
     cable_twist: @cable_twist(),
-    pointing_error: miss.error,
-    lost: @judge(miss, chase),
+    pointing_error: worst.error,
+    lost: outcome.reason(chase, @mount.half_beamwidth),
   }
-}
-
-// Whether the motors had reached the satellite by the second that has just ended, given how they
-// stood `before` it.
-fn Dish.had_caught(self, before: Pedestal, orders: Leg, plan: Plan, chase: Chase) -> Bool {
-  tolerance = @mount.half_beamwidth
-
-  // The motors can point at the satellite from the wrong pose. A plan that stays upright lets that
-  // count, since its report has to be that of a dish that knows nothing of poses.
-  if plan.tips() and not before.is_posed_for(orders, tolerance) { return false }
-
-  // A crossing or an unwind can throw the azimuth past the satellite, and it hasn't arrived until
-  // it turns back.
-  if chase is :crossing | :unwinding and not @pedestal.has_kept_up(orders, tolerance) {
-    return false
-  }
-
-  @pedestal.had_caught(before, orders, tolerance)
-}
-
-// Why a second was lost, or none if it was tracked.
-fn Dish.judge(self, miss: Miss, chase: Chase) -> Reason? {
-  if @is_sheltering() { return :storm }
-  if miss.error <= F64(@mount.half_beamwidth) { none } else { blame(miss.cause, chase) }
 }
 
 // Records the second that has just ended, if the dish spent it sheltering.
 fn Dish.note_retreat(self, edit retreats: List<Retreat>, second: Int, run: ProofOnly<Replay>) {
   proved require run.first() <= second < run.pass.size and run.mount == @mount
-  proved require @has_reached(run, second + 1) and run.has_retreats(retreats, second)
+  proved require @is_in_step_with(run, second + 1) and run.has_retreats(retreats, second)
   claim run.has_retreats(retreats, second + 1)
   claim if not @is_sheltering() { retreats.size == old retreats.size }
 
   if not @is_sheltering() { return }
   storm.record(edit retreats, second, @pedestal.is_resting_at(@mount.storm.position))
-}
-
-// Whether the motors have reached the satellite since they last had to leave it.
-type Chase = setting_out | unwinding | crossing | caught
-
-table blame(cause: Cause, chase: Chase) -> Reason {
-  :limit                     | _            => :travel_limit
-  :motors or :harmless_limit | :setting_out => :slewing
-  :motors or :harmless_limit | :unwinding   => :unwinding
-  :motors or :harmless_limit | :crossing    => :crossing
-  :harmless_limit            | :caught      => :travel_limit
-  :motors                    | :caught      => :outrun
-  :slack                     | _            => :gear_slack
-  :bend                      | _            => :flexing
 }
 
 // Spends a second of the park delay, or parks the dish if there's none left.

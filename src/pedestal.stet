@@ -1,10 +1,11 @@
 // The two axes together, stepped a second at a time.
 
+import hint
 import ./drive { Drive }
 import ./leg { Leg, Tick }
 import ./motor { nanos_per_milli, ticks_per_second }
-import ./mount { Angle, Mount, Position }
-import ./sky { Ray, Wind, half_turn, radians }
+import ./mount { Mount, Position }
+import ./sky { Ray, Wind, radians }
 
 pub data Pedestal { azimuth: Drive, elevation: Drive }
 
@@ -87,46 +88,18 @@ pub fn Pedestal.head_for(edit self, position: Position, wind: Wind) {
   }
 }
 
-// Whether the motors were done slewing when a leg began, given how they stood `before` it. They
-// were if they were on its turn, pointed within `tolerance` of it, and have gained nothing since.
-pub fn Pedestal.had_caught(self, before: Pedestal, leg: Leg, tolerance: Int) -> Bool {
-  lag = before.lag(leg, 0)
-  lag <= half_turn * nanos_per_milli
-    and before.motor_ray().angle_to(leg.ends().0) <= F64(tolerance)
-    and @lag(leg, ticks_per_second) >= lag
-}
-
-// Whether the elevation's motor is within `tolerance` of where a leg begins. One that points the
-// same way from the other pose isn't, unless it's at the zenith.
-pub fn Pedestal.is_posed_for(self, leg: Leg, tolerance: Angle) -> Bool {
-  (@elevation.motor.position - leg.elevation.aim(0).position).abs() <= tolerance * nanos_per_milli
-}
-
-// Whether each motor has ended a leg within `tolerance` of its own aim.
-pub fn Pedestal.has_kept_up(self, leg: Leg, tolerance: Angle) -> Bool {
-  @lag(leg, ticks_per_second) <= tolerance * nanos_per_milli
-}
-
 // How far the further motor is from its aim, in nanodegrees.
-fn Pedestal.lag(self, leg: Leg, tick: Tick) -> Int {
-  max(
-    (@azimuth.motor.position - leg.azimuth.aim(tick).position).abs(),
-    (@elevation.motor.position - leg.elevation.aim(tick).position).abs(),
-  )
+pub fn Pedestal.lag(self, orders: Leg, tick: Tick) -> Int {
+  azimuth_lag = (@azimuth.motor.position - orders.azimuth.aim(tick).position).abs()
+  max(azimuth_lag, @elevation_lag(orders, tick))
 }
 
-// What did most to put the beam off the satellite.
-pub type Cause =
-  | limit
-  // As for a limit, but the motors are off the satellite, and wouldn't be if each stood as near to
-  // its aim as it may go.
-  | harmless_limit
-  | motors
-  | slack
-  | bend
+pub fn Pedestal.elevation_lag(self, orders: Leg, tick: Tick) -> Int {
+  (@elevation.motor.position - orders.elevation.aim(tick).position).abs()
+}
 
-// The largest pointing error at any tick of a second, in millidegrees.
-pub data Miss { error: F64, cause: Cause }
+// The pointing error after one step, in millidegrees, and how things then stood.
+pub data Miss { error: F64, tick: Tick, satellite: Ray, pedestal: Pedestal }
 
 // How far the beam is off a satellite that flies along `leg`, after one of a second's steps.
 pub spec fn Pedestal.error_after(self, leg: Leg, orders: Leg, wind: Wind, tick: Tick) -> F64 {
@@ -150,19 +123,21 @@ pub spec fn Pedestal.is_worst(
     and (error == 0.0 or any tick in 1..=ticks { @error_after(leg, orders, wind, tick) == error })
 }
 
-// Drives the motors along `orders` for one second, and measures the beam against a satellite that
-// flies along `leg`. The two differ only in a storm, or if the plan tips. Motors are off the
-// satellite if they're more than `tolerance` from it.
-pub fn Pedestal.track(edit self, leg: Leg, orders: Leg, wind: Wind, tolerance: Angle) -> Miss {
+// Drives the motors along `orders` for one second, and returns the beam's worst miss of a satellite
+// that flies along `leg`. The two differ only in a storm, or if the plan tips.
+pub fn Pedestal.track(edit self, leg: Leg, orders: Leg, wind: Wind) -> Miss {
   claim @azimuth.axis == old @azimuth.axis and @elevation.axis == old @elevation.axis
   claim identical(self, (old self).after(orders, wind, 100))
   claim (old self).is_worst(result.error, leg, orders, wind, 100)
+
+  // Inlined, this loop would save and reload its caller's values at every step.
+  hint.no_inline()
 
   // The satellite flies straight between predictions. Near the zenith, that's far from the arc that
   // the motors sweep.
   (start, end) = leg.ends()
   load = @wind_load(wind)
-  var worst = Miss { error: 0.0, cause: :motors }
+  var worst = Miss { error: 0.0, tick: 0, satellite: start, pedestal: self }
   for tick in 1..=ticks_per_second {
     invariant identical(self, (old self).after(orders, wind, tick - 1))
 
@@ -173,29 +148,10 @@ pub fn Pedestal.track(edit self, leg: Leg, orders: Leg, wind: Wind, tolerance: A
     satellite = start.part_way_to(end, F64(tick) / F64(ticks_per_second))
     error = @beam().angle_to(satellite)
     prove identical(error, (old self).error_after(leg, orders, wind, tick))
-    if error > worst.error {
-      worst = Miss { error, cause: @find_cause(orders, tick, satellite, tolerance) }
-    }
+    if error > worst.error { worst = Miss { error, tick, satellite, pedestal: self } }
   }
 
   worst
-}
-
-// Splits the error into the links from the satellite to the beam, and names the longest.
-fn Pedestal.find_cause(self, orders: Leg, tick: Tick, satellite: Ray, tolerance: Angle) -> Cause {
-  motors = @motor_ray()
-  gears = ray_at(@azimuth.gear, @elevation.gear)
-  (lag, slack, bend) = (satellite.angle_to(motors), motors.angle_to(gears), gears.angle_to(@beam()))
-  if lag < max(slack, bend) {
-    return if slack > bend { :slack } else { :bend }
-  }
-
-  (azimuth, elevation) = (orders.azimuth.aim(tick), orders.elevation.aim(tick))
-  is_barred = @azimuth.motor.is_barred_from(azimuth) or @elevation.motor.is_barred_from(elevation)
-  if not is_barred { return :motors }
-
-  nearest = ray_at(@azimuth.motor.nearest_to(azimuth), @elevation.motor.nearest_to(elevation))
-  if satellite.angle_to(nearest) <= F64(tolerance) < lag { :harmless_limit } else { :limit }
 }
 
 fn Pedestal.step(edit self, leg: Leg, tick: Tick, load: WindLoad) {
@@ -205,14 +161,18 @@ fn Pedestal.step(edit self, leg: Leg, tick: Tick, load: WindLoad) {
   @elevation.step(leg.elevation.aim(tick), load.elevation)
 }
 
-fn Pedestal.motor_ray(self) -> Ray { ray_at(@azimuth.motor.position, @elevation.motor.position) }
+pub fn Pedestal.motor_ray(self) -> Ray {
+  ray_at(@azimuth.motor.position, @elevation.motor.position)
+}
 
-fn Pedestal.beam(self) -> Ray {
+pub fn Pedestal.gear_ray(self) -> Ray { ray_at(@azimuth.gear, @elevation.gear) }
+
+pub fn Pedestal.beam(self) -> Ray {
   ray_at(@azimuth.gear + @azimuth.bend, @elevation.gear + @elevation.bend)
 }
 
 // Its angles are in nanodegrees.
-fn ray_at(azimuth: Int, elevation: Int) -> Ray {
+pub fn ray_at(azimuth: Int, elevation: Int) -> Ray {
   Ray.toward(F64(azimuth) / F64(nanos_per_milli), F64(elevation) / F64(nanos_per_milli))
 }
 

@@ -35,6 +35,13 @@ pub fn Plan.tips(self) -> Bool { @starts_tipped or @crossing is not none }
 
 pub fn Plan.crosses_in(self, second: Int) -> Bool { @crossing is some(taken) and taken.has(second) }
 
+// Whether an unwind begins in a second.
+pub fn Plan.unwinds_in(self, second: Size) -> Bool {
+  require second < @azimuths.size
+
+  second > 0 and is_unwind(@azimuths[second - 1], @azimuths[second])
+}
+
 // Whether a route points the same way as the pass in every second.
 pub spec fn points_along(route: [Heading], pass: [Direction]) -> Bool {
   route.size == pass.size
