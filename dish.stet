@@ -13,6 +13,7 @@ import ./src/mount { Axis, Mount, Position }
 import ./src/pedestal { Pedestal }
 import ./src/replay { Replay, idle_piece_keeps_step, retreats_stow, tracked_is_in_beam }
 import ./src/report { Report, Second }
+import ./src/rest { Rest }
 import ./src/route { Plan }
 import ./src/sky { Direction, Wind }
 import ./src/storm { Retreat, Watch }
@@ -31,17 +32,9 @@ pub type BadMount =
   | no_room_to_tip
 
 // An antenna, which keeps its place from one pass to the next.
-pub type Dish {
-  mount: Mount,
-  pedestal: Pedestal,
-  watch: Watch,
-  // Where it heads while it has no pass.
-  resting_place: Position,
-  // How much of the park delay has gone by, in all the calls since the last one that had a pass.
-  delay_spent: Size,
-}
+pub type Dish { mount: Mount, pedestal: Pedestal, watch: Watch, rest: Rest }
   claim @pedestal.is_built_to(@mount)
-  claim @delay_spent <= @mount.park_delay
+  claim @rest.delay_spent <= @mount.park_delay
   claim every method { @mount == old @mount }
 
 // Makes a dish that's at rest at `start`, or as near to it as the motors go.
@@ -54,7 +47,7 @@ export fn Dish.new(mount: Mount, start: Position) -> Dish fails BadMount {
       and mount.storm.calm_wind < mount.storm.retreat_wind
       and (not mount.may_tip or straddles_zenith(mount.elevation)))
   claim if succeeds { result.mount == mount and not result.is_sheltering() }
-  claim if succeeds { result.delay_spent == 0 }
+  claim if succeeds { result.rest.delay_spent == 0 }
 
   if not mount.azimuth.has_room() { fail :no_azimuth_travel }
   if not mount.elevation.has_room() { fail :no_elevation_travel }
@@ -68,13 +61,7 @@ export fn Dish.new(mount: Mount, start: Position) -> Dish fails BadMount {
     elevation: Drive.new(mount.elevation, start.elevation),
   }
 
-  Dish {
-    mount,
-    pedestal,
-    watch: Watch.new(),
-    resting_place: pedestal.motor_position(),
-    delay_spent: 0,
-  }
+  Dish { mount, pedestal, watch: Watch.new(), rest: Rest { place: pedestal.motor_position() } }
 }
 
 // Whether the travel holds the slack, rounded up to an even number, and the bend both ways.
@@ -184,14 +171,14 @@ export fn Dish.follow(edit self, lead_in: [Wind], pass: [Direction], winds: [Win
   claim every retreat in result.retreats { replay.stows_during(retreat) }
 
   // **Rest.** It remembers where to go while it has no pass.
-  claim @resting_place == replay.last_resting_place()
+  claim @rest.place == replay.last_resting_place()
   claim if lead_in.size == 0 and pass.size == 0 { identical(self, old self) }
 
   // **Parking.** Idle seconds add up until the next pass. Short of a storm, the resting place
   // changes only once they outlast a delay that isn't zero, and that's never a retreat.
-  spec idle_seconds = old @delay_spent + lead_in.size
+  spec idle_seconds = old @rest.delay_spent + lead_in.size
 
-  claim @delay_spent == if pass.size == 0 { min(idle_seconds, @mount.park_delay) } else { 0 }
+  claim @rest.delay_spent == if pass.size == 0 { min(idle_seconds, @mount.park_delay) } else { 0 }
   claim if is_quiet and pass.size == 0 { @is_parked_if_due(old self, lead_in.size) }
   claim if is_quiet { result.retreats.size == 0 and not @is_sheltering() }
 
@@ -202,21 +189,23 @@ export fn Dish.follow(edit self, lead_in: [Wind], pass: [Direction], winds: [Win
     invariant @pedestal.kept_to_rates(old @pedestal, 100 * at)
     invariant @is_in_step_with(run, at - lead_in.size)
     invariant run.has_retreats(retreats, at - lead_in.size)
-    invariant @resting_place == run.resting_place_before(at - lead_in.size)
+    invariant if pass.size == 0 { @rest.place == run.resting_place_before(at - lead_in.size) }
     invariant if is_quiet { not @is_sheltering() and retreats.size == 0 }
     invariant if pass.size == 0 {
-      @delay_spent == min(old @delay_spent + at, @mount.park_delay)
+      @rest.delay_spent == min(old @rest.delay_spent + at, @mount.park_delay)
     }
 
     invariant if is_quiet and pass.size == 0 { @is_parked_if_due(old self, at) }
 
     @watch.observe(wind.speed, @mount.storm)
-    if @is_sheltering() { @resting_place = @mount.storm.position }
-    if pass.is_empty() { @begin_idle_second() }
+    if pass.is_empty() { @rest.spend_second(@is_sheltering(), @mount) }
 
     // The replay counts a second's own parking, as the dish just has.
     prove @watch == run.watch_before(at - lead_in.size + 1)
-    prove @resting_place == run.resting_place_before(at - lead_in.size + 1)
+    prove if pass.size == 0 {
+      @rest.place == run.resting_place_before(at - lead_in.size + 1)
+    }
+
     @pedestal.head_for(@waiting_place(pass, plan), wind)
     @note_retreat(edit retreats, at - lead_in.size, proof_only(run))
   }
@@ -238,12 +227,7 @@ export fn Dish.follow(edit self, lead_in: [Wind], pass: [Direction], winds: [Win
   }
 
   if not pass.is_empty() {
-    @delay_spent = 0
-    @resting_place = if @is_sheltering() {
-      @mount.storm.position
-    } else {
-      @pedestal.motor_position()
-    }
+    @rest = Rest.after_pass(@pedestal.motor_position(), @is_sheltering(), @mount)
   }
 
   prove every at, second in seconds {
@@ -264,8 +248,8 @@ fn Dish.replay(self, lead_in: [Wind], pass: [Direction], winds: [Wind], plan: Pl
     mount: @mount,
     pedestal: @pedestal,
     watch: @watch,
-    resting_place: @resting_place,
-    delay_spent: @delay_spent,
+    resting_place: @rest.place,
+    delay_spent: @rest.delay_spent,
     lead_in,
     pass,
     winds,
@@ -282,8 +266,8 @@ spec fn Dish.is_in_step_with(self, replay: Replay, second: Int) -> Bool {
 // Whether some more idle seconds have parked a dish if they outlasted its delay, and otherwise left
 // its resting place alone.
 spec fn Dish.is_parked_if_due(self, before: Dish, seconds: Int) -> Bool {
-  is_due = 0 < @mount.park_delay < before.delay_spent + seconds
-  @resting_place == if is_due { @mount.storm.position } else { before.resting_place }
+  is_due = 0 < @mount.park_delay < before.rest.delay_spent + seconds
+  @rest.place == if is_due { @mount.storm.position } else { before.rest.place }
 }
 
 spec fn is_a_second_apart(from: Position, to: Position, mount: Mount) -> Bool {
@@ -379,22 +363,12 @@ fn Dish.note_retreat(self, edit retreats: List<Retreat>, second: Int, run: Proof
   storm.record(edit retreats, second, @pedestal.is_resting_at(@mount.storm.position))
 }
 
-// Spends a second of the park delay, or parks the dish if there's none left.
-fn Dish.begin_idle_second(edit self) {
-  if @mount.park_delay == 0 { return }
-  if @delay_spent < @mount.park_delay {
-    @delay_spent += 1
-  } else {
-    @resting_place = @mount.storm.position
-  }
-}
-
 // Where the dish heads in a second of the lead-in.
 fn Dish.waiting_place(self, pass: [Direction], plan: Plan) -> Position {
   require plan.azimuths.size == pass.size
 
   if @is_sheltering() { return @mount.storm.position }
-  if pass.is_empty() { return @resting_place }
+  if pass.is_empty() { return @rest.place }
   travel = @mount.azimuth.travel
   Position {
     azimuth: plan.azimuths[0].clamp(travel.min, travel.max),

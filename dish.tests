@@ -100,7 +100,7 @@ test "a mount with every fault is refused for each in turn, as they're mended" {
 
 pub fn pedestal_of(dish: Dish) -> Pedestal { dish.pedestal }
 
-pub fn set_resting_place(edit dish: Dish, position: Position) { dish.resting_place = position }
+pub fn set_resting_place(edit dish: Dish, position: Position) { dish.rest.place = position }
 
 // A dish that's in just the same state, but may not tip.
 pub fn upright_copy(dish: Dish) -> Dish { Dish { ..dish, mount: kept_upright(dish.mount) } }
