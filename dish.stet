@@ -4,14 +4,14 @@
 // A panic would end the C program, unless it calls the dish_try_ form of each function.
 must only panic explicitly
 
-part dish_proofs
+part dish_proofs, dish_stages
 
 import ./src/blame { Chase, Outcome }
 import ./src/drive { Drive }
 import ./src/leg { Leg }
 import ./src/mount { Axis, Mount, Position }
 import ./src/pedestal { Pedestal }
-import ./src/replay { Replay, idle_piece_keeps_step, retreats_stow, tracked_is_in_beam }
+import ./src/replay { Replay, idle_piece_keeps_step, quiet_never_shelters, report_keeps_the_rules }
 import ./src/report { Report, Second }
 import ./src/rest { Rest }
 import ./src/route { Plan }
@@ -184,60 +184,18 @@ export fn Dish.follow(edit self, lead_in: [Wind], pass: [Direction], winds: [Win
 
   plan = @plan(pass)
   spec run = @replay(lead_in, pass, winds, plan)
-  var retreats = List<Retreat>()
-  for at, wind in lead_in {
-    invariant @pedestal.kept_to_rates(old @pedestal, 100 * at)
-    invariant @is_in_step_with(run, at - lead_in.size)
-    invariant run.has_retreats(retreats, at - lead_in.size)
-    invariant if pass.size == 0 { @rest.place == run.resting_place_before(at - lead_in.size) }
-    invariant if is_quiet { not @is_sheltering() and retreats.size == 0 }
-    invariant if pass.size == 0 {
-      @rest.delay_spent == min(old @rest.delay_spent + at, @mount.park_delay)
-    }
-
-    invariant if is_quiet and pass.size == 0 { @is_parked_if_due(old self, at) }
-
-    @watch.observe(wind.speed, @mount.storm)
-    if pass.is_empty() { @rest.spend_second(@is_sheltering(), @mount) }
-
-    // The replay counts a second's own parking, as the dish just has.
-    prove @watch == run.watch_before(at - lead_in.size + 1)
-    prove if pass.size == 0 {
-      @rest.place == run.resting_place_before(at - lead_in.size + 1)
-    }
-
-    @pedestal.head_for(@waiting_place(pass, plan), wind)
-    @note_retreat(edit retreats, at - lead_in.size, proof_only(run))
-  }
-
-  var seconds = List<Second>(), chase = Chase.setting_out
-  for at, wind in winds {
-    invariant @pedestal.kept_to_rates(old @pedestal, 100 * (lead_in.size + at))
-    invariant @is_in_step_with(run, at)
-    invariant run.has_retreats(retreats, at)
-    invariant every done, second in seconds { run.agrees_with(done, second) }
-    invariant if at > 0 { seconds[at - 1].position == @position() }
-    invariant if is_quiet { not @is_sheltering() and retreats.size == 0 }
-    invariant if is_quiet {
-      every second in seconds { second.lost is not some(:storm) }
-    }
-
-    seconds.push(@follow_second(pass, plan, at, wind, edit chase))
-    @note_retreat(edit retreats, at, proof_only(run))
-  }
-
-  if not pass.is_empty() {
+  var seconds = List<Second>(), retreats = List<Retreat>()
+  if pass.is_empty() {
+    @spend_idle_time(lead_in, edit retreats, proof_only(run))
+  } else {
+    @spend_lead_in(plan, lead_in, edit retreats, proof_only(run))
+    seconds = @follow_pass(pass, plan, winds, edit retreats, proof_only(run))
     @rest = Rest.after_pass(@pedestal.motor_position(), @is_sheltering(), @mount)
   }
 
-  prove every at, second in seconds {
-    if second.lost is none { run.keeps_signal_in(at) }
-  } by {
-    tracked_is_in_beam(run, at, second)
-  }
-
-  prove every retreat in retreats { run.stows_during(retreat) } by { retreats_stow(run, retreat) }
-
+  // The stages keep in step with the replay, and the other claims follow from that.
+  proof report_keeps_the_rules(run, seconds, retreats)
+  proof quiet_never_shelters(run, pass.size)
   Report.of(plan, seconds, retreats)
 }
 
@@ -291,87 +249,4 @@ spec fn is_judged_fairly(second: Second, mount: Mount) -> Bool {
 
 spec fn has_no_storm(winds: [Wind], mount: Mount) -> Bool {
   every wind in winds { wind.speed < mount.storm.retreat_wind }
-}
-
-// Runs one second of a pass.
-fn Dish.follow_second(
-  edit self,
-  pass: [Direction],
-  plan: Plan,
-  at: Size,
-  wind: Wind,
-  edit chase: Chase,
-) -> Second {
-  require at < pass.size, plan.azimuths.size == pass.size
-
-  spec storm_orders = Leg.staying_at(old @mount.storm.position)
-
-  claim @watch == (old @watch).having_seen(wind.speed, @mount.storm)
-  claim identical(
-    @pedestal,
-    (old @pedestal).after(
-      if @is_sheltering() { storm_orders } else { Leg.planned(pass, plan, at) },
-      wind,
-      100,
-    ),
-  )
-  claim (old @pedestal).is_worst(
-    result.pointing_error,
-    Leg.of(pass, plan, at),
-    if @is_sheltering() { storm_orders } else { Leg.planned(pass, plan, at) },
-    wind,
-    100,
-  )
-  claim @pedestal.kept_to_rates(old @pedestal, 100)
-  claim is_a_second_apart((old self).position(), result.position, @mount)
-  claim result.position == @position() and is_within_limits(result.position, @mount)
-  claim is_judged_fairly(result, @mount)
-  claim (result.lost is some(:storm)) == @is_sheltering()
-  claim if wind.speed >= @mount.storm.retreat_wind {
-    @is_sheltering()
-  } else {
-    (old self).is_sheltering() or not @is_sheltering()
-  }
-
-  @watch.observe(wind.speed, @mount.storm)
-  orders = if @is_sheltering() {
-    Leg.staying_at(@mount.storm.position)
-  } else {
-    Leg.planned(pass, plan, at)
-  }
-
-  before = @pedestal
-  worst = @pedestal.track(Leg.of(pass, plan, at), orders, wind)
-  outcome = Outcome { is_sheltering: @is_sheltering(), orders, before, after: @pedestal, worst }
-  chase = chase.after(outcome, plan, at, @mount.half_beamwidth)
-  Second {
-    position: @position(),
-    cable_twist: @cable_twist(),
-    pointing_error: worst.error,
-    lost: outcome.reason(chase, @mount.half_beamwidth),
-  }
-}
-
-// Records the second that has just ended, if the dish spent it sheltering.
-fn Dish.note_retreat(self, edit retreats: List<Retreat>, second: Int, run: ProofOnly<Replay>) {
-  proved require run.first() <= second < run.pass.size and run.mount == @mount
-  proved require @is_in_step_with(run, second + 1) and run.has_retreats(retreats, second)
-  claim run.has_retreats(retreats, second + 1)
-  claim if not @is_sheltering() { retreats.size == old retreats.size }
-
-  if not @is_sheltering() { return }
-  storm.record(edit retreats, second, @pedestal.is_resting_at(@mount.storm.position))
-}
-
-// Where the dish heads in a second of the lead-in.
-fn Dish.waiting_place(self, pass: [Direction], plan: Plan) -> Position {
-  require plan.azimuths.size == pass.size
-
-  if @is_sheltering() { return @mount.storm.position }
-  if pass.is_empty() { return @rest.place }
-  travel = @mount.azimuth.travel
-  Position {
-    azimuth: plan.azimuths[0].clamp(travel.min, travel.max),
-    elevation: plan.elevations[0],
-  }
 }

@@ -2,14 +2,59 @@
 
 part of replay
 
-pub proof fn tracked_is_in_beam(replay: Replay, at: Int, second: Second) {
+pub proof fn report_keeps_the_rules(replay: Replay, seconds: [Second], retreats: [Retreat]) {
+  require seconds.size == replay.pass.size, replay.has_retreats(retreats, replay.pass.size)
+  require every at, second in seconds { replay.agrees_with(at, second) }
+  claim every at, second in seconds { (second.lost is some(:storm)) == replay.shelters_in(at) }
+  claim every at, second in seconds {
+    if second.lost is none and second.pointing_error <= F64(replay.mount.half_beamwidth) {
+      replay.keeps_signal_in(at)
+    }
+  } by {
+    tracked_is_in_beam(replay, at, second)
+  }
+
+  claim every retreat in retreats { replay.stows_during(retreat) } by {
+    retreats_stow(replay, retreat)
+  }
+
+  claim retreats.size == 0
+    or any second in replay.first()..replay.pass.size { replay.shelters_in(second) }
+}
+
+// With no storm, the dish doesn't shelter before second `end`, so only parking can have changed its
+// resting place.
+pub proof fn quiet_never_shelters(replay: Replay, end: Int) {
+  require replay.first() <= end <= replay.pass.size
+
+  spec storm = replay.mount.storm
+  spec is_quiet = not replay.watch.is_sheltering()
+    and (every wind in replay.lead_in { wind.speed < storm.retreat_wind })
+    and every wind in replay.winds { wind.speed < storm.retreat_wind }
+  spec is_due = 0 < replay.mount.park_delay < replay.delay_spent + end - replay.first()
+
+  claim if is_quiet { not replay.watch_before(end).is_sheltering() }
+  claim if is_quiet {
+    every second in replay.first()..end { not replay.shelters_in(second) }
+  }
+
+  claim if is_quiet and replay.pass.size == 0 and replay.delay_spent <= replay.mount.park_delay {
+    replay.resting_place_before(end) == if is_due { storm.position } else { replay.resting_place }
+  }
+
+  decreases end - replay.first()
+
+  if end > replay.first() { quiet_never_shelters(replay, end - 1) }
+}
+
+proof fn tracked_is_in_beam(replay: Replay, at: Int, second: Second) {
   require 0 <= at < replay.pass.size, replay.agrees_with(at, second)
   claim if second.lost is none and second.pointing_error <= F64(replay.mount.half_beamwidth) {
     replay.keeps_signal_in(at)
   }
 }
 
-pub proof fn retreats_stow(replay: Replay, retreat: Retreat) {
+proof fn retreats_stow(replay: Replay, retreat: Retreat) {
   require replay.has_retreat(retreat)
   claim replay.stows_during(retreat)
 
