@@ -100,8 +100,8 @@ export fn Dish.plan(self, pass: [Direction]) -> Plan {
   // **Fit.**
   claim result.azimuths.size == pass.size
   claim tipping.fits_if_any_can(result, pass, @mount)
-  claim tipping.loses_least(result, pass, @mount)
-  claim tipping.saves_what_it_can(result, pass, @mount)
+  claim tipping.loses_least_with_fit(result, pass, @mount)
+  claim tipping.loses_least_without_fit(result, pass, @mount)
 
   // **Tipping.** Unless that gains something, the plan is just that of a dish that may not tip.
   claim tipping.tips_only_to_gain(result, pass, @mount)
@@ -139,8 +139,8 @@ export fn Dish.follow(edit self, lead_in: [Wind], pass: [Direction], winds: [Win
   // **Fit.**
   claim result.plan == (old self).plan(pass)
   claim tipping.fits_if_any_can(result.plan, pass, @mount)
-  claim tipping.loses_least(result.plan, pass, @mount)
-  claim tipping.saves_what_it_can(result.plan, pass, @mount)
+  claim tipping.loses_least_with_fit(result.plan, pass, @mount)
+  claim tipping.loses_least_without_fit(result.plan, pass, @mount)
 
   // **Count.**
   claim result.counts_each_second_once()

@@ -56,7 +56,7 @@ pub spec fn stays_inside(route: [Heading], limits: Span) -> Bool {
 
 // Whether a plan is for this pass and says truly whether it fits, and does fit if there's any way
 // at all to follow the whole pass without unwinding.
-pub spec fn fits_if_any_can(chosen: Plan, pass: [Direction], limits: Span) -> Bool {
+pub spec fn fits_upright_if_any_can(chosen: Plan, pass: [Direction], limits: Span) -> Bool {
   points_along(chosen.azimuths, pass)
     and (pass.size == 0 or chosen.azimuths[0] == pass[0].azimuth + chosen.starting_turn * 360_000)
     and chosen.fits == stays_inside(chosen.azimuths, limits)
@@ -68,33 +68,40 @@ pub spec fn fits_if_any_can(chosen: Plan, pass: [Direction], limits: Span) -> Bo
 // Whether a plan expects to lose no more seconds than any other route that fits. If it can't fit,
 // that goes for any route that keeps within three turns of north, and none that expects to lose the
 // same has fewer unwinds. No mount's travel and beam go past two and a half turns.
-pub spec fn loses_least(chosen: Plan, pass: [Direction], mount: Mount) -> Bool {
+pub spec fn loses_least_upright(chosen: Plan, pass: [Direction], mount: Mount) -> Bool {
   opaque
 
   require mount.azimuth.has_room(), mount.elevation.has_room()
 
-  azimuth = mount.azimuth
-  costs = Costs { axis: azimuth, allowed: azimuth.reach(), visible: mount.elevation.reach() }
   if not chosen.fits {
-    return is_cheapest(chosen.azimuths, pass, Costs { ..costs, leeway: mount.half_beamwidth })
+    return is_best_route(chosen.azimuths, pass, estimator_for(mount, fits: false, is_tipped: false))
   }
 
   chosen.azimuths.size == pass.size and every other: List<Heading> {
-    if points_along(other, pass) and stays_inside(other, azimuth.travel) {
-      expected_loss(chosen.azimuths, pass, costs) <= expected_loss(other, pass, costs)
+    if points_along(other, pass) and stays_inside(other, mount.azimuth.travel) {
+      loss_at_limits(chosen.azimuths, pass, mount) <= loss_at_limits(other, pass, mount)
     }
   }
 }
 
-// The seconds that a route can be expected to lose to the azimuth's limits, and to unwinding.
-pub spec fn loss_along(route: [Heading], pass: [Direction], azimuth: Axis, elevation: Axis) -> Int {
-  require azimuth.has_room(), elevation.has_room(), route.size <= pass.size
+// The beam counts toward the azimuth's reach only if no route fits.
+pub spec fn estimator_for(mount: Mount, fits: Bool, is_tipped: Bool) -> Estimator {
+  require mount.azimuth.has_room(), mount.elevation.has_room()
 
-  expected_loss(route, pass, Costs {
-    axis: azimuth,
-    allowed: azimuth.reach(),
-    visible: elevation.reach(),
-  })
+  Estimator {
+    azimuth_axis: mount.azimuth,
+    azimuth_reach: mount.azimuth.reach(),
+    elevation_reach: mount.elevation.reach(),
+    is_tipped,
+    leeway: if fits { 0 } else { mount.half_beamwidth },
+  }
+}
+
+// The seconds that a route that fits can be expected to lose next to the azimuth's limits.
+pub spec fn loss_at_limits(route: [Heading], pass: [Direction], mount: Mount) -> Int {
+  require mount.azimuth.has_room(), mount.elevation.has_room(), route.size <= pass.size
+
+  route_loss(route, pass, estimator_for(mount, fits: true, is_tipped: false))
 }
 
 // The seconds that a route in one pose can be expected to lose if no route fits. That includes each
@@ -102,16 +109,9 @@ pub spec fn loss_along(route: [Heading], pass: [Direction], azimuth: Axis, eleva
 pub spec fn loss_without_fit(plan: Plan, pass: [Direction], mount: Mount) -> Int {
   require mount.azimuth.has_room(), mount.elevation.has_room(), plan.azimuths.size == pass.size
 
-  costs = Costs {
-    axis: mount.azimuth,
-    allowed: mount.azimuth.reach(),
-    visible: mount.elevation.reach(),
-    leeway: mount.half_beamwidth,
-    is_tipped: plan.starts_tipped,
-  }
-
-  expected_loss(plan.azimuths, if plan.starts_tipped { from_behind(pass) } else { pass }, costs)
-    + pass.count(direction => not is_visible(direction, costs))
+  estimator = estimator_for(mount, fits: false, is_tipped: plan.starts_tipped)
+  route_loss(plan.azimuths, if plan.starts_tipped { from_behind(pass) } else { pass }, estimator)
+    + pass.count(direction => not is_elevation_in_reach(direction, estimator))
 }
 
 // A pass at the bearings that a tipped dish faces, and the satellite's own elevations.
@@ -119,13 +119,13 @@ pub spec fn from_behind(pass: [Direction]) -> [Direction] {
   pass.map(direction => Direction { ..direction, azimuth: (direction.azimuth + 180_000) % 360_000 })
 }
 
-spec fn is_cheapest(route: [Heading], pass: [Direction], costs: Costs) -> Bool {
+spec fn is_best_route(route: [Heading], pass: [Direction], estimator: Estimator) -> Bool {
   opaque
 
   route.size == pass.size and every other: List<Heading> {
     if points_along(other, pass) and is_in_lanes(other) {
-      (expected_loss(route, pass, costs), unwind_count(route))
-        <= (expected_loss(other, pass, costs), unwind_count(other))
+      (route_loss(route, pass, estimator), unwind_count(route))
+        <= (route_loss(other, pass, estimator), unwind_count(other))
     }
   }
 }
@@ -141,57 +141,65 @@ pub spec fn unwind_count(route: [Heading]) -> Int {
 }
 
 // The seconds that a route for the start of a pass can be expected to lose.
-spec fn expected_loss(route: [Heading], pass: [Direction], costs: Costs) -> Int {
+spec fn route_loss(route: [Heading], pass: [Direction], estimator: Estimator) -> Int {
   require route.size <= pass.size
 
   if route.size == 0 { return 0 }
   at = route.size - 1
-  spare = seconds_out_of_reach(pass, at, costs)
-  expected_loss(route[..at], pass, costs)
-    + waiting_loss(pass[at], route[at], costs)
-    + if at == 0 { 0 } else { unwinding_loss(route[at] - route[at - 1], spare, costs) }
+  spare = seconds_out_of_reach(pass, at, estimator)
+  route_loss(route[..at], pass, estimator)
+    + waiting_loss(pass[at], route[at], estimator)
+    + if at == 0 { 0 } else { unwinding_loss(route[at] - route[at - 1], spare, estimator) }
 }
 
 // A second is lost if the dish could see the satellite, but can't turn far enough.
-spec fn waiting_loss(direction: Direction, azimuth: Int, costs: Costs) -> Int {
-  fine = if costs.axis.travel.min <= azimuth <= costs.axis.travel.max { 0 } else { costs.fine }
-  is_covered = costs.allowed.min - costs.leeway <= azimuth <= costs.allowed.max + costs.leeway
-  fine + if is_visible(direction, costs) and not is_covered { 1 } else { 0 }
+spec fn waiting_loss(direction: Direction, azimuth: Int, estimator: Estimator) -> Int {
+  fine = if estimator.azimuth_axis.travel.min <= azimuth <= estimator.azimuth_axis.travel.max {
+    0
+  } else {
+    estimator.fine
+  }
+
+  is_reached = estimator.azimuth_reach.min - estimator.leeway
+    <= azimuth
+    <= estimator.azimuth_reach.max + estimator.leeway
+  fine + if is_elevation_in_reach(direction, estimator) and not is_reached { 1 } else { 0 }
 }
 
 // An unwind takes the time to cover its jump at top speed, and the time to start and stop. It loses
 // those seconds, apart from the `spare` ones in which the satellite is out of reach anyway.
-spec fn unwinding_loss(jump: Int, spare: Int, costs: Costs) -> Int {
+spec fn unwinding_loss(jump: Int, spare: Int, estimator: Estimator) -> Int {
   opaque
 
   if -180_000 <= jump <= 180_000 { return 0 }
-  axis = costs.axis
+  axis = estimator.azimuth_axis
   time = jump.abs().ceil_div(axis.max_speed) + axis.max_speed.ceil_div(axis.max_acceleration)
-  costs.fine + max(time - spare, 0)
+  estimator.fine + max(time - spare, 0)
 }
 
 // The seconds of a pass in a row, starting with `at`, in which the satellite is out of reach.
-spec fn seconds_out_of_reach(pass: [Direction], at: Int, costs: Costs) -> Int {
+spec fn seconds_out_of_reach(pass: [Direction], at: Int, estimator: Estimator) -> Int {
   require 0 <= at <= pass.size
   claim 0 <= result <= pass.size - at
   decreases pass.size - at
 
-  if at == pass.size or is_in_reach(pass[at], costs) { return 0 }
-  1 + seconds_out_of_reach(pass, at + 1, costs)
+  if at == pass.size or is_in_reach(pass[at], estimator) { return 0 }
+  1 + seconds_out_of_reach(pass, at + 1, estimator)
 }
 
 // Whether the motors may go to a direction's elevation, and to within the leeway of its azimuth on
 // some turn.
-spec fn is_in_reach(direction: Direction, costs: Costs) -> Bool {
-  is_visible(direction, costs)
-    and any azimuth in costs.allowed.min - costs.leeway..=costs.allowed.max + costs.leeway {
-      points_at(azimuth, direction)
-    }
+spec fn is_in_reach(direction: Direction, estimator: Estimator) -> Bool {
+  is_elevation_in_reach(direction, estimator)
+    and any azimuth in estimator.azimuth_reach.min - estimator.leeway
+        ..=estimator.azimuth_reach.max + estimator.leeway {
+          points_at(azimuth, direction)
+        }
 }
 
-spec fn is_visible(direction: Direction, costs: Costs) -> Bool {
-  aim = if costs.is_tipped { 180_000 - direction.elevation } else { direction.elevation }
-  costs.visible.min <= aim <= costs.visible.max
+spec fn is_elevation_in_reach(direction: Direction, estimator: Estimator) -> Bool {
+  aim = if estimator.is_tipped { 180_000 - direction.elevation } else { direction.elevation }
+  estimator.elevation_reach.min <= aim <= estimator.elevation_reach.max
 }
 
 spec fn points_at(azimuth: Int, direction: Direction) -> Bool {
@@ -201,14 +209,14 @@ spec fn points_at(azimuth: Int, direction: Direction) -> Bool {
 // Plans a pass for an upright dish whose azimuth is now `from`.
 pub fn plan(pass: [Direction], mount: Mount, from: Angle) -> Plan {
   require mount.azimuth.has_room(), mount.elevation.has_room()
-  claim fits_if_any_can(result, pass, mount.azimuth.travel)
-  claim loses_least(result, pass, mount)
+  claim fits_upright_if_any_can(result, pass, mount.azimuth.travel)
+  claim loses_least_upright(result, pass, mount)
   claim not result.tips()
   claim every at, direction in pass { result.elevations[at] == direction.elevation }
 
-  fitting = fitting_route(pass, mount.azimuth, mount.elevation, from)
+  fitting = fitting_route(pass, mount, from)
   fits = fitting is not none
-  route = fitting else cheapest_route(pass, Costs.without_fit(mount, is_tipped: false), from)
+  route = fitting else best_route(pass, Estimator.without_fit(mount, is_tipped: false), from)
   starting_turn = if pass.is_empty() { 0 } else { (route[0] - pass[0].azimuth) / full_turn }
   elevations: List<Tilt> = pass.map(direction => direction.elevation)
   Plan { starting_turn, fits, azimuths: route, elevations }
@@ -230,8 +238,8 @@ pub fn tipped_plan(pass: [Direction], mount: Mount, from: Angle) -> Plan {
     }
   }
 
-  costs = Costs.without_fit(mount, is_tipped: true)
-  azimuths = cheapest_route(facing(pass, is_tipped: true), costs, from)
+  estimator = Estimator.without_fit(mount, is_tipped: true)
+  azimuths = best_route(facing(pass, is_tipped: true), estimator, from)
   Plan {
     starting_turn: (azimuths[0] - aim_at(pass[0], is_tipped: true).azimuth) / full_turn,
     fits: false,
@@ -242,13 +250,13 @@ pub fn tipped_plan(pass: [Direction], mount: Mount, from: Angle) -> Plan {
 }
 
 // The seconds that a plan expects to lose, if it doesn't fit.
-pub fn charge_without_fit(plan: Plan, pass: [Direction], mount: Mount) -> i128 {
+pub fn find_loss_without_fit(plan: Plan, pass: [Direction], mount: Mount) -> i128 {
   require mount.azimuth.has_room(), mount.elevation.has_room(), plan.azimuths.size == pass.size
   claim result == loss_without_fit(plan, pass, mount)
 
-  costs = Costs.without_fit(mount, plan.starts_tipped)
-  costs.of_route(plan.azimuths, facing(pass, plan.starts_tipped))
-    + pass.count(direction => not costs.sees(direction))
+  estimator = Estimator.without_fit(mount, plan.starts_tipped)
+  estimator.find_route_loss(plan.azimuths, facing(pass, plan.starts_tipped))
+    + pass.count(direction => not estimator.reaches_elevation(direction))
 }
 
 // A pass at the bearings that the dish faces in one pose, and the satellite's own elevations.
@@ -263,57 +271,46 @@ fn facing(pass: [Direction], is_tipped: Bool) -> List<Direction> {
 }
 
 // Of the routes that fit, the one that expects to lose least, and then starts nearest to `from`.
-pub fn fitting_route(
-  pass: [Direction],
-  azimuth: Axis,
-  elevation: Axis,
-  from: Angle,
-) -> List<Heading>? {
-  require azimuth.has_room(), elevation.has_room()
+pub fn fitting_route(pass: [Direction], mount: Mount, from: Angle) -> List<Heading>? {
+  require mount.azimuth.has_room(), mount.elevation.has_room()
   claim if result is some(route) {
-    points_along(route, pass) and stays_inside(route, azimuth.travel)
+    points_along(route, pass) and stays_inside(route, mount.azimuth.travel)
   }
 
   claim every other: List<Heading> {
-    if points_along(other, pass) and stays_inside(other, azimuth.travel) {
+    if points_along(other, pass) and stays_inside(other, mount.azimuth.travel) {
       result is some(route)
-        and loss_along(route, pass, azimuth, elevation)
-          <= loss_along(other, pass, azimuth, elevation)
+        and loss_at_limits(route, pass, mount) <= loss_at_limits(other, pass, mount)
     }
   }
 
   // The route that loses the least time may unwind to keep off a limit, or stray past one while the
   // satellite is too low to see. A fine of more than the whole pass puts any route that fits first.
-  costs = Costs.new(azimuth, elevation)
-  strict = Costs { ..costs, fine: pass.size + 1 }
-  fitting = cheapest_route(pass, strict, from)
-  fits = is_fit(fitting, azimuth.travel)
+  estimator = Estimator.with_fit(mount)
+  strict = Estimator { ..estimator, fine: pass.size + 1 }
+  fitting = best_route(pass, strict, from)
+  fits = is_fit(fitting, mount.azimuth.travel)
   prove every other: List<Heading> {
-    if points_along(other, pass) and stays_inside(other, azimuth.travel) {
-      fits and expected_loss(fitting, pass, costs) <= expected_loss(other, pass, costs)
+    if points_along(other, pass) and stays_inside(other, mount.azimuth.travel) {
+      fits and route_loss(fitting, pass, estimator) <= route_loss(other, pass, estimator)
     }
   } by {
-    only_misfits_are_fined(fitting, pass, costs, strict)
-    only_misfits_are_fined(other, pass, costs, strict)
+    only_misfits_are_fined(fitting, pass, estimator, strict)
+    only_misfits_are_fined(other, pass, estimator, strict)
   }
 
   if fits { fitting } else { none }
 }
 
 // The seconds in which the dish could see the satellite, but its motor stops short of the route.
-pub fn seconds_at_limits(
-  route: [Heading],
-  pass: [Direction],
-  azimuth: Axis,
-  elevation: Axis,
-) -> Size {
-  require azimuth.has_room(), elevation.has_room(), route.size == pass.size
-  proved require stays_inside(route, azimuth.travel)
-  claim result == loss_along(route, pass, azimuth, elevation)
+pub fn find_loss_at_limits(route: [Heading], pass: [Direction], mount: Mount) -> Size {
+  require mount.azimuth.has_room(), mount.elevation.has_room(), route.size == pass.size
+  proved require stays_inside(route, mount.azimuth.travel)
+  claim result == loss_at_limits(route, pass, mount)
 
-  costs = Costs.new(azimuth, elevation)
+  estimator = Estimator.with_fit(mount)
   var seconds = 0
-  for at, direction in pass { seconds += costs.of_second(direction, route[at]) }
+  for at, direction in pass { seconds += estimator.find_waiting_loss(direction, route[at]) }
 
   seconds
 }
@@ -330,79 +327,85 @@ fn is_fit(route: [Heading], limits: Span) -> Bool {
   true
 }
 
-// A route costs the seconds that it can be expected to lose. Those are the seconds that it spends
-// unwinding once the satellite is in reach, and those in which the elevation's aim is `visible` but
-// the route is more than the `leeway` past what's `allowed`. It also pays the `fine` for each
-// unwind, and for each second past a travel limit.
-type Costs {
-  axis: Axis,
-  allowed: Span,
-  visible: Span,
+// What the estimate goes by.
+pub data Estimator {
+  azimuth_axis: Axis,
+  // Where each motor may go.
+  azimuth_reach: Span,
+  elevation_reach: Span,
+  // Whether the elevation's aim is that of a tipped dish.
   is_tipped: Bool = false,
+  // How far past its motor's reach an azimuth still counts as reached.
   leeway: Size = 0,
+  // What's added to the loss for each unwind, and for each second past a travel limit. A search
+  // sets this to put routes that fit first.
   fine: Size = 0,
 }
 
-fn Costs.new(azimuth: Axis, elevation: Axis) -> Costs {
-  require azimuth.has_room(), elevation.has_room()
+fn Estimator.with_fit(mount: Mount) -> Estimator {
+  require mount.azimuth.has_room(), mount.elevation.has_room()
 
-  Costs { axis: azimuth, allowed: azimuth.reach(), visible: elevation.reach() }
+  Estimator {
+    azimuth_axis: mount.azimuth,
+    azimuth_reach: mount.azimuth.reach(),
+    elevation_reach: mount.elevation.reach(),
+  }
 }
 
 // If no route fits, the beam of a dish that waits at a limit counts toward its reach.
-fn Costs.without_fit(mount: Mount, is_tipped: Bool) -> Costs {
+fn Estimator.without_fit(mount: Mount, is_tipped: Bool) -> Estimator {
   require mount.azimuth.has_room(), mount.elevation.has_room()
 
-  Costs { ..Costs.new(mount.azimuth, mount.elevation), is_tipped, leeway: mount.half_beamwidth }
+  Estimator { ..Estimator.with_fit(mount), is_tipped, leeway: mount.half_beamwidth }
 }
 
-fn Costs.sees(self, direction: Direction) -> Bool {
-  @visible.has(aim_at(direction, @is_tipped).elevation)
+fn Estimator.reaches_elevation(self, direction: Direction) -> Bool {
+  @elevation_reach.has(aim_at(direction, @is_tipped).elevation)
 }
 
-fn Costs.covers(self, azimuth: Int) -> Bool {
-  @allowed.min - @leeway <= azimuth <= @allowed.max + @leeway
+fn Estimator.reaches_azimuth(self, azimuth: Int) -> Bool {
+  @azimuth_reach.min - @leeway <= azimuth <= @azimuth_reach.max + @leeway
 }
 
-fn Costs.of_second(self, direction: Direction, azimuth: Int) -> Int {
+fn Estimator.find_waiting_loss(self, direction: Direction, azimuth: Int) -> Int {
   claim result == waiting_loss(direction, azimuth, self)
 
-  fine = if @axis.travel.has(azimuth) { 0 } else { @fine }
-  fine + if @sees(direction) and not @covers(azimuth) { 1 } else { 0 }
+  fine = if @azimuth_axis.travel.has(azimuth) { 0 } else { @fine }
+  fine + if @reaches_elevation(direction) and not @reaches_azimuth(azimuth) { 1 } else { 0 }
 }
 
-fn Costs.of_move(self, from: Heading, to: Heading, spare: Size) -> Int {
+fn Estimator.find_unwinding_loss(self, from: Heading, to: Heading, spare: Size) -> Int {
   claim result == unwinding_loss(to - from, spare, self)
 
   if not is_unwind(from, to) { return 0 }
-  @fine + max(@axis.seconds_to_turn(to - from) - spare, 0)
+  @fine + max(@azimuth_axis.seconds_to_turn(to - from) - spare, 0)
 }
 
-fn Costs.of_route(self, route: [Heading], pass: [Direction]) -> Cost {
+fn Estimator.find_route_loss(self, route: [Heading], pass: [Direction]) -> ExpectedLoss {
   require route.size == pass.size
-  claim result == expected_loss(route, pass, self)
+  claim result == route_loss(route, pass, self)
 
-  var total: Cost = 0, spare: Size = 0
+  var total: ExpectedLoss = 0, spare: Size = 0
   for at in reverse 0..pass.size {
     invariant spare == seconds_out_of_reach(pass, at, self)
-    invariant expected_loss(route[..at], pass, self) + total == expected_loss(route, pass, self)
+    invariant route_loss(route[..at], pass, self) + total == route_loss(route, pass, self)
 
-    spare = if @can_reach(pass[at]) { 0 } else { spare + 1 }
-    move = if at == 0 { 0 } else { @of_move(route[at - 1], route[at], spare) }
-    total = Cost.of(total + move + @of_second(pass[at], route[at]))
-      else panic("no pass that fits in memory costs this much")
+    spare = if @reaches(pass[at]) { 0 } else { spare + 1 }
+    move = if at == 0 { 0 } else { @find_unwinding_loss(route[at - 1], route[at], spare) }
+    total = ExpectedLoss.of(total + move + @find_waiting_loss(pass[at], route[at]))
+      else panic("no pass that fits in memory loses this much")
   }
 
   total
 }
 
-fn Costs.can_reach(self, direction: Direction) -> Bool {
+fn Estimator.reaches(self, direction: Direction) -> Bool {
   claim result == is_in_reach(direction, self)
 
-  edge = @allowed.min - @leeway
+  edge = @azimuth_reach.min - @leeway
   lowest = edge + (direction.azimuth - edge).floor_mod(full_turn)
   prove points_at(lowest, direction)
-  @sees(direction) and @covers(lowest)
+  @reaches_elevation(direction) and @reaches_azimuth(lowest)
 }
 
 // The turns that can put a bearing on any Angle are numbered from 0, as lanes.
@@ -416,25 +419,25 @@ fn azimuth_in(lane: Lane, direction: Direction) -> Heading {
 }
 
 // Fines can add up to the square of a pass's length, which may be too much for an Int.
-type Cost = i128 where 0 <= it <= 1 << 120
+type ExpectedLoss = i128 where 0 <= it <= 1 << 120
 
 // What lies ahead at the start of one second.
 type Outlook {
-  // For each lane, the least that the pass can cost from there on, and the fewest unwinds that
+  // For each lane, the least that the pass can lose from there on, and the fewest unwinds that
   // keep it to that.
-  cost: [Cost; lane_count] = [0; lane_count],
+  loss: [ExpectedLoss; lane_count] = [0; lane_count],
   unwinds: [Size; lane_count] = [0; lane_count],
   // The seconds in a row that the satellite is out of reach.
   spare: Size = 0,
 }
 
-// Returns the route that costs least. Of those that tie, it has the fewest unwinds, and then starts
-// nearest to `from`.
-fn cheapest_route(pass: [Direction], costs: Costs, from: Angle) -> List<Heading> {
+// Returns the route that expects to lose least. Of those that tie, it has the fewest unwinds, and
+// then starts nearest to `from`.
+fn best_route(pass: [Direction], estimator: Estimator, from: Angle) -> List<Heading> {
   claim points_along(result, pass)
-  claim is_cheapest(result, pass, costs)
+  claim is_best_route(result, pass, estimator)
 
-  outlooks = find_outlooks(pass, costs)
+  outlooks = find_outlooks(pass, estimator)
   var route = List<Heading>(), lane: Lane = 0
   for at, direction in pass {
     invariant if at > 0 { route[at - 1] == azimuth_in(lane, pass[at - 1]) }
@@ -443,9 +446,9 @@ fn cheapest_route(pass: [Direction], costs: Costs, from: Angle) -> List<Heading>
     // outlook, and so do its unwinds.
     invariant if at > 0 {
       is_least(
-        expected_loss(route, pass, costs)
-          - waiting_loss(pass[at - 1], route[at - 1], costs)
-          + outlooks[at - 1].cost[lane],
+        route_loss(route, pass, estimator)
+          - waiting_loss(pass[at - 1], route[at - 1], estimator)
+          + outlooks[at - 1].loss[lane],
         unwind_count(route) + outlooks[at - 1].unwinds[lane],
         outlooks[0],
       )
@@ -454,63 +457,64 @@ fn cheapest_route(pass: [Direction], costs: Costs, from: Angle) -> List<Heading>
     lane = if at == 0 {
       first_lane(from, direction, outlooks[at])
     } else {
-      next_lane(route[at - 1], direction, outlooks[at], costs)
+      next_lane(route[at - 1], direction, outlooks[at], estimator)
     }
 
     route.push(azimuth_in(lane, direction))
   }
 
-  spec loss = expected_loss(route, pass, costs)
+  spec loss = route_loss(route, pass, estimator)
   prove every other: List<Heading> {
     if pass.size > 0 and points_along(other, pass) and is_in_lanes(other) {
-      (loss, unwind_count(route)) <= (expected_loss(other, pass, costs), unwind_count(other))
+      (loss, unwind_count(route)) <= (route_loss(other, pass, estimator), unwind_count(other))
     }
   } by {
-    none_costs_less(other, pass, costs, outlooks, loss, unwind_count(route), pass.size - 1)
+    none_loses_less(other, pass, estimator, outlooks, loss, unwind_count(route), pass.size - 1)
   }
 
   route
 }
 
 // Works back from the end of the pass, to find each second's outlook from the next one's.
-fn find_outlooks(pass: [Direction], costs: Costs) -> List<Outlook> {
-  claim knows_least_routes(result, pass, costs)
+fn find_outlooks(pass: [Direction], estimator: Estimator) -> List<Outlook> {
+  claim knows_least_routes(result, pass, estimator)
 
   // There's one more for after the pass, when nothing is left to lose.
   var outlooks = List.filled(pass.size + 1, Outlook {})
   for at in reverse 0..pass.size {
-    outlooks[at] = find_outlook(pass, at, outlooks[at + 1], costs)
+    outlooks[at] = find_outlook(pass, at, outlooks[at + 1], estimator)
   }
 
   outlooks
 }
 
-fn find_outlook(pass: [Direction], at: Size, later: Outlook, costs: Costs) -> Outlook {
+fn find_outlook(pass: [Direction], at: Size, later: Outlook, estimator: Estimator) -> Outlook {
   require at < pass.size
-  proved require later.spare == seconds_out_of_reach(pass, at + 1, costs)
-  claim knows_least_lanes(result, pass, at, later, costs)
+  proved require later.spare == seconds_out_of_reach(pass, at + 1, estimator)
+  claim knows_least_lanes(result, pass, at, later, estimator)
 
-  var outlook = Outlook { spare: if costs.can_reach(pass[at]) { 0 } else { later.spare + 1 } }
+  var outlook = Outlook { spare: if estimator.reaches(pass[at]) { 0 } else { later.spare + 1 } }
   for lane in 0..lane_count {
     azimuth = azimuth_in(lane, pass[at])
-    var total: i128 = costs.of_second(pass[at], azimuth)
+    var total: i128 = estimator.find_waiting_loss(pass[at], azimuth)
     if pass.get(at + 1) is some(next) {
-      (cost, unwinds) = later.least_from(azimuth, next, costs)
-      total += cost
+      (loss, unwinds) = later.least_from(azimuth, next, estimator)
+      total += loss
       outlook.unwinds[lane] = Size.of(unwinds) else panic("no pass has more unwinds than seconds")
     }
 
-    outlook.cost[lane] = Cost.of(total) else panic("no pass that fits in memory costs this much")
+    outlook.loss[lane] =
+      ExpectedLoss.of(total) else panic("no pass that fits in memory loses this much")
   }
 
   outlook
 }
 
-fn Outlook.least_from(self, from: Heading, next: Direction, costs: Costs) -> (i128, Int) {
-  claim result == least_onward(from, next, self, costs)
+fn Outlook.least_from(self, from: Heading, next: Direction, estimator: Estimator) -> (i128, Int) {
+  claim result == least_onward(from, next, self, estimator)
 
-  var least = @by_way_of(0, from, next, costs)
-  for lane in 1..lane_count { least = min(least, @by_way_of(lane, from, next, costs)) }
+  var least = @by_way_of(0, from, next, estimator)
+  for lane in 1..lane_count { least = min(least, @by_way_of(lane, from, next, estimator)) }
   least
 }
 
@@ -520,33 +524,39 @@ fn Outlook.by_way_of(
   lane: Lane,
   from: Heading,
   next: Direction,
-  costs: Costs,
+  estimator: Estimator,
 ) -> (i128, Int) {
   to = azimuth_in(lane, next)
   unwinds = if is_unwind(from, to) { 1 } else { 0 }
-  (costs.of_move(from, to, @spare) + @cost[lane], unwinds + @unwinds[lane])
+  (estimator.find_unwinding_loss(from, to, @spare) + @loss[lane], unwinds + @unwinds[lane])
 }
 
 fn first_lane(from: Angle, direction: Direction, outlook: Outlook) -> Lane {
-  claim is_least(outlook.cost[result], outlook.unwinds[result], outlook)
+  claim is_least(outlook.loss[result], outlook.unwinds[result], outlook)
 
   best_lane(lane => {
-    (outlook.cost[lane], outlook.unwinds[lane], (azimuth_in(lane, direction) - from).abs())
+    (outlook.loss[lane], outlook.unwinds[lane], (azimuth_in(lane, direction) - from).abs())
   })
 }
 
 // Where it's all the same to unwind now or later, this unwinds now. Otherwise the dish would wait
 // at a limit while the satellite crossed a gap in its travel, and only then set off. Of unwinds
-// that tie, it takes the one that pays most now, and then the quickest, since a long one may be
+// that tie, it takes the one that loses most now, and then the quickest, since a long one may be
 // free too.
-fn next_lane(from: Heading, direction: Direction, outlook: Outlook, costs: Costs) -> Lane {
-  claim onward(from, result, direction, outlook, costs)
-    == least_onward(from, direction, outlook, costs)
+fn next_lane(from: Heading, direction: Direction, outlook: Outlook, estimator: Estimator) -> Lane {
+  claim onward(from, result, direction, outlook, estimator)
+    == least_onward(from, direction, outlook, estimator)
 
   best_lane(lane => {
     to = azimuth_in(lane, direction)
-    (cost, unwinds) = outlook.by_way_of(lane, from, direction, costs)
-    (cost, unwinds, not is_unwind(from, to), outlook.cost[lane], costs.of_move(from, to, 0))
+    (loss, unwinds) = outlook.by_way_of(lane, from, direction, estimator)
+    (
+      loss,
+      unwinds,
+      not is_unwind(from, to),
+      outlook.loss[lane],
+      estimator.find_unwinding_loss(from, to, 0),
+    )
   })
 }
 

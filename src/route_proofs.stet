@@ -1,16 +1,21 @@
-// Why the plan fits if any route does, and why no route costs less.
+// Why the plan fits if any route does, and why no route expects to lose less.
 
 part of route
 
 // A route that fits pays no fine and loses at most every second. Any other pays at least one fine.
-proof fn only_misfits_are_fined(route: [Heading], pass: [Direction], plain: Costs, strict: Costs) {
-  require route.size <= pass.size, plain == Costs { ..strict, fine: 0 }
+proof fn only_misfits_are_fined(
+  route: [Heading],
+  pass: [Direction],
+  plain: Estimator,
+  strict: Estimator,
+) {
+  require route.size <= pass.size, plain == Estimator { ..strict, fine: 0 }
 
-  spec fits = stays_inside(route, strict.axis.travel)
-  spec loss = expected_loss(route, pass, strict)
+  spec fits = stays_inside(route, strict.azimuth_axis.travel)
+  spec loss = route_loss(route, pass, strict)
 
   claim if fits {
-    loss == expected_loss(route, pass, plain) and 0 <= loss <= route.size
+    loss == route_loss(route, pass, plain) and 0 <= loss <= route.size
   }
 
   claim if not fits { loss >= strict.fine }
@@ -27,17 +32,18 @@ pub proof fn bearings_dont_matter(
   route: [Heading],
   pass: [Direction],
   other: [Direction],
-  azimuth: Axis,
-  elevation: Axis,
+  mount: Mount,
 ) {
-  require azimuth.has_room(), elevation.has_room(), stays_inside(route, azimuth.travel)
+  require mount.azimuth.has_room(),
+    mount.elevation.has_room(),
+    stays_inside(route, mount.azimuth.travel)
   require route.size <= pass.size, other.size == pass.size
   require every at, direction in pass { other[at].elevation == direction.elevation }
-  claim loss_along(route, pass, azimuth, elevation) == loss_along(route, other, azimuth, elevation)
+  claim loss_at_limits(route, pass, mount) == loss_at_limits(route, other, mount)
   decreases route.size
 
   if route.size > 0 {
-    bearings_dont_matter(route[..route.size - 1], pass, other, azimuth, elevation)
+    bearings_dont_matter(route[..route.size - 1], pass, other, mount)
   }
 }
 
@@ -45,30 +51,41 @@ spec fn lane_of(azimuth: Int, direction: Direction) -> Int {
   (azimuth - direction.azimuth) / full_turn - lowest_turn
 }
 
-// Why no route costs less than the cheapest: an outlook is the least that the rest of the pass can
-// cost from each lane. A loss and its unwinds are compared as a pair, so the unwinds only break
+// Why no route loses less than the best: an outlook is the least that the rest of the pass can
+// lose from each lane. A loss and its unwinds are compared as a pair, so the unwinds only break
 // ties.
 
 spec fn is_least(loss: Int, unwinds: Int, outlook: Outlook) -> Bool {
   every lane: Lane {
-    (loss, unwinds) <= (Int(outlook.cost[lane]), Int(outlook.unwinds[lane]))
+    (loss, unwinds) <= (Int(outlook.loss[lane]), Int(outlook.unwinds[lane]))
   }
 }
 
-spec fn onward(from: Int, lane: Lane, next: Direction, later: Outlook, costs: Costs) -> (Int, Int) {
+spec fn onward(
+  from: Int,
+  lane: Lane,
+  next: Direction,
+  later: Outlook,
+  estimator: Estimator,
+) -> (Int, Int) {
   jump = azimuth_in(lane, next) - from
   unwinds = if -180_000 <= jump <= 180_000 { 0 } else { 1 }
-  (unwinding_loss(jump, later.spare, costs) + later.cost[lane], unwinds + later.unwinds[lane])
+  (unwinding_loss(jump, later.spare, estimator) + later.loss[lane], unwinds + later.unwinds[lane])
 }
 
-spec fn least_onward(from: Int, next: Direction, later: Outlook, costs: Costs) -> (Int, Int) {
+spec fn least_onward(
+  from: Int,
+  next: Direction,
+  later: Outlook,
+  estimator: Estimator,
+) -> (Int, Int) {
   opaque
 
-  claim every lane: Lane { result <= onward(from, lane, next, later, costs) }
+  claim every lane: Lane { result <= onward(from, lane, next, later, estimator) }
 
-  var least = onward(from, 0, next, later, costs)
+  var least = onward(from, 0, next, later, estimator)
   for lane in 1..lane_count {
-    other = onward(from, lane, next, later, costs)
+    other = onward(from, lane, next, later, estimator)
     if other < least { least = other }
   }
 
@@ -80,39 +97,39 @@ spec fn knows_least_lanes(
   pass: [Direction],
   at: Int,
   later: Outlook,
-  costs: Costs,
+  estimator: Estimator,
 ) -> Bool {
   0 <= at < pass.size
-    and outlook.spare == seconds_out_of_reach(pass, at, costs)
+    and outlook.spare == seconds_out_of_reach(pass, at, estimator)
     and every lane: Lane {
       azimuth = azimuth_in(lane, pass[at])
       (loss, unwinds) = if at + 1 == pass.size {
         (0, 0)
       } else {
-        least_onward(azimuth, pass[at + 1], later, costs)
+        least_onward(azimuth, pass[at + 1], later, estimator)
       }
 
-      outlook.cost[lane] == waiting_loss(pass[at], azimuth, costs) + loss
+      outlook.loss[lane] == waiting_loss(pass[at], azimuth, estimator) + loss
         and outlook.unwinds[lane] == unwinds
     }
 }
 
-spec fn knows_least_routes(outlooks: [Outlook], pass: [Direction], costs: Costs) -> Bool {
+spec fn knows_least_routes(outlooks: [Outlook], pass: [Direction], estimator: Estimator) -> Bool {
   outlooks.size == pass.size + 1 and every at in 0..pass.size {
-    knows_least_lanes(outlooks[at], pass, at, outlooks[at + 1], costs)
+    knows_least_lanes(outlooks[at], pass, at, outlooks[at + 1], estimator)
   }
 }
 
-proof fn none_costs_less(
+proof fn none_loses_less(
   route: [Heading],
   pass: [Direction],
-  costs: Costs,
+  estimator: Estimator,
   outlooks: [Outlook],
   loss: Int,
   unwinds: Int,
   at: Int,
 ) {
-  require knows_least_routes(outlooks, pass, costs), 0 <= at < pass.size
+  require knows_least_routes(outlooks, pass, estimator), 0 <= at < pass.size
   require points_along(route, pass), is_in_lanes(route), is_least(loss, unwinds, outlooks[0])
 
   spec lane = lane_of(route[at], pass[at])
@@ -121,15 +138,15 @@ proof fn none_costs_less(
   claim azimuth_in(lane, pass[at]) == route[at]
   claim (loss, unwinds)
     <= (
-      expected_loss(route[..at + 1], pass, costs)
-        - waiting_loss(pass[at], route[at], costs)
-        + outlooks[at].cost[lane],
+      route_loss(route[..at + 1], pass, estimator)
+        - waiting_loss(pass[at], route[at], estimator)
+        + outlooks[at].loss[lane],
       unwind_count(route[..at + 1]) + outlooks[at].unwinds[lane],
     )
 
   decreases at
 
   if at > 0 {
-    none_costs_less(route, pass, costs, outlooks, loss, unwinds, at - 1)
+    none_loses_less(route, pass, estimator, outlooks, loss, unwinds, at - 1)
   }
 }

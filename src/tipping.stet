@@ -60,7 +60,7 @@ spec fn aims_rightly(plan: Plan, pass: [Direction], at: Int) -> Bool {
 }
 
 // The seconds that a route that fits can be expected to lose, if it has this crossing.
-spec fn expected_loss(
+spec fn loss_with_fit(
   azimuths: [Heading],
   taken: Crossing?,
   pass: [Direction],
@@ -68,7 +68,7 @@ spec fn expected_loss(
 ) -> Int {
   require mount.azimuth.has_room(), mount.elevation.has_room(), azimuths.size == pass.size
 
-  route.loss_along(azimuths, pass, mount.azimuth, mount.elevation)
+  route.loss_at_limits(azimuths, pass, mount)
     + if taken is some(it) { 2 * it.length } else { crossing.swing_length(pass, mount) }
 }
 
@@ -90,7 +90,7 @@ pub spec fn fits_if_any_can(chosen: Plan, pass: [Direction], mount: Mount) -> Bo
       and nothing_fits(pass, mount)
   }
 
-  route.fits_if_any_can(chosen, pass, mount.azimuth.travel)
+  route.fits_upright_if_any_can(chosen, pass, mount.azimuth.travel)
     and (every at, direction in pass { chosen.elevations[at] == direction.elevation })
     and (chosen.fits or nothing_fits(pass, mount))
 }
@@ -113,21 +113,23 @@ spec fn counts_its_turn(plan: Plan, pass: [Direction]) -> Bool {
 // Whether a plan expects to lose no more seconds than any route that tips and fits, with ties going
 // to one that doesn't cross, and then to an upright start. If it stays upright, it's also the best
 // of the upright routes.
-pub spec fn loses_least(chosen: Plan, pass: [Direction], mount: Mount) -> Bool {
+pub spec fn loses_least_with_fit(chosen: Plan, pass: [Direction], mount: Mount) -> Bool {
   opaque
 
   require mount.azimuth.has_room(), mount.elevation.has_room(), chosen.azimuths.size == pass.size
 
-  (chosen.tips() or route.loses_least(chosen, pass, mount)) and every other: Plan {
-    if is_allowed(other, pass, mount) { merit(chosen, pass, mount) <= merit(other, pass, mount) }
+  (chosen.tips() or route.loses_least_upright(chosen, pass, mount)) and every other: Plan {
+    if is_allowed(other, pass, mount) {
+      merit_with_fit(chosen, pass, mount) <= merit_with_fit(other, pass, mount)
+    }
   }
 }
 
-spec fn merit(plan: Plan, pass: [Direction], mount: Mount) -> (Int, Bool, Bool) {
+spec fn merit_with_fit(plan: Plan, pass: [Direction], mount: Mount) -> (Int, Bool, Bool) {
   require mount.azimuth.has_room(), mount.elevation.has_room(), plan.azimuths.size == pass.size
 
   (
-    expected_loss(plan.azimuths, plan.crossing, pass, mount),
+    loss_with_fit(plan.azimuths, plan.crossing, pass, mount),
     plan.crossing is not none,
     plan.starts_tipped,
   )
@@ -153,8 +155,8 @@ pub spec fn tips_only_to_gain(chosen: Plan, pass: [Direction], mount: Mount) -> 
 
   every other: List<Heading> {
     if route.points_along(other, pass) and route.stays_inside(other, mount.azimuth.travel) {
-      expected_loss(chosen.azimuths, chosen.crossing, pass, mount)
-        < expected_loss(other, none, pass, mount)
+      loss_with_fit(chosen.azimuths, chosen.crossing, pass, mount)
+        < loss_with_fit(other, none, pass, mount)
     }
   }
 }
@@ -170,7 +172,7 @@ spec fn keeps_its_pose(plan: Plan, pass: [Direction], mount: Mount) -> Bool {
 
 // Whether a plan that doesn't fit expects to lose no more seconds than any route that keeps one
 // pose, within three turns of north. Ties go to an upright one, and then to the fewest unwinds.
-pub spec fn saves_what_it_can(chosen: Plan, pass: [Direction], mount: Mount) -> Bool {
+pub spec fn loses_least_without_fit(chosen: Plan, pass: [Direction], mount: Mount) -> Bool {
   opaque
 
   require mount.azimuth.has_room(), mount.elevation.has_room(), chosen.azimuths.size == pass.size
@@ -193,8 +195,8 @@ pub fn plan(pass: [Direction], mount: Mount, from: Angle) -> Plan {
   require mount.azimuth.has_room(), mount.elevation.has_room()
   claim result.azimuths.size == pass.size
   claim fits_if_any_can(result, pass, mount)
-  claim loses_least(result, pass, mount)
-  claim saves_what_it_can(result, pass, mount)
+  claim loses_least_with_fit(result, pass, mount)
+  claim loses_least_without_fit(result, pass, mount)
   claim tips_only_to_gain(result, pass, mount)
   claim if not mount.may_tip { not result.tips() }
   claim if not result.tips() { result == route.plan(pass, mount, from) }
@@ -212,13 +214,13 @@ pub fn plan(pass: [Direction], mount: Mount, from: Angle) -> Plan {
 
     // The upright plan is only ever replaced by a better one.
     invariant if best.tips() and upright.fits {
-      merit(best, pass, mount) < merit(upright, pass, mount)
+      merit_with_fit(best, pass, mount) < merit_with_fit(upright, pass, mount)
     }
 
     // No plan along a course that has been tried beats the best so far.
     invariant every rival: Plan {
       if is_allowed(rival, pass, mount) and courses[..tried].has(course_of(rival)) {
-        best.fits and merit(best, pass, mount) <= merit(rival, pass, mount)
+        best.fits and merit_with_fit(best, pass, mount) <= merit_with_fit(rival, pass, mount)
       }
     }
 
@@ -230,8 +232,8 @@ pub fn plan(pass: [Direction], mount: Mount, from: Angle) -> Plan {
 
   if best.fits { return best }
   tipped = route.tipped_plan(pass, mount, from)
-  gains =
-    route.charge_without_fit(tipped, pass, mount) < route.charge_without_fit(best, pass, mount)
+  gains = route.find_loss_without_fit(tipped, pass, mount)
+    < route.find_loss_without_fit(best, pass, mount)
   if gains { tipped } else { best }
 }
 
@@ -246,11 +248,11 @@ fn rank(
   require mount.azimuth.has_room(), mount.elevation.has_room()
   require plan.azimuths.size == pass.size, pass.size > 0
   proved require route.stays_inside(plan.azimuths, mount.azimuth.travel)
-  claim (result.0, result.1, result.2) == merit(plan, pass, mount)
+  claim (result.0, result.1, result.2) == merit_with_fit(plan, pass, mount)
 
   start = plan.azimuths[0]
   (
-    charge(plan, pass, mount),
+    find_loss_with_fit(plan, pass, mount),
     plan.crossing is not none,
     plan.starts_tipped,
     (start - from).abs(),
@@ -259,14 +261,14 @@ fn rank(
 }
 
 // The seconds that a plan that fits expects to lose.
-fn charge(plan: Plan, pass: [Direction], mount: Mount) -> Int {
+fn find_loss_with_fit(plan: Plan, pass: [Direction], mount: Mount) -> Int {
   require mount.azimuth.has_room(), mount.elevation.has_room(), plan.azimuths.size == pass.size
   proved require route.stays_inside(plan.azimuths, mount.azimuth.travel)
-  claim result == expected_loss(plan.azimuths, plan.crossing, pass, mount)
+  claim result == loss_with_fit(plan.azimuths, plan.crossing, pass, mount)
 
   // A crossing counts twice, since the motor has to turn back.
   outrun = if plan.crossing is some(taken) { 2 * taken.length } else { crossing.swing(pass, mount) }
-  outrun + route.seconds_at_limits(plan.azimuths, pass, mount.azimuth, mount.elevation)
+  outrun + route.find_loss_at_limits(plan.azimuths, pass, mount)
 }
 
 // A way to tip, on any turn of the cables.
@@ -309,7 +311,8 @@ fn Course.plan(self, pass: [Direction], mount: Mount, from: Angle) -> Plan? {
 
   claim every other: Plan {
     if is_allowed(other, pass, mount) and course_of(other) == self {
-      result is some(found) and merit(found, pass, mount) <= merit(other, pass, mount)
+      result is some(found)
+        and merit_with_fit(found, pass, mount) <= merit_with_fit(other, pass, mount)
     }
   }
 
@@ -332,17 +335,17 @@ fn Course.plan(self, pass: [Direction], mount: Mount, from: Angle) -> Plan? {
   prove every other: Plan {
     if is_allowed(other, pass, mount) and course_of(other) == self {
       route.points_along(other.azimuths, facing)
-        and route.loss_along(other.azimuths, pass, mount.azimuth, mount.elevation)
-          == route.loss_along(other.azimuths, facing, mount.azimuth, mount.elevation)
+        and route.loss_at_limits(other.azimuths, pass, mount)
+          == route.loss_at_limits(other.azimuths, facing, mount)
     }
   } by {
-    route.bearings_dont_matter(other.azimuths, pass, facing, mount.azimuth, mount.elevation)
+    route.bearings_dont_matter(other.azimuths, pass, facing, mount)
   }
 
-  azimuths = try route.fitting_route(facing, mount.azimuth, mount.elevation, from)
+  azimuths = try route.fitting_route(facing, mount, from)
 
   // It loses the same along the real pass, since only the bearings differ.
-  proof route.bearings_dont_matter(azimuths, pass, facing, mount.azimuth, mount.elevation)
+  proof route.bearings_dont_matter(azimuths, pass, facing, mount)
   fitting = Plan {
     starting_turn: (azimuths[0] - aim_at(pass[0], @starts_tipped).azimuth) / full_turn,
     fits: true,

@@ -68,8 +68,8 @@ test "the dish doesn't unwind for a pass that ends in the gap, though that would
   expect unwinds(report.plan) == [] and report.tracked_seconds == 150
 }
 
-test "an unwind that outlasts the gap is charged for the rest, and has to gain more than that" {
-  // The satellite is out of reach for 39 seconds, so the charge is 23.
+test "an unwind that outlasts the gap expects to lose the rest, and has to gain more than that" {
+  // The satellite is out of reach for 39 seconds, so the rest is 23.
   (seconds, planned, tracked) = each((163, List<Int>(), 100), (164, [101], 106))
   report = calm_report(gapped, sweep(300, 500, seconds), start: place(20, 10))
   expect unwinds(report.plan) == planned and report.tracked_seconds == tracked
