@@ -11,10 +11,11 @@ import ./src/drive { Drive }
 import ./src/leg { Leg }
 import ./src/mount { Axis, Mount, Position }
 import ./src/pedestal { Pedestal }
+import ./src/plan { Plan }
 import ./src/replay { Replay, idle_piece_keeps_step, quiet_never_shelters, report_keeps_the_rules }
 import ./src/report { Report, Second }
 import ./src/rest { Rest }
-import ./src/route { Plan }
+import ./src/route
 import ./src/sky { Direction, Wind }
 import ./src/storm { Retreat, Watch }
 import ./src/tipping
@@ -106,9 +107,11 @@ export fn Dish.plan(self, pass: [Direction]) -> Plan {
   // **Tipping.** Unless that gains something, the plan is just that of a dish that may not tip.
   claim tipping.tips_only_to_gain(result, pass, @mount)
   claim if not @mount.may_tip { not result.tips() }
-  claim if not result.tips() { result == route.plan(pass, @mount, @position().azimuth) }
+  claim if not result.tips() {
+    result == route.upright_plan(pass, @mount, @position().azimuth)
+  }
 
-  tipping.plan(pass, @mount, @position().azimuth)
+  tipping.best_plan(pass, @mount, @position().azimuth)
 }
 
 // Plans a pass, turns toward its start during the lead-in, and then follows it. Each list has one

@@ -4,8 +4,8 @@ import ./leg { Leg }
 import ./motor { nanos_per_milli, ticks_per_second }
 import ./mount { Angle }
 import ./pedestal { Miss, Pedestal, ray_at }
+import ./plan { Plan }
 import ./report { Reason }
-import ./route { Plan }
 import ./sky { half_turn }
 
 // Why the motors are still on their way to the satellite, or else that they've reached it. That

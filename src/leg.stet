@@ -2,7 +2,7 @@
 
 import ./motor { Aim, nanos_per_milli, ticks_per_second }
 import ./mount { Position }
-import ./route { Plan }
+import ./plan { Plan, is_unwind, points_along }
 import ./sky { Direction, Heading, Ray, full_turn, turn_between }
 
 // One axis's part, in millidegrees. It starts at `from`, and moves steadily by `by`.
@@ -32,7 +32,7 @@ pub fn Leg.staying_at(position: Position) -> Leg {
 // The satellite's path in one second of a pass.
 pub fn Leg.of(pass: [Direction], plan: Plan, at: Size) -> Leg {
   require at < pass.size, plan.azimuths.size == pass.size
-  claim if plan.tips() or route.points_along(plan.azimuths, pass) { result.goes_with(pass, at) }
+  claim if plan.tips() or points_along(plan.azimuths, pass) { result.goes_with(pass, at) }
 
   (previous, next) = pacing_seconds(at, pass.size)
   Leg {
@@ -117,7 +117,7 @@ pub spec fn Leg.goes_with(self, pass: [Direction], at: Int) -> Bool {
 
 // How far the satellite moves between two planned azimuths, leaving out any unwinding.
 fn short_way(from: Heading, to: Heading) -> Int {
-  if route.is_unwind(from, to) { turn_between(from, to) } else { to - from }
+  if is_unwind(from, to) { turn_between(from, to) } else { to - from }
 }
 
 // Where the satellite is at the start and the end of the second.

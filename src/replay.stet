@@ -7,8 +7,8 @@ import ./drive
 import ./leg { Leg }
 import ./mount { Mount, Position }
 import ./pedestal { Pedestal }
+import ./plan { Plan }
 import ./report { Second }
-import ./route { Plan }
 import ./sky { Direction, Wind }
 import ./storm { Retreat, Watch }
 

@@ -1,7 +1,7 @@
 // What the caller is told about a pass.
 
 import ./mount { Position }
-import ./route { Plan }
+import ./plan { Plan }
 import ./storm { Retreat }
 
 // Why the signal was lost.

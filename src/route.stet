@@ -1,58 +1,13 @@
-// Chooses which turn of the cables the dish is on in each second of a pass. A route is a list of
-// azimuths that aren't wrapped, one for each second. It unwinds wherever it jumps by more than half
-// a turn.
+// Chooses which turn of the cables the dish is on in each second of a pass, by searching for the
+// route that expects to lose least. The choice of pose is in tipping.stet.
 
 part route_proofs
 
-import ./crossing { Crossing, aim_at }
+import ./course { from_behind, stays_tipped, stays_upright }
+import ./crossing { aim_at }
 import ./mount { Angle, Axis, Mount, Span }
-import ./sky { Direction, Heading, full_turn, half_turn }
-
-// An elevation to aim at, which may be past the zenith.
-pub type Tilt = Int where -90_000 <= it <= 270_000
-
-// How the dish will follow a pass.
-pub data Plan {
-  // The whole turns that are added to the pass's first azimuth, after the 180 degrees of a tipped
-  // start. It's 0 for an empty pass.
-  starting_turn: Int,
-  // Whether the whole pass stays inside the azimuth's travel limits without unwinding. If it tips,
-  // its elevation also has to reach the satellite whenever it could upright.
-  fits: Bool,
-  // The azimuth to aim at in each second, which isn't wrapped. If one is past a limit, the dish
-  // waits at that limit. A jump of more than half a turn is an unwind.
-  azimuths: List<Heading>,
-  // The elevation to aim at in each second.
-  elevations: List<Tilt>,
-  // Whether the dish starts over the zenith, with its azimuth 180 degrees from the satellite's.
-  starts_tipped: Bool = false,
-  // When it changes from that pose to the other, if it does. Meanwhile it's aimed off the
-  // satellite.
-  crossing: Crossing? = none,
-} where elevations.size == azimuths.size
-
-pub fn Plan.tips(self) -> Bool { @starts_tipped or @crossing is not none }
-
-pub fn Plan.crosses_in(self, second: Int) -> Bool { @crossing is some(taken) and taken.has(second) }
-
-// Whether an unwind begins in a second.
-pub fn Plan.unwinds_in(self, second: Size) -> Bool {
-  require second < @azimuths.size
-
-  second > 0 and is_unwind(@azimuths[second - 1], @azimuths[second])
-}
-
-// Whether a route points the same way as the pass in every second.
-pub spec fn points_along(route: [Heading], pass: [Direction]) -> Bool {
-  route.size == pass.size
-    and every at in 0..pass.size { (route[at] - pass[at].azimuth) % 360_000 == 0 }
-}
-
-// Whether a route stays inside the limits and never unwinds.
-pub spec fn stays_inside(route: [Heading], limits: Span) -> Bool {
-  (every at in 0..route.size { limits.min <= route[at] <= limits.max })
-    and every at in 1..route.size { -180_000 <= route[at] - route[at - 1] <= 180_000 }
-}
+import ./plan { Plan, is_unwind, points_along, stays_inside, unwind_count }
+import ./sky { Direction, Heading, full_turn }
 
 // Whether a plan is for this pass and says truly whether it fits, and does fit if there's any way
 // at all to follow the whole pass without unwinding.
@@ -114,11 +69,6 @@ pub spec fn loss_without_fit(plan: Plan, pass: [Direction], mount: Mount) -> Int
     + pass.count(direction => not is_elevation_in_reach(direction, estimator))
 }
 
-// A pass at the bearings that a tipped dish faces, and the satellite's own elevations.
-pub spec fn from_behind(pass: [Direction]) -> [Direction] {
-  pass.map(direction => Direction { ..direction, azimuth: (direction.azimuth + 180_000) % 360_000 })
-}
-
 spec fn is_best_route(route: [Heading], pass: [Direction], estimator: Estimator) -> Bool {
   opaque
 
@@ -132,12 +82,6 @@ spec fn is_best_route(route: [Heading], pass: [Direction], estimator: Estimator)
 
 pub spec fn is_in_lanes(route: [Heading]) -> Bool {
   every azimuth in route { azimuth.abs() < 3 * 360_000 }
-}
-
-pub spec fn unwind_count(route: [Heading]) -> Int {
-  if route.size <= 1 { return 0 }
-  at = route.size - 1
-  unwind_count(route[..at]) + if -180_000 <= route[at] - route[at - 1] <= 180_000 { 0 } else { 1 }
 }
 
 // The seconds that a route for the start of a pass can be expected to lose.
@@ -207,7 +151,7 @@ spec fn points_at(azimuth: Int, direction: Direction) -> Bool {
 }
 
 // Plans a pass for an upright dish whose azimuth is now `from`.
-pub fn plan(pass: [Direction], mount: Mount, from: Angle) -> Plan {
+pub fn upright_plan(pass: [Direction], mount: Mount, from: Angle) -> Plan {
   require mount.azimuth.has_room(), mount.elevation.has_room()
   claim fits_upright_if_any_can(result, pass, mount.azimuth.travel)
   claim loses_least_upright(result, pass, mount)
@@ -217,36 +161,7 @@ pub fn plan(pass: [Direction], mount: Mount, from: Angle) -> Plan {
   fitting = fitting_route(pass, mount, from)
   fits = fitting is not none
   route = fitting else best_route(pass, Estimator.without_fit(mount, is_tipped: false), from)
-  starting_turn = if pass.is_empty() { 0 } else { (route[0] - pass[0].azimuth) / full_turn }
-  elevations: List<Tilt> = pass.map(direction => direction.elevation)
-  Plan { starting_turn, fits, azimuths: route, elevations }
-}
-
-// Plans a pass that no route fits, for a dish that stays tipped throughout.
-pub fn tipped_plan(pass: [Direction], mount: Mount, from: Angle) -> Plan {
-  require mount.azimuth.has_room(), mount.elevation.has_room(), pass.size > 0
-  claim result.starts_tipped and result.crossing is none and not result.fits
-  claim points_along(result.azimuths, from_behind(pass))
-  claim every at, direction in pass { result.elevations[at] == 180_000 - direction.elevation }
-  claim result.azimuths[0] == pass[0].azimuth + 180_000 + result.starting_turn * 360_000
-  claim every other: Plan {
-    if other.starts_tipped
-        and points_along(other.azimuths, from_behind(pass))
-        and is_in_lanes(other.azimuths) {
-      (loss_without_fit(result, pass, mount), unwind_count(result.azimuths))
-        <= (loss_without_fit(other, pass, mount), unwind_count(other.azimuths))
-    }
-  }
-
-  estimator = Estimator.without_fit(mount, is_tipped: true)
-  azimuths = best_route(facing(pass, is_tipped: true), estimator, from)
-  Plan {
-    starting_turn: (azimuths[0] - aim_at(pass[0], is_tipped: true).azimuth) / full_turn,
-    fits: false,
-    azimuths,
-    elevations: pass.map(direction => aim_at(direction, is_tipped: true).elevation),
-    starts_tipped: true,
-  }
+  stays_upright.plan_along(route, pass, fits)
 }
 
 // The seconds that a plan expects to lose, if it doesn't fit.
@@ -255,19 +170,13 @@ pub fn find_loss_without_fit(plan: Plan, pass: [Direction], mount: Mount) -> i12
   claim result == loss_without_fit(plan, pass, mount)
 
   estimator = Estimator.without_fit(mount, plan.starts_tipped)
-  estimator.find_route_loss(plan.azimuths, facing(pass, plan.starts_tipped))
-    + pass.count(direction => not estimator.reaches_elevation(direction))
-}
+  along_route = if plan.starts_tipped {
+    estimator.find_route_loss(plan.azimuths, stays_tipped.facing(pass))
+  } else {
+    estimator.find_route_loss(plan.azimuths, pass)
+  }
 
-// A pass at the bearings that the dish faces in one pose, and the satellite's own elevations.
-fn facing(pass: [Direction], is_tipped: Bool) -> List<Direction> {
-  claim result == if is_tipped { from_behind(pass) } else { pass }
-
-  if not is_tipped { return pass }
-  pass.map(direction => Direction {
-    ..direction,
-    azimuth: (direction.azimuth + half_turn) % full_turn,
-  })
+  along_route + pass.count(direction => not estimator.reaches_elevation(direction))
 }
 
 // Of the routes that fit, the one that expects to lose least, and then starts nearest to `from`.
@@ -315,8 +224,6 @@ pub fn find_loss_at_limits(route: [Heading], pass: [Direction], mount: Mount) ->
   seconds
 }
 
-pub fn is_unwind(from: Heading, to: Heading) -> Bool { (to - from).abs() > half_turn }
-
 fn is_fit(route: [Heading], limits: Span) -> Bool {
   claim result == stays_inside(route, limits)
 
@@ -353,7 +260,7 @@ fn Estimator.with_fit(mount: Mount) -> Estimator {
 }
 
 // If no route fits, the beam of a dish that waits at a limit counts toward its reach.
-fn Estimator.without_fit(mount: Mount, is_tipped: Bool) -> Estimator {
+pub fn Estimator.without_fit(mount: Mount, is_tipped: Bool) -> Estimator {
   require mount.azimuth.has_room(), mount.elevation.has_room()
 
   Estimator { ..Estimator.with_fit(mount), is_tipped, leeway: mount.half_beamwidth }
@@ -410,8 +317,11 @@ fn Estimator.reaches(self, direction: Direction) -> Bool {
 
 // The turns that can put a bearing on any Angle are numbered from 0, as lanes.
 const lowest_turn = -3
+
 const lane_count = 6
+
 type Lane = Int where 0 <= it < lane_count
+
 const lanes: [Lane; lane_count] = [0, 1, 2, 3, 4, 5]
 
 fn azimuth_in(lane: Lane, direction: Direction) -> Heading {
@@ -433,7 +343,7 @@ type Outlook {
 
 // Returns the route that expects to lose least. Of those that tie, it has the fewest unwinds, and
 // then starts nearest to `from`.
-fn best_route(pass: [Direction], estimator: Estimator, from: Angle) -> List<Heading> {
+pub fn best_route(pass: [Direction], estimator: Estimator, from: Angle) -> List<Heading> {
   claim points_along(result, pass)
   claim is_best_route(result, pass, estimator)
 

@@ -17,7 +17,7 @@ const upright = Mount { ..kept_upright(tipper), elevation: axis(5, 90) }
 // The angles are in whole degrees. The motor stops 1 degree short of each limit, and takes 62
 // seconds to unwind by one turn.
 fn plan_for(pass: [Direction], min: Int, max: Int, from: Int = 0) -> Plan {
-  plan(pass, Mount { ..upright, azimuth: axis(min, max) }, from * 1000)
+  upright_plan(pass, Mount { ..upright, azimuth: axis(min, max) }, from * 1000)
 }
 
 test "the dish goes the long way round to start on the only turn that fits" {
@@ -205,7 +205,8 @@ test "a search of every route finds none that's better than the plan" (seed: Int
 
   // Some beams just reach a satellite that's on a limit or 30 degrees past it, and some just don't.
   beam = [0, 999, 1_000, 30_999, 31_000][rng.below(5)]
-  route = plan(pass, Mount { ..upright, azimuth: mount, half_beamwidth: beam }, from).azimuths
+  route =
+    upright_plan(pass, Mount { ..upright, azimuth: mount, half_beamwidth: beam }, from).azimuths
   chosen = score(route, pass, mount, beam, from)
   others = all_routes(pass)
   best = others.map(other => score(other, pass, mount, beam, from)).min() else panic("no routes")

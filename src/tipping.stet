@@ -2,10 +2,12 @@
 
 part tipping_proofs
 
-import ./crossing { Crossing, aim_at, part_of }
-import ./mount { Angle, Mount, Turn }
-import ./route { Plan, Tilt }
-import ./sky { Direction, Heading, full_turn, half_turn, turn_between }
+import ./course { Course, from_behind, stays_tipped }
+import ./crossing { Crossing, part_of }
+import ./mount { Angle, Mount }
+import ./plan { Plan, points_along, stays_inside, unwind_count }
+import ./route
+import ./sky { Direction, Heading, half_turn, turn_between }
 
 // Whether a plan tips by the rules, and fits: it never unwinds, its azimuths are inside the limits,
 // and the elevation's motor can reach its aim in every second in which it could upright.
@@ -16,7 +18,7 @@ pub spec fn is_allowed(plan: Plan, pass: [Direction], mount: Mount) -> Bool {
   mount.may_tip
     and plan.tips()
     and plan.azimuths.size == pass.size > 0
-    and route.stays_inside(plan.azimuths, mount.azimuth.travel)
+    and stays_inside(plan.azimuths, mount.azimuth.travel)
     and (plan.crossing is not some(taken)
       or (taken.is_allowed(pass, mount) and azimuth_turn(plan).abs() <= 180_000))
     and (every at in 0..pass.size { aims_rightly(plan, pass, at) })
@@ -99,7 +101,7 @@ spec fn nothing_fits(pass: [Direction], mount: Mount) -> Bool {
   require mount.elevation.has_room()
 
   (every other: Plan { not is_allowed(other, pass, mount) }) and every other: List<Heading> {
-    not (route.points_along(other, pass) and route.stays_inside(other, mount.azimuth.travel))
+    not (points_along(other, pass) and stays_inside(other, mount.azimuth.travel))
   }
 }
 
@@ -154,7 +156,7 @@ pub spec fn tips_only_to_gain(chosen: Plan, pass: [Direction], mount: Mount) -> 
   }
 
   every other: List<Heading> {
-    if route.points_along(other, pass) and route.stays_inside(other, mount.azimuth.travel) {
+    if points_along(other, pass) and stays_inside(other, mount.azimuth.travel) {
       loss_with_fit(chosen.azimuths, chosen.crossing, pass, mount)
         < loss_with_fit(other, none, pass, mount)
     }
@@ -187,11 +189,11 @@ pub spec fn loses_least_without_fit(chosen: Plan, pass: [Direction], mount: Moun
 spec fn merit_without_fit(plan: Plan, pass: [Direction], mount: Mount) -> (Int, Bool, Int) {
   require mount.azimuth.has_room(), mount.elevation.has_room(), plan.azimuths.size == pass.size
 
-  (route.loss_without_fit(plan, pass, mount), plan.starts_tipped, route.unwind_count(plan.azimuths))
+  (route.loss_without_fit(plan, pass, mount), plan.starts_tipped, unwind_count(plan.azimuths))
 }
 
 // Plans a pass for a dish whose azimuth is now `from`.
-pub fn plan(pass: [Direction], mount: Mount, from: Angle) -> Plan {
+pub fn best_plan(pass: [Direction], mount: Mount, from: Angle) -> Plan {
   require mount.azimuth.has_room(), mount.elevation.has_room()
   claim result.azimuths.size == pass.size
   claim fits_if_any_can(result, pass, mount)
@@ -199,9 +201,9 @@ pub fn plan(pass: [Direction], mount: Mount, from: Angle) -> Plan {
   claim loses_least_without_fit(result, pass, mount)
   claim tips_only_to_gain(result, pass, mount)
   claim if not mount.may_tip { not result.tips() }
-  claim if not result.tips() { result == route.plan(pass, mount, from) }
+  claim if not result.tips() { result == route.upright_plan(pass, mount, from) }
 
-  var best = route.plan(pass, mount, from)
+  var best = route.upright_plan(pass, mount, from)
   if not mount.may_tip or pass.is_empty() { return best }
   spec upright = best
   courses = tipping_courses(pass, mount)
@@ -224,14 +226,14 @@ pub fn plan(pass: [Direction], mount: Mount, from: Angle) -> Plan {
       }
     }
 
-    other = course.plan(pass, mount, from) else continue
+    other = fitting_plan(course, pass, mount, from) else continue
     if not best.fits or rank(other, pass, mount, from) < rank(best, pass, mount, from) {
       best = other
     }
   }
 
   if best.fits { return best }
-  tipped = route.tipped_plan(pass, mount, from)
+  tipped = tipped_plan_without_fit(pass, mount, from)
   gains = route.find_loss_without_fit(tipped, pass, mount)
     < route.find_loss_without_fit(best, pass, mount)
   if gains { tipped } else { best }
@@ -247,7 +249,7 @@ fn rank(
 ) -> (Int, Bool, Bool, Int, Heading) {
   require mount.azimuth.has_room(), mount.elevation.has_room()
   require plan.azimuths.size == pass.size, pass.size > 0
-  proved require route.stays_inside(plan.azimuths, mount.azimuth.travel)
+  proved require stays_inside(plan.azimuths, mount.azimuth.travel)
   claim (result.0, result.1, result.2) == merit_with_fit(plan, pass, mount)
 
   start = plan.azimuths[0]
@@ -263,7 +265,7 @@ fn rank(
 // The seconds that a plan that fits expects to lose.
 fn find_loss_with_fit(plan: Plan, pass: [Direction], mount: Mount) -> Int {
   require mount.azimuth.has_room(), mount.elevation.has_room(), plan.azimuths.size == pass.size
-  proved require route.stays_inside(plan.azimuths, mount.azimuth.travel)
+  proved require stays_inside(plan.azimuths, mount.azimuth.travel)
   claim result == loss_with_fit(plan.azimuths, plan.crossing, pass, mount)
 
   // A crossing counts twice, since the motor has to turn back.
@@ -271,22 +273,14 @@ fn find_loss_with_fit(plan: Plan, pass: [Direction], mount: Mount) -> Int {
   outrun + route.find_loss_at_limits(plan.azimuths, pass, mount)
 }
 
-// A way to tip, on any turn of the cables.
-type Course {
-  starts_tipped: Bool,
-  crossing: Crossing? = none,
-  // How far the azimuth goes during the crossing.
-  turn: Turn = 0,
-}
-
 fn tipping_courses(pass: [Direction], mount: Mount) -> List<Course> {
   require mount.elevation.has_room()
-  claim every course in result { course.is_valid(pass, mount) }
+  claim every course in result { is_way_to_tip(course, pass, mount) }
   claim every other: Plan {
     if is_allowed(other, pass, mount) { result.has(course_of(other)) }
   }
 
-  var courses: List<Course> = [Course { starts_tipped: true }]
+  var courses: List<Course> = [stays_tipped]
   found = crossing.find(pass, mount) else return courses
   turn = turn_between(pass[found.start].azimuth, pass[found.end()].azimuth + half_turn)
   for starts_tipped in [false, true] {
@@ -301,40 +295,36 @@ fn tipping_courses(pass: [Direction], mount: Mount) -> List<Course> {
   courses
 }
 
-// The best plan along this course, or none if no such plan fits.
-fn Course.plan(self, pass: [Direction], mount: Mount, from: Angle) -> Plan? {
+// The best plan along a course, or none if no such plan fits.
+fn fitting_plan(course: Course, pass: [Direction], mount: Mount, from: Angle) -> Plan? {
   require mount.azimuth.has_room(), mount.elevation.has_room(), pass.size > 0
-  proved require mount.may_tip and @is_valid(pass, mount)
+  proved require mount.may_tip and is_way_to_tip(course, pass, mount)
   claim if result is some(found) {
     is_allowed(found, pass, mount) and found.fits and counts_its_turn(found, pass)
   }
 
   claim every other: Plan {
-    if is_allowed(other, pass, mount) and course_of(other) == self {
+    if is_allowed(other, pass, mount) and course_of(other) == course {
       result is some(found)
         and merit_with_fit(found, pass, mount) <= merit_with_fit(other, pass, mount)
     }
   }
 
   prove every other: Plan {
-    if is_allowed(other, pass, mount) and course_of(other) == self { @is_followed_by(other, pass) }
+    if is_allowed(other, pass, mount) and course_of(other) == course {
+      is_followed_by(course, other, pass)
+    }
   }
 
-  // The turns are chosen as for a satellite that's at the dish's bearings, and its own elevations.
-  var facing = List<Direction>(), elevations = List<Tilt>()
   reach = mount.elevation.reach()
   for at, direction in pass {
-    invariant facing.size == at and elevations.size == at
-
-    (azimuth, elevation) = @aim(pass, at)
-    if reach.has(direction.elevation) and not reach.has(elevation) { return none }
-    facing.push(Direction { ..direction, azimuth: azimuth.floor_mod(full_turn) })
-    elevations.push(elevation)
+    if reach.has(direction.elevation) and not reach.has(course.aim(pass, at).1) { return none }
   }
 
+  facing = course.facing(pass)
   prove every other: Plan {
-    if is_allowed(other, pass, mount) and course_of(other) == self {
-      route.points_along(other.azimuths, facing)
+    if is_allowed(other, pass, mount) and course_of(other) == course {
+      points_along(other.azimuths, facing)
         and route.loss_at_limits(other.azimuths, pass, mount)
           == route.loss_at_limits(other.azimuths, facing, mount)
     }
@@ -346,31 +336,28 @@ fn Course.plan(self, pass: [Direction], mount: Mount, from: Angle) -> Plan? {
 
   // It loses the same along the real pass, since only the bearings differ.
   proof route.bearings_dont_matter(azimuths, pass, facing, mount)
-  fitting = Plan {
-    starting_turn: (azimuths[0] - aim_at(pass[0], @starts_tipped).azimuth) / full_turn,
-    fits: true,
-    azimuths,
-    elevations,
-    starts_tipped: @starts_tipped,
-    crossing: @crossing,
-  }
-
-  proof follower_aims_rightly(self, fitting, pass, mount)
+  fitting = course.plan_along(azimuths, pass, fits: true)
+  proof follower_aims_rightly(course, fitting, pass, mount)
   fitting
 }
 
-// The azimuth, on any turn, and the elevation to aim at as a second begins.
-fn Course.aim(self, pass: [Direction], at: Size) -> (Int, Tilt) {
-  require at < pass.size
-  proved require @ends_within(pass)
-  claim result == @aim_in(pass, at)
-
-  if @crossing is some(taken) and taken.has(at) {
-    from = aim_at(pass[taken.start], @starts_tipped)
-    tilt = aim_at(pass[taken.end()], not @starts_tipped).elevation - from.elevation
-    return (from.azimuth + taken.share(@turn, at), from.elevation + taken.share(tilt, at))
+// Plans a pass that no route fits, for a dish that stays tipped throughout.
+fn tipped_plan_without_fit(pass: [Direction], mount: Mount, from: Angle) -> Plan {
+  require mount.azimuth.has_room(), mount.elevation.has_room(), pass.size > 0
+  claim result.starts_tipped and result.crossing is none and not result.fits
+  claim points_along(result.azimuths, from_behind(pass))
+  claim every at, direction in pass { result.elevations[at] == 180_000 - direction.elevation }
+  claim result.azimuths[0] == pass[0].azimuth + 180_000 + result.starting_turn * 360_000
+  claim every other: Plan {
+    if other.starts_tipped
+        and points_along(other.azimuths, from_behind(pass))
+        and route.is_in_lanes(other.azimuths) {
+      (route.loss_without_fit(result, pass, mount), unwind_count(result.azimuths))
+        <= (route.loss_without_fit(other, pass, mount), unwind_count(other.azimuths))
+    }
   }
 
-  aim = aim_at(pass[at], crossing.is_tipped(@starts_tipped, @crossing, at))
-  (aim.azimuth, aim.elevation)
+  estimator = route.Estimator.without_fit(mount, is_tipped: true)
+  azimuths = route.best_route(stays_tipped.facing(pass), estimator, from)
+  stays_tipped.plan_along(azimuths, pass, fits: false)
 }

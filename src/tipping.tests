@@ -1,5 +1,6 @@
 import random { Rng }
 import ./mount { Axis }
+import ./plan { Tilt }
 import /tests/support/measures { unwinds }
 import /tests/support/mounts { axis, tipper }
 import /tests/support/passes { toward }
@@ -14,7 +15,7 @@ test "a crossing of exactly half a turn goes whichever way fits" {
   pass = [0, 100, -60, 0, 0].map(azimuth => toward(azimuth, elevation: 80))
   (min, max, step) = each((-10, 190, 60_000), (-190, 10, -60_000))
   mount = Mount { ..tipper, azimuth: fast_axis(min, max), elevation: fast_axis(0, 180) }
-  chosen = plan(pass, mount, 0)
+  chosen = best_plan(pass, mount, 0)
   expect chosen.fits and chosen.azimuths == [0, step, 2 * step, 3 * step, 3 * step]
 }
 
@@ -227,8 +228,8 @@ test "a search of every route that the dish may take finds none that's better th
 
     pass = draw_short_pass(edit rng)
     from = 30_000 * rng.between(-6, 12)
-    chosen = plan(pass, mount, from)
-    upright = plan(pass, Mount { ..mount, may_tip: false }, from)
+    chosen = best_plan(pass, mount, from)
+    upright = best_plan(pass, Mount { ..mount, may_tip: false }, from)
     better = fitting_plans(pass, mount).filter(other => {
       not upright.fits or loss(other, pass, mount) < loss(upright, pass, mount)
     })

@@ -4,8 +4,8 @@ import random
 import /dish { Dish, pedestal_of, upright_copy }
 import /src/crossing { Crossing }
 import /src/mount { Axis, Mount }
+import /src/plan { Plan }
 import /src/report { Loss }
-import /src/route { Plan }
 import ./support/calls { calm_report, follow_in_calm }
 import ./support/measures { rounding, separation, unwinds }
 import ./support/mounts {

@@ -1,7 +1,7 @@
 // Ways to measure angles, times and plans that don't use the library's own code.
 
 import /src/mount { Axis }
-import /src/route { Plan }
+import /src/plan { Plan }
 import ./mounts { axis }
 
 // A reported position is rounded by up to half a millidegree in each axis.
