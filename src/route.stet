@@ -3,9 +3,12 @@
 
 part route_proofs
 
-import ./course { from_behind, stays_tipped, stays_upright }
-import ./crossing { aim_at }
-import ./mount { Angle, Axis, Mount, Span }
+import ./course { stays_upright }
+import ./estimate {
+  Estimator, ExpectedLoss, estimator_for, loss_at_limits, route_loss, seconds_out_of_reach,
+  unwinding_loss, waiting_loss,
+}
+import ./mount { Angle, Mount, Span }
 import ./plan { Plan, is_unwind, points_along, stays_inside, unwind_count }
 import ./sky { Direction, Heading, full_turn }
 
@@ -39,36 +42,6 @@ pub spec fn loses_least_upright(chosen: Plan, pass: [Direction], mount: Mount) -
   }
 }
 
-// The beam counts toward the azimuth's reach only if no route fits.
-pub spec fn estimator_for(mount: Mount, fits: Bool, is_tipped: Bool) -> Estimator {
-  require mount.azimuth.has_room(), mount.elevation.has_room()
-
-  Estimator {
-    azimuth_axis: mount.azimuth,
-    azimuth_reach: mount.azimuth.reach(),
-    elevation_reach: mount.elevation.reach(),
-    is_tipped,
-    leeway: if fits { 0 } else { mount.half_beamwidth },
-  }
-}
-
-// The seconds that a route that fits can be expected to lose next to the azimuth's limits.
-pub spec fn loss_at_limits(route: [Heading], pass: [Direction], mount: Mount) -> Int {
-  require mount.azimuth.has_room(), mount.elevation.has_room(), route.size <= pass.size
-
-  route_loss(route, pass, estimator_for(mount, fits: true, is_tipped: false))
-}
-
-// The seconds that a route in one pose can be expected to lose if no route fits. That includes each
-// one in which its elevation's aim is out of reach.
-pub spec fn loss_without_fit(plan: Plan, pass: [Direction], mount: Mount) -> Int {
-  require mount.azimuth.has_room(), mount.elevation.has_room(), plan.azimuths.size == pass.size
-
-  estimator = estimator_for(mount, fits: false, is_tipped: plan.starts_tipped)
-  route_loss(plan.azimuths, if plan.starts_tipped { from_behind(pass) } else { pass }, estimator)
-    + pass.count(direction => not is_elevation_in_reach(direction, estimator))
-}
-
 spec fn is_best_route(route: [Heading], pass: [Direction], estimator: Estimator) -> Bool {
   opaque
 
@@ -84,72 +57,6 @@ pub spec fn is_in_lanes(route: [Heading]) -> Bool {
   every azimuth in route { azimuth.abs() < 3 * 360_000 }
 }
 
-// The seconds that a route for the start of a pass can be expected to lose.
-spec fn route_loss(route: [Heading], pass: [Direction], estimator: Estimator) -> Int {
-  require route.size <= pass.size
-
-  if route.size == 0 { return 0 }
-  at = route.size - 1
-  spare = seconds_out_of_reach(pass, at, estimator)
-  route_loss(route[..at], pass, estimator)
-    + waiting_loss(pass[at], route[at], estimator)
-    + if at == 0 { 0 } else { unwinding_loss(route[at] - route[at - 1], spare, estimator) }
-}
-
-// A second is lost if the dish could see the satellite, but can't turn far enough.
-spec fn waiting_loss(direction: Direction, azimuth: Int, estimator: Estimator) -> Int {
-  fine = if estimator.azimuth_axis.travel.min <= azimuth <= estimator.azimuth_axis.travel.max {
-    0
-  } else {
-    estimator.fine
-  }
-
-  is_reached = estimator.azimuth_reach.min - estimator.leeway
-    <= azimuth
-    <= estimator.azimuth_reach.max + estimator.leeway
-  fine + if is_elevation_in_reach(direction, estimator) and not is_reached { 1 } else { 0 }
-}
-
-// An unwind takes the time to cover its jump at top speed, and the time to start and stop. It loses
-// those seconds, apart from the `spare` ones in which the satellite is out of reach anyway.
-spec fn unwinding_loss(jump: Int, spare: Int, estimator: Estimator) -> Int {
-  opaque
-
-  if -180_000 <= jump <= 180_000 { return 0 }
-  axis = estimator.azimuth_axis
-  time = jump.abs().ceil_div(axis.max_speed) + axis.max_speed.ceil_div(axis.max_acceleration)
-  estimator.fine + max(time - spare, 0)
-}
-
-// The seconds of a pass in a row, starting with `at`, in which the satellite is out of reach.
-spec fn seconds_out_of_reach(pass: [Direction], at: Int, estimator: Estimator) -> Int {
-  require 0 <= at <= pass.size
-  claim 0 <= result <= pass.size - at
-  decreases pass.size - at
-
-  if at == pass.size or is_in_reach(pass[at], estimator) { return 0 }
-  1 + seconds_out_of_reach(pass, at + 1, estimator)
-}
-
-// Whether the motors may go to a direction's elevation, and to within the leeway of its azimuth on
-// some turn.
-spec fn is_in_reach(direction: Direction, estimator: Estimator) -> Bool {
-  is_elevation_in_reach(direction, estimator)
-    and any azimuth in estimator.azimuth_reach.min - estimator.leeway
-        ..=estimator.azimuth_reach.max + estimator.leeway {
-          points_at(azimuth, direction)
-        }
-}
-
-spec fn is_elevation_in_reach(direction: Direction, estimator: Estimator) -> Bool {
-  aim = if estimator.is_tipped { 180_000 - direction.elevation } else { direction.elevation }
-  estimator.elevation_reach.min <= aim <= estimator.elevation_reach.max
-}
-
-spec fn points_at(azimuth: Int, direction: Direction) -> Bool {
-  (azimuth - direction.azimuth) % 360_000 == 0
-}
-
 // Plans a pass for an upright dish whose azimuth is now `from`.
 pub fn upright_plan(pass: [Direction], mount: Mount, from: Angle) -> Plan {
   require mount.azimuth.has_room(), mount.elevation.has_room()
@@ -162,21 +69,6 @@ pub fn upright_plan(pass: [Direction], mount: Mount, from: Angle) -> Plan {
   fits = fitting is not none
   route = fitting else best_route(pass, Estimator.without_fit(mount, is_tipped: false), from)
   stays_upright.plan_along(route, pass, fits)
-}
-
-// The seconds that a plan expects to lose, if it doesn't fit.
-pub fn find_loss_without_fit(plan: Plan, pass: [Direction], mount: Mount) -> i128 {
-  require mount.azimuth.has_room(), mount.elevation.has_room(), plan.azimuths.size == pass.size
-  claim result == loss_without_fit(plan, pass, mount)
-
-  estimator = Estimator.without_fit(mount, plan.starts_tipped)
-  along_route = if plan.starts_tipped {
-    estimator.find_route_loss(plan.azimuths, stays_tipped.facing(pass))
-  } else {
-    estimator.find_route_loss(plan.azimuths, pass)
-  }
-
-  along_route + pass.count(direction => not estimator.reaches_elevation(direction))
 }
 
 // Of the routes that fit, the one that expects to lose least, and then starts nearest to `from`.
@@ -211,19 +103,6 @@ pub fn fitting_route(pass: [Direction], mount: Mount, from: Angle) -> List<Headi
   if fits { fitting } else { none }
 }
 
-// The seconds in which the dish could see the satellite, but its motor stops short of the route.
-pub fn find_loss_at_limits(route: [Heading], pass: [Direction], mount: Mount) -> Size {
-  require mount.azimuth.has_room(), mount.elevation.has_room(), route.size == pass.size
-  proved require stays_inside(route, mount.azimuth.travel)
-  claim result == loss_at_limits(route, pass, mount)
-
-  estimator = Estimator.with_fit(mount)
-  var seconds = 0
-  for at, direction in pass { seconds += estimator.find_waiting_loss(direction, route[at]) }
-
-  seconds
-}
-
 fn is_fit(route: [Heading], limits: Span) -> Bool {
   claim result == stays_inside(route, limits)
 
@@ -234,102 +113,15 @@ fn is_fit(route: [Heading], limits: Span) -> Bool {
   true
 }
 
-// What the estimate goes by.
-pub data Estimator {
-  azimuth_axis: Axis,
-  // Where each motor may go.
-  azimuth_reach: Span,
-  elevation_reach: Span,
-  // Whether the elevation's aim is that of a tipped dish.
-  is_tipped: Bool = false,
-  // How far past its motor's reach an azimuth still counts as reached.
-  leeway: Size = 0,
-  // What's added to the loss for each unwind, and for each second past a travel limit. A search
-  // sets this to put routes that fit first.
-  fine: Size = 0,
-}
-
-fn Estimator.with_fit(mount: Mount) -> Estimator {
-  require mount.azimuth.has_room(), mount.elevation.has_room()
-
-  Estimator {
-    azimuth_axis: mount.azimuth,
-    azimuth_reach: mount.azimuth.reach(),
-    elevation_reach: mount.elevation.reach(),
-  }
-}
-
-// If no route fits, the beam of a dish that waits at a limit counts toward its reach.
-pub fn Estimator.without_fit(mount: Mount, is_tipped: Bool) -> Estimator {
-  require mount.azimuth.has_room(), mount.elevation.has_room()
-
-  Estimator { ..Estimator.with_fit(mount), is_tipped, leeway: mount.half_beamwidth }
-}
-
-fn Estimator.reaches_elevation(self, direction: Direction) -> Bool {
-  @elevation_reach.has(aim_at(direction, @is_tipped).elevation)
-}
-
-fn Estimator.reaches_azimuth(self, azimuth: Int) -> Bool {
-  @azimuth_reach.min - @leeway <= azimuth <= @azimuth_reach.max + @leeway
-}
-
-fn Estimator.find_waiting_loss(self, direction: Direction, azimuth: Int) -> Int {
-  claim result == waiting_loss(direction, azimuth, self)
-
-  fine = if @azimuth_axis.travel.has(azimuth) { 0 } else { @fine }
-  fine + if @reaches_elevation(direction) and not @reaches_azimuth(azimuth) { 1 } else { 0 }
-}
-
-fn Estimator.find_unwinding_loss(self, from: Heading, to: Heading, spare: Size) -> Int {
-  claim result == unwinding_loss(to - from, spare, self)
-
-  if not is_unwind(from, to) { return 0 }
-  @fine + max(@azimuth_axis.seconds_to_turn(to - from) - spare, 0)
-}
-
-fn Estimator.find_route_loss(self, route: [Heading], pass: [Direction]) -> ExpectedLoss {
-  require route.size == pass.size
-  claim result == route_loss(route, pass, self)
-
-  var total: ExpectedLoss = 0, spare: Size = 0
-  for at in reverse 0..pass.size {
-    invariant spare == seconds_out_of_reach(pass, at, self)
-    invariant route_loss(route[..at], pass, self) + total == route_loss(route, pass, self)
-
-    spare = if @reaches(pass[at]) { 0 } else { spare + 1 }
-    move = if at == 0 { 0 } else { @find_unwinding_loss(route[at - 1], route[at], spare) }
-    total = ExpectedLoss.of(total + move + @find_waiting_loss(pass[at], route[at]))
-      else panic("no pass that fits in memory loses this much")
-  }
-
-  total
-}
-
-fn Estimator.reaches(self, direction: Direction) -> Bool {
-  claim result == is_in_reach(direction, self)
-
-  edge = @azimuth_reach.min - @leeway
-  lowest = edge + (direction.azimuth - edge).floor_mod(full_turn)
-  prove points_at(lowest, direction)
-  @reaches_elevation(direction) and @reaches_azimuth(lowest)
-}
-
 // The turns that can put a bearing on any Angle are numbered from 0, as lanes.
 const lowest_turn = -3
-
 const lane_count = 6
-
 type Lane = Int where 0 <= it < lane_count
-
 const lanes: [Lane; lane_count] = [0, 1, 2, 3, 4, 5]
 
 fn azimuth_in(lane: Lane, direction: Direction) -> Heading {
   direction.azimuth + (lowest_turn + lane) * full_turn
 }
-
-// Fines can add up to the square of a pass's length, which may be too much for an Int.
-type ExpectedLoss = i128 where 0 <= it <= 1 << 120
 
 // What lies ahead at the start of one second.
 type Outlook {

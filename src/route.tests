@@ -1,4 +1,5 @@
 import random
+import ./mount { Axis }
 import /tests/support/measures { unwinds }
 import /tests/support/mounts { axis, kept_upright, tipper }
 import /tests/support/passes { toward }
@@ -140,19 +141,25 @@ data Score { misfit: Int, lost: Int, unwinds: Int, distance: Int }
 Score is Ordered
 
 // Scores a route by the rules in NOTES.md, for a mount that sees from 6 to 89 degrees up.
-fn score(route: [Int], pass: [Direction], mount: Axis, half_beamwidth: Int, from: Int) -> Score {
-  fits = route.all(it => mount.travel.has(it))
+fn score(
+  route: [Int],
+  pass: [Direction],
+  azimuth_axis: Axis,
+  half_beamwidth: Int,
+  from: Int,
+) -> Score {
+  fits = route.all(it => azimuth_axis.travel.has(it))
     and List.filled_by(route.size, at => jump(route, at)).all(it => it <= 180_000)
   needed = 1_000 - if fits { 0 } else { half_beamwidth }
   var lost = 0, count = 0
   for at, azimuth in route {
-    clearance = min(azimuth - mount.travel.min, mount.travel.max - azimuth)
+    clearance = min(azimuth - azimuth_axis.travel.min, azimuth_axis.travel.max - azimuth)
     if clearance < needed and 6_000 <= pass[at].elevation <= 89_000 { lost += 1 }
     if jump(route, at) > 180_000 {
-      turning = (jump(route, at) - 1) / mount.max_speed + 1
-      time = turning + (mount.max_speed - 1) / mount.max_acceleration + 1
-      spare =
-        pass[at..].find_where(direction => can_point(mount, needed, direction)) else pass.size - at
+      turning = (jump(route, at) - 1) / azimuth_axis.max_speed + 1
+      time = turning + (azimuth_axis.max_speed - 1) / azimuth_axis.max_acceleration + 1
+      spare = pass[at..].find_where(direction => can_point(azimuth_axis, needed, direction))
+        else pass.size - at
       lost += max(time - spare, 0)
       count += 1
     }
@@ -166,11 +173,11 @@ fn score(route: [Int], pass: [Direction], mount: Axis, half_beamwidth: Int, from
   }
 }
 
-fn can_point(mount: Axis, clearance: Int, direction: Direction) -> Bool {
+fn can_point(azimuth_axis: Axis, clearance: Int, direction: Direction) -> Bool {
   6_000 <= direction.elevation <= 89_000 and [-2, -1, 0, 1].any(turn => {
-    mount.travel.min + clearance
+    azimuth_axis.travel.min + clearance
       <= direction.azimuth + turn * 360_000
-      <= mount.travel.max - clearance
+      <= azimuth_axis.travel.max - clearance
   })
 }
 
@@ -188,7 +195,7 @@ test "a search of every route finds none that's better than the plan" (seed: Int
 
   // The motor is fast enough for an unwind to pay in a short pass.
   low = -30 * rng.below(7)
-  mount = Axis {
+  azimuth_axis = Axis {
     ..axis(low, low + 30 * rng.between(3, 15)),
     max_speed: 60_000 * rng.between(3, 6),
     max_acceleration: 120_000 * rng.between(2, 3),
@@ -201,19 +208,23 @@ test "a search of every route finds none that's better than the plan" (seed: Int
     azimuth += 30 * rng.between(-2, 6)
   }
 
-  from = rng.between(mount.travel.min, mount.travel.max)
+  from = rng.between(azimuth_axis.travel.min, azimuth_axis.travel.max)
 
   // Some beams just reach a satellite that's on a limit or 30 degrees past it, and some just don't.
   beam = [0, 999, 1_000, 30_999, 31_000][rng.below(5)]
-  route =
-    upright_plan(pass, Mount { ..upright, azimuth: mount, half_beamwidth: beam }, from).azimuths
-  chosen = score(route, pass, mount, beam, from)
+  route = upright_plan(
+    pass,
+    Mount { ..upright, azimuth: azimuth_axis, half_beamwidth: beam },
+    from,
+  ).azimuths
+  chosen = score(route, pass, azimuth_axis, beam, from)
   others = all_routes(pass)
-  best = others.map(other => score(other, pass, mount, beam, from)).min() else panic("no routes")
+  best =
+    others.map(other => score(other, pass, azimuth_axis, beam, from)).min() else panic("no routes")
   expect chosen <= best
 
   // A route that ties never parts from the plan by unwinding when the plan doesn't.
-  for other in others.filter(other => score(other, pass, mount, beam, from) == chosen) {
+  for other in others.filter(other => score(other, pass, azimuth_axis, beam, from) == chosen) {
     for at in 1..pass.size {
       if other[..at] == route[..at] and jump(other, at) > 180_000 {
         expect jump(route, at) > 180_000

@@ -27,26 +27,6 @@ proof fn only_misfits_are_fined(
   }
 }
 
-// What a route that fits loses depends on the satellite's elevations alone.
-pub proof fn bearings_dont_matter(
-  route: [Heading],
-  pass: [Direction],
-  other: [Direction],
-  mount: Mount,
-) {
-  require mount.azimuth.has_room(),
-    mount.elevation.has_room(),
-    stays_inside(route, mount.azimuth.travel)
-  require route.size <= pass.size, other.size == pass.size
-  require every at, direction in pass { other[at].elevation == direction.elevation }
-  claim loss_at_limits(route, pass, mount) == loss_at_limits(route, other, mount)
-  decreases route.size
-
-  if route.size > 0 {
-    bearings_dont_matter(route[..route.size - 1], pass, other, mount)
-  }
-}
-
 spec fn lane_of(azimuth: Int, direction: Direction) -> Int {
   (azimuth - direction.azimuth) / full_turn - lowest_turn
 }

@@ -4,6 +4,10 @@ part tipping_proofs
 
 import ./course { Course, from_behind, stays_tipped }
 import ./crossing { Crossing, part_of }
+import ./estimate {
+  Estimator, bearings_dont_matter, find_loss_with_fit, find_loss_without_fit, loss_at_limits,
+  loss_with_fit, loss_without_fit,
+}
 import ./mount { Angle, Mount }
 import ./plan { Plan, points_along, stays_inside, unwind_count }
 import ./route
@@ -59,19 +63,6 @@ spec fn aims_rightly(plan: Plan, pass: [Direction], at: Int) -> Bool {
   (plan.azimuths[at] - satellite.azimuth - if is_tipped { 180_000 } else { 0 }) % 360_000 == 0
     and plan.elevations[at]
       == if is_tipped { 180_000 - satellite.elevation } else { satellite.elevation }
-}
-
-// The seconds that a route that fits can be expected to lose, if it has this crossing.
-spec fn loss_with_fit(
-  azimuths: [Heading],
-  taken: Crossing?,
-  pass: [Direction],
-  mount: Mount,
-) -> Int {
-  require mount.azimuth.has_room(), mount.elevation.has_room(), azimuths.size == pass.size
-
-  route.loss_at_limits(azimuths, pass, mount)
-    + if taken is some(it) { 2 * it.length } else { crossing.swing_length(pass, mount) }
 }
 
 // Whether a plan is for this pass and says truly whether it fits, and does fit if there's any way
@@ -150,7 +141,7 @@ pub spec fn tips_only_to_gain(chosen: Plan, pass: [Direction], mount: Mount) -> 
       if keeps_its_pose(other, pass, mount)
           and not other.tips()
           and route.is_in_lanes(other.azimuths) {
-        route.loss_without_fit(chosen, pass, mount) < route.loss_without_fit(other, pass, mount)
+        loss_without_fit(chosen, pass, mount) < loss_without_fit(other, pass, mount)
       }
     }
   }
@@ -189,7 +180,7 @@ pub spec fn loses_least_without_fit(chosen: Plan, pass: [Direction], mount: Moun
 spec fn merit_without_fit(plan: Plan, pass: [Direction], mount: Mount) -> (Int, Bool, Int) {
   require mount.azimuth.has_room(), mount.elevation.has_room(), plan.azimuths.size == pass.size
 
-  (route.loss_without_fit(plan, pass, mount), plan.starts_tipped, unwind_count(plan.azimuths))
+  (loss_without_fit(plan, pass, mount), plan.starts_tipped, unwind_count(plan.azimuths))
 }
 
 // Plans a pass for a dish whose azimuth is now `from`.
@@ -234,8 +225,7 @@ pub fn best_plan(pass: [Direction], mount: Mount, from: Angle) -> Plan {
 
   if best.fits { return best }
   tipped = tipped_plan_without_fit(pass, mount, from)
-  gains = route.find_loss_without_fit(tipped, pass, mount)
-    < route.find_loss_without_fit(best, pass, mount)
+  gains = find_loss_without_fit(tipped, pass, mount) < find_loss_without_fit(best, pass, mount)
   if gains { tipped } else { best }
 }
 
@@ -260,17 +250,6 @@ fn rank(
     (start - from).abs(),
     start,
   )
-}
-
-// The seconds that a plan that fits expects to lose.
-fn find_loss_with_fit(plan: Plan, pass: [Direction], mount: Mount) -> Int {
-  require mount.azimuth.has_room(), mount.elevation.has_room(), plan.azimuths.size == pass.size
-  proved require stays_inside(plan.azimuths, mount.azimuth.travel)
-  claim result == loss_with_fit(plan.azimuths, plan.crossing, pass, mount)
-
-  // A crossing counts twice, since the motor has to turn back.
-  outrun = if plan.crossing is some(taken) { 2 * taken.length } else { crossing.swing(pass, mount) }
-  outrun + route.find_loss_at_limits(plan.azimuths, pass, mount)
 }
 
 fn tipping_courses(pass: [Direction], mount: Mount) -> List<Course> {
@@ -325,17 +304,17 @@ fn fitting_plan(course: Course, pass: [Direction], mount: Mount, from: Angle) ->
   prove every other: Plan {
     if is_allowed(other, pass, mount) and course_of(other) == course {
       points_along(other.azimuths, facing)
-        and route.loss_at_limits(other.azimuths, pass, mount)
-          == route.loss_at_limits(other.azimuths, facing, mount)
+        and loss_at_limits(other.azimuths, pass, mount)
+          == loss_at_limits(other.azimuths, facing, mount)
     }
   } by {
-    route.bearings_dont_matter(other.azimuths, pass, facing, mount)
+    bearings_dont_matter(other.azimuths, pass, facing, mount)
   }
 
   azimuths = try route.fitting_route(facing, mount, from)
 
   // It loses the same along the real pass, since only the bearings differ.
-  proof route.bearings_dont_matter(azimuths, pass, facing, mount)
+  proof bearings_dont_matter(azimuths, pass, facing, mount)
   fitting = course.plan_along(azimuths, pass, fits: true)
   proof follower_aims_rightly(course, fitting, pass, mount)
   fitting
@@ -352,12 +331,12 @@ fn tipped_plan_without_fit(pass: [Direction], mount: Mount, from: Angle) -> Plan
     if other.starts_tipped
         and points_along(other.azimuths, from_behind(pass))
         and route.is_in_lanes(other.azimuths) {
-      (route.loss_without_fit(result, pass, mount), unwind_count(result.azimuths))
-        <= (route.loss_without_fit(other, pass, mount), unwind_count(other.azimuths))
+      (loss_without_fit(result, pass, mount), unwind_count(result.azimuths))
+        <= (loss_without_fit(other, pass, mount), unwind_count(other.azimuths))
     }
   }
 
-  estimator = route.Estimator.without_fit(mount, is_tipped: true)
+  estimator = Estimator.without_fit(mount, is_tipped: true)
   azimuths = route.best_route(stays_tipped.facing(pass), estimator, from)
   stays_tipped.plan_along(azimuths, pass, fits: false)
 }

@@ -1,4 +1,5 @@
 import random { Rng }
+import ./crossing { Crossing }
 import ./mount { Axis }
 import ./plan { Tilt }
 import /tests/support/measures { unwinds }
