@@ -10,8 +10,6 @@ pub proof fn report_keeps_the_rules(replay: Replay, seconds: [Second], retreats:
     if second.lost is none and second.pointing_error <= F64(replay.mount.half_beamwidth) {
       replay.keeps_signal_in(at)
     }
-  } by {
-    tracked_is_in_beam(replay, at, second)
   }
 
   claim every retreat in retreats { replay.stows_during(retreat) } by {
@@ -45,13 +43,6 @@ pub proof fn quiet_never_shelters(replay: Replay, end: Int) {
   decreases end - replay.first()
 
   if end > replay.first() { quiet_never_shelters(replay, end - 1) }
-}
-
-proof fn tracked_is_in_beam(replay: Replay, at: Int, second: Second) {
-  require 0 <= at < replay.pass.size, replay.agrees_with(at, second)
-  claim if second.lost is none and second.pointing_error <= F64(replay.mount.half_beamwidth) {
-    replay.keeps_signal_in(at)
-  }
 }
 
 proof fn retreats_stow(replay: Replay, retreat: Retreat) {

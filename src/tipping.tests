@@ -2,7 +2,6 @@ import random { Rng }
 import ./crossing { Crossing }
 import ./mount { Axis }
 import ./plan { Tilt }
-import /tests/support/measures { unwinds }
 import /tests/support/mounts { axis, tipper }
 import /tests/support/passes { toward }
 

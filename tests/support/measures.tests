@@ -2,7 +2,6 @@
 
 import /src/mount { Axis }
 import /src/plan { Plan }
-import ./mounts { axis }
 
 // A reported position is rounded by up to half a millidegree in each axis.
 pub const rounding = 0.72
