@@ -93,7 +93,7 @@ Of the routes that fit, the plan takes the one that *expects to lose* the fewest
 
 ## Known limits
 - **The plan ignores the wind.** The dish may unwind to save seconds that a storm then takes anyway.
-- **The plan ignores the length of the lead-in.** It may choose a turn or a pose that's far from where the dish stands, so allow time to get there. If you split a pass into two calls, the dish may leave the satellite to change its pose.
+- **The plan ignores the length of the lead-in.** It may choose a turn or a pose that's far from where the dish stands, so allow time to get there. It tips to gain a fit, however little staying upright would lose. If you split a pass into two calls, the dish may leave the satellite to change its pose.
 - **If nothing fits, the plan ignores being outrun.** The dish may wait at a limit that's far from where the satellite comes back, and a mount with more travel can lose more.
 - **A pass that only just fits is never unwound.** Each motor stops a little short of its limits, so the dish can lose every second that the satellite spends that close to one.
 - **The dish doesn't tip just to reach an elevation.** A pass that fits upright can be lost below the elevation's limit, though a tipped dish could have reached it.

@@ -220,7 +220,7 @@ fn Outlook.least_from(self, from: Heading, next: Direction, estimator: Estimator
   least
 }
 
-// The cost and the unwinds that lie ahead of a route that moves to a lane from the second before.
+// The loss and the unwinds that lie ahead of a route that moves to a lane from the second before.
 fn Outlook.by_way_of(
   self,
   lane: Lane,

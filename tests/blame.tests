@@ -11,8 +11,8 @@ import /src/storm { Retreat }
 import ./support/calls { calm_report, follow_in_calm }
 import ./support/measures { rounding, separation, unwinds }
 import ./support/mounts {
-  axis, centered, draw_mount, draw_position, kept_upright, place, station, stiffened,
-  stiffened_mount, tipper,
+  centered, draw_mount, draw_position, kept_upright, place, station, stiffened, stiffened_mount,
+  tipper,
 }
 import ./support/passes { across_north, draw_pass, flyover, near_miss, orbit, overhead, sweep }
 import ./support/weather { blowing, draw_winds }

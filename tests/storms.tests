@@ -9,7 +9,7 @@ import /src/sky { Wind }
 import /src/storm { Retreat }
 import ./support/calls { follow_in_calm, idle }
 import ./support/measures { slew_time }
-import ./support/mounts { axis, draw_mount, draw_position, gapped, place, station, tipper }
+import ./support/mounts { draw_mount, draw_position, gapped, place, station, tipper }
 import ./support/passes { across_north, draw_pass, sweep }
 import ./support/weather { blowing, calls_for_shelter, draw_winds }
 

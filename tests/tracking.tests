@@ -6,7 +6,7 @@ import /src/mount { Axis, Frame, Mount, Position, Span, Storm }
 import /src/sky { Direction, Wind }
 import ./support/calls { follow_in_calm }
 import ./support/measures { cosine, rounding, separation }
-import ./support/mounts { axis, draw_mount, draw_position, place, station, stiffened_mount }
+import ./support/mounts { draw_mount, draw_position, place, station, stiffened_mount }
 import ./support/passes { draw_pass, flyover, sweep }
 import ./support/weather { blowing, draw_winds }
 
