@@ -1,6 +1,5 @@
 // The two axes together, stepped a second at a time.
 
-import hint
 import ./drive { Drive }
 import ./leg { Leg, Tick }
 import ./motor { nanos_per_milli, ticks_per_second }
@@ -124,14 +123,12 @@ pub spec fn Pedestal.is_worst(
 }
 
 // Drives the motors along `orders` for one second, and returns the beam's worst miss of a satellite
-// that flies along `leg`. The two differ only in a storm, or if the plan tips.
-pub fn Pedestal.track(edit self, leg: Leg, orders: Leg, wind: Wind) -> Miss {
+// that flies along `leg`. The two differ only in a storm, or if the plan tips. It's `simd` so
+// that it isn't inlined, which would have it save and reload its caller's values at every step.
+pub simd fn Pedestal.track(edit self, leg: Leg, orders: Leg, wind: Wind) -> Miss {
   claim @azimuth.axis == old @azimuth.axis and @elevation.axis == old @elevation.axis
   claim identical(self, (old self).after(orders, wind, 100))
   claim (old self).is_worst(result.error, leg, orders, wind, 100)
-
-  // Inlined, this loop would save and reload its caller's values at every step.
-  hint.no_inline()
 
   // The satellite flies straight between predictions. Near the zenith, that's far from the arc that
   // the motors sweep.
